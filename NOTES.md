@@ -1,0 +1,45 @@
+# Notes
+
+## Open questions
+The brief leaves these open. Each says what the app does today.
+
+1. **What if every day in a plot's range has gone or is full?** The plot would never get another turn, so it's offered the seven days after its range ends (or after today, if that's later), marked as late. Those are never offered while a day in the range has room for it.
+2. **Is a turn that the crew hasn't come for yet still the plot's "one future turn"?** No. Once its day has come, it stays on the crew's sheet until the plot is picked or the turn is cancelled, and the farmer may reserve one future day beside it. If the crew then comes late, that day is flagged as too early.
+3. **May the clerk lower the capacity below what's already booked?** Yes, since a crew can fall sick. No turn is dropped. The day is flagged to the clerk, the crew leader and its farmers, and takes no more bookings.
+4. **Who registers a plot?** The clerk, since the count of bushes decides how much of the crew's day it takes. Anyone can create an account, but it can reserve nothing until the clerk gives it a plot.
+
+## Rules that must always hold
+Who may see and do what:
+
+| | Farmer | Crew leader | Clerk |
+|-|-|-|-|
+| See a plot, its turn and its pickings | Their own | All | All |
+| Reserve, move or cancel a turn | Their own | Their own | All |
+| Record a picking, or remove a mistaken one | No | Yes | Yes |
+| Register a plot, edit it or pause it | No | No | Yes |
+| Set the range of days and the crew's capacity | No | No | Yes |
+| See accounts, invite people and give roles | No | No | Yes |
+
+- A plot's range always runs from its last actual picking, and never from a day that was only reserved.
+- Nobody can reserve a day before the shoots have regrown.
+- A new booking never takes a day past the crew's capacity. Nor does moving a turn, or adding bushes to a plot that has one.
+- Each plot holds at most one future turn.
+- Only a plot's farmer or the clerk can reserve, move or cancel its turn. Recording a picking never does, and nor does a change to the range or the capacity.
+- A turn that a picking has made too early is flagged until someone moves it, or its day has passed.
+- A move that's refused leaves the plot with the turn that it had.
+- No picking is recorded for a day that hasn't come, or twice for one plot on one day.
+- A farmer learns nothing about another's plots, apart from how much room each day has left.
+
+## Other rules that a user would notice
+- A day is a day in Kenya (UTC+3), wherever the phone or the server is.
+- Turns are reserved from tomorrow on, so nothing is added to the crew's day once it has begun.
+- Both ends of the range count: with 7 to 14 days, a plot picked on the 1st can be booked from the 8th to the 15th.
+- Until the clerk changes them, the range is 7 to 14 days, and the crew picks 6,000 bushes on every day of the week.
+- A turn is one whole plot on one day. A plot that's bigger than the crew's day has to be registered in parts.
+- The clerk can give the crew weekly rest days, and give any date a capacity of its own, which overrides a rest day.
+- A picking on or after a turn's day completes that turn. An earlier one leaves it in place.
+- A picking is recorded as it happened, even if the plot had no turn, it was too early, or the crew picked more than its capacity.
+- The last picking is the one with the latest date, in whatever order they were recorded. Removing it brings back the range and the turn as they were. A plot's only picking can't be removed.
+- A turn that was too early lapses when its day has passed, and the crew isn't shown as behind with it.
+- A farmer needn't have an account. The clerk then reserves for them.
+- Pausing a plot, as after pruning, cancels its turns, and it can't be booked until it's resumed. Plots are never deleted.
