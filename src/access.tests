@@ -13,6 +13,7 @@ test "each route keeps farmers apart" with scenarios {
   access_test.run(play, set_up_users, [
     :shared("/_calls/account/join"),
     :shared("/_calls/reset/*"),
+    :shared("/_calls/terms/current"),
   ])
 }
 
@@ -34,7 +35,8 @@ test "only a clerk can tell what someone's email address is" with scenarios {
 
 // What a crew leader may use comes after `except`, so that a route that's added later is refused.
 const only_for_clerks = """
-  /_calls/people/* /_calls/plots/* except /_calls/plots/list
+  /_calls/people/* /_calls/plots/* /_calls/terms/*
+  except /_calls/plots/list /_calls/terms/current
   """
 
 // This is called for each of two farmers, on one server.
@@ -49,7 +51,9 @@ fn set_up_users(name: Str) -> Customer {
   Customer {
     people: [farmer],
     staff: [copy clerk, copy leader],  // They may see every plot.
-    staff_only: ["/_calls/people/*", "/_calls/plots/list", "/_calls/plots/register"],
+    staff_only: [
+      "/_calls/people/*", "/_calls/plots/list", "/_calls/plots/register", "/_calls/terms/update",
+    ],
     refused: [(signed_out, "/_calls/account/me"), (leader, only_for_clerks)],
     leavers: [(leaver, clerk.new_call(Server.people.set_disabled(leaver_id, true)))],
   }

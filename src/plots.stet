@@ -4,6 +4,7 @@ import fields
 import unicode
 import server/backend { Tx, User }
 import server/private_rows { Private }
+import ../share/rounds { Bushes }
 import ./access { Caller }
 import ./state { Plot, State, no_account }
 
@@ -11,7 +12,6 @@ pub type PlotName = state.PlotName
 pub type FarmerName = state.UserName
 pub type Phone = state.Phone
 pub type Directions = state.Directions
-pub type Bushes = state.Bushes
 
 // What the clerk writes down about a plot. `account_id` is who may sign in and reserve for it.
 pub data Details {

@@ -4,6 +4,7 @@ import server/members
 import server/private_rows { Private }
 import server/saved_state
 import server/store
+import ../share/rounds { Bushes, Terms }
 import ./roles { Role }
 
 // A form shows the message that follows each `where`.
@@ -15,7 +16,6 @@ pub type PlotName = Text
 
 pub type Phone = Text where it.char_count() <= 30, "Keep the number to 30 characters."
 pub type Directions = Text where it.char_count() <= 200, "Keep the directions to 200 characters."
-pub type Bushes = Int where 1 <= it <= 1_000_000, "Enter a number from 1 to 1,000,000."
 
 pub data Plot {
   name: PlotName,
@@ -35,6 +35,7 @@ pub PlotIndexes is store.Indexes<Text, Private<Plot>> {
 }
 
 pub type State {
+  pub terms: Terms = Terms {},
   pub names: store.Table<Text, UserName> = store.Table(),  // by account id
 
   // By id. A row's owner is its farmer's account.
@@ -61,11 +62,16 @@ pub State is saved_state.Stored {
 
   // This runs after every change. If a rule is broken, nothing is saved.
   fn rules(before: State, after: State, edit tx: saved_state.Tx) {
-    State { names, plots } = after
+    State { terms, names, plots } = after
     is_clerk = tx.role >= Role.clerk.rank()
 
     only_own_name = names.all_changes(before.names, (id, _, _) => id == tx.user_id)
     tx.guard_rule("only a clerk can set someone else's name", is_clerk or only_own_name)
+
+    tx.guard_rule(
+      "only a clerk can set the range or the capacity",
+      is_clerk or terms == before.terms,
+    )
 
     same_plots = plots.all_changes(before.plots, (_, _, _) => false)
     tx.guard_rule("only a clerk can register or change a plot", is_clerk or same_plots)

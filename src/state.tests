@@ -41,3 +41,9 @@ test "only a clerk can register or change a plot" {
   expect broken_rule(each("ann", "leader", ""), db => db.plots.put(id, plot_of("ann", 300)))
     == "only a clerk can register or change a plot"
 }
+
+test "only a clerk can set the range or the capacity" {
+  expect broken_rule("clerk", db => db.terms.daily_bushes = 10) is none
+  expect broken_rule(each("ann", "leader"), db => db.terms.daily_bushes = 10)
+    == "only a clerk can set the range or the capacity"
+}

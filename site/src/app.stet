@@ -6,6 +6,7 @@ import ./layout { Layout, Shell }
 import ./people_screen
 import ./register_screen
 import ./reset_screens
+import ./settings_screen
 import ./sign_in { SignInForm }
 
 const config = site.Config {}

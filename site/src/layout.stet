@@ -38,6 +38,7 @@ pub view Shell(children: view()) in Layout {
         }
         if @me.may_manage {
           <NavLink section="people"><Icon name={icons.users}/>"People"</NavLink>
+          <NavLink section="settings"><Icon name={icons.settings}/>"Settings"</NavLink>
         }
       </nav>
       <div class="row">
