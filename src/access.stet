@@ -4,7 +4,7 @@ import calls
 import server/backend { Tx, User }
 import server/private_rows { Private }
 import ./roles { Role }
-import ./state { Plot, State, no_account }
+import ./state { Picking, Plot, State, no_account }
 
 // Only this module can make a Caller, so no export can ask as someone else.
 pub check Caller { pub readonly id: Text, pub readonly role: Role }
@@ -14,18 +14,19 @@ pub fn reader(user: User) -> Caller { Caller { id: user.id, role: roles.with_ran
 // A mutation goes by its transaction, which is who `State.rules` judges.
 pub fn author(tx: Tx) -> Caller { Caller { id: tx.user_id, role: roles.with_rank(tx.role) } }
 
-pub type Action = see | manage
+pub type Action = see | record | manage
 
 // The first row that matches wins.
 table may(role: Role, action: Action, is_own_plot: Bool) -> Bool {
-  :clerk       | _    | _    => true
-  :crew_leader | :see | _    => true
-  _            | :see | true => true
-  _            | _    | _    => false
+  :clerk       | _               | _    => true
+  :crew_leader | :see or :record | _    => true
+  _            | :see            | true => true
+  _            | _               | _    => false
 }
 
 table refusal(action: Action) -> Str {
   :see    => "Only the clerk and the crew leader can see every plot."
+  :record => "Only the crew leader or the clerk can record a picking."
   :manage => "Only the clerk can do that."
 }
 
@@ -49,7 +50,28 @@ pub fn open(caller: Caller, id: Str, stored: Private<Plot>) -> OpenPlot? {
   OpenPlot { id, owner: stored.owner, row }
 }
 
+// Returns the plot if the caller may do `action` to it. Another farmer can't tell that it exists.
+pub fn plot(db: State, caller: Caller, id: Str, action: Action) -> OpenPlot {
+  if action is :record | :manage { caller.permit(action) }
+  stored = db.plots.get(id) else fail no_such_plot()
+  found = open(caller, id, stored) else fail no_such_plot()
+  if not may(caller.role, action, caller.farms(stored.owner)) {
+    fail calls.forbidden(refusal(action))
+  }
+
+  found
+}
+
+fn no_such_plot() -> calls.CallError { calls.not_found("There's no such plot in your book.") }
+
 pub fn all_plots(db: State, caller: Caller) -> List<OpenPlot> {
   caller.permit(:see)
   db.plots.all().to_list().filter_map(((id, stored)) => open(caller, id, stored))
+}
+
+// Whoever may see a plot may see its pickings.
+pub fn picking(of_plot: OpenPlot, stored: Private<Picking>) -> Picking {
+  claim stored.owner == of_plot.id
+
+  stored.read(private_rows.read_as(of_plot.id)) else panic("that picking is of another plot")
 }

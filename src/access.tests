@@ -1,9 +1,11 @@
 import server/access_test { Customer }
 import server/scenarios { anonymous }
 import server/two_worlds
+import ../share/days { march }
 import ./account { joined, signed_in }
 import ./main { play }
 import ./people { invited }
+import ./pickings
 import ./plots { Details }
 
 // This fails if a farmer can see or change what's another's, or if anyone can use what's above
@@ -47,12 +49,14 @@ fn set_up_users(name: Str) -> Customer {
   ((leader, _), (leaver, leaver_id)) =
     (invited("leader-{name}", :crew_leader), invited("left-{name}", :clerk))
   details = Details { name: "Hill of {name}", farmer: name, bushes: 400, account_id: farmer_id }
-  _ = clerk.send(Server.plots.register(details))
+  plot_id = clerk.send(Server.plots.register(details, march(-4)))
+  leader.send(Server.pickings.record(plot_id, march(-3), 61.5))
   Customer {
     people: [farmer],
     staff: [copy clerk, copy leader],  // They may see every plot.
     staff_only: [
-      "/_calls/people/*", "/_calls/plots/list", "/_calls/plots/register", "/_calls/terms/update",
+      "/_calls/people/*", "/_calls/pickings/record", "/_calls/pickings/remove",
+      "/_calls/plots/list", "/_calls/plots/register", "/_calls/terms/update",
     ],
     refused: [(signed_out, "/_calls/account/me"), (leader, only_for_clerks)],
     leavers: [(leaver, clerk.new_call(Server.people.set_disabled(leaver_id, true)))],

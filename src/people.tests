@@ -9,14 +9,15 @@ import ./roles { Role }
 // Returns someone whom the clerk has invited, and their account's id.
 pub fn invited(name: Str, role: Role = :farmer) -> (TestClient, Text) {
   (clerk, since) = (signed_in("clerk"), checkpoint())
-  clerk.send(Server.people.invite(name, "{name}@example.com", role))
+  clerk.send(Server.people.invite(name, "{name.lower_ascii()}@example.com", role))
   anonymous().send(Server.reset.set_password(mailed_code(name, since), "a-password"))
   (signed_in(name), id_of(clerk, name))
 }
 
 fn id_of(clerk: TestClient, name: Str) -> Text {
   everyone = clerk.send(Server.people.list())
-  copy (everyone.first_where(it => it.email == "{name}@example.com") else panic("not listed")).id
+  copy (everyone.first_where(it => it.email == "{name.lower_ascii()}@example.com")
+    else panic("not listed")).id
 }
 
 test "a clerk invites another, demotes them, and disables them" with scenarios, test_tabs {

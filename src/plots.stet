@@ -1,12 +1,14 @@
 // The register of plots, which the clerk keeps.
 import calls
 import fields
+import time { Date }
 import unicode
 import server/backend { Tx, User }
 import server/private_rows { Private }
-import ../share/rounds { Bushes }
+import ../share/rounds { Bushes, Range }
 import ./access { Caller }
-import ./state { Plot, State, no_account }
+import ./pickings
+import ./state { Picking, Plot, State, no_account }
 
 pub type PlotName = state.PlotName
 pub type FarmerName = state.UserName
@@ -23,7 +25,7 @@ pub data Details {
   account_id: Text? = none,
 }
 
-pub data Listed { key id: Text, name: Text, farmer: Text, bushes: Int }
+pub data Listed { key id: Text, name: Text, farmer: Text, bushes: Int, range: Range }
 
 pub Listed is fields.Fields
 
@@ -33,15 +35,19 @@ export query list(user: User, db: State) -> List<Listed> {
     name: plot.row.name,
     farmer: plot.row.farmer,
     bushes: plot.row.bushes,
+    range: db.terms.range_after(db.last_picked(plot.id)),
   })
 }
 
-export mutation register(edit db: State, edit tx: Tx, details: Details) -> Text {
+// A plot begins with one picking, for its first range to run from.
+export mutation register(edit db: State, edit tx: Tx, details: Details, last_picked: Date) -> Text {
   caller = access.author(tx)
   caller.permit(:manage)
   id = tx.new_id()
   check_details(db, caller, id, details)
+  pickings.check_has_come(last_picked, tx.now, field: "last_picked")
   db.plots.insert(id, to_row(details))
+  db.pickings.put((id, last_picked), Private(id, Picking { kilos: none, recorded_by: caller.id }))
   id
 }
 

@@ -4,6 +4,7 @@ import server/http
 import ./account
 import ./account_mail
 import ./people
+import ./pickings
 import ./plots
 import ./reset
 import ./state { database }
@@ -20,6 +21,7 @@ pub fn config() -> http.Config {
 pub fn add(edit router: backend.Router) {
   account.add_routes(edit router)
   people.add_routes(edit router)
+  pickings.add_routes(edit router)
   plots.add_routes(edit router)
   reset.add_routes(edit router)
   terms.add_routes(edit router)

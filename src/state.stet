@@ -1,9 +1,11 @@
 // What the server saves, and the rules that every change has to follow. Rows are held in memory,
 // and each change is synced to a log on disk before the reply is sent.
+import time { Date }
 import server/members
 import server/private_rows { Private }
 import server/saved_state
 import server/store
+import ../share/days
 import ../share/rounds { Bushes, Terms }
 import ./roles { Role }
 
@@ -25,6 +27,14 @@ pub data Plot {
   bushes: Bushes,
 }
 
+pub type Tenths = Decimal(1)
+
+pub type Kilos = Tenths
+  where 0.1 <= it <= 100_000.0, "Enter a weight such as 84.5, or leave it blank."
+
+// `kilos` is the weight of the green leaf, if it was weighed.
+pub data Picking { kilos: Kilos?, recorded_by: Text }
+
 // The owner of a plot whose farmer has no account.
 pub const no_account = ""
 
@@ -40,9 +50,18 @@ pub type State {
 
   // By id. A row's owner is its farmer's account.
   pub plots: store.Table<Text, Private<Plot>, store.InMemory, PlotIndexes> = store.Table(),
+
+  // By plot and day. A row's owner is its plot, so it follows the plot to a new farmer.
+  pub pickings: store.Table<(Text, Date), Private<Picking>> = store.Table(),
 }
 
 pub State is store.Tables
+
+// This is read from the pickings each time, so there's no copy of it to go out of date.
+pub fn State.last_picked(self, plot_id: Str) -> Date {
+  latest = @pickings.all().under(plot_id).reversed().limit(1).keys()
+  (latest.first() else panic("every plot has a picking")).1
+}
 
 pub const database = saved_state.Database<State>.new()
 
@@ -62,7 +81,7 @@ pub State is saved_state.Stored {
 
   // This runs after every change. If a rule is broken, nothing is saved.
   fn rules(before: State, after: State, edit tx: saved_state.Tx) {
-    State { terms, names, plots } = after
+    State { terms, names, plots, pickings } = after
     is_clerk = tx.role >= Role.clerk.rank()
 
     only_own_name = names.all_changes(before.names, (id, _, _) => id == tx.user_id)
@@ -75,5 +94,26 @@ pub State is saved_state.Stored {
 
     same_plots = plots.all_changes(before.plots, (_, _, _) => false)
     tx.guard_rule("only a clerk can register or change a plot", is_clerk or same_plots)
+
+    same_pickings = pickings.all_changes(before.pickings, (_, _, _) => false)
+    tx.guard_rule(
+      "only a crew leader or a clerk can change the pickings",
+      tx.role >= Role.crew_leader.rank() or same_pickings,
+    )
+
+    today = days.in_kenya(tx.now)
+    have_come =
+      pickings.all_changes(before.pickings, (key, _, row) => row is none or key.1 <= today)
+    tx.guard_rule("no picking is recorded for a day that hasn't come", have_come)
+  }
+
+  // A new release also tests these on the rows that it starts with.
+  fn invariants(before: State, after: State, edit checks: saved_state.Checks) {
+    State { plots, pickings, .. } = after
+    have_pickings = plots.all_changes(before.plots, (id, old_plot, _) => {
+      old_plot is not none or pickings.count_under(id) > 0
+    }) and pickings.all_changes(before.pickings, (key, _, _) => pickings.count_under(key.0) > 0)
+
+    checks.guard_rule("every plot has a picking for its range to run from", have_pickings)
   }
 }

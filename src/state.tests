@@ -1,15 +1,22 @@
 // These tests break each rule on purpose. The mutations never do, so nothing else would notice if a
 // rule were weakened or removed.
 
+import ../share/days { march }
+
 fn plot_of(account_id: Str, bushes: Bushes = 400) -> Private<Plot> {
   Private(account_id, Plot { name: "Hill", farmer: "Someone", phone: "", directions: "", bushes })
 }
 
-// Ann farms the plot "hill".
+fn picking_of(plot_id: Str) -> Private<Picking> {
+  Private(plot_id, Picking { kilos: none, recorded_by: "leader" })
+}
+
+// It's 1 March. Ann farms the plot "hill", which was last picked on 24 February.
 fn sample_state() -> State {
   var sample = State {}
   sample.names.put("ann", "Ann")
   sample.plots.put("hill", plot_of("ann"))
+  sample.pickings.put(("hill", march(-4)), picking_of("hill"))
   sample
 }
 
@@ -23,7 +30,7 @@ table role_of(user_id: Str) -> Role {
 fn broken_rule(user_id: Str, make_edit: fn(edit State)) -> Text? {
   before = sample_state()
   var after = copy before
-  var tx = saved_state.fake_tx(user_id, Moment.epoch(), role_of(user_id).rank())
+  var tx = saved_state.fake_tx(user_id, march(1).start_of_day(), role_of(user_id).rank())
   make_edit(edit after)
   saved_state.run_rules(before, after, edit tx)
   "{try tx.broken_rule}"
@@ -36,9 +43,13 @@ test "only a clerk can set someone else's name" {
 }
 
 test "only a clerk can register or change a plot" {
-  id = each("hill", "new")
-  expect broken_rule("clerk", db => db.plots.put(id, plot_of("ann", 300))) is none
-  expect broken_rule(each("ann", "leader", ""), db => db.plots.put(id, plot_of("ann", 300)))
+  expect broken_rule("ann", db => {
+    db.plots.put("new", plot_of("ann"))
+    db.pickings.put(("new", march(0)), picking_of("new"))
+  }) == "only a clerk can register or change a plot"
+
+  expect broken_rule("clerk", db => db.plots.put("hill", plot_of("ann", 300))) is none
+  expect broken_rule(each("ann", "leader", ""), db => db.plots.put("hill", plot_of("ann", 300)))
     == "only a clerk can register or change a plot"
 }
 
@@ -46,4 +57,23 @@ test "only a clerk can set the range or the capacity" {
   expect broken_rule("clerk", db => db.terms.daily_bushes = 10) is none
   expect broken_rule(each("ann", "leader"), db => db.terms.daily_bushes = 10)
     == "only a clerk can set the range or the capacity"
+}
+
+test "only a crew leader or a clerk can change the pickings" {
+  key = ("hill", march(1))
+  expect broken_rule(each("leader", "clerk"), db => db.pickings.put(key, picking_of("hill")))
+    is none
+  expect broken_rule("ann", db => db.pickings.put(key, picking_of("hill")))
+    == "only a crew leader or a clerk can change the pickings"
+}
+
+test "no picking is recorded for a day that hasn't come" {
+  expect broken_rule("leader", db => db.pickings.put(("hill", march(2)), picking_of("hill")))
+    == "no picking is recorded for a day that hasn't come"
+}
+
+test "every plot has a picking for its range to run from" {
+  rule = "every plot has a picking for its range to run from"
+  expect broken_rule("clerk", db => db.plots.put("new", plot_of("ann"))) == rule
+  expect broken_rule("clerk", db => db.pickings.remove(("hill", march(-4)))) == rule
 }

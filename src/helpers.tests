@@ -1,0 +1,49 @@
+// What the scenes share. Each starts on Monday 1 March 2027, at noon in Kenya.
+import calls { Edit }
+import time { Date }
+import server/scenarios { TestClient, move_clock }
+import ../share/days { march }
+import ../share/rounds { Bushes, Terms }
+import ./account { signed_in }
+import ./people { invited }
+import ./pickings
+import ./plots { Details }
+import ./terms
+
+// The crew picks 1,000 bushes a day, on a round of 7 to 14 days. Ann's Hill has 600 bushes and was
+// picked on 24 February, so its range is 3 to 10 March. Bo's Brook has 500 and was picked on the
+// 22nd, so its range is 1 to 8 March. The two never fit in one day.
+pub data Cooperative {
+  clerk: TestClient,
+  leader: TestClient,
+  ann: TestClient,
+  bo: TestClient,
+  hill: Text,
+  brook: Text,
+}
+
+pub fn cooperative() -> Cooperative {
+  (clerk, (leader, _)) = (signed_in("clerk"), invited("Leader", :crew_leader))
+  ((ann, ann_id), (bo, bo_id)) = (invited("Ann"), invited("Bo"))
+  set_terms(clerk, Terms { daily_bushes: 1_000 })
+  hill = Details { name: "Hill", farmer: "Ann", bushes: 600, account_id: ann_id }
+  brook = Details { name: "Brook", farmer: "Bo", bushes: 500, account_id: bo_id }
+  Cooperative {
+    hill: clerk.send(Server.plots.register(hill, march(-4))),
+    brook: clerk.send(Server.plots.register(brook, march(-6))),
+    clerk,
+    leader,
+    ann,
+    bo,
+  }
+}
+
+pub fn set_terms(clerk: TestClient, wanted: Terms) {
+  _ = clerk.send(Server.terms.update(Edit.of(clerk.send(Server.terms.current()), wanted)))
+}
+
+pub fn Cooperative.pick(self, plot_id: Str, day: Date) {
+  @leader.send(Server.pickings.record(plot_id, day, none))
+}
+
+pub fn pass_days(count: Int) { move_clock(24h * count) }

@@ -1,0 +1,64 @@
+// When each plot was really picked, as the crew leader records it.
+import calls
+import fields
+import time { Date }
+import server/backend { Tx, User }
+import server/private_rows { Private }
+import ../share/days
+import ./access
+import ./account
+import ./state { Picking, State }
+
+pub type Kilos = state.Kilos
+
+// A picking is a fact, so it's recorded whether or not the plot had a turn, or the crew had room.
+export mutation record(edit db: State, edit tx: Tx, plot_id: Text, day: Date, kilos: Kilos?) {
+  caller = access.author(tx)
+  plot = access.plot(db, caller, plot_id, :record)
+  if db.pickings.has((plot.id, day)) {
+    fail calls.invalid("This plot's picking on {days.label(day)} has already been recorded.")
+  }
+
+  check_has_come(day, tx.now, field: "day")
+  db.pickings.insert((plot.id, day), Private(plot.id, Picking { kilos, recorded_by: caller.id }))
+}
+
+pub fn check_has_come(day: Date, now: Moment, field: Str = "") {
+  if day > days.in_kenya(now) {
+    fail calls.invalid("{days.label(day)} hasn't come yet.", field: field)
+  }
+}
+
+// Takes back a picking that was recorded by mistake.
+export mutation remove(edit db: State, edit tx: Tx, plot_id: Text, day: Date) {
+  plot = access.plot(db, access.author(tx), plot_id, :record)
+  if not db.pickings.has((plot.id, day)) { return }
+  if db.pickings.count_under(plot.id) <= 1 {
+    fail calls.invalid("The plot's range runs from this picking. Record the right one first.")
+  }
+
+  db.pickings.remove((plot.id, day))
+}
+
+// A picking, as a plot's history shows it. `days_since_previous` is none for the first.
+pub data Entry { key day: Date, days_since_previous: Int?, kilos: Kilos?, recorded_by: Text }
+
+pub Entry is fields.Fields
+
+// Gives the newest first.
+export query history(user: User, db: State, plot_id: Text) -> List<Entry> {
+  plot = access.plot(db, access.reader(user), plot_id, :see)
+  var entries = List<Entry>()
+  for row in db.pickings.all().under(plot.id) {
+    (day, stored) = (row.key().1, row.value())
+    picking = access.picking(plot, stored)
+    entries.push(Entry {
+      day,
+      days_since_previous: entries.last().map(previous => time.days_between(previous.day, day)),
+      kilos: picking.kilos,
+      recorded_by: account.name_of(db, picking.recorded_by),
+    })
+  }
+
+  entries.reversed()
+}
