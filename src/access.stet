@@ -14,18 +14,19 @@ pub fn reader(user: User) -> Caller { Caller { id: user.id, role: roles.with_ran
 // A mutation goes by its transaction, which is who `State.rules` judges.
 pub fn author(tx: Tx) -> Caller { Caller { id: tx.user_id, role: roles.with_rank(tx.role) } }
 
-pub type Action = see | record | manage
+pub type Action = see | book | record | manage
 
 // The first row that matches wins.
 table may(role: Role, action: Action, is_own_plot: Bool) -> Bool {
   :clerk       | _               | _    => true
   :crew_leader | :see or :record | _    => true
-  _            | :see            | true => true
+  _            | :see or :book   | true => true
   _            | _               | _    => false
 }
 
 table refusal(action: Action) -> Str {
   :see    => "Only the clerk and the crew leader can see every plot."
+  :book   => "Only the plot's farmer or the clerk can change its turn."
   :record => "Only the crew leader or the clerk can record a picking."
   :manage => "Only the clerk can do that."
 }

@@ -1,3 +1,4 @@
+import calls { Seen }
 import server/access_test { Customer }
 import server/scenarios { anonymous }
 import server/two_worlds
@@ -7,6 +8,7 @@ import ./main { play }
 import ./people { invited }
 import ./pickings
 import ./plots { Details }
+import ./turns { Held }
 
 // This fails if a farmer can see or change what's another's, or if anyone can use what's above
 // their role. It finds each export by itself.
@@ -16,6 +18,7 @@ test "each route keeps farmers apart" with scenarios {
     :shared("/_calls/account/join"),
     :shared("/_calls/reset/*"),
     :shared("/_calls/terms/current"),
+    :shared_table("loads"),  // Every farmer's turn adds to its day's.
   ])
 }
 
@@ -37,7 +40,7 @@ test "only a clerk can tell what someone's email address is" with scenarios {
 
 // What a crew leader may use comes after `except`, so that a route that's added later is refused.
 const only_for_clerks = """
-  /_calls/people/* /_calls/plots/* /_calls/terms/*
+  /_calls/people/* /_calls/plots/* /_calls/terms/* /_calls/turns/*
   except /_calls/plots/list /_calls/terms/current
   """
 
@@ -51,6 +54,8 @@ fn set_up_users(name: Str) -> Customer {
   details = Details { name: "Hill of {name}", farmer: name, bushes: 400, account_id: farmer_id }
   plot_id = clerk.send(Server.plots.register(details, march(-4)))
   leader.send(Server.pickings.record(plot_id, march(-3), 61.5))
+  nothing_held = Seen.of(Held { plot_id, due: none, upcoming: none })
+  farmer.send(Server.turns.reserve(nothing_held, march(5)))
   Customer {
     people: [farmer],
     staff: [copy clerk, copy leader],  // They may see every plot.

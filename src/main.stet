@@ -17,8 +17,8 @@ import ./people
 import ./routes
 import ./state { database }
 
-// Only these two functions can look inside a saved plot or picking.
-claim never uses private_rows.read_as except [access.open, access.picking]
+// Only these can look inside a saved plot or picking.
+claim never uses private_rows.read_as except [access.open, access.picking, state.State.rules]
 
 fn main() {
   system.private_file_modes()  // so that this machine's other users can't read what it saves

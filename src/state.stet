@@ -7,7 +7,9 @@ import server/saved_state
 import server/store
 import ../share/days
 import ../share/rounds { Bushes, Terms }
+import ../share/schedule { Schedule }
 import ./roles { Role }
+import ./rules
 
 // A form shows the message that follows each `where`.
 pub type UserName = Text
@@ -35,6 +37,8 @@ pub type Kilos = Tenths
 // `kilos` is the weight of the green leaf, if it was weighed.
 pub data Picking { kilos: Kilos?, recorded_by: Text }
 
+pub data Turn { day: Date, bushes: Bushes, booked_by: Text }
+
 // The owner of a plot whose farmer has no account.
 pub const no_account = ""
 
@@ -53,6 +57,15 @@ pub type State {
 
   // By plot and day. A row's owner is its plot, so it follows the plot to a new farmer.
   pub pickings: store.Table<(Text, Date), Private<Picking>> = store.Table(),
+
+  // The day that each plot last reserved. The key is the plot's id, so it can't have two.
+  pub turns: store.Table<Text, Turn> = store.Table(),
+
+  // By plot. When a plot reserves again, a turn whose day has already come is kept here.
+  pub earlier_turns: store.Table<Text, Date> = store.Table(),
+
+  // The bushes in each day's `turns`.
+  pub loads: store.Table<Date, Int> = store.Table(),
 }
 
 pub State is store.Tables
@@ -61,6 +74,27 @@ pub State is store.Tables
 pub fn State.last_picked(self, plot_id: Str) -> Date {
   latest = @pickings.all().under(plot_id).reversed().limit(1).keys()
   (latest.first() else panic("every plot has a picking")).1
+}
+
+pub fn State.schedule(self, plot_id: Str, today: Date) -> Schedule {
+  (turn, earlier_turn) = (@turns.get(plot_id)?.day, @earlier_turns.get(plot_id))
+  schedule.work_out(@terms, today, @last_picked(plot_id), turn, earlier_turn)
+}
+
+pub fn State.capacity_on(self, day: Date) -> Int { @terms.usual_capacity(day) }
+
+pub fn State.load_on(self, day: Date) -> Int { @loads.get(day) else 0 }
+
+pub fn State.set_turn(edit self, plot_id: Str, turn: Turn) {
+  @clear_turn(plot_id)
+  @loads.put(turn.day, @load_on(turn.day) + turn.bushes)
+  @turns.put(plot_id, turn)
+}
+
+pub fn State.clear_turn(edit self, plot_id: Str) {
+  turn = @turns.get(plot_id) else return
+  @loads.put(turn.day, @load_on(turn.day) - turn.bushes)
+  @turns.remove(plot_id)
 }
 
 pub const database = saved_state.Database<State>.new()
@@ -81,7 +115,7 @@ pub State is saved_state.Stored {
 
   // This runs after every change. If a rule is broken, nothing is saved.
   fn rules(before: State, after: State, edit tx: saved_state.Tx) {
-    State { terms, names, plots, pickings } = after
+    State { terms, names, plots, pickings, turns: _, earlier_turns, loads: _ } = after
     is_clerk = tx.role >= Role.clerk.rank()
 
     only_own_name = names.all_changes(before.names, (id, _, _) => id == tx.user_id)
@@ -105,6 +139,24 @@ pub State is saved_state.Stored {
     have_come =
       pickings.all_changes(before.pickings, (key, _, row) => row is none or key.1 <= today)
     tx.guard_rule("no picking is recorded for a day that hasn't come", have_come)
+
+    only_own_turns = rules.changes_only_own_turns(before, after, tx.user_id)
+    tx.guard_rule("only its farmer or a clerk can change a plot's turn", is_clerk or only_own_turns)
+
+    one_future_turn =
+      earlier_turns.all_new_values(before.earlier_turns, day => day, day => day <= today)
+    tx.guard_rule("a plot holds one future turn", one_future_turn)
+
+    are_regrown = rules.new_days_are_regrown(before, after, today)
+    tx.guard_rule("a turn is reserved for a future day when the shoots have regrown", are_regrown)
+
+    tx.guard_rule(
+      "a booking never takes a day past its capacity",
+      rules.new_turns_fit(before, after),
+    )
+
+    count_all_bushes = rules.turns_count_all_bushes(before, after, today)
+    tx.guard_rule("a future turn counts all of its plot's bushes", count_all_bushes)
   }
 
   // A new release also tests these on the rows that it starts with.
@@ -115,5 +167,7 @@ pub State is saved_state.Stored {
     }) and pickings.all_changes(before.pickings, (key, _, _) => pickings.count_under(key.0) > 0)
 
     checks.guard_rule("every plot has a picking for its range to run from", have_pickings)
+
+    checks.guard_rule("a day's load is the sum of its turns", rules.loads_add_up(before, after))
   }
 }

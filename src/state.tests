@@ -7,16 +7,24 @@ fn plot_of(account_id: Str, bushes: Bushes = 400) -> Private<Plot> {
   Private(account_id, Plot { name: "Hill", farmer: "Someone", phone: "", directions: "", bushes })
 }
 
+fn turn_on(day: Int, bushes: Bushes = 400) -> Turn {
+  Turn { day: march(day), bushes, booked_by: "" }
+}
+
 fn picking_of(plot_id: Str) -> Private<Picking> {
   Private(plot_id, Picking { kilos: none, recorded_by: "leader" })
 }
 
-// It's 1 March. Ann farms the plot "hill", which was last picked on 24 February.
+// It's 1 March. Ann farms the plot "hill", which was last picked on 24 February and has a turn
+// on 5 March. Bo's "brook" has none. The crew picks 1,000 bushes a day.
 fn sample_state() -> State {
-  var sample = State {}
+  var sample = State { terms: Terms { daily_bushes: 1_000 } }
   sample.names.put("ann", "Ann")
   sample.plots.put("hill", plot_of("ann"))
   sample.pickings.put(("hill", march(-4)), picking_of("hill"))
+  sample.plots.put("brook", plot_of("bo", 601))
+  sample.pickings.put(("brook", march(-9)), picking_of("brook"))
+  sample.set_turn("hill", turn_on(5))
   sample
 }
 
@@ -48,8 +56,8 @@ test "only a clerk can register or change a plot" {
     db.pickings.put(("new", march(0)), picking_of("new"))
   }) == "only a clerk can register or change a plot"
 
-  expect broken_rule("clerk", db => db.plots.put("hill", plot_of("ann", 300))) is none
-  expect broken_rule(each("ann", "leader", ""), db => db.plots.put("hill", plot_of("ann", 300)))
+  expect broken_rule("clerk", db => db.plots.put("hill", plot_of("cy"))) is none
+  expect broken_rule(each("ann", "leader", ""), db => db.plots.put("hill", plot_of("cy")))
     == "only a clerk can register or change a plot"
 }
 
@@ -76,4 +84,47 @@ test "every plot has a picking for its range to run from" {
   rule = "every plot has a picking for its range to run from"
   expect broken_rule("clerk", db => db.plots.put("new", plot_of("ann"))) == rule
   expect broken_rule("clerk", db => db.pickings.remove(("hill", march(-4)))) == rule
+}
+
+test "only its farmer or a clerk can change a plot's turn" {
+  expect broken_rule(each("ann", "clerk"), db => db.set_turn("hill", turn_on(6))) is none
+  outsider = each("bo", "leader", "")
+  rule = "only its farmer or a clerk can change a plot's turn"
+  expect broken_rule(outsider, db => db.set_turn("hill", turn_on(6))) == rule
+  expect broken_rule(outsider, db => db.clear_turn("hill")) == rule
+  expect broken_rule(outsider, db => db.earlier_turns.put("hill", march(1))) == rule
+}
+
+test "a plot holds one future turn" {
+  expect broken_rule("ann", db => db.earlier_turns.put("hill", march(1))) is none
+  expect broken_rule("ann", db => db.earlier_turns.put("hill", march(2)))
+    == "a plot holds one future turn"
+}
+
+test "a turn is reserved for a future day when the shoots have regrown" {
+  rule = "a turn is reserved for a future day when the shoots have regrown"
+  expect broken_rule("ann", db => db.set_turn("hill", turn_on(3))) is none
+  expect broken_rule("clerk", db => db.set_turn("hill", turn_on(2))) == rule
+  expect broken_rule("clerk", db => db.set_turn("brook", turn_on(1, 601))) == rule
+}
+
+test "a booking never takes a day past its capacity" {
+  rule = "a booking never takes a day past its capacity"
+  expect broken_rule("bo", db => db.set_turn("brook", turn_on(6, 601))) is none
+  expect broken_rule("clerk", db => db.set_turn("brook", turn_on(5, 601))) == rule
+  expect broken_rule("clerk", db => {
+    db.plots.put("hill", plot_of("ann", 1_001))
+    db.set_turn("hill", turn_on(5, 1_001))
+  }) == rule
+}
+
+test "a future turn counts all of its plot's bushes" {
+  rule = "a future turn counts all of its plot's bushes"
+  expect broken_rule("bo", db => db.set_turn("brook", turn_on(5, 600))) == rule
+  expect broken_rule("clerk", db => db.plots.put("hill", plot_of("ann", 401))) == rule
+}
+
+test "a day's load is the sum of its turns" {
+  expect broken_rule("clerk", db => db.loads.remove(march(5)))
+    == "a day's load is the sum of its turns"
 }

@@ -1,0 +1,59 @@
+// Which days a plot can reserve. The calendar and the mutation both ask `verdict`, so a day is
+// offered exactly when it would be accepted.
+import calls
+import time { Date }
+import ../share/days
+import ../share/rounds { Range }
+import ./access { OpenPlot }
+import ./state { State }
+
+pub type Verdict = open | open_late | past | too_early | too_late | resting | full
+
+// How many days past its range a plot is offered, once no day inside it is left.
+const late_days = 7
+
+pub fn verdict(db: State, plot: OpenPlot, today: Date, day: Date) -> Verdict {
+  range = db.terms.range_after(db.last_picked(plot.id))
+  timing = range.timing(day)
+  if day <= today { return :past }
+  if timing is :too_early { return :too_early }
+  if timing is :late and day > last_offered(db, plot, today) { return :too_late }
+  if db.capacity_on(day) == 0 { return :resting }
+  if not has_room(db, plot, day) { return :full }
+  if timing is :late { :open_late } else { :open }
+}
+
+// This is the end of the range, unless the plot would then be left with no day at all.
+pub fn last_offered(db: State, plot: OpenPlot, today: Date) -> Date {
+  Range { first, last } = db.terms.range_after(db.last_picked(plot.id))
+  days_left = max(first, days.after(today, 1)).through(last)
+  if days_left.any(day => has_room(db, plot, day)) { return last }
+  days.after(max(last, today), late_days)
+}
+
+fn has_room(db: State, plot: OpenPlot, day: Date) -> Bool {
+  plot.row.bushes <= room_for(db, plot.id, day)
+}
+
+// How many bushes the crew could take from this plot, whose own turn isn't in its way.
+pub fn room_for(db: State, plot_id: Str, day: Date) -> Int {
+  own = if db.turns.get(plot_id) is some(turn) and turn.day == day { turn.bushes } else { 0 }
+  db.capacity_on(day) - (db.load_on(day) - own)
+}
+
+// Fails with the reason if the plot can't have this day.
+pub fn check_day(db: State, plot: OpenPlot, today: Date, day: Date) {
+  range = db.terms.range_after(db.last_picked(plot.id))
+  name = days.label(day)
+  reason: Text = match verdict(db, plot, today, day) {
+    :open | :open_late => return
+    :past => "Turns are reserved from tomorrow on, so {name} can't be."
+    :too_early => "{name} is too early. The shoots need until {days.label(range.first)}."
+    :too_late =>
+      "{name} is too late. Choose a day up to {days.label(last_offered(db, plot, today))}."
+    :resting => "The crew isn't picking on {name}."
+    :full => "The crew no longer has room for this plot on {name}. Choose another day."
+  }
+
+  fail calls.invalid(reason)
+}

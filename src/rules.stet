@@ -1,0 +1,58 @@
+// The longer tests behind `State.rules`. Each compares the saved data before and after a change.
+// They're written apart from src/booking.stet, so that a slip there can't change them too.
+import time { Date }
+import server/private_rows
+import ./state { State, no_account }
+
+pub fn changes_only_own_turns(before: State, after: State, user_id: Str) -> Bool {
+  after.turns.all_changes(before.turns, (id, _, _) => is_farmer_of(before, id, user_id))
+    and after.earlier_turns.all_changes(before.earlier_turns, (id, _, _) => {
+      is_farmer_of(before, id, user_id)
+    })
+}
+
+fn is_farmer_of(db: State, plot_id: Str, user_id: Str) -> Bool {
+  user_id != no_account and db.plots.get(plot_id) is some(plot) and plot.owner == user_id
+}
+
+pub fn new_days_are_regrown(before: State, after: State, today: Date) -> Bool {
+  after.turns.all_changes(before.turns, (id, old_turn, new_turn) => {
+    turn = new_turn else return true
+    if old_turn?.day == turn.day { return true }
+    turn.day > today and time.days_between(before.last_picked(id), turn.day) >= after.terms.min_days
+  })
+}
+
+// The clerk may lower the capacity, so a day is only tested when something is added to it.
+pub fn new_turns_fit(before: State, after: State) -> Bool {
+  after.turns.all_changes(before.turns, (_, old_turn, new_turn) => {
+    turn = new_turn else return true
+    adds_nothing =
+      old_turn is some(previous) and previous.day == turn.day and previous.bushes >= turn.bushes
+    adds_nothing or after.load_on(turn.day) <= after.capacity_on(turn.day)
+  })
+}
+
+// Otherwise a day could be filled past its capacity by turns that count too few bushes.
+pub fn turns_count_all_bushes(before: State, after: State, today: Date) -> Bool {
+  after.turns.all_changes(before.turns, (id, _, _) => counts_all_bushes(after, id, today))
+    and after.plots.all_changes(before.plots, (id, _, _) => counts_all_bushes(after, id, today))
+}
+
+fn counts_all_bushes(db: State, plot_id: Str, today: Date) -> Bool {
+  turn = db.turns.get(plot_id) else return true
+  if turn.day <= today { return true }
+  stored = db.plots.get(plot_id) else return false
+  stored.read(private_rows.read_as(stored.owner))?.bushes == turn.bushes
+}
+
+pub fn loads_add_up(before: State, after: State) -> Bool {
+  after.turns.totals_match(
+    before.turns,
+    key: turn => turn.day,
+    amount: turn => turn.bushes,
+    totals: after.loads,
+    totals_before: before.loads,
+    total: load => load,
+  )
+}

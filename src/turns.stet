@@ -1,0 +1,47 @@
+// Reserving a day for a plot, and moving or cancelling it.
+import calls { Seen }
+import time { Date }
+import server/backend { Tx }
+import ../share/days
+import ./access
+import ./booking
+import ./state { State, Turn }
+
+// A plot's turns as someone saw them. If the clerk and the farmer both act, whoever comes second is
+// told, and doesn't undo the other's change unawares.
+pub data Held { plot_id: Text, due: Date?, upcoming: Date? }
+
+const changed_meanwhile = "This plot's turn has just changed. Have a look, and choose again."
+
+pub fn held(db: State, plot_id: Str, today: Date) -> Held {
+  schedule = db.schedule(plot_id, today)
+  Held { plot_id, due: schedule.due, upcoming: schedule.upcoming }
+}
+
+// If the plot already has a future turn, this moves it.
+export mutation reserve(edit db: State, edit tx: Tx, seen: Seen<Held>, day: Date) {
+  plot = access.plot(db, access.author(tx), seen.value.plot_id, :book)
+  today = days.in_kenya(tx.now)
+  seen.check_unchanged(held(db, plot.id, today), message: changed_meanwhile)
+  booking.check_day(db, plot, today, day)
+
+  // A turn whose day has come is kept, since the crew may still owe it.
+  if db.turns.get(plot.id) is some(turn) and turn.day <= today {
+    db.earlier_turns.put(plot.id, turn.day)
+  }
+
+  db.set_turn(plot.id, Turn { day, bushes: plot.row.bushes, booked_by: tx.user_id })
+}
+
+// `day` says whether it's the due turn or the upcoming one.
+export mutation cancel(edit db: State, edit tx: Tx, seen: Seen<Held>, day: Date) {
+  plot = access.plot(db, access.author(tx), seen.value.plot_id, :book)
+  current = held(db, plot.id, days.in_kenya(tx.now))
+  seen.check_unchanged(current, message: changed_meanwhile)
+  if current.due != day and current.upcoming != day {
+    fail calls.invalid("This plot has no turn on {days.label(day)}.")
+  }
+
+  if current.due == day { db.earlier_turns.remove(plot.id) }
+  if db.turns.get(plot.id)?.day == day { db.clear_turn(plot.id) }
+}
