@@ -30,10 +30,41 @@ pub fn work_out(
   schedule
 }
 
+// The upcoming turn, or else today's.
+pub fn Schedule.next_turn(self) -> Date? {
+  if @upcoming is none and @due == @today { @due } else { @upcoming }
+}
+
 // The turn that falls before the shoots have regrown, if there is one.
 pub fn Schedule.too_early_turn(self) -> Date? {
-  day = try (if @upcoming is none { @due } else { @upcoming })
+  day = try @next_turn()
   if @range.timing(day) is :too_early { day } else { none }
 }
 
 pub fn Schedule.days_since_picking(self) -> Int { time.days_between(@last_picked, @today) }
+
+// The most pressing thing to say about a plot. The cases go from most pressing to least.
+pub type Status =
+  | too_early
+  | overbooked
+  | missed
+  | overdue
+  | unbooked
+  | due_today
+  | booked_late
+  | booked
+
+// `is_overbooked` says that the day of `next_turn` now holds more than the crew can pick.
+pub fn Schedule.status(self, is_overbooked: Bool) -> Status {
+  if @too_early_turn() is not none { return :too_early }
+  if is_overbooked { return :overbooked }
+  if @due is some(day) {
+    return if day == @today { :due_today } else { :missed }
+  }
+
+  if @upcoming is some(day) {
+    return if @range.timing(day) is :late { :booked_late } else { :booked }
+  }
+
+  if @range.timing(@today) is :late { :overdue } else { :unbooked }
+}

@@ -65,6 +65,13 @@ pub fn plot(db: State, caller: Caller, id: Str, action: Action) -> OpenPlot {
 
 fn no_such_plot() -> calls.CallError { calls.not_found("There's no such plot in your book.") }
 
+pub fn Caller.may_book(self, seen: OpenPlot) -> Bool { may(@role, :book, @farms(seen.owner)) }
+
+pub fn own_plots(db: State, caller: Caller) -> List<OpenPlot> {
+  rows = db.plots.all_with_key(it => it.account, caller.id).to_list()
+  rows.filter_map(((id, stored)) => open(caller, id, stored))
+}
+
 pub fn all_plots(db: State, caller: Caller) -> List<OpenPlot> {
   caller.permit(:see)
   db.plots.all().to_list().filter_map(((id, stored)) => open(caller, id, stored))

@@ -1,9 +1,10 @@
 import calls { Seen }
 import server/access_test { Customer }
-import server/scenarios { anonymous }
+import server/scenarios { TestClient, anonymous }
 import server/two_worlds
 import ../share/days { march }
 import ./account { joined, signed_in }
+import ./helpers { cooperative, page_of, reserve }
 import ./main { play }
 import ./people { invited }
 import ./pickings
@@ -18,6 +19,9 @@ test "each route keeps farmers apart" with scenarios {
     :shared("/_calls/account/join"),
     :shared("/_calls/reset/*"),
     :shared("/_calls/terms/current"),
+    // These show how much room others have left in a day. The tests below check that that's all.
+    :shared_reply("/_calls/standing/mine"),
+    :shared_reply("/_calls/standing/of_plot"),
     :shared_table("loads"),  // Every farmer's turn adds to its day's.
   ])
 }
@@ -27,15 +31,59 @@ test "each route keeps farmers apart" with scenarios {
 test "only a clerk can tell what someone's email address is" with scenarios {
   set_time_limit(5m)
   two_worlds.run(play, worlds => {
-    (clerk, (bo, _), (leader, _)) =
-      (signed_in("clerk"), invited("bo"), invited("leader", :crew_leader))
+    coop = cooperative()
+    try_turn_of(coop.hill, [coop.bo, coop.leader, anonymous()])
     _ = worlds.secretly_either(
-      owner: clerk,
-      outsiders: [bo, leader, anonymous()],
-      () => clerk.post_call(Server.people.invite("Ann", "ann@example.com", :farmer)),
-      () => clerk.post_call(Server.people.invite("Ann", "amy@example.com", :farmer)),
+      owner: coop.clerk,
+      outsiders: [coop.bo, coop.leader, anonymous()],
+      () => coop.clerk.post_call(Server.people.invite("Amy", "amelia@example.com", :farmer)),
+      () => coop.clerk.post_call(Server.people.invite("Amy", "amy@example.com", :farmer)),
     )
   })
+}
+
+test "a farmer can't tell when another's plot was picked, or what it gave" with scenarios {
+  set_time_limit(5m)
+  two_worlds.run(play, worlds => {
+    coop = cooperative()
+    reserve(coop.bo, coop.brook, 5)
+    reserve(coop.ann, coop.hill, 4)
+    _ = worlds.secretly_either(
+      owner: coop.leader,
+      outsiders: [coop.bo, anonymous()],
+      () => coop.leader.post_call(Server.pickings.record(coop.hill, march(0), 80.0)),
+      () => coop.leader.post_call(Server.pickings.record(coop.hill, march(1), 95.5)),
+    )
+    try_turn_of(coop.hill, [coop.bo, anonymous()])
+  })
+}
+
+test "a farmer can't tell that another has a plot" with scenarios {
+  set_time_limit(5m)
+  two_worlds.run(play, worlds => {
+    coop = cooperative()
+    ridge = Details {
+      ..page_of(coop.ann, coop.hill).plot.details,
+      name: "Ridge",
+      phone: "0712 345",
+    }
+
+    _ = worlds.secretly(
+      owner: coop.clerk,
+      outsiders: [coop.bo, anonymous()],
+      () => coop.clerk.post_call(Server.plots.register(ridge, march(0))),
+    )
+    try_turn_of(coop.hill, [coop.bo, anonymous()])
+  })
+}
+
+// two_worlds can't make up a Seen, so the outsiders send these calls in the scene.
+fn try_turn_of(plot_id: Str, outsiders: [TestClient]) {
+  seen = Seen.of(Held { plot_id, due: none, upcoming: march(4) })
+  for outsider in outsiders {
+    _ = outsider.post_call(Server.turns.reserve(seen, march(6)))
+    _ = outsider.post_call(Server.turns.cancel(seen, march(4)))
+  }
 }
 
 // What a crew leader may use comes after `except`, so that a route that's added later is refused.
@@ -54,8 +102,9 @@ fn set_up_users(name: Str) -> Customer {
   details = Details { name: "Hill of {name}", farmer: name, bushes: 400, account_id: farmer_id }
   plot_id = clerk.send(Server.plots.register(details, march(-4)))
   leader.send(Server.pickings.record(plot_id, march(-3), 61.5))
-  nothing_held = Seen.of(Held { plot_id, due: none, upcoming: none })
-  farmer.send(Server.turns.reserve(nothing_held, march(5)))
+  reserve(farmer, plot_id, 5)
+  farmer.send(Server.turns.cancel(Seen.of(page_of(farmer, plot_id).held), march(5)))
+  reserve(farmer, plot_id, 5)
   Customer {
     people: [farmer],
     staff: [copy clerk, copy leader],  // They may see every plot.

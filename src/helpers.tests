@@ -1,5 +1,5 @@
 // What the scenes share. Each starts on Monday 1 March 2027, at noon in Kenya.
-import calls { Edit }
+import calls { Edit, Seen }
 import time { Date }
 import server/scenarios { TestClient, move_clock }
 import ../share/days { march }
@@ -8,7 +8,9 @@ import ./account { signed_in }
 import ./people { invited }
 import ./pickings
 import ./plots { Details }
+import ./standing { PlotPage }
 import ./terms
+import ./turns
 
 // The crew picks 1,000 bushes a day, on a round of 7 to 14 days. Ann's Hill has 600 bushes and was
 // picked on 24 February, so its range is 3 to 10 March. Bo's Brook has 500 and was picked on the
@@ -44,6 +46,15 @@ pub fn set_terms(clerk: TestClient, wanted: Terms) {
 
 pub fn Cooperative.pick(self, plot_id: Str, day: Date) {
   @leader.send(Server.pickings.record(plot_id, day, none))
+}
+
+pub fn page_of(reader: TestClient, plot_id: Str) -> PlotPage {
+  reader.send(Server.standing.of_plot(plot_id))
+}
+
+// Reserves a day in March, from a screen that's up to date.
+pub fn reserve(booker: TestClient, plot_id: Str, day: Int) {
+  booker.send(Server.turns.reserve(Seen.of(page_of(booker, plot_id).held), march(day)))
 }
 
 pub fn pass_days(count: Int) { move_clock(24h * count) }

@@ -6,7 +6,7 @@ import unicode
 import server/backend { Tx, User }
 import server/private_rows { Private }
 import ../share/rounds { Bushes, Range }
-import ./access { Caller }
+import ./access { Caller, OpenPlot }
 import ./pickings
 import ./state { Picking, Plot, State, no_account }
 
@@ -49,6 +49,12 @@ export mutation register(edit db: State, edit tx: Tx, details: Details, last_pic
   db.plots.insert(id, to_row(details))
   db.pickings.put((id, last_picked), Private(id, Picking { kilos: none, recorded_by: caller.id }))
   id
+}
+
+pub fn details_of(plot: OpenPlot) -> Details {
+  Plot { name, farmer, phone, directions, bushes } = plot.row
+  account_id = if plot.owner == no_account { none } else { some(plot.owner) }
+  Details { name, farmer, phone, directions, bushes, account_id }
 }
 
 fn to_row(details: Details) -> Private<Plot> {

@@ -7,6 +7,7 @@ import ./people
 import ./pickings
 import ./plots
 import ./reset
+import ./standing
 import ./state { database }
 import ./terms
 import ./turns
@@ -25,6 +26,7 @@ pub fn add(edit router: backend.Router) {
   pickings.add_routes(edit router)
   plots.add_routes(edit router)
   reset.add_routes(edit router)
+  standing.add_routes(edit router)
   terms.add_routes(edit router)
   turns.add_routes(edit router)
   backend.add_sign_out(edit router, database)
