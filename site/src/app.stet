@@ -2,7 +2,8 @@
 import calls { CallError }
 import site
 import ./account_screen
-import ./layout { Layout, Shell }
+import ./layout { Layout }
+import ./my_plots_screen
 import ./people_screen
 import ./register_screen
 import ./reset_screens
@@ -10,10 +11,6 @@ import ./settings_screen
 import ./sign_in { SignInForm }
 
 const config = site.Config {}
-
-view Home() at "/" in Shell {
-  <h1>"The Plucking Crew's Rounds"</h1>
-}
 
 // This takes a screen's place if there's no such address, or if a query that the screen awaits is
 // refused.

@@ -32,15 +32,7 @@ pub view Shell(children: view()) in Layout {
   <div class="shell">
     <header>
       <a class="brand" href="/"><Icon name={icons.leaf}/>"Plucking Rounds"</a>
-      <nav aria-label="Main">
-        if @me.sees_all_plots {
-          <NavLink section="plots"><Icon name={icons.land_plot}/>"Plots"</NavLink>
-        }
-        if @me.may_manage {
-          <NavLink section="people"><Icon name={icons.users}/>"People"</NavLink>
-          <NavLink section="settings"><Icon name={icons.settings}/>"Settings"</NavLink>
-        }
-      </nav>
+      if @me.sees_all_plots { <StaffNav me={@me}/> }
       <div class="row">
         <a class="account-link" href="/account">{@me.name}</a>
         <button class="ghost small" on.click={Server.sign_out("/")}>"Sign out"</button>
@@ -50,6 +42,17 @@ pub view Shell(children: view()) in Layout {
   </div>
   <dialog.ConfirmDialog/>
   <toasts.ToastList/>
+}
+
+// A farmer has just one screen to start from, and so needs no menu.
+view StaffNav(me: account.Me) {
+  <nav aria-label="Main">
+    <NavLink section="plots"><Icon name={icons.land_plot}/>"Plots"</NavLink>
+    if me.may_manage {
+      <NavLink section="people"><Icon name={icons.users}/>"People"</NavLink>
+      <NavLink section="settings"><Icon name={icons.settings}/>"Settings"</NavLink>
+    }
+  </nav>
 }
 
 view NavLink(section: Str, children: view()) {

@@ -1,8 +1,31 @@
 // How the page puts things into words.
+import time { Date }
+import ../../share/schedule { Schedule }
 import ../../src/roles { Role }
 
 pub table role_title(role: Role) -> Str {
   :farmer      => "Farmer"
   :crew_leader => "Crew leader"
   :clerk       => "Clerk"
+}
+
+pub fn bush_count(count: Int) -> Text {
+  if count == 1 { "1 bush" } else { "{count.with_commas()} bushes" }
+}
+
+// As in "yesterday" or "in 4 days".
+pub fn from_today(today: Date, day: Date) -> Text {
+  count = time.days_between(today, day)
+  match count {
+    -1 => "yesterday"
+    0 => "today"
+    1 => "tomorrow"
+    else => if count < 0 { "{-count} days ago" } else { "in {count} days" }
+  }
+}
+
+// How long the shoots will have grown by that day.
+pub fn growth_by(schedule: Schedule, day: Date) -> Text {
+  count = time.days_between(schedule.last_picked, day)
+  "{count.with_noun("day", "days")} after the last picking"
 }
