@@ -17,6 +17,8 @@
 .brand { font-family: var(--font-heading); font-size: 1.15rem }
 .account-link { color: inherit; text-decoration: none }
 .account-link:hover { text-decoration: underline }
+.back { display: flex; align-items: center; gap: 0.375rem; width: fit-content }
+.phone { white-space: nowrap }
 .card > header { margin: 0 }
 .plot-card h2 { font-family: var(--font-heading); font-size: 1.5rem }
 .field-pair { display: grid; grid-template-columns: 1fr 1fr; gap: 1rem; align-items: start }

@@ -22,6 +22,7 @@ pub data PlotPage {
   booked_by: Text?,  // who reserved the upcoming turn, if that wasn't the reader
   offers: List<Offer>,
   may_book: Bool,
+  may_record: Bool,
 }
 
 export query mine(user: User, db: State, now: Now) -> List<PlotPage> {
@@ -52,6 +53,7 @@ fn page(db: State, caller: Caller, plot: OpenPlot, today: Date) -> PlotPage {
     booked_by: other_booker(db, caller, plot.id, today),
     offers: offers(db, plot, today),
     may_book: caller.may_book(plot),
+    may_record: caller.may(:record),
   }
 }
 

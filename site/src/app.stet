@@ -5,6 +5,7 @@ import ./account_screen
 import ./layout { Layout }
 import ./my_plots_screen
 import ./people_screen
+import ./plot_screen
 import ./register_screen
 import ./reset_screens
 import ./settings_screen

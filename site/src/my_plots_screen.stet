@@ -31,6 +31,9 @@ view PlotCard(page: PlotPage) {
         <h2>{@details.name}</h2>
         <p>{words.bush_count(@details.bushes)}</p>
       </hgroup>
+      <a class="button ghost" href="/plots/{page.plot.id}" aria-label="Pickings of {@details.name}">
+        <Icon name={icons.history}/>"Pickings"
+      </a>
     </header>
     <TurnPanel page={page}/>
   </article>

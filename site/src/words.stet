@@ -1,6 +1,8 @@
 // How the page puts things into words.
+import locale
 import time { Date }
 import ../../share/schedule { Schedule }
+import ../../src/pickings { Kilos }
 import ../../src/roles { Role }
 
 pub table role_title(role: Role) -> Str {
@@ -12,6 +14,8 @@ pub table role_title(role: Role) -> Str {
 pub fn bush_count(count: Int) -> Text {
   if count == 1 { "1 bush" } else { "{count.with_commas()} bushes" }
 }
+
+pub fn weight(kilos: Kilos) -> Text { "{locale.number(kilos, decimals: 1)} kg" }
 
 // As in "yesterday" or "in 4 days".
 pub fn from_today(today: Date, day: Date) -> Text {

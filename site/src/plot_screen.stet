@@ -1,0 +1,84 @@
+// One plot's page of the book: its turn, its pickings and its entry in the register.
+import icons { Icon }
+import extra/data_table { column }
+import ../../share/days
+import ../../src/pickings { Entry }
+import ../../src/standing { Summary }
+import ./layout { Shell }
+import ./phone_link { PhoneLink }
+import ./picking_dialog { PickingDialog, remove_picking }
+import ./turn_panel { TurnPanel }
+import ./words
+
+view PlotScreen(id: Text) at "/plots/{id}" in Shell {
+  live page = await Server.standing.of_plot(id)
+  live history = await Server.pickings.history(id)
+  live details = @page.plot.details
+  var is_recording = false
+
+  <title>{@details.name}</title>
+  if not @page.may_record {
+    <a class="back" href="/"><Icon name={icons.arrow_left}/>"My plots"</a>
+  }
+  <header>
+    <hgroup>
+      <h1>{@details.name}</h1>
+      <p>
+        "{@details.farmer} · {words.bush_count(@details.bushes)}"
+        if not @details.phone.is_blank() { " · " <PhoneLink phone={@details.phone}/> }
+      </p>
+      if not @details.directions.is_blank() { <p>{@details.directions}</p> }
+    </hgroup>
+    if @page.may_record {
+      <button class="primary" on.click={@is_recording = true}>"Record a picking"</button>
+    }
+  </header>
+  <div class="card"><TurnPanel page={@page}/></div>
+  <section>
+    <h2>"Pickings"</h2>
+    <History
+      plot={@page.plot}
+      entries={@history}
+      may_remove={@page.may_record and @history.size > 1}
+    />
+  </section>
+  if @is_recording {
+    <PickingDialog
+      plot={@page.plot}
+      day={@page.plot.schedule.today}
+      on.close={@is_recording = false}
+    />
+  }
+}
+
+view History(plot: Summary, entries: List<Entry>, may_remove: Bool) {
+  live columns = [
+    column("day", "Picked on"),
+    column("days_since_previous", "Round"),
+    column("kilos", "Green leaf"),
+    column("recorded_by", "Recorded by"),
+    data_table.actions_column("Corrections", width: 110),
+  ]
+  live shown_columns = @columns.filter(it => may_remove or not it.is_actions)
+  live table =
+    data_table.table(entries, entry => "{entry.day}", @shown_columns, default_sort: "-day")
+
+  <data_table.Table table={@table} label="Pickings">
+    view cell(entry, field) {
+      match field {
+        "day" => "{days.label(entry.day)} {entry.day.year}"
+        "days_since_previous" => "{entry.days_since_previous?.with_noun("day", "days") else "–"}"
+        "kilos" => "{entry.kilos.map(words.weight) else "–"}"
+        "actions" => <button
+          class="ghost small"
+          aria-label="Remove the picking on {days.label(entry.day)}"
+          on.click={await remove_picking(plot, entry.day)}
+        >
+          "Remove"
+        </button>
+        else => "{entry.recorded_by}"
+      }
+    }
+  </data_table.Table>
+  if @table.page_count > 1 { <data_table.Footer table={@table}/> }
+}
