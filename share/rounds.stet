@@ -1,5 +1,4 @@
 // The cooperative's terms, and the range of days that they give a plot after each picking.
-import fields
 import json { Json }
 import time { Date }
 import ./days { Weekday }
@@ -26,8 +25,6 @@ pub fn Terms.usual_capacity(self, day: Date) -> Int {
 
 // The days on which a plot is fit to pick, including both ends.
 pub data Range { first: Date, last: Date }
-
-pub Range is fields.Fields
 
 pub fn Terms.range_after(self, picked: Date) -> Range {
   claim time.days_between(picked, result.first) == @min_days

@@ -30,6 +30,10 @@ pub fn work_out(
   schedule
 }
 
+pub fn Schedule.latest_turn(self) -> Date? {
+  if @upcoming is none { @due } else { @upcoming }
+}
+
 // The upcoming turn, or else today's.
 pub fn Schedule.next_turn(self) -> Date? {
   if @upcoming is none and @due == @today { @due } else { @upcoming }

@@ -1,14 +1,10 @@
 import server/scenarios { move_clock }
 import ../share/days { march }
 import ../share/rounds { Range }
-import ./helpers { Cooperative, cooperative, pass_days }
+import ./helpers { Cooperative, cooperative, page_of }
 import ./main { play }
-import ./plots
 
-fn hill_range(coop: Cooperative) -> Range {
-  listed = coop.clerk.send(Server.plots.list()).first_where(plot => plot.id == coop.hill)
-  listed?.range else panic("Hill is registered")
-}
+fn hill_range(coop: Cooperative) -> Range { page_of(coop.ann, coop.hill).plot.schedule.range }
 
 test "the range runs from the latest picking, in whatever order they're recorded" with scenarios {
   play(() => {

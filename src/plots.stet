@@ -1,14 +1,15 @@
 // The register of plots, which the clerk keeps.
-import calls
-import fields
+import calls { Edit }
 import time { Date }
 import unicode
-import server/backend { Tx, User }
+import server/backend { Tx }
 import server/private_rows { Private }
-import ../share/rounds { Bushes, Range }
+import ../share/days
+import ../share/rounds { Bushes }
 import ./access { Caller, OpenPlot }
+import ./booking
 import ./pickings
-import ./state { Picking, Plot, State, no_account }
+import ./state { Picking, Plot, State, Turn, no_account }
 
 pub type PlotName = state.PlotName
 pub type FarmerName = state.UserName
@@ -25,20 +26,6 @@ pub data Details {
   account_id: Text? = none,
 }
 
-pub data Listed { key id: Text, name: Text, farmer: Text, bushes: Int, range: Range }
-
-pub Listed is fields.Fields
-
-export query list(user: User, db: State) -> List<Listed> {
-  access.all_plots(db, access.reader(user)).map(plot => Listed {
-    id: plot.id,
-    name: plot.row.name,
-    farmer: plot.row.farmer,
-    bushes: plot.row.bushes,
-    range: db.terms.range_after(db.last_picked(plot.id)),
-  })
-}
-
 // A plot begins with one picking, for its first range to run from.
 export mutation register(edit db: State, edit tx: Tx, details: Details, last_picked: Date) -> Text {
   caller = access.author(tx)
@@ -49,6 +36,30 @@ export mutation register(edit db: State, edit tx: Tx, details: Details, last_pic
   db.plots.insert(id, to_row(details))
   db.pickings.put((id, last_picked), Private(id, Picking { kilos: none, recorded_by: caller.id }))
   id
+}
+
+export mutation update(edit db: State, edit tx: Tx, id: Text, change: Edit<Details>) -> Details {
+  caller = access.author(tx)
+  plot = access.plot(db, caller, id, :manage)
+  details = change.over(details_of(plot))
+  check_details(db, caller, id, details)
+  resize_turn(edit db, id, details.bushes, days.in_kenya(tx.now))
+  db.plots.put(id, to_row(details))
+  details
+}
+
+// A future turn takes as much of its day as the plot has bushes, so more of them have to fit.
+fn resize_turn(edit db: State, id: Str, bushes: Bushes, today: Date) {
+  turn = db.turns.get(id) else return
+  if turn.day <= today { return }
+  if bushes > turn.bushes and bushes > booking.room_for(db, id, turn.day) {
+    fail calls.invalid(
+      "That many won't fit on {days.label(turn.day)}. Move or cancel the plot's turn first.",
+      field: "bushes",
+    )
+  }
+
+  db.set_turn(id, Turn { ..turn, bushes })
 }
 
 pub fn details_of(plot: OpenPlot) -> Details {

@@ -1,9 +1,12 @@
 import test_tabs { css }
 import server/scenarios
 import ../share/days { march }
+import ../share/rounds { Terms }
 import ./account { joined, signed_in }
+import ./helpers { cooperative, page_of, pass_days, reserve, set_terms }
 import ./main { play }
 import ./people { invited }
+import ./standing
 
 test "only the clerk registers a plot, and a farmer can't read the register" with scenarios {
   play(() => {
@@ -15,8 +18,8 @@ test "only the clerk registers a plot, and a farmer can't read the register" wit
     }
 
     _ = clerk.send(registering)
-    expect leader.send(Server.plots.list()).map(plot => plot.name) == ["Hill"]
-    expect ann.send(Server.plots.list()) fails e and e.kind is :forbidden
+    expect leader.send(Server.standing.all()).map(plot => plot.details.name) == ["Hill"]
+    expect ann.send(Server.standing.all()) fails e and e.kind is :forbidden
   })
 }
 
@@ -34,16 +37,97 @@ test "a plot isn't registered twice, or to an account that doesn't exist" with s
   })
 }
 
-test "the register lists each plot, by its farmer" with scenarios, test_tabs {
+test "a plot with a turn can only grow as far as its day has room" with scenarios {
+  play(() => {
+    coop = cooperative()
+    set_terms(coop.clerk, Terms { daily_bushes: 1_200 })
+    reserve(coop.ann, coop.hill, 4)
+    reserve(coop.bo, coop.brook, 4)
+    hill = page_of(coop.clerk, coop.hill).plot.details
+    (full, too_big) = (Details { ..hill, bushes: 700 }, Details { ..hill, bushes: 701 })
+    expect coop.clerk.send(Server.plots.update(coop.hill, Edit.of(hill, too_big))) fails e
+      and e.message == "That many won't fit on Thu 4 Mar. Move or cancel the plot's turn first."
+    _ = coop.clerk.send(Server.plots.update(coop.hill, Edit.of(hill, full)))
+    expect page_of(coop.bo, coop.brook).offers.first_where(it => it.day == march(4))?.room == 500
+
+    // It can always shrink, even on a day that stays overbooked.
+    set_terms(coop.clerk, Terms { daily_bushes: 100 })
+    _ = coop.clerk.send(Server.plots.update(coop.hill, Edit.of(full, hill)))
+  })
+}
+
+test "a plot that changes hands takes its turn and its pickings along" with scenarios {
+  play(() => {
+    coop = cooperative()
+    reserve(coop.ann, coop.hill, 4)
+    hill = page_of(coop.clerk, coop.hill).plot.details
+    sold = Details { ..hill, account_id: page_of(coop.bo, coop.brook).plot.details.account_id }
+    selling = Server.plots.update(coop.hill, Edit.of(hill, sold))
+    expect coop.ann.send(selling) fails e and e.message == "Only the clerk can do that."
+    _ = coop.clerk.send(selling)
+
+    expect coop.ann.send(Server.standing.mine()).is_empty()
+    expect coop.ann.send(Server.pickings.history(coop.hill)) fails e and e.kind is :not_found
+    expect coop.bo.send(Server.pickings.history(coop.hill)).size == 1
+    expect page_of(coop.bo, coop.hill).held.upcoming == march(4)
+  })
+}
+
+test "an invitation isn't withdrawn while a plot has its account" with scenarios {
   play(() => {
     clerk = signed_in("clerk")
-    _ = clerk.send(
-      Server.plots.register(Details { name: "Brook", farmer: "Bo", bushes: 1200 }, march(0))
-    )
-    _ = clerk.send(
-      Server.plots.register(Details { name: "Hill", farmer: "Ann", bushes: 400 }, march(0))
-    )
-    tab = clerk.open_tab("/plots")
-    expect tab.texts(css("tbody td")) == ["Hill", "Ann", "400", "Brook", "Bo", "1,200"]
+    clerk.send(Server.people.invite("Cy", "cy@example.com", :farmer))
+    cy = clerk.send(Server.people.list()).first_where(it => it.is_invited) else panic("invited")
+    ridge = Details { name: "Ridge", farmer: "Cy", bushes: 400, account_id: cy.id }
+    _ = clerk.send(Server.plots.register(ridge, march(0)))
+    expect clerk.send(Server.people.withdraw(cy.id)) fails e
+      and e.message == "A plot has this account as its farmer's. Edit the plot first."
+  })
+}
+
+// ## Through the page
+
+test "the register lists each plot, by its farmer" with scenarios, test_tabs {
+  play(() => {
+    coop = cooperative()
+    reserve(coop.bo, coop.brook, 4)
+    tab = coop.leader.open_tab("/plots")
+    expect tab.is_visible("2 plots, with 1,100 bushes") and not tab.is_visible("Register a plot")
+    expect tab.texts(css("tbody td")).chunks(6).map(cells => cells.join(" | ")) == [
+      "Hill | Ann | 600 | Wed 24 Feb | – | Needs a day",
+      "Brook | Bo | 500 | Mon 22 Feb | Thu 4 Mar | Booked",
+    ]
+  })
+}
+
+test "the clerk registers a plot to a farmer's account, and edits it" with scenarios, test_tabs {
+  play(() => {
+    (cy, tab) = (joined("cy"), signed_in("clerk").open_tab("/plots"))
+    expect tab.is_visible("No plots have been registered yet.")
+    tab.click("Register a plot")
+    tab.type("Plot's name", "Ridge")
+    tab.type("Bushes", "1200")
+    tab.type("Farmer", "Cy Koech")
+    tab.type("Farmer's account", "cy@")
+    tab.press("down")
+    tab.press("enter")
+    tab.type("Last picked on", "2027-03-02")
+    tab.click("Register")
+    expect tab.is_visible("Tue 2 Mar hasn't come yet.")
+    tab.type("Last picked on", "2027-02-27")
+    tab.click("Register")
+    expect tab.texts(css(".growth dd")) == ["Sat 27 Feb", "Sat 6 Mar", "Sat 13 Mar"]
+
+    tab.click("Edit")
+    expect tab.value("Farmer's account") == "cy (cy@example.com)"
+    tab.type("Phone", "0712 345 678")
+    tab.click("Save")
+    expect tab.attribute("0712 345 678", "href") == "tel:0712345678"
+    expect cy.send(Server.standing.mine()).map(page => page.plot.details.bushes) == [1_200]
+
+    tab.click("Edit")
+    tab.type("Farmer's account", "")
+    tab.click("Save")
+    expect cy.send(Server.standing.mine()).is_empty()
   })
 }

@@ -23,6 +23,7 @@ pub data PlotPage {
   offers: List<Offer>,
   may_book: Bool,
   may_record: Bool,
+  may_manage: Bool,
 }
 
 export query mine(user: User, db: State, now: Now) -> List<PlotPage> {
@@ -33,6 +34,10 @@ export query mine(user: User, db: State, now: Now) -> List<PlotPage> {
 export query of_plot(user: User, db: State, now: Now, plot_id: Text) -> PlotPage {
   caller = access.reader(user)
   page(db, caller, access.plot(db, caller, plot_id, :see), days.in_kenya(now))
+}
+
+export query all(user: User, db: State, now: Now) -> List<Summary> {
+  access.all_plots(db, access.reader(user)).map(plot => summary(db, plot, days.in_kenya(now)))
 }
 
 pub fn summary(db: State, plot: OpenPlot, today: Date) -> Summary {
@@ -54,6 +59,7 @@ fn page(db: State, caller: Caller, plot: OpenPlot, today: Date) -> PlotPage {
     offers: offers(db, plot, today),
     may_book: caller.may_book(plot),
     may_record: caller.may(:record),
+    may_manage: caller.may(:manage),
   }
 }
 

@@ -8,7 +8,7 @@ import ../../share/schedule { Schedule }
 const margin = 2
 
 pub view GrowthBar(schedule: Schedule) {
-  live turn = if schedule.upcoming is none { schedule.due } else { schedule.upcoming }
+  live turn = schedule.latest_turn()
   live end = max(schedule.range.last, max(schedule.today, @turn else schedule.today))
   live scale = Scale { start: schedule.last_picked, end: days.after(@end, margin) }
   live ready_from = @scale.percent_before(schedule.range.first)

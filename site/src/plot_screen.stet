@@ -7,6 +7,7 @@ import ../../src/standing { Summary }
 import ./layout { Shell }
 import ./phone_link { PhoneLink }
 import ./picking_dialog { PickingDialog, remove_picking }
+import ./plot_dialogs { EditPlotDialog }
 import ./turn_panel { TurnPanel }
 import ./words
 
@@ -15,6 +16,7 @@ view PlotScreen(id: Text) at "/plots/{id}" in Shell {
   live history = await Server.pickings.history(id)
   live details = @page.plot.details
   var is_recording = false
+  var is_editing = false
 
   <title>{@details.name}</title>
   if not @page.may_record {
@@ -29,6 +31,9 @@ view PlotScreen(id: Text) at "/plots/{id}" in Shell {
       </p>
       if not @details.directions.is_blank() { <p>{@details.directions}</p> }
     </hgroup>
+    if @page.may_manage {
+      <button class="ghost" on.click={@is_editing = true}>"Edit"</button>
+    }
     if @page.may_record {
       <button class="primary" on.click={@is_recording = true}>"Record a picking"</button>
     }
@@ -42,6 +47,9 @@ view PlotScreen(id: Text) at "/plots/{id}" in Shell {
       may_remove={@page.may_record and @history.size > 1}
     />
   </section>
+  if @is_editing {
+    <EditPlotDialog id={id} details={@details} on.close={@is_editing = false}/>
+  }
   if @is_recording {
     <PickingDialog
       plot={@page.plot}
