@@ -57,6 +57,7 @@ pub type Status =
   | due_today
   | booked_late
   | booked
+  | paused
 
 // `is_overbooked` says that the day of `next_turn` now holds more than the crew can pick.
 pub fn Schedule.status(self, is_overbooked: Bool) -> Status {

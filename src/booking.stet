@@ -7,7 +7,7 @@ import ../share/rounds { Range }
 import ./access { OpenPlot }
 import ./state { State }
 
-pub type Verdict = open | open_late | past | too_early | too_late | resting | full
+pub type Verdict = open | open_late | paused | past | too_early | too_late | resting | full
 
 // How many days past its range a plot is offered, once no day inside it is left.
 const late_days = 7
@@ -15,6 +15,7 @@ const late_days = 7
 pub fn verdict(db: State, plot: OpenPlot, today: Date, day: Date) -> Verdict {
   range = db.terms.range_after(db.last_picked(plot.id))
   timing = range.timing(day)
+  if plot.row.is_paused { return :paused }
   if day <= today { return :past }
   if timing is :too_early { return :too_early }
   if timing is :late and day > last_offered(db, plot, today) { return :too_late }
@@ -47,6 +48,7 @@ pub fn check_day(db: State, plot: OpenPlot, today: Date, day: Date) {
   name = days.label(day)
   reason: Text = match verdict(db, plot, today, day) {
     :open | :open_late => return
+    :paused => "This plot is paused. Ask the clerk to resume it."
     :past => "Turns are reserved from tomorrow on, so {name} can't be."
     :too_early => "{name} is too early. The shoots need until {days.label(range.first)}."
     :too_late =>

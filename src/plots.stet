@@ -1,5 +1,5 @@
 // The register of plots, which the clerk keeps.
-import calls { Edit }
+import calls { Edit, Seen }
 import time { Date }
 import unicode
 import server/backend { Tx }
@@ -10,6 +10,7 @@ import ./access { Caller, OpenPlot }
 import ./booking
 import ./pickings
 import ./state { Picking, Plot, State, Turn, no_account }
+import ./turns { Held }
 
 pub type PlotName = state.PlotName
 pub type FarmerName = state.UserName
@@ -33,7 +34,7 @@ export mutation register(edit db: State, edit tx: Tx, details: Details, last_pic
   id = tx.new_id()
   check_details(db, caller, id, details)
   pickings.check_has_come(last_picked, tx.now, field: "last_picked")
-  db.plots.insert(id, to_row(details))
+  db.plots.insert(id, to_row(details, is_paused: false))
   db.pickings.put((id, last_picked), Private(id, Picking { kilos: none, recorded_by: caller.id }))
   id
 }
@@ -44,7 +45,7 @@ export mutation update(edit db: State, edit tx: Tx, id: Text, change: Edit<Detai
   details = change.over(details_of(plot))
   check_details(db, caller, id, details)
   resize_turn(edit db, id, details.bushes, days.in_kenya(tx.now))
-  db.plots.put(id, to_row(details))
+  db.plots.put(id, to_row(details, plot.row.is_paused))
   details
 }
 
@@ -62,15 +63,29 @@ fn resize_turn(edit db: State, id: Str, bushes: Bushes, today: Date) {
   db.set_turn(id, Turn { ..turn, bushes })
 }
 
+// Takes a plot out of the rounds, as after pruning. That cancels the turns that the clerk saw.
+export mutation pause(edit db: State, edit tx: Tx, seen: Seen<Held>) {
+  plot = access.plot(db, access.author(tx), seen.value.plot_id, :manage)
+  turns.check_unchanged(db, plot.id, days.in_kenya(tx.now), seen)
+  db.clear_turn(plot.id)
+  db.earlier_turns.remove(plot.id)
+  db.plots.put(plot.id, Private(plot.owner, Plot { ..plot.row, is_paused: true }))
+}
+
+export mutation resume(edit db: State, edit tx: Tx, id: Text) {
+  plot = access.plot(db, access.author(tx), id, :manage)
+  db.plots.put(id, Private(plot.owner, Plot { ..plot.row, is_paused: false }))
+}
+
 pub fn details_of(plot: OpenPlot) -> Details {
-  Plot { name, farmer, phone, directions, bushes } = plot.row
+  Plot { name, farmer, phone, directions, bushes, .. } = plot.row
   account_id = if plot.owner == no_account { none } else { some(plot.owner) }
   Details { name, farmer, phone, directions, bushes, account_id }
 }
 
-fn to_row(details: Details) -> Private<Plot> {
+fn to_row(details: Details, is_paused: Bool) -> Private<Plot> {
   Details { name, farmer, phone, directions, bushes, account_id } = details
-  Private(account_id else no_account, Plot { name, farmer, phone, directions, bushes })
+  Private(account_id else no_account, Plot { name, farmer, phone, directions, bushes, is_paused })
 }
 
 fn check_details(db: State, caller: Caller, id: Str, details: Details) {

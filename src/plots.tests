@@ -1,5 +1,5 @@
 import test_tabs { css }
-import server/scenarios
+import server/scenarios { wait }
 import ../share/days { march }
 import ../share/rounds { Terms }
 import ./account { joined, signed_in }
@@ -129,5 +129,34 @@ test "the clerk registers a plot to a farmer's account, and edits it" with scena
     tab.type("Farmer's account", "")
     tab.click("Save")
     expect cy.send(Server.standing.mine()).is_empty()
+  })
+}
+
+test "pausing a plot frees its day, and it can't be booked until it's resumed"
+    with scenarios, test_tabs {
+  play(() => {
+    coop = cooperative()
+    reserve(coop.ann, coop.hill, 4)
+    pausing = Server.plots.pause(Seen.of(page_of(coop.ann, coop.hill).held))
+    expect coop.ann.send(pausing) fails e and e.message == "Only the clerk can do that."
+
+    tab = coop.clerk.open_tab("/plots/{coop.hill}")
+    tab.click("Pause")
+    expect tab.is_visible("This cancels Thu 4 Mar, and it can't be booked until you resume it.")
+    tab.click("Pause the plot")
+    expect tab.is_visible("This plot is paused") and tab.count(css(".day")) == 0
+    reserve(coop.bo, coop.brook, 4)
+
+    hill = page_of(coop.clerk, coop.hill).plot.details
+    _ = coop.clerk.send(Server.plots.update(coop.hill, Edit.of(hill, Details {
+      ..hill,
+      bushes: 9,
+    })))
+
+    expect reserve(coop.ann, coop.hill, 5) fails e
+      and e.message == "This plot is paused. Ask the clerk to resume it."
+    wait(1s)
+    tab.click("Resume")
+    reserve(coop.ann, coop.hill, 5)
   })
 }

@@ -47,7 +47,7 @@ pub fn summary(db: State, plot: OpenPlot, today: Date) -> Summary {
     id: plot.id,
     details: plots.details_of(plot),
     schedule,
-    status: schedule.status(is_overbooked),
+    status: if plot.row.is_paused { :paused } else { schedule.status(is_overbooked) },
   }
 }
 

@@ -27,6 +27,7 @@ pub data Plot {
   phone: Phone,
   directions: Directions,
   bushes: Bushes,
+  is_paused: Bool = false,
 }
 
 pub type Tenths = Decimal(1)

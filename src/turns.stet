@@ -18,11 +18,15 @@ pub fn held(db: State, plot_id: Str, today: Date) -> Held {
   Held { plot_id, due: schedule.due, upcoming: schedule.upcoming }
 }
 
+pub fn check_unchanged(db: State, plot_id: Str, today: Date, seen: Seen<Held>) {
+  seen.check_unchanged(held(db, plot_id, today), message: changed_meanwhile)
+}
+
 // If the plot already has a future turn, this moves it.
 export mutation reserve(edit db: State, edit tx: Tx, seen: Seen<Held>, day: Date) {
   plot = access.plot(db, access.author(tx), seen.value.plot_id, :book)
   today = days.in_kenya(tx.now)
-  seen.check_unchanged(held(db, plot.id, today), message: changed_meanwhile)
+  check_unchanged(db, plot.id, today, seen)
   booking.check_day(db, plot, today, day)
 
   // A turn whose day has come is kept, since the crew may still owe it.
@@ -36,12 +40,12 @@ export mutation reserve(edit db: State, edit tx: Tx, seen: Seen<Held>, day: Date
 // `day` says whether it's the due turn or the upcoming one.
 export mutation cancel(edit db: State, edit tx: Tx, seen: Seen<Held>, day: Date) {
   plot = access.plot(db, access.author(tx), seen.value.plot_id, :book)
-  current = held(db, plot.id, days.in_kenya(tx.now))
-  seen.check_unchanged(current, message: changed_meanwhile)
-  if current.due != day and current.upcoming != day {
+  check_unchanged(db, plot.id, days.in_kenya(tx.now), seen)
+  Held { due, upcoming, .. } = seen.value
+  if due != day and upcoming != day {
     fail calls.invalid("This plot has no turn on {days.label(day)}.")
   }
 
-  if current.due == day { db.earlier_turns.remove(plot.id) }
+  if due == day { db.earlier_turns.remove(plot.id) }
   if db.turns.get(plot.id)?.day == day { db.clear_turn(plot.id) }
 }

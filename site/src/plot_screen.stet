@@ -1,9 +1,12 @@
 // One plot's page of the book: its turn, its pickings and its entry in the register.
+import calls
 import icons { Icon }
 import extra/data_table { column }
+import widgets/dialog
 import ../../share/days
 import ../../src/pickings { Entry }
-import ../../src/standing { Summary }
+import ../../src/plots
+import ../../src/standing { PlotPage, Summary }
 import ./layout { Shell }
 import ./phone_link { PhoneLink }
 import ./picking_dialog { PickingDialog, remove_picking }
@@ -33,6 +36,7 @@ view PlotScreen(id: Text) at "/plots/{id}" in Shell {
     </hgroup>
     if @page.may_manage {
       <button class="ghost" on.click={@is_editing = true}>"Edit"</button>
+      <PauseButton page={@page}/>
     }
     if @page.may_record {
       <button class="primary" on.click={@is_recording = true}>"Record a picking"</button>
@@ -56,6 +60,30 @@ view PlotScreen(id: Text) at "/plots/{id}" in Shell {
       day={@page.plot.schedule.today}
       on.close={@is_recording = false}
     />
+  }
+}
+
+view PauseButton(page: PlotPage) {
+  live decision = calls.deciding_on(page.held)
+
+  fn pause() {
+    cancelled = [page.held.due, page.held.upcoming].filter_map(turn => turn.map(days.label))
+    detail: Text = if cancelled.is_empty() {
+      "It can't be booked until you resume it."
+    } else {
+      "This cancels {cancelled.join(" and ")}, and it can't be booked until you resume it."
+    }
+
+    question = "Pause {page.plot.details.name}?"
+    if await dialog.confirm(question, detail: detail, accept: "Pause the plot", decline: "Back") {
+      await Server.plots.pause(@decision.seen)
+    }
+  }
+
+  if page.plot.status is :paused {
+    <button class="ghost" on.click={await Server.plots.resume(page.plot.id)}>"Resume"</button>
+  } else {
+    <button class="ghost" on.click={await pause()}>"Pause"</button>
   }
 }
 

@@ -12,13 +12,14 @@ pub table status_title(status: Status) -> Str {
   :due_today   => "Due today"
   :booked_late => "Booked late"
   :booked      => "Booked"
+  :paused      => "Paused"
 }
 
 table tone(status: Status) -> Literal {
   :too_early or :overdue                 => "danger"
   :overbooked or :missed or :booked_late => "warning"
   :due_today or :booked                  => "success"
-  :unbooked                              => "neutral"
+  :unbooked or :paused                   => "neutral"
 }
 
 pub view StatusBadge(status: Status) {
@@ -55,6 +56,7 @@ pub fn explain(status: Status, schedule: Schedule) -> Notice {
       "The leaf is turning coarse",
       "It should have been picked by {last_day}, and no day is reserved.",
     )
+    :paused => ("This plot is paused", "It's out of the rounds until the clerk resumes it.")
     :unbooked => ("No day is reserved yet", "The plot should be picked by {last_day}.")
     :booked_late => (
       "The crew comes on {turn_name}",

@@ -14,6 +14,7 @@ import ./words
 pub view TurnPanel(page: PlotPage) {
   live name = page.plot.details.name
   live schedule = page.plot.schedule
+  live is_paused = page.plot.status is :paused
   live decision = calls.deciding_on(page.held)
 
   fn reserve(day: Date) {
@@ -40,9 +41,9 @@ pub view TurnPanel(page: PlotPage) {
   <div class="turn-panel">
     <div class="stack">
       <StatusNotice status={page.plot.status} schedule={@schedule}/>
-      <GrowthBar schedule={@schedule}/>
+      if not @is_paused { <GrowthBar schedule={@schedule}/> }
     </div>
-    if page.may_book {
+    if page.may_book and not @is_paused {
       <div class="stack">
         <DayPicker page={page} on.pick={await reserve(value)}/>
         <div class="row turn-actions">
@@ -113,9 +114,9 @@ view DayButton(offer: Offer, is_held: Bool, ...button) {
 }
 
 table verdict_title(verdict: Verdict) -> Str {
-  :open                            => "Open"
-  :open_late                       => "Late"
-  :full                            => "No room"
-  :resting                         => "Day off"
-  :past or :too_early or :too_late => "Closed"
+  :open                                       => "Open"
+  :open_late                                  => "Late"
+  :full                                       => "No room"
+  :resting                                    => "Day off"
+  :paused or :past or :too_early or :too_late => "Closed"
 }
