@@ -88,7 +88,7 @@ fn try_turn_of(plot_id: Str, outsiders: [TestClient]) {
 
 // What a crew leader may use comes after `except`, so that a route that's added later is refused.
 const only_for_clerks = """
-  /_calls/people/* /_calls/plots/* /_calls/terms/* /_calls/turns/*
+  /_calls/people/* /_calls/plots/* /_calls/special_days/* /_calls/terms/* /_calls/turns/*
   except /_calls/terms/current
   """
 
@@ -110,7 +110,7 @@ fn set_up_users(name: Str) -> Customer {
     staff: [copy clerk, copy leader],  // They may see every plot.
     staff_only: [
       "/_calls/people/*", "/_calls/pickings/record", "/_calls/pickings/remove",
-      "/_calls/standing/all", "/_calls/plots/*", "/_calls/terms/update",
+      "/_calls/standing/all", "/_calls/plots/*", "/_calls/special_days/*", "/_calls/terms/update",
     ],
     refused: [(signed_out, "/_calls/account/me"), (leader, only_for_clerks)],
     leavers: [(leaver, clerk.new_call(Server.people.set_disabled(leaver_id, true)))],

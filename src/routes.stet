@@ -7,6 +7,7 @@ import ./people
 import ./pickings
 import ./plots
 import ./reset
+import ./special_days
 import ./standing
 import ./state { database }
 import ./terms
@@ -26,6 +27,7 @@ pub fn add(edit router: backend.Router) {
   pickings.add_routes(edit router)
   plots.add_routes(edit router)
   reset.add_routes(edit router)
+  special_days.add_routes(edit router)
   standing.add_routes(edit router)
   terms.add_routes(edit router)
   turns.add_routes(edit router)

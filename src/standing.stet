@@ -13,8 +13,9 @@ import ./turns { Held }
 
 pub data Summary { key id: Text, details: Details, schedule: Schedule, status: Status }
 
-// One day that a plot could ask for. `room` counts the plot's own turn as free.
-pub data Offer { key day: Date, verdict: Verdict, room: Int }
+// One day that a plot could ask for. `room` counts the plot's own turn as free, and `note` is
+// the clerk's reason if it's a special day.
+pub data Offer { key day: Date, verdict: Verdict, room: Int, note: Text? }
 
 pub data PlotPage {
   plot: Summary,
@@ -75,5 +76,6 @@ fn offers(db: State, plot: OpenPlot, today: Date) -> List<Offer> {
     day,
     verdict: booking.verdict(db, plot, today, day),
     room: max(0, booking.room_for(db, plot.id, day)),
+    note: db.special_days.get(day)?.reason,
   })
 }

@@ -38,6 +38,13 @@ pub type Kilos = Tenths
 // `kilos` is the weight of the green leaf, if it was weighed.
 pub data Picking { kilos: Kilos?, recorded_by: Text }
 
+pub type Capacity = Int where 0 <= it <= 1_000_000, "Enter a number from 0 to 1,000,000."
+
+pub type Reason = Text
+  where not it.is_blank() and it.char_count() <= 60, "Say why, in up to 60 characters."
+
+pub data SpecialDay { capacity: Capacity, reason: Reason }
+
 pub data Turn { day: Date, bushes: Bushes, booked_by: Text }
 
 // The owner of a plot whose farmer has no account.
@@ -51,6 +58,7 @@ pub PlotIndexes is store.Indexes<Text, Private<Plot>> {
 
 pub type State {
   pub terms: Terms = Terms {},
+  pub special_days: store.Table<Date, SpecialDay> = store.Table(),
   pub names: store.Table<Text, UserName> = store.Table(),  // by account id
 
   // By id. A row's owner is its farmer's account.
@@ -82,7 +90,9 @@ pub fn State.schedule(self, plot_id: Str, today: Date) -> Schedule {
   schedule.work_out(@terms, today, @last_picked(plot_id), turn, earlier_turn)
 }
 
-pub fn State.capacity_on(self, day: Date) -> Int { @terms.usual_capacity(day) }
+pub fn State.capacity_on(self, day: Date) -> Int {
+  @special_days.get(day)?.capacity else @terms.usual_capacity(day)
+}
 
 pub fn State.load_on(self, day: Date) -> Int { @loads.get(day) else 0 }
 
@@ -116,16 +126,15 @@ pub State is saved_state.Stored {
 
   // This runs after every change. If a rule is broken, nothing is saved.
   fn rules(before: State, after: State, edit tx: saved_state.Tx) {
-    State { terms, names, plots, pickings, turns: _, earlier_turns, loads: _ } = after
+    State { terms, special_days, names, plots, pickings, turns: _, earlier_turns, loads: _ } = after
     is_clerk = tx.role >= Role.clerk.rank()
 
     only_own_name = names.all_changes(before.names, (id, _, _) => id == tx.user_id)
     tx.guard_rule("only a clerk can set someone else's name", is_clerk or only_own_name)
 
-    tx.guard_rule(
-      "only a clerk can set the range or the capacity",
-      is_clerk or terms == before.terms,
-    )
+    same_terms =
+      terms == before.terms and special_days.all_changes(before.special_days, (_, _, _) => false)
+    tx.guard_rule("only a clerk can set the range or the capacity", is_clerk or same_terms)
 
     same_plots = plots.all_changes(before.plots, (_, _, _) => false)
     tx.guard_rule("only a clerk can register or change a plot", is_clerk or same_plots)

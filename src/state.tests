@@ -65,6 +65,9 @@ test "only a clerk can set the range or the capacity" {
   expect broken_rule("clerk", db => db.terms.daily_bushes = 10) is none
   expect broken_rule(each("ann", "leader"), db => db.terms.daily_bushes = 10)
     == "only a clerk can set the range or the capacity"
+  holiday = SpecialDay { capacity: 0, reason: "Holiday" }
+  expect broken_rule("leader", db => db.special_days.put(march(9), holiday))
+    == "only a clerk can set the range or the capacity"
 }
 
 test "only a crew leader or a clerk can change the pickings" {

@@ -3,11 +3,14 @@ import editing { Draft }
 import widgets/toasts
 import ../../share/days { Weekday }
 import ../../share/rounds { Terms }
+import ../../src/special_days
 import ../../src/terms
 import ./layout { Field, Shell }
+import ./words
 
 view SettingsScreen() at "/settings" in Shell {
   live current = await Server.terms.current()
+  live coming = await Server.special_days.coming()
 
   <title>"Settings"</title>
   <header>
@@ -16,7 +19,10 @@ view SettingsScreen() at "/settings" in Shell {
       <p>"A change here never moves a turn. Any that no longer fit are flagged."</p>
     </hgroup>
   </header>
-  <TermsForm current={@current}/>
+  <div class="columns settings">
+    <TermsForm current={@current}/>
+    <SpecialDays coming={@coming}/>
+  </div>
 }
 
 view TermsForm(current: Terms) {
@@ -57,4 +63,60 @@ view TermsForm(current: Terms) {
     </fieldset>
     <footer><button class="primary">"Save"</button></footer>
   </form>
+}
+
+view SpecialDays(coming: List<special_days.Listed>) {
+  <div class="card stack">
+    <hgroup>
+      <h2>"Special days"</h2>
+      <p>"For a holiday, a short crew or extra hands. Enter 0 bushes to close a day."</p>
+    </hgroup>
+    if coming.is_empty() {
+      <p class="muted">"No special days are coming up."</p>
+    } else {
+      <ul class="list special-days">
+        for special in coming { <SpecialDayRow special={special}/> }
+      </ul>
+    }
+    <form
+      on.submit={
+        await Server.special_days.add(form)
+        form.reset()
+      }
+    >
+      <div class="field-pair">
+        <Field label="Date" name="day" type="date" required/>
+        <Field label="Bushes that day" name="capacity" inputmode="numeric" required/>
+      </div>
+      <Field label="Reason" name="reason" required autocomplete="off"/>
+      <footer><button>"Add"</button></footer>
+    </form>
+  </div>
+}
+
+view SpecialDayRow(special: special_days.Listed) {
+  live capacity: Text = if special.capacity == 0 {
+    "No picking"
+  } else {
+    words.bush_count(special.capacity)
+  }
+
+  live excess = special.booked - special.capacity
+
+  <li>
+    <div>
+      <strong>"{days.label(special.day)} {special.day.year}"</strong>
+      <small>"{@capacity} · {special.reason}"</small>
+    </div>
+    if @excess > 0 {
+      <span class="badge warning">"{@excess.with_commas()} too many booked"</span>
+    }
+    <button
+      class="ghost small"
+      aria-label="Remove {days.label(special.day)}"
+      on.click={await Server.special_days.remove(special.day)}
+    >
+      "Remove"
+    </button>
+  </li>
 }

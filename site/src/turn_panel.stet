@@ -90,6 +90,11 @@ view DayPicker(page: PlotPage, on.pick: Date) {
         </li>
       }
     </ul>
+    for offer in page.offers {
+      if offer.note is some(note) {
+        <small class="muted">"{days.label(offer.day)}: {note}"</small>
+      }
+    }
   </div>
 }
 

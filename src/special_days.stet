@@ -1,0 +1,41 @@
+// Dates on which the crew picks more or less than usual, such as a holiday.
+import calls
+import time { Date }
+import server/backend { Now, Tx, User }
+import ../share/days
+import ./access
+import ./state { SpecialDay, State }
+
+pub type Capacity = state.Capacity
+pub type Reason = state.Reason
+
+pub data Listed { key day: Date, capacity: Int, reason: Text, booked: Int }
+
+export query coming(user: User, db: State, now: Now) -> List<Listed> {
+  access.reader(user).permit(:manage)
+  db.special_days.all().from(days.in_kenya(now)).to_list().map(((day, special)) => Listed {
+    day,
+    capacity: special.capacity,
+    reason: special.reason,
+    booked: db.load_on(day),
+  })
+}
+
+// The day's turns stay, even if they no longer fit. They're then flagged as overbooked.
+export mutation add(edit db: State, edit tx: Tx, day: Date, capacity: Capacity, reason: Reason) {
+  access.author(tx).permit(:manage)
+  if day < days.in_kenya(tx.now) {
+    fail calls.invalid("{days.label(day)} has already passed.", field: "day")
+  }
+
+  if db.special_days.has(day) {
+    fail calls.invalid("That's already a special day. Remove it first.", field: "day")
+  }
+
+  db.special_days.insert(day, SpecialDay { capacity, reason })
+}
+
+export mutation remove(edit db: State, edit tx: Tx, day: Date) {
+  access.author(tx).permit(:manage)
+  db.special_days.remove(day)
+}
