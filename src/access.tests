@@ -109,7 +109,7 @@ fn set_up_users(name: Str) -> Customer {
     people: [farmer],
     staff: [copy clerk, copy leader],  // They may see every plot.
     staff_only: [
-      "/_calls/people/*", "/_calls/pickings/record", "/_calls/pickings/remove",
+      "/_calls/crew/*", "/_calls/people/*", "/_calls/pickings/record", "/_calls/pickings/remove",
       "/_calls/standing/all", "/_calls/plots/*", "/_calls/special_days/*", "/_calls/terms/update",
     ],
     refused: [(signed_out, "/_calls/account/me"), (leader, only_for_clerks)],

@@ -12,7 +12,7 @@ pub type UserName = state.UserName
 pub fn name_of(db: State, user_id: Str) -> Text { db.names.get(user_id) else "" }
 
 // Who is signed in, and which screens to offer them.
-pub data Me { name: Text, role: Role, sees_all_plots: Bool, may_manage: Bool }
+pub data Me { name: Text, role: Role, sees_all_plots: Bool, may_manage: Bool, has_plots: Bool }
 
 export query me(user: User, db: State) -> Me {
   caller = access.reader(user)
@@ -21,6 +21,7 @@ export query me(user: User, db: State) -> Me {
     role: caller.role,
     sees_all_plots: caller.may(:see),
     may_manage: caller.may(:manage),
+    has_plots: not access.own_plots(db, caller).is_empty(),
   }
 }
 

@@ -7,7 +7,7 @@ import ../share/rounds { Bushes, Terms }
 import ./account { signed_in }
 import ./people { invited }
 import ./pickings
-import ./plots { Details }
+import ./plots { Details, PlotName }
 import ./standing { PlotPage }
 import ./terms
 import ./turns
@@ -42,6 +42,11 @@ pub fn cooperative() -> Cooperative {
 
 pub fn set_terms(clerk: TestClient, wanted: Terms) {
   _ = clerk.send(Server.terms.update(Edit.of(clerk.send(Server.terms.current()), wanted)))
+}
+
+// Registers a plot of Cy's, who has no account. `picked` is a day in March.
+pub fn Cooperative.add_plot(self, name: PlotName, bushes: Bushes, picked: Int) -> Text {
+  @clerk.send(Server.plots.register(Details { name, farmer: "Cy", bushes }, march(picked)))
 }
 
 pub fn Cooperative.pick(self, plot_id: Str, day: Date) {

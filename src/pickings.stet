@@ -33,12 +33,14 @@ pub fn check_has_come(day: Date, now: Moment, field: Str = "") {
 export mutation remove(edit db: State, edit tx: Tx, plot_id: Text, day: Date) {
   plot = access.plot(db, access.author(tx), plot_id, :record)
   if not db.pickings.has((plot.id, day)) { return }
-  if db.pickings.count_under(plot.id) <= 1 {
+  if not has_several(db, plot.id) {
     fail calls.invalid("The plot's range runs from this picking. Record the right one first.")
   }
 
   db.pickings.remove((plot.id, day))
 }
+
+pub fn has_several(db: State, plot_id: Str) -> Bool { db.pickings.count_under(plot_id) > 1 }
 
 // A picking, as a plot's history shows it. `days_since_previous` is none for the first.
 pub data Entry { key day: Date, days_since_previous: Int?, kilos: Kilos?, recorded_by: Text }

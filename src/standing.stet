@@ -76,6 +76,6 @@ fn offers(db: State, plot: OpenPlot, today: Date) -> List<Offer> {
     day,
     verdict: booking.verdict(db, plot, today, day),
     room: max(0, booking.room_for(db, plot.id, day)),
-    note: db.special_days.get(day)?.reason,
+    note: db.note_on(day),
   })
 }

@@ -94,6 +94,8 @@ pub fn State.capacity_on(self, day: Date) -> Int {
   @special_days.get(day)?.capacity else @terms.usual_capacity(day)
 }
 
+pub fn State.note_on(self, day: Date) -> Text? { @special_days.get(day)?.reason }
+
 pub fn State.load_on(self, day: Date) -> Int { @loads.get(day) else 0 }
 
 pub fn State.set_turn(edit self, plot_id: Str, turn: Turn) {

@@ -1,9 +1,13 @@
 // The page. Each screen is a view with an address, in one of the files that's imported here.
 import calls { CallError }
+import router
 import site
+import ../../src/account
+import ../../src/standing
 import ./account_screen
-import ./layout { Layout }
-import ./my_plots_screen
+import ./crew_screen
+import ./layout { Layout, Shell }
+import ./my_plots_screen { MyPlots }
 import ./people_screen
 import ./plot_screen
 import ./register_screen
@@ -12,6 +16,18 @@ import ./settings_screen
 import ./sign_in { SignInForm }
 
 const config = site.Config {}
+
+// Everyone starts at the screen that they use most.
+view Home() at "/" in Shell {
+  live me = await Server.account.me()
+  live pages = await Server.standing.mine()
+
+  task send_staff_on {
+    if @me.role is not :farmer { router.replace("/crew") }
+  }
+
+  if @me.role is :farmer { <MyPlots pages={@pages}/> }
+}
 
 // This takes a screen's place if there's no such address, or if a query that the screen awaits is
 // refused.

@@ -47,7 +47,11 @@ pub view Shell(children: view()) in Layout {
 // A farmer has just one screen to start from, and so needs no menu.
 view StaffNav(me: account.Me) {
   <nav aria-label="Main">
+    <NavLink section="crew"><Icon name={icons.clipboard_list}/>"Crew"</NavLink>
     <NavLink section="plots"><Icon name={icons.land_plot}/>"Plots"</NavLink>
+    if me.has_plots {
+      <NavLink section="my-plots"><Icon name={icons.sprout}/>"Mine"</NavLink>
+    }
     if me.may_manage {
       <NavLink section="people"><Icon name={icons.users}/>"People"</NavLink>
       <NavLink section="settings"><Icon name={icons.settings}/>"Settings"</NavLink>

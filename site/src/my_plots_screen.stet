@@ -5,12 +5,16 @@ import ./layout { Shell }
 import ./turn_panel { TurnPanel }
 import ./words
 
-view MyPlotsScreen() at "/" in Shell {
+view MyPlotsScreen() at "/my-plots" in Shell {
   live pages = await Server.standing.mine()
 
+  <MyPlots pages={@pages}/>
+}
+
+pub view MyPlots(pages: List<PlotPage>) {
   <title>"My plots"</title>
   <h1>"My plots"</h1>
-  if @pages.is_empty() {
+  if pages.is_empty() {
     <div class="empty">
       <Icon name={icons.sprout}/>
       <h2>"You have no plots here yet"</h2>
@@ -19,7 +23,7 @@ view MyPlotsScreen() at "/" in Shell {
       </p>
     </div>
   }
-  for page in @pages key page.plot.id { <PlotCard page={page}/> }
+  for page in pages key page.plot.id { <PlotCard page={page}/> }
 }
 
 view PlotCard(page: PlotPage) {

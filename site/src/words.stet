@@ -17,6 +17,12 @@ pub fn bush_count(count: Int) -> Text {
 
 pub fn weight(kilos: Kilos) -> Text { "{locale.number(kilos, decimals: 1)} kg" }
 
+// The sum may be more than one picking can weigh, so it's added up in tenths of a kilo.
+pub fn total_weight(weights: [Kilos]) -> Text {
+  tenths = weights.sum(kilos => kilos.units)
+  "{(tenths / 10).with_commas()}.{tenths % 10} kg"
+}
+
 // As in "yesterday" or "in 4 days".
 pub fn from_today(today: Date, day: Date) -> Text {
   count = time.days_between(today, day)

@@ -1,0 +1,50 @@
+// The crew's work, a day at a time.
+import time { Date }
+import server/backend { Now, User }
+import ../share/days
+import ./access { OpenPlot }
+import ./pickings { Kilos }
+import ./standing { Summary }
+import ./state { State }
+
+pub data Picked { plot: Summary, kilos: Kilos?, may_remove: Bool }
+
+// `behind` has the turns of earlier days that still haven't been picked. It's only on today's
+// sheet.
+pub data Sheet {
+  today: Date,
+  day: Date,
+  capacity: Int,
+  note: Text?,
+  behind: List<Summary> = [],
+  to_pick: List<Summary> = [],
+  picked: List<Picked> = [],
+}
+
+// With no day, this gives today's.
+export query sheet(user: User, db: State, now: Now, chosen_day: Date?) -> Sheet {
+  today = days.in_kenya(now)
+  day = chosen_day else today
+  var found = Sheet { today, day, capacity: db.capacity_on(day), note: db.note_on(day) }
+  for plot in access.all_plots(db, access.reader(user)) { found.add(db, plot) }
+
+  // The leaf that has waited longest comes first.
+  found.behind.sort_by(plot => plot.schedule.last_picked)
+  found.to_pick.sort_by(plot => plot.schedule.last_picked)
+  found
+}
+
+fn Sheet.add(edit self, db: State, plot: OpenPlot) {
+  summary = standing.summary(db, plot, @today)
+  (due, upcoming) = (summary.schedule.due, summary.schedule.upcoming)
+  if due == @day or upcoming == @day {
+    @to_pick.push(summary)
+  } else if due is not none and @day == @today {
+    @behind.push(summary)
+  }
+
+  if db.pickings.get((plot.id, @day)) is some(stored) {
+    kilos = access.picking(plot, stored).kilos
+    @picked.push(Picked { plot: summary, kilos, may_remove: pickings.has_several(db, plot.id) })
+  }
+}

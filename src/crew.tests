@@ -1,0 +1,104 @@
+import test_tabs { BrowserTab, css }
+import server/scenarios { wait }
+import ../share/rounds { Terms }
+import ../share/days { march }
+import ./helpers { Cooperative, cooperative, pass_days, reserve, set_terms }
+import ./main { play }
+import ./pickings
+
+with scenarios, test_tabs
+
+fn listed(tab: BrowserTab, section: Str, part: Str = ".plot-name") -> List<Text> {
+  tab.texts(css("section[aria-label='{section}'] {part}"))
+}
+
+fn totals(tab: BrowserTab) -> Text { tab.texts(css(".stats > div > *")).join(" | ") }
+
+// It's Thursday 4 March. Brook's turn was missed on Tuesday, and Hill and Ridge are due today.
+fn on_thursday() -> Cooperative {
+  coop = cooperative()
+  reserve(coop.bo, coop.brook, 2)
+  reserve(coop.ann, coop.hill, 4)
+  reserve(coop.clerk, coop.add_plot("Ridge", 150, picked: -8), 4)
+  reserve(coop.clerk, coop.add_plot("Spring", 70, picked: -3), 5)
+  pass_days(3)
+  coop
+}
+
+test "today's sheet has what's behind and what's due, with the oldest leaf first" {
+  play(() => {
+    tab = on_thursday().leader.open_tab("/")
+    expect tab.address() == "/crew" and tab.is_visible("Thursday 4 March")
+    expect listed(tab, "Behind") == ["Brook"]
+    expect listed(tab, "Behind", ".note") == ["10 days' growth, was due Tue 2 Mar"]
+    expect listed(tab, "To pick") == ["Ridge", "Hill"]
+    expect totals(tab) == "Bushes to pick | 750 | and 500 behind | Picked | 0 | Capacity | 1,000"
+
+    tab.click("Day after")
+    expect listed(tab, "To pick") == ["Spring"] and listed(tab, "Behind").is_empty()
+    expect totals(tab) == "Bushes to pick | 70 | Capacity | 1,000"
+    expect not tab.is_visible("Record Spring of Cy")
+  })
+}
+
+test "the crew leader records the day's pickings, and removes a mistake" {
+  play(() => {
+    tab = on_thursday().leader.open_tab("/crew")
+    for (plot, kilos) in [("Brook of Bo", "61.5"), ("Hill of Ann", "80"), ("Ridge of Cy", "")] {
+      tab.click("Record {plot}")
+      tab.type("Kilos, if weighed", kilos)
+      tab.click("Record")
+    }
+
+    expect totals(tab)
+      == "Bushes to pick | 0 | Picked | 1,250 | 141.5 kg weighed | Capacity | 1,000"
+    tab.click("Remove Brook of Bo")
+    tab.click("Remove")
+    expect listed(tab, "Picked") == ["Hill", "Ridge"] and listed(tab, "Behind") == ["Brook"]
+  })
+}
+
+test "a picking that's recorded from an earlier day's sheet is dated that day" {
+  play(() => {
+    tab = on_thursday().leader.open_tab("/crew?day=2027-03-02")
+    tab.click("Record Brook of Bo")
+    tab.click("Record")
+    expect listed(tab, "Picked") == ["Brook"]
+    tab.click("Today")
+    expect listed(tab, "Picked").is_empty() and listed(tab, "Behind").is_empty()
+  })
+}
+
+test "the sheet warns of a turn that's too early, and of a day that's overbooked" {
+  play(() => {
+    coop = on_thursday()
+    coop.pick(coop.hill, march(1))
+    set_terms(coop.clerk, Terms { daily_bushes: 700 })
+    tab = coop.leader.open_tab("/crew")
+    expect listed(tab, "To pick", "li:has(.badge) :is(.plot-name, .badge)") == ["Hill", "Too early"]
+    expect totals(tab).ends_with("Capacity | 700 | Overbooked by 50")
+  })
+}
+
+test "the crew leader is told if the clerk has already recorded the same picking" {
+  play(() => {
+    coop = on_thursday()
+    tab = coop.leader.open_tab("/crew")
+    tab.click("Record Hill of Ann")
+    coop.clerk.send(Server.pickings.record(coop.hill, march(4), none))
+    wait(3s)
+    tab.click("Record")
+    expect tab.is_visible("This plot's picking on Thu 4 Mar has already been recorded.")
+  })
+}
+
+test "a farmer can't open the sheet, and the crew leader can open any day's" {
+  play(() => {
+    coop = cooperative()
+    expect coop.ann.open_tab("/crew")
+      .is_visible("Only the clerk and the crew leader can see every plot.")
+    for day in ["0000-01-01", "9999-12-31"] {
+      expect coop.leader.open_tab("/crew?day={day}").is_visible("No turns are waiting on this day.")
+    }
+  })
+}
