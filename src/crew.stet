@@ -48,3 +48,16 @@ fn Sheet.add(edit self, db: State, plot: OpenPlot) {
     @picked.push(Picked { plot: summary, kilos, may_remove: pickings.has_several(db, plot.id) })
   }
 }
+
+pub data DayLoad { key day: Date, booked: Int, capacity: Int }
+
+const outlook_days = 14
+
+// How full the coming days are, from tomorrow on.
+export query outlook(user: User, db: State, now: Now) -> List<DayLoad> {
+  access.reader(user).permit(:see)
+  today = days.in_kenya(now)
+  days.after(today, 1)
+    .through(days.after(today, outlook_days))
+    .map(day => DayLoad { day, booked: db.load_on(day), capacity: db.capacity_on(day) })
+}

@@ -8,6 +8,7 @@ import ./account_screen
 import ./crew_screen
 import ./layout { Layout, Shell }
 import ./my_plots_screen { MyPlots }
+import ./office_screen
 import ./people_screen
 import ./plot_screen
 import ./register_screen
@@ -23,7 +24,11 @@ view Home() at "/" in Shell {
   live pages = await Server.standing.mine()
 
   task send_staff_on {
-    if @me.role is not :farmer { router.replace("/crew") }
+    match @me.role {
+      :farmer => {}
+      :crew_leader => router.replace("/crew")
+      :clerk => router.replace("/office")
+    }
   }
 
   if @me.role is :farmer { <MyPlots pages={@pages}/> }

@@ -5,6 +5,7 @@ import ../../share/days
 import ../../src/crew { Picked, Sheet }
 import ../../src/standing { Summary }
 import ./layout { Shell }
+import ./outlook { Outlook }
 import ./picking_dialog { PickingDialog, remove_picking }
 import ./plot_line { PlotLine }
 import ./status { StatusBadge }
@@ -12,6 +13,7 @@ import ./words
 
 view CrewScreen(day: Date? = none) at "/crew" in Shell {
   live sheet = await Server.crew.sheet(day)
+  live loads = await Server.crew.outlook()
   var recording: Summary? = none
 
   <title>"The crew's sheet"</title>
@@ -43,6 +45,7 @@ view CrewScreen(day: Date? = none) at "/crew" in Shell {
     </ul>
   </section>
   if @sheet.day <= @sheet.today { <PickedList picked={@sheet.picked} day={@sheet.day}/> }
+  <Outlook loads={@loads}/>
   if @recording is some(plot) {
     <PickingDialog plot={plot} day={@sheet.day} on.close={@recording = none}/>
   }

@@ -47,6 +47,9 @@ pub view Shell(children: view()) in Layout {
 // A farmer has just one screen to start from, and so needs no menu.
 view StaffNav(me: account.Me) {
   <nav aria-label="Main">
+    if me.may_manage {
+      <NavLink section="office"><Icon name={icons.book_open}/>"Office"</NavLink>
+    }
     <NavLink section="crew"><Icon name={icons.clipboard_list}/>"Crew"</NavLink>
     <NavLink section="plots"><Icon name={icons.land_plot}/>"Plots"</NavLink>
     if me.has_plots {

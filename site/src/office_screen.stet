@@ -1,0 +1,88 @@
+// The clerk's first screen: how full the coming days are, and which plots need a call.
+import icons { Icon }
+import ../../share/days
+import ../../share/schedule { Status }
+import ../../src/crew
+import ../../src/standing { Summary }
+import ./layout { Shell }
+import ./outlook { Outlook }
+import ./plot_line { PlotLine }
+import ./status { StatusBadge }
+
+view OfficeScreen() at "/office" in Shell {
+  live all = await Server.standing.all()
+  live loads = await Server.crew.outlook()
+  live pressing =
+    @all.filter(needs_attention).sorted_by(plot => (Int(plot.status), plot.schedule.last_picked))
+
+  <title>"The office"</title>
+  <h1>"The office"</h1>
+  if @all.is_empty() {
+    <FirstSteps/>
+  } else {
+    <dl class="stats">
+      <Count
+        label="Due today"
+        count={@all.count(plot => plot.schedule.due == plot.schedule.today)}
+      />
+      <Count label="Too early" count={count_of(@all, :too_early)} is_bad={true}/>
+      <Count label="Crew is behind" count={@all.count(is_missed)} is_bad={true}/>
+      <Count label="Turning coarse" count={count_of(@all, :overdue)} is_bad={true}/>
+    </dl>
+    <Outlook loads={@loads}/>
+    <section aria-label="Needs attention">
+      <h2>"Needs attention"</h2>
+      if @pressing.is_empty() {
+        <p class="muted">"Every plot that's ready has a good turn."</p>
+      }
+      <ul class="list">
+        for plot in @pressing {
+          <PlotLine plot={plot} note={reason(plot)}><StatusBadge status={plot.status}/></PlotLine>
+        }
+      </ul>
+    </section>
+  }
+}
+
+// A plot with no turn can wait until its shoots have regrown.
+fn needs_attention(plot: Summary) -> Bool {
+  match plot.status {
+    :too_early | :overbooked | :missed | :overdue => true
+    :unbooked => plot.schedule.today >= plot.schedule.range.first
+    :due_today | :booked_late | :booked | :paused => false
+  }
+}
+
+fn is_missed(plot: Summary) -> Bool { plot.schedule.due is some(day) and day < plot.schedule.today }
+
+fn count_of(plots: [Summary], status: Status) -> Int { plots.count(plot => plot.status == status) }
+
+fn reason(plot: Summary) -> Text {
+  schedule = plot.schedule
+  turn = schedule.next_turn().map(days.label) else ""
+  match plot.status {
+    :too_early => "Booked for {turn}, but not ready until {days.label(schedule.range.first)}"
+    :overbooked => "Booked for {turn}, which has more than the crew can pick"
+    :missed => "Was due {schedule.due.map(days.label) else ""}"
+    :overdue => "Should have been picked by {days.label(schedule.range.last)}"
+    else => "Should be picked by {days.label(schedule.range.last)}"
+  }
+}
+
+view Count(label: Str, count: Int, is_bad: Bool = false) {
+  <div>
+    <dt>{label}</dt>
+    <dd class.danger={is_bad and count > 0}>{count.with_noun("plot", "plots")}</dd>
+  </div>
+}
+
+view FirstSteps() {
+  <div class="card stack">
+    <h2><Icon name={icons.sprout}/>" Start the book"</h2>
+    <ol>
+      <li><a href="/settings">"Set the round and the crew's capacity."</a></li>
+      <li><a href="/people">"Invite the crew leader and the farmers."</a></li>
+      <li><a href="/plots">"Register each plot, with the day that it was last picked."</a></li>
+    </ol>
+  </div>
+}

@@ -1,0 +1,73 @@
+// The clerk's first screen.
+import test_tabs { css }
+import server/scenarios
+import ../share/days { march }
+import ../share/rounds { Terms }
+import ./account { signed_in }
+import ./helpers { cooperative, pass_days, reserve, set_terms }
+import ./main { play }
+import ./special_days
+
+with scenarios, test_tabs
+
+test "a new clerk is shown how to start" {
+  play(() => {
+    tab = signed_in("clerk").open_tab("/")
+    expect tab.address() == "/office" and tab.is_visible("Start the book")
+  })
+}
+
+test "the office counts and lists the plots that need a call, most pressing first" {
+  play(() => {
+    coop = cooperative()
+    reserve(coop.ann, coop.hill, 9)
+    reserve(coop.bo, coop.brook, 2)
+    reserve(coop.clerk, coop.add_plot("Due", 10, picked: -5), 4)
+    reserve(coop.clerk, coop.add_plot("Also due", 10, picked: -5), 4)
+    reserve(coop.clerk, coop.add_plot("Fine", 10, picked: -1), 8)
+    reserve(coop.clerk, coop.add_plot("Holiday", 10, picked: -1), 10)
+    for (name, picked) in [("Ready", -3), ("Growing", -2), ("Coarse", -11), ("Coarser", -20)] {
+      _ = coop.add_plot("{name}", 10, picked)
+    }
+
+    pass_days(3)
+    coop.pick(coop.hill, march(3))
+    coop.clerk.send(Server.special_days.add(march(10), 0, "Holiday"))
+    tab = coop.clerk.open_tab("/office")
+    expect tab.texts(css(".stats dd")) == ["2 plots", "1 plot", "1 plot", "2 plots"]
+    expect tab.texts(css(".plot-line :is(.plot-name, .note)")).chunks(2).map(it => it.join(": "))
+      == [
+        "Hill: Booked for Tue 9 Mar, but not ready until Wed 10 Mar",
+        "Holiday: Booked for Wed 10 Mar, which has more than the crew can pick",
+        "Brook: Was due Tue 2 Mar",
+        "Coarser: Should have been picked by Mon 22 Feb",
+        "Coarse: Should have been picked by Wed 3 Mar",
+        "Ready: Should be picked by Thu 11 Mar",
+      ]
+  })
+}
+
+test "the chart shows each day's bookings against its capacity, to scale" {
+  play(() => {
+    coop = cooperative()
+    set_terms(coop.clerk, Terms { daily_bushes: 2_000, rest_days: [:friday] })
+    reserve(coop.ann, coop.hill, 3)
+    reserve(coop.bo, coop.brook, 3)
+    reserve(coop.clerk, coop.add_plot("Ridge", 1_000, picked: -5), 4)
+    coop.clerk.send(Server.special_days.add(march(4), 500, "Short crew"))
+
+    tab = coop.clerk.open_tab("/office")
+    expect tab.count(css(".load")) == 14
+    expect tab.texts(css(".amount"))[..5] == ["0", "1,100", "1,000", "Off", "0"]
+    expect tab.texts(css(".over .amount")) == ["1,000"]
+    heights = [(2, "booked"), (2, "capacity"), (3, "booked"), (3, "capacity")].map(
+      ((nth, part)) => {
+        tab.attribute(css(".outlook li:nth-child({nth}) .{part}"), "style") else ""
+      }
+    )
+    expect heights == ["height: 55%;", "height: 100%;", "height: 50%;", "height: 25%;"]
+
+    tab.click("Wed 3 Mar: 1,100 of 2,000 booked")
+    expect tab.texts(css(".plot-name")) == ["Brook", "Hill"]
+  })
+}
