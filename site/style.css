@@ -15,7 +15,20 @@
 }
 
 .brand { font-family: var(--font-heading); font-size: 1.15rem }
-.account-link { color: inherit; text-decoration: none }
+.flow section { border-top-color: var(--primary) }
+.list small { white-space: normal }
+.stack > h2:has(svg) { display: flex; align-items: center; gap: 0.5rem }
+label .combobox, label [role=combobox] { width: 100% }
+
+.account-link {
+  max-width: 18vw;
+  overflow: hidden;
+  color: inherit;
+  text-decoration: none;
+  text-overflow: ellipsis;
+  white-space: nowrap;
+}
+
 .account-link:hover { text-decoration: underline }
 .back { display: flex; align-items: center; gap: 0.375rem; width: fit-content }
 .phone { white-space: nowrap }

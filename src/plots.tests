@@ -97,6 +97,12 @@ test "the register lists each plot, by its farmer" with scenarios, test_tabs {
       "Hill | Ann | 600 | Wed 24 Feb | – | Needs a day",
       "Brook | Bo | 500 | Mon 22 Feb | Thu 4 Mar | Booked",
     ]
+
+    tab.type("Search", "brook")
+    wait(1s)
+    tab.click("Brook")
+    tab.back()
+    expect tab.texts(css(".row-link")) == ["Brook"]
   })
 }
 

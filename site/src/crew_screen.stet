@@ -20,7 +20,7 @@ view CrewScreen(day: Date? = none) at "/crew" in Shell {
   <header>
     <hgroup>
       <h1>{days.long_label(@sheet.day)}</h1>
-      <p>"The crew's sheet for {day_from_today(@sheet)}"</p>
+      <p>"Crew's sheet · {words.from_today(@sheet.today, @sheet.day)}"</p>
     </hgroup>
     <DayLinks day={@sheet.day} today={@sheet.today}/>
   </header>
@@ -49,11 +49,6 @@ view CrewScreen(day: Date? = none) at "/crew" in Shell {
   if @recording is some(plot) {
     <PickingDialog plot={plot} day={@sheet.day} on.close={@recording = none}/>
   }
-}
-
-fn day_from_today(sheet: Sheet) -> Text {
-  when = words.from_today(sheet.today, sheet.day)
-  if time.days_between(sheet.today, sheet.day).abs() <= 1 { when } else { "this day, {when}" }
 }
 
 view DayLinks(day: Date, today: Date) {
@@ -118,7 +113,7 @@ view Stop(plot: Summary, sheet: Sheet, on.record) {
         aria-label="Record {plot.details.name} of {plot.details.farmer}"
         on.click={on.record()}
       >
-        <Icon name={icons.check}/>"Picked"
+        "Record"
       </button>
     }
   </PlotLine>

@@ -16,7 +16,12 @@ view OfficeScreen() at "/office" in Shell {
     @all.filter(needs_attention).sorted_by(plot => (Int(plot.status), plot.schedule.last_picked))
 
   <title>"The office"</title>
-  <h1>"The office"</h1>
+  <header>
+    <hgroup>
+      <h1>"The office"</h1>
+      if @all.first() is some(plot) { <p>{days.long_label(plot.schedule.today)}</p> }
+    </hgroup>
+  </header>
   if @all.is_empty() {
     <FirstSteps/>
   } else {
@@ -78,7 +83,7 @@ view Count(label: Str, count: Int, is_bad: Bool = false) {
 
 view FirstSteps() {
   <div class="card stack">
-    <h2><Icon name={icons.sprout}/>" Start the book"</h2>
+    <h2><Icon name={icons.sprout}/>"Start the book"</h2>
     <ol>
       <li><a href="/settings">"Set the round and the crew's capacity."</a></li>
       <li><a href="/people">"Invite the crew leader and the farmers."</a></li>

@@ -34,13 +34,15 @@ view PlotScreen(id: Text) at "/plots/{id}" in Shell {
       </p>
       if not @details.directions.is_blank() { <p>{@details.directions}</p> }
     </hgroup>
-    if @page.may_manage {
-      <button class="ghost" on.click={@is_editing = true}>"Edit"</button>
-      <PauseButton page={@page}/>
-    }
-    if @page.may_record {
-      <button class="primary" on.click={@is_recording = true}>"Record a picking"</button>
-    }
+    <div class="row">
+      if @page.may_manage {
+        <button on.click={@is_editing = true}>"Edit"</button>
+        <PauseButton page={@page}/>
+      }
+      if @page.may_record {
+        <button class="primary" on.click={@is_recording = true}>"Record a picking"</button>
+      }
+    </div>
   </header>
   <div class="card"><TurnPanel page={@page}/></div>
   <section>
@@ -81,9 +83,9 @@ view PauseButton(page: PlotPage) {
   }
 
   if page.plot.status is :paused {
-    <button class="ghost" on.click={await Server.plots.resume(page.plot.id)}>"Resume"</button>
+    <button on.click={await Server.plots.resume(page.plot.id)}>"Resume"</button>
   } else {
-    <button class="ghost" on.click={await pause()}>"Pause"</button>
+    <button on.click={await pause()}>"Pause"</button>
   }
 }
 

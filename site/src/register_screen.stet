@@ -2,7 +2,7 @@
 import fields
 import icons { Icon }
 import time { Date }
-import extra/data_table { DataTable, FilterOption, column }
+import extra/data_table { DataTable, FilterOption, Query, column }
 import ../../share/days
 import ../../share/schedule { Status }
 import ../../src/account
@@ -36,7 +36,14 @@ fn to_row(plot: Summary) -> Row {
   }
 }
 
-view RegisterScreen() at "/plots" in Shell {
+// The search is kept in the address, so that it's still there on coming back from a plot.
+view RegisterScreen(
+  edit search: Text = "",
+  edit filter: Text = "",
+  edit sort: Text = "",
+  edit page: Int = 1,
+  edit page_size: Int = 25,
+) at "/plots" in Shell {
   live me = await Server.account.me()
   live all = await Server.standing.all()
   live bushes = @all.sum(plot => plot.details.bushes)
@@ -54,11 +61,21 @@ view RegisterScreen() at "/plots" in Shell {
       </button>
     }
   </header>
-  <PlotTable rows={@all.map(to_row)}/>
+  <PlotTable
+    rows={@all.map(to_row)}
+    query={Query {
+      search: @search,
+      filter: @filter,
+      sort: @sort,
+      page: @page,
+      page_size: @page_size,
+    }}
+    on.query={(@search, @filter, @sort, @page, @page_size) = value.parts()}
+  />
   if @is_adding { <NewPlotDialog on.close={@is_adding = false}/> }
 }
 
-view PlotTable(rows: List<Row>) {
+view PlotTable(rows: List<Row>, query: Query, on.query: Query) {
   live statuses = Status.all.map(it => FilterOption { value: it.name, label: status_title(it) })
   live columns = [
     column("name", "Plot"),
@@ -68,7 +85,14 @@ view PlotTable(rows: List<Row>) {
     column("turn", "Turn"),
     column("status", "Status", options: @statuses, cell_class: "card-top"),
   ]
-  live table = data_table.table(rows, row => row.id, @columns, default_sort: "farmer")
+  live table = data_table.table(
+    rows,
+    row => row.id,
+    @columns,
+    query,
+    default_sort: "farmer",
+    on.query: on.query(value),
+  )
 
   <DataTable table={@table} label="Plots" empty="No plots have been registered yet.">
     view cell(row, field) {

@@ -7,6 +7,7 @@
 
 .day-picker { display: grid; gap: 0.625rem }
 .day-picker > * { margin: 0 }
+.day-picker > p { margin-top: -0.5rem; font-size: 0.875rem }
 .turn-actions:empty { display: none }
 
 .days {

@@ -78,6 +78,8 @@ view DayPicker(page: PlotPage, on.pick: Date) {
       </p>
     } else if page.offers.any(offer => offer.verdict is :open_late) {
       <p class="muted">"No day in the plot's range is left, so later ones are open."</p>
+    } else {
+      <p class="muted">"Each day shows how many bushes the crew has room for."</p>
     }
     <ul class="days">
       for offer in page.offers {
