@@ -1,6 +1,7 @@
-import test_tabs { open_tab }
-import server/scenarios { TestClient, anonymous, checkpoint }
+import test_tabs { css, open_tab }
+import server/scenarios { TestClient, anonymous, checkpoint, wait }
 import ./account { mailed_code, signed_in }
+import ./helpers { cooperative }
 import ./main { play }
 import ./people
 import ./reset
@@ -24,6 +25,7 @@ test "a clerk invites another, demotes them, and disables them" with scenarios, 
   play(() => {
     (office, since) = (signed_in("clerk").open_tab("/account"), checkpoint())
     office.click("People")
+    office.click("Invite someone")
     office.type("Their name", "ann")
     office.type("Their email", "ann@example.com")
     office.type("Their role", "Clerk")
@@ -32,9 +34,12 @@ test "a clerk invites another, demotes them, and disables them" with scenarios, 
 
     ann = signed_in("ann")
     expect ann.send(Server.people.list()).size == 2
-    office.click("Make ann@example.com farmer")
+    wait(3s)
+    office.click("Change ann@example.com")
+    office.click("Make farmer")
     expect ann.send(Server.people.list()) fails e and e.kind is :forbidden
-    office.click("Disable ann@example.com")
+    office.click("Change ann@example.com")
+    office.click("Disable")
     expect ann.send(Server.people.list()) fails e and e.kind is :signed_out
   })
 }
@@ -58,5 +63,18 @@ test "a clerk can disable another, even the first, but not themselves" with scen
     ann.send(Server.people.set_disabled(id_of(ann, "clerk"), true))
     expect first.send(Server.people.list()) fails e and e.kind is :signed_out
     expect ann.send(Server.people.set_disabled(ann_id, true)) fails e and e.kind is :forbidden
+  })
+}
+
+test "the clerk sees each person's role, and how many plots they have" with scenarios, test_tabs {
+  play(() => {
+    tab = cooperative().clerk.open_tab("/people")
+    expect tab.texts(css("tbody td")).chunks(5).map(cells => cells[..4].join(" | ")) == [
+      "Ann | ann@example.com | Farmer | 1",
+      "Bo | bo@example.com | Farmer | 1",
+      "Clerk | clerk@example.com | Clerk | 0",
+      "Leader | leader@example.com | Crew leader | 0",
+    ]
+    expect not tab.is_visible("Change clerk@example.com")
   })
 }
