@@ -14,7 +14,7 @@
   --coarse: light-dark(#c99a5b, #94703f);
 }
 
-.brand { font-family: var(--font-heading); font-size: 1.15rem }
+.brand { font-family: var(--font-heading); font-size: clamp(1rem, 4.4vw, 1.15rem); white-space: nowrap }
 .flow section { border-top-color: var(--primary) }
 .list small { white-space: normal }
 .stack > h2:has(svg) { display: flex; align-items: center; gap: 0.5rem }
@@ -31,12 +31,14 @@ label .combobox, label [role=combobox] { width: 100% }
 
 .account-link:hover { text-decoration: underline }
 .back { display: flex; align-items: center; gap: 0.375rem; width: fit-content }
-.phone { white-space: nowrap }
-.card > header { margin: 0 }
+.farmer-line { display: flex; flex-wrap: wrap; column-gap: 0.75rem }
+.plot-card > header { display: grid; grid-template-columns: 1fr auto; margin: 0 }
 .plot-card h2 { font-family: var(--font-heading); font-size: 1.5rem }
 .field-pair { display: grid; grid-template-columns: 1fr 1fr; gap: 1rem; align-items: start }
 
+.password-form { max-width: 28rem }
 .sign-in { width: 100%; max-width: 24rem; margin-inline: auto }
+.sign-in button { width: 100% }
 .signed-out { visibility: hidden }
 .sign-in-again { width: 26rem; border: 0; background: none; box-shadow: none }
 .sign-in-again[open] { display: grid; gap: 1rem }

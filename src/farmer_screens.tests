@@ -76,7 +76,7 @@ test "a late picking flags the turn on a screen that's already open" {
     tab = coop.ann.open_tab("/")
     expect tab.is_visible("Reserved by Clerk")
     expect notice(tab) == [
-      "The turn on Wednesday 3 March wasn't picked",
+      "The turn on Wednesday 3 March is still waiting",
       "It stays on the crew's sheet until it's picked. Wed 10 Mar is reserved as well.",
     ]
 

@@ -8,12 +8,12 @@ test "the clerk sets the range, the capacity and the rest days" with scenarios, 
   play(() => {
     clerk = signed_in("clerk")
     tab = clerk.open_tab("/settings")
-    tab.type("Regrown after (days)", "15")
+    tab.type("Days to regrow", "15")
     tab.click("Save")
     expect tab.is_visible("Shoots can't turn coarse before they've regrown.")
 
-    tab.type("Regrown after (days)", "9")
-    tab.type("Coarse after (days)", "12")
+    tab.type("Days to regrow", "9")
+    tab.type("Days until coarse", "12")
     tab.type("Bushes a day", "4500")
     tab.click("Sunday")
     tab.click("Save")

@@ -1,14 +1,22 @@
 // A user's own account.
 import ../../src/account
 import ./layout { Field, Shell }
+import ./words
 
 view AccountScreen() at "/account" in Shell {
+  live me = await Server.account.me()
   var is_changed = false
 
   <title>"Your account"</title>
-  <h1>"Your account"</h1>
+  <header>
+    <hgroup>
+      <h1>"Your account"</h1>
+      <p>"{@me.name} · {words.role_title(@me.role)}"</p>
+    </hgroup>
+    <a class="button" href="/">"Back"</a>
+  </header>
   <form
-    class="card"
+    class="card password-form"
     on.submit={
       @is_changed = false
       await Server.account.change_password(form)

@@ -24,7 +24,7 @@
   background: var(--foreground);
 }
 
-dl { display: flex; justify-content: space-between; gap: 0.5rem; margin: 0 }
+dl { display: flex; flex-wrap: wrap; justify-content: space-between; gap: 0.5rem; margin: 0 }
 dt { color: var(--muted-foreground); font-size: 0.8125rem; font-weight: 400; white-space: nowrap }
 dd { margin: 0; font-weight: 600; white-space: nowrap }
 

@@ -33,7 +33,13 @@ pub view PickingDialog(plot: Summary, day: Date, on.close) {
           value={edit @chosen}
           required
         />
-        <Field label="Kilos, if weighed" name="kilos" inputmode="decimal" autocomplete="off"/>
+        <Field
+          label="Kilos, if weighed"
+          name="kilos"
+          inputmode="decimal"
+          autocomplete="off"
+          autofocus
+        />
       </div>
       if @chosen is some(picked) and warning(plot.schedule, picked) is some(text) {
         <p class="alert warning" role="status">{text}</p>

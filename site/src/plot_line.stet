@@ -1,6 +1,5 @@
 import ../../src/standing { Summary }
-import ./phone_link { PhoneLink }
-import ./words
+import ./farmer_line { FarmerLine }
 
 // A plot in a list, with whom to call about it. `note` says why it's listed, and `children` are its
 // badges and buttons.
@@ -10,10 +9,7 @@ pub view PlotLine(plot: Summary, note: Str, shows_directions: Bool = false, chil
   <li class="plot-line">
     <div class="about">
       <a class="plot-name" href="/plots/{plot.id}">{@details.name}</a>
-      <small class="farmer">
-        "{@details.farmer} · {words.bush_count(@details.bushes)}"
-        if not @details.phone.is_blank() { " · " <PhoneLink phone={@details.phone}/> }
-      </small>
+      <small><FarmerLine details={@details}/></small>
       if shows_directions and not @details.directions.is_blank() {
         <small>{@details.directions}</small>
       }

@@ -7,8 +7,8 @@ import ../../share/days
 import ../../src/pickings { Entry }
 import ../../src/plots
 import ../../src/standing { PlotPage, Summary }
+import ./farmer_line { FarmerLine }
 import ./layout { Shell }
-import ./phone_link { PhoneLink }
 import ./picking_dialog { PickingDialog, remove_picking }
 import ./plot_dialogs { EditPlotDialog }
 import ./turn_panel { TurnPanel }
@@ -28,10 +28,7 @@ view PlotScreen(id: Text) at "/plots/{id}" in Shell {
   <header>
     <hgroup>
       <h1>{@details.name}</h1>
-      <p>
-        "{@details.farmer} · {words.bush_count(@details.bushes)}"
-        if not @details.phone.is_blank() { " · " <PhoneLink phone={@details.phone}/> }
-      </p>
+      <p><FarmerLine details={@details}/></p>
       if not @details.directions.is_blank() { <p>{@details.directions}</p> }
     </hgroup>
     <div class="row">

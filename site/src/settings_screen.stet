@@ -42,13 +42,8 @@ view TermsForm(current: Terms) {
       <p>"Each plot can be booked between these two, counted from its last picking."</p>
     </hgroup>
     <div class="field-pair">
-      <Field
-        label="Regrown after (days)"
-        inputmode="numeric"
-        value={edit @draft.min_days}
-        required
-      />
-      <Field label="Coarse after (days)" inputmode="numeric" value={edit @draft.max_days} required/>
+      <Field label="Days to regrow" inputmode="numeric" value={edit @draft.min_days} required/>
+      <Field label="Days until coarse" inputmode="numeric" value={edit @draft.max_days} required/>
     </div>
     <h2>"The crew"</h2>
     <Field label="Bushes a day" inputmode="numeric" value={edit @draft.daily_bushes} required/>

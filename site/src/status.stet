@@ -50,7 +50,8 @@ pub fn explain(status: Status, schedule: Schedule) -> Notice {
       "The crew is overbooked on {turn_name}",
       "Its capacity for that day has been cut. The turn stands, but another day would be safer.",
     )
-    :missed => ("The turn on {days.long_label(due else today)} wasn't picked", while_due(schedule))
+    :missed =>
+      ("The turn on {days.long_label(due else today)} is still waiting", while_due(schedule))
     :due_today => ("The plot's turn is today", while_due(schedule))
     :overdue => (
       "The leaf is turning coarse",

@@ -21,6 +21,7 @@
 .days li { margin: 0 }
 
 .day {
+  position: relative;
   display: grid;
   align-content: start;
   justify-items: center;
@@ -36,6 +37,7 @@
   opacity: 1;
 }
 
+.day::before { position: absolute; inset: 0.375rem auto auto 0.375rem }  /* The look's spinner. */
 .day-name, .day small { font-size: 0.75rem }
 .day-date { font-weight: 650 }
 .day-state { margin-top: 0.25rem; font-size: 0.8125rem; font-weight: 600 }
