@@ -35,6 +35,7 @@ pub fn Terms.range_after(self, picked: Date) -> Range {
 
 pub type Timing = too_early | in_range | late
 
+// Unlike `<`, `is_before` and `is_after` tell a proof how the days between two dates add up.
 pub fn Range.timing(self, day: Date) -> Timing {
-  if day < @first { :too_early } else if day <= @last { :in_range } else { :late }
+  if day.is_before(@first) { :too_early } else if day.is_after(@last) { :late } else { :in_range }
 }

@@ -14,15 +14,36 @@ pub fn work_out(
   turn: Date?,
   earlier_turn: Date?,
 ) -> Schedule {
+  // A picking never takes away a future turn, or adds one.
+  claim result.upcoming == if turn is some(day) and day.is_after(today) { turn } else { none }
+
+  // A turn that's still to be picked is flagged exactly when it comes before the shoots have
+  // regrown.
+  claim if turn is some(day) and not day.is_before(today) and day.is_after(last_picked) {
+    (result.too_early_turn() == day) == (time.days_between(last_picked, day) < terms.min_days)
+  }
+
+  // The crew is never sent to shoots that haven't regrown without a flag.
+  claim if result.due is some(day) and time.days_between(last_picked, day) < terms.min_days {
+    result.too_early_turn() == day
+  }
+
+  // A good turn that the crew has missed isn't forgotten, however long ago it was.
+  claim if turn is some(day)
+      and not day.is_after(today)
+      and time.days_between(last_picked, day) >= terms.min_days {
+    result.due == day
+  }
+
   range = terms.range_after(last_picked)
   var schedule = Schedule { today, last_picked, range, due: none, upcoming: none }
 
   // The crew still owes a turn unless the plot has been picked since, or it came too early to pick.
-  if earlier_turn is some(day) and day >= range.first { schedule.due = day }
+  if earlier_turn is some(day) and not day.is_before(range.first) { schedule.due = day }
   if turn is some(day) {
-    if day > today {
+    if day.is_after(today) {
       schedule.upcoming = day
-    } else if day >= range.first or (day == today and day > last_picked) {
+    } else if not day.is_before(range.first) or (day == today and day.is_after(last_picked)) {
       schedule.due = day
     }
   }
@@ -45,8 +66,6 @@ pub fn Schedule.too_early_turn(self) -> Date? {
   if @range.timing(day) is :too_early { day } else { none }
 }
 
-pub fn Schedule.days_since_picking(self) -> Int { time.days_between(@last_picked, @today) }
-
 // The most pressing thing to say about a plot. The cases go from most pressing to least.
 pub type Status =
   | too_early
@@ -61,6 +80,9 @@ pub type Status =
 
 // `is_overbooked` says that the day of `next_turn` now holds more than the crew can pick.
 pub fn Schedule.status(self, is_overbooked: Bool) -> Status {
+  // No other news ever hides the flag.
+  claim (result == :too_early) == (@too_early_turn() is not none)
+
   if @too_early_turn() is not none { return :too_early }
   if is_overbooked { return :overbooked }
   if @due is some(day) {

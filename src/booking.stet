@@ -13,22 +13,47 @@ pub type Verdict = open | open_late | paused | past | too_early | too_late | res
 const late_days = 7
 
 pub fn verdict(db: State, plot: OpenPlot, today: Date, day: Date) -> Verdict {
+  spec picked = db.last_picked(plot.id)
+
+  // The rules would all hold if every day were refused, so this says exactly which are open.
+  claim (result == :open)
+    == (not plot.row.is_paused
+      and day.is_after(today)
+      and db.terms.min_days <= time.days_between(picked, day) <= db.terms.max_days
+      and db.capacity_on(day) > 0
+      and fits(db, plot, day))
+
+  // Nobody is offered coarse leaf while there's a good day to be had.
+  claim if result == :open_late {
+    every other: Date {
+      if other.is_after(today)
+          and db.terms.min_days <= time.days_between(picked, other) <= db.terms.max_days {
+        not fits(db, plot, other)
+      }
+    }
+  }
+
   range = db.terms.range_after(db.last_picked(plot.id))
   timing = range.timing(day)
   if plot.row.is_paused { return :paused }
-  if day <= today { return :past }
+  if not day.is_after(today) { return :past }
   if timing is :too_early { return :too_early }
-  if timing is :late and day > last_offered(db, plot, today) { return :too_late }
+  if timing is :late and day.is_after(last_offered(db, plot, today)) { return :too_late }
   if db.capacity_on(day) == 0 { return :resting }
   if not has_room(db, plot, day) { return :full }
   if timing is :late { :open_late } else { :open }
 }
 
+// Whether the day would be within its capacity if the plot's turn were moved to it.
+spec fn fits(db: State, plot: OpenPlot, day: Date) -> Bool {
+  held = if db.turns.row(plot.id) is some(turn) and turn.day == day { turn.bushes } else { 0 }
+  db.load_on(day) - held + plot.row.bushes <= db.capacity_on(day)
+}
+
 // This is the end of the range, unless the plot would then be left with no day at all.
 pub fn last_offered(db: State, plot: OpenPlot, today: Date) -> Date {
   Range { first, last } = db.terms.range_after(db.last_picked(plot.id))
-  days_left = max(first, days.after(today, 1)).through(last)
-  if days_left.any(day => has_room(db, plot, day)) { return last }
+  if first.through(last).any(day => day.is_after(today) and has_room(db, plot, day)) { return last }
   days.after(max(last, today), late_days)
 }
 

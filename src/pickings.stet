@@ -13,6 +13,8 @@ pub type Kilos = state.Kilos
 
 // A picking is a fact, so it's recorded whether or not the plot had a turn, or the crew had room.
 export mutation record(edit db: State, edit tx: Tx, plot_id: Text, day: Date, kilos: Kilos?) {
+  claim identical(db, State { ..old db, pickings: db.pickings })
+
   caller = access.author(tx)
   plot = access.plot(db, caller, plot_id, :record)
   if db.pickings.has((plot.id, day)) {

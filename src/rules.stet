@@ -1,8 +1,8 @@
 // The longer tests behind `State.rules`. Each compares the saved data before and after a change.
 // They're written apart from src/booking.stet, so that a slip there can't change them too.
 import time { Date }
-import server/private_rows
-import ./state { State, no_account }
+import server/private_rows { Private }
+import ./state { Plot, State, no_account }
 
 pub fn changes_only_own_turns(before: State, after: State, user_id: Str) -> Bool {
   after.turns.all_changes(before.turns, (id, _, _) => is_farmer_of(before, id, user_id))
@@ -36,14 +36,31 @@ pub fn new_turns_fit(before: State, after: State) -> Bool {
 // Otherwise a day could be filled past its capacity by turns that count too few bushes.
 pub fn turns_count_all_bushes(before: State, after: State, today: Date) -> Bool {
   after.turns.all_changes(before.turns, (id, _, _) => counts_all_bushes(after, id, today))
-    and after.plots.all_changes(before.plots, (id, _, _) => counts_all_bushes(after, id, today))
+    and after.plots.all_changes(before.plots, (id, old_plot, new_plot) => {
+      previous = old_plot else return true
+      (new_plot is some(plot) and bushes_of(plot) == bushes_of(previous))
+        or counts_all_bushes(after, id, today)
+    })
 }
 
 fn counts_all_bushes(db: State, plot_id: Str, today: Date) -> Bool {
   turn = db.turns.get(plot_id) else return true
   if turn.day <= today { return true }
-  stored = db.plots.get(plot_id) else return false
-  stored.read(private_rows.read_as(stored.owner))?.bushes == turn.bushes
+  db.plots.get(plot_id) is some(plot) and bushes_of(plot) == turn.bushes
+}
+
+fn bushes_of(plot: Private<Plot>) -> Int? { plot.read(private_rows.read_as(plot.owner))?.bushes }
+
+pub fn plots_have_pickings(before: State, after: State) -> Bool {
+  new_plots_have_one = after.plots.all_changes(before.plots, (id, old_plot, _) => {
+    old_plot is not none or after.pickings.count_under(id) > 0
+  })
+
+  new_plots_have_one
+    and after.pickings.all_changes(
+      before.pickings,
+      (key, _, _) => after.pickings.count_under(key.0) > 0,
+    )
 }
 
 pub fn loads_add_up(before: State, after: State) -> Bool {

@@ -81,6 +81,11 @@ pub State is store.Tables
 
 // This is read from the pickings each time, so there's no copy of it to go out of date.
 pub fn State.last_picked(self, plot_id: Str) -> Date {
+  claim @pickings.row((plot_id, result)) is not none
+  claim every day: Date {
+    if @pickings.row((plot_id, day)) is not none { day <= result }
+  }
+
   latest = @pickings.all().under(plot_id).reversed().limit(1).keys()
   (latest.first() else panic("every plot has a picking")).1
 }
@@ -126,60 +131,70 @@ pub State is saved_state.Stored {
   keeps_jobs = true
   staff_role = Role.clerk.rank()
 
-  // This runs after every change. If a rule is broken, nothing is saved.
+  // This runs after every change, and if a rule is broken, nothing is saved. Each is also proved
+  // for every mutation, including any that's added later.
   fn rules(before: State, after: State, edit tx: saved_state.Tx) {
+    // A new table won't compile until it's listed here. `invariants` covers the loads.
     State { terms, special_days, names, plots, pickings, turns: _, earlier_turns, loads: _ } = after
     is_clerk = tx.role >= Role.clerk.rank()
+    today = days.in_kenya(tx.now)
 
     only_own_name = names.all_changes(before.names, (id, _, _) => id == tx.user_id)
-    tx.guard_rule("only a clerk can set someone else's name", is_clerk or only_own_name)
+    kept_names =
+      tx.keeps_rule("only a clerk can set someone else's name", is_clerk or only_own_name)
+    proved require kept_names
 
     same_terms =
       terms == before.terms and special_days.all_changes(before.special_days, (_, _, _) => false)
-    tx.guard_rule("only a clerk can set the range or the capacity", is_clerk or same_terms)
+    kept_terms =
+      tx.keeps_rule("only a clerk can set the range or the capacity", is_clerk or same_terms)
+    proved require kept_terms
 
     same_plots = plots.all_changes(before.plots, (_, _, _) => false)
-    tx.guard_rule("only a clerk can register or change a plot", is_clerk or same_plots)
+    kept_plots = tx.keeps_rule("only a clerk can register or change a plot", is_clerk or same_plots)
+    proved require kept_plots
 
-    same_pickings = pickings.all_changes(before.pickings, (_, _, _) => false)
-    tx.guard_rule(
-      "only a crew leader or a clerk can change the pickings",
-      tx.role >= Role.crew_leader.rank() or same_pickings,
-    )
+    by_crew = tx.role >= Role.crew_leader.rank()
+      or pickings.all_changes(before.pickings, (_, _, _) => false)
+    kept_by_crew = tx.keeps_rule("only a crew leader or a clerk can change the pickings", by_crew)
+    proved require kept_by_crew
 
-    today = days.in_kenya(tx.now)
     have_come =
       pickings.all_changes(before.pickings, (key, _, row) => row is none or key.1 <= today)
-    tx.guard_rule("no picking is recorded for a day that hasn't come", have_come)
+    kept_have_come = tx.keeps_rule("no picking is recorded for a day that hasn't come", have_come)
+    proved require kept_have_come
 
-    only_own_turns = rules.changes_only_own_turns(before, after, tx.user_id)
-    tx.guard_rule("only its farmer or a clerk can change a plot's turn", is_clerk or only_own_turns)
+    by_farmer = is_clerk or rules.changes_only_own_turns(before, after, tx.user_id)
+    kept_by_farmer = tx.keeps_rule("only its farmer or a clerk can change a plot's turn", by_farmer)
+    proved require kept_by_farmer
 
-    one_future_turn =
-      earlier_turns.all_new_values(before.earlier_turns, day => day, day => day <= today)
-    tx.guard_rule("a plot holds one future turn", one_future_turn)
+    // `turns` has one row for each plot, so a second future turn could only be among these.
+    one_turn = earlier_turns.all_new_values(before.earlier_turns, day => day, day => day <= today)
+    kept_one_turn = tx.keeps_rule("a plot holds one future turn", one_turn)
+    proved require kept_one_turn
 
-    are_regrown = rules.new_days_are_regrown(before, after, today)
-    tx.guard_rule("a turn is reserved for a future day when the shoots have regrown", are_regrown)
+    regrown = rules.new_days_are_regrown(before, after, today)
+    kept_regrown =
+      tx.keeps_rule("a turn is reserved for a future day when the shoots have regrown", regrown)
+    proved require kept_regrown
 
-    tx.guard_rule(
-      "a booking never takes a day past its capacity",
-      rules.new_turns_fit(before, after),
-    )
+    all_fit = rules.new_turns_fit(before, after)
+    kept_all_fit = tx.keeps_rule("a booking never takes a day past its capacity", all_fit)
+    proved require kept_all_fit
 
-    count_all_bushes = rules.turns_count_all_bushes(before, after, today)
-    tx.guard_rule("a future turn counts all of its plot's bushes", count_all_bushes)
+    all_counted = rules.turns_count_all_bushes(before, after, today)
+    kept_all_counted = tx.keeps_rule("a future turn counts all of its plot's bushes", all_counted)
+    proved require kept_all_counted
   }
 
-  // A new release also tests these on the rows that it starts with.
+  // These are proved too, and a new release tests them on the rows that it starts with.
   fn invariants(before: State, after: State, edit checks: saved_state.Checks) {
-    State { plots, pickings, .. } = after
-    have_pickings = plots.all_changes(before.plots, (id, old_plot, _) => {
-      old_plot is not none or pickings.count_under(id) > 0
-    }) and pickings.all_changes(before.pickings, (key, _, _) => pickings.count_under(key.0) > 0)
+    picked = rules.plots_have_pickings(before, after)
+    kept_picked = checks.keeps_rule("every plot has a picking for its range to run from", picked)
+    proved require kept_picked
 
-    checks.guard_rule("every plot has a picking for its range to run from", have_pickings)
-
-    checks.guard_rule("a day's load is the sum of its turns", rules.loads_add_up(before, after))
+    add_up = rules.loads_add_up(before, after)
+    kept_add_up = checks.keeps_rule("a day's load is the sum of its turns", add_up)
+    proved require kept_add_up
   }
 }

@@ -24,6 +24,10 @@ pub fn check_unchanged(db: State, plot_id: Str, today: Date, seen: Seen<Held>) {
 
 // If the plot already has a future turn, this moves it.
 export mutation reserve(edit db: State, edit tx: Tx, seen: Seen<Held>, day: Date) {
+  claim if succeeds { db.turns.row(seen.value.plot_id)?.day == day }
+  claim db.turns.differs_only_at(old db.turns, seen.value.plot_id)
+  claim if fails { identical(db, old db) }
+
   plot = access.plot(db, access.author(tx), seen.value.plot_id, :book)
   today = days.in_kenya(tx.now)
   check_unchanged(db, plot.id, today, seen)
