@@ -6,6 +6,8 @@ import ../share/rounds { Terms }
 import ./account { join_by_form, sign_in_by_form }
 import ./helpers { cooperative, page_of, pass_days, reserve, set_terms }
 import ./main { play }
+import ./people { invited }
+import ./plots { Details }
 
 with scenarios, test_tabs
 
@@ -152,5 +154,38 @@ test "someone who has just joined is told how to get their plots" {
     tab = open_tab("/")
     join_by_form(tab, "cy")
     expect tab.is_visible("You have no plots here yet")
+  })
+}
+
+test "a crew leader who farms a plot reserves for that one alone" {
+  play(() => {
+    coop = cooperative()
+    (leader, id) = invited("Kip", :crew_leader)
+    ridge = Details { name: "Ridge", farmer: "Kip", bushes: 100, account_id: id }
+    _ = coop.clerk.send(Server.plots.register(ridge, march(0)))
+    tab = leader.open_tab("/")
+    tab.click("Mine")
+    expect tab.texts(css("article h2")) == ["Ridge"]
+    tab.click("Sun 7 Mar, Open")
+    tab.click("Reserve")
+    expect notice(tab)[0] == "The crew comes on Sunday 7 March"
+    expect reserve(leader, coop.hill, 7) fails e and e.kind is :forbidden
+  })
+}
+
+test "a farmer whose range has gone is offered late days, and told what that costs" {
+  play(() => {
+    coop = cooperative()
+    pass_days(10)
+    tab = coop.ann.open_tab("/")
+    expect notice(tab) == [
+      "The leaf is turning coarse",
+      "It should have been picked by Wed 10 Mar, and no day is reserved.",
+    ]
+    expect tab.is_visible("No day in the plot's range is left, so later ones are open.")
+    tab.click("Fri 12 Mar, Late")
+    tab.click("Reserve")
+    expect notice(tab)[1]
+      == "That's 16 days after the last picking, so some of the leaf may be coarse."
   })
 }

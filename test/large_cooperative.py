@@ -1,0 +1,94 @@
+#!/usr/bin/env python3
+"""Runs the built server with no settings, and then with a cooperative of 1,000 plots.
+
+It checks that racing bookings never overfill a day, that the book outlasts a kill, and that the
+clerk's largest screens are served in good time.
+"""
+import contextlib, datetime, http.client, json, os, subprocess, tempfile, time, uuid
+from concurrent.futures import ThreadPoolExecutor
+
+PLOTS, BUSHES, CAPACITY, PICKINGS = 1_000, 100, 6_000, 5
+PORT = int(os.environ["PORT"])
+CLERK = {"email": "clerk@example.com", "password": "a-long-password"}
+TODAY = datetime.datetime.now(datetime.timezone(datetime.timedelta(hours=3))).date()
+
+
+def day(offset):
+    return str(TODAY + datetime.timedelta(days=offset))
+
+
+def send(method, path, body=None, headers={}):
+    with contextlib.closing(http.client.HTTPConnection("127.0.0.1", PORT, timeout=60)) as server:
+        server.request(method, path, body, headers)
+        reply = server.getresponse()
+        return reply, reply.read()
+
+
+def post(export, arguments, cookie=""):
+    return send("POST", f"/_calls/{export}", json.dumps(arguments), {
+        "content-type": "application/json",
+        "origin": f"http://127.0.0.1:{PORT}",
+        "idempotency-key": str(uuid.uuid4()),
+        "cookie": cookie,
+    })
+
+
+def call(export, arguments, cookie):
+    reply, body = post(export, arguments, cookie)
+    assert reply.status == 200, (export, reply.status, body)
+    return json.loads(body)
+
+
+@contextlib.contextmanager
+def running(data, **settings):
+    env = {"PORT": str(PORT), "DATA": data, **settings}
+    server = subprocess.Popen([os.environ["PROGRAM"]], env=env, stderr=subprocess.DEVNULL)
+    try:
+        for _ in range(600):
+            with contextlib.suppress(OSError):
+                if send("GET", "/healthz")[0].status == 200:
+                    break
+            time.sleep(0.05)
+        yield
+    finally:
+        server.kill()
+        server.wait()
+
+
+def add_plot(number, cookie):
+    details = {"name": f"Plot {number}", "farmer": f"Farmer {number}", "bushes": BUSHES}
+    plot_id = call("plots/register", {"details": details, "last_picked": day(-4)}, cookie)
+    for rounds_ago in range(1, PICKINGS):
+        call("pickings/record", {"plot_id": plot_id, "day": day(-4 - 10 * rounds_ago)}, cookie)
+    return plot_id
+
+
+def try_to_reserve(plot_id, cookie):
+    reply, body = post("turns/reserve", {"seen": {"plot_id": plot_id}, "day": day(5)}, cookie)
+    assert reply.status == 200 or b"no longer has room" in body, (reply.status, body)
+    return reply.status == 200
+
+
+def timed(export, arguments, cookie):
+    began = time.monotonic()
+    result = call(export, arguments, cookie)
+    seconds = time.monotonic() - began
+    print(f"{export}: {seconds * 1000:.0f} ms")
+    assert seconds < 2, f"{export} is too slow"
+    return result
+
+
+with tempfile.TemporaryDirectory() as data:
+    with running(data):
+        assert send("GET", "/")[0].status == 200
+
+    with running(data, ADMIN_EMAIL=CLERK["email"], ADMIN_PASSWORD=CLERK["password"]):
+        cookie = post("account/sign_in", CLERK)[0].getheader("set-cookie").split(";")[0]
+        with ThreadPoolExecutor(8) as pool:
+            ids = list(pool.map(lambda number: add_plot(number, cookie), range(PLOTS)))
+            accepted = sum(pool.map(lambda plot_id: try_to_reserve(plot_id, cookie), ids))
+        assert accepted == CAPACITY // BUSHES, accepted
+
+    with running(data):
+        assert len(timed("standing/all", {}, cookie)) == PLOTS
+        assert len(timed("crew/sheet", {"chosen_day": day(5)}, cookie)["to_pick"]) == accepted
