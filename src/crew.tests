@@ -1,5 +1,5 @@
 import test_tabs { BrowserTab, css }
-import server/scenarios { wait }
+import server/scenarios { becomes_true, wait }
 import ../share/rounds { Terms }
 import ../share/days { march }
 import ./helpers { Cooperative, cooperative, pass_days, reserve, set_terms }
@@ -41,6 +41,18 @@ test "today's sheet has what's behind and what's due, with the oldest leaf first
   })
 }
 
+test "the plots that are behind are listed oldest leaf first, with any day that they also hold" {
+  play(() => {
+    coop = on_thursday()
+    pass_days(1)
+    reserve(coop.ann, coop.hill, 9)
+    tab = coop.leader.open_tab("/crew")
+    expect listed(tab, "Behind") == ["Ridge", "Brook", "Hill"]
+    expect listed(tab, "Behind", ".note")[2]
+      == "9 days' growth, was due Thu 4 Mar, also booked for Tue 9 Mar"
+  })
+}
+
 test "the crew leader records the day's pickings, and removes a mistake" {
   play(() => {
     tab = on_thursday().leader.open_tab("/crew")
@@ -77,6 +89,8 @@ test "the sheet warns of a turn that's too early, and of a day that's overbooked
     tab = coop.leader.open_tab("/crew")
     expect listed(tab, "To pick", "li:has(.badge) :is(.plot-name, .badge)") == ["Hill", "Too early"]
     expect totals(tab).ends_with("Capacity | 700 | Overbooked by 50")
+    set_terms(coop.clerk, Terms { daily_bushes: 750 })
+    expect becomes_true(3s, () => totals(tab).ends_with("Capacity | 750"))
   })
 }
 

@@ -55,6 +55,7 @@ test "a farmer reserves a day, moves it and cancels it" {
     expect notice(tab)
       == ["The crew comes on Friday 5 March", "That's in 4 days, 9 days after the last picking."]
 
+    expect not tab.screen().contains("Reserved by")
     tab.click("Mon 8 Mar, Open")
     expect tab.is_visible("Move Hill from Fri 5 Mar to Mon 8 Mar?")
     tab.click("Move")

@@ -56,6 +56,29 @@ test "a plot with a turn can only grow as far as its day has room" with scenario
   })
 }
 
+test "a plot can be recounted on the day of its turn, however full that is" with scenarios {
+  play(() => {
+    coop = cooperative()
+    reserve(coop.ann, coop.hill, 3)
+    pass_days(2)
+    hill = page_of(coop.clerk, coop.hill).plot.details
+    recounted = Details { ..hill, bushes: 1_001 }
+    expect coop.clerk.send(Server.plots.update(coop.hill, Edit.of(hill, recounted))) == recounted
+  })
+}
+
+test "pausing a plot also cancels a turn that the crew has missed" with scenarios {
+  play(() => {
+    coop = cooperative()
+    reserve(coop.ann, coop.hill, 3)
+    pass_days(3)
+    reserve(coop.ann, coop.hill, 9)
+    coop.clerk.send(Server.plots.pause(Seen.of(page_of(coop.clerk, coop.hill).held)))
+    expect page_of(coop.ann, coop.hill).held
+      == Held { plot_id: coop.hill, due: none, upcoming: none }
+  })
+}
+
 test "a plot that changes hands takes its turn and its pickings along" with scenarios {
   play(() => {
     coop = cooperative()

@@ -2,7 +2,7 @@ import test_tabs { css }
 import server/scenarios
 import ../share/days { march }
 import ../share/rounds { Terms }
-import ./helpers { cooperative, page_of, reserve, set_terms }
+import ./helpers { cooperative, page_of, pass_days, reserve, set_terms }
 import ./main { play }
 
 test "a special day's capacity takes the place of the usual one, even on a rest day"
@@ -54,5 +54,20 @@ test "closing a day tells the clerk what's booked, and its farmers why" with sce
     office.click("Remove Fri 5 Mar")
     expect office.is_visible("No special days are coming up.")
     expect page_of(coop.ann, coop.hill).plot.status == :booked
+  })
+}
+
+test "the list has only the days to come, and doesn't flag one that's just full"
+    with scenarios, test_tabs {
+  play(() => {
+    coop = cooperative()
+    reserve(coop.ann, coop.hill, 3)
+    for day in [2, 3] {
+      coop.clerk.send(Server.special_days.add(march(day), 600, "Short crew"))
+    }
+
+    pass_days(2)
+    expect coop.clerk.open_tab("/settings").texts(css(".special-days :is(strong, small, .badge)"))
+      == ["Wed 3 Mar 2027", "600 bushes · Short crew"]
   })
 }
