@@ -96,6 +96,15 @@ pub fn State.schedule(self, plot_id: Str, today: Date) -> Schedule {
 }
 
 pub fn State.capacity_on(self, day: Date) -> Int {
+  // The rules and the code both call this, so only this claim would notice a mistake in it.
+  claim if @special_days.row(day) is some(special) {
+    result == special.capacity
+  } else if @terms.rest_days.has(days.weekday(day)) {
+    result == 0
+  } else {
+    result == @terms.daily_bushes
+  }
+
   @special_days.get(day)?.capacity else @terms.usual_capacity(day)
 }
 
