@@ -22,10 +22,10 @@ Who may see and do what:
 
 - A plot's range always runs from its last actual picking, and never from a day that was only reserved.
 - Nobody can reserve a day before the shoots have regrown.
-- A new booking never takes a day past the crew's capacity. Nor does moving a turn, or adding bushes to a plot that has one.
+- A new booking never takes a day past the crew's capacity. Nor does moving a turn, or adding bushes to a plot that has a future one.
 - Each plot holds at most one future turn.
 - Only a plot's farmer or the clerk can reserve, move or cancel its turn. Recording a picking never does, and nor does a change to the range or the capacity.
-- A turn that a picking has made too early is flagged until someone moves it, or its day has passed.
+- A turn that a picking has made too early is flagged until it is moved, cancelled or picked, or its day has passed.
 - A move that's refused leaves the plot with the turn that it had.
 - No picking is recorded for a day that hasn't come, or twice for one plot on one day.
 - A farmer learns nothing about another's plots, apart from how much room each day has left.
@@ -40,6 +40,10 @@ Who may see and do what:
 - A picking on or after a turn's day completes that turn. An earlier one leaves it in place.
 - A picking is recorded as it happened, even if the plot had no turn, it was too early, or the crew picked more than its capacity.
 - The last picking is the one with the latest date, in whatever order they were recorded. Removing it brings back the range and the turn as they were. A plot's only picking can't be removed.
-- A turn that was too early lapses when its day has passed, and the crew isn't shown as behind with it.
+- A turn that's flagged keeps its room in the crew's day until it's moved or cancelled.
+- A turn that was too early lapses once its day has passed or the plot has reserved another, and the crew isn't shown as behind with it.
+- A picking may have the weight of its green leaf, which the plot's farmer can see.
+- No two plots have both the same name and the same farmer's name.
+- A plot that's given to another account takes its turn and its pickings along. An invitation can't be withdrawn while a plot names its account.
 - A farmer needn't have an account. The clerk then reserves for them.
 - Pausing a plot, as after pruning, cancels its turns, and it can't be booked until it's resumed. Plots are never deleted.
