@@ -1,12 +1,7 @@
 # Notes
 
 ## Open questions
-The brief leaves these open. Each says what the app does today.
-
-1. **What if every day in a plot's range has gone or is full?** The plot would never get another turn, so it's offered the seven days after its range ends (or after today, if that's later), marked as late. Those are never offered while a day in the range has room for it.
-2. **Is a turn that the crew hasn't come for yet still the plot's "one future turn"?** No. Once its day has come, it stays on the crew's sheet until the plot is picked or the turn is cancelled, and the farmer may reserve one future day beside it. If the crew then comes late, that day is flagged as too early.
-3. **May the clerk lower the capacity below what's already booked?** Yes, since a crew can fall sick. No turn is dropped. The day is flagged to the clerk, the crew leader and its farmers, and takes no more bookings.
-4. **Who registers a plot?** The clerk, since the count of bushes decides how much of the crew's day it takes. Anyone can create an account, but it can reserve nothing until the clerk gives it a plot.
+None.
 
 ## Rules that must always hold
 Who may see and do what:
@@ -33,6 +28,10 @@ Who may see and do what:
 ## Other rules that a user would notice
 - A day is a day in Kenya (UTC+3), wherever the phone or the server is.
 - Turns are reserved from tomorrow on, so nothing is added to the crew's day once it has begun.
+- If every day in a plot's range has gone or is full, it's offered the seven days after its range ends (or after today, if that's later), marked as late. Those are never offered while a day in the range has room for it.
+- A turn whose day has come is no longer the plot's "one future turn". It stays on the crew's sheet until the plot is picked or the turn is cancelled, and the farmer may reserve one future day beside it. If the crew then comes late, that day is flagged as too early.
+- The clerk may lower the capacity below what's already booked, and no turn is dropped. The day is flagged to the clerk, the crew leader and its farmers, and takes no more bookings.
+- Only the clerk registers a plot. Anyone can create an account, but it can reserve nothing until the clerk gives it a plot.
 - Both ends of the range count: with 7 to 14 days, a plot picked on the 1st can be booked from the 8th to the 15th.
 - Until the clerk changes them, the range is 7 to 14 days, and the crew picks 6,000 bushes on every day of the week.
 - A turn is one whole plot on one day. A plot that's bigger than the crew's day has to be registered in parts.
