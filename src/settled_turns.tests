@@ -1,0 +1,81 @@
+// What the crew owes when the clerk changes the range. Hill was last picked on 24 February.
+import server/scenarios { kill, start }
+import ../share/days { march }
+import ../share/rounds { RoundDays, Terms }
+import ./crew
+import ./helpers { Cooperative, cooperative, page_of, pass_days, reserve, set_terms }
+import ./main { play }
+import ./pickings
+import ./standing { Summary }
+
+with scenarios
+
+fn set_range(coop: Cooperative, min_days: RoundDays, max_days: RoundDays) {
+  set_terms(coop.clerk, Terms { min_days, max_days, daily_bushes: 1_000 })
+}
+
+fn hill(coop: Cooperative) -> Summary { page_of(coop.ann, coop.hill).plot }
+
+// The days of the turns that today's sheet has under "Behind".
+fn behind(coop: Cooperative) -> List<Int> {
+  coop.leader.send(Server.crew.sheet(none)).behind.filter_map(plot => plot.schedule.due?.day)
+}
+
+test "a missed turn is still owed when the range is lengthened" {
+  play(() => {
+    coop = cooperative()
+    reserve(coop.ann, coop.hill, 3)
+    pass_days(3)
+    set_range(coop, 10, 16)
+    expect behind(coop) == [3] and hill(coop).status == :missed
+    pass_days(2)
+    expect behind(coop) == [3]
+    coop.pick(coop.hill, march(6))
+    range = hill(coop).schedule.range
+    expect behind(coop).is_empty() and (range.first, range.last) == (march(16), march(22))
+  })
+}
+
+test "a shorter range doesn't bring back a lapsed turn, though removing the picking does" {
+  play(() => {
+    coop = cooperative()
+    reserve(coop.ann, coop.hill, 6)
+    coop.pick(coop.hill, march(1))
+    expect hill(coop).status == :too_early
+    pass_days(6)
+    set_range(coop, 5, 14)
+    expect behind(coop).is_empty() and hill(coop).status == :unbooked
+    coop.leader.send(Server.pickings.remove(coop.hill, march(1)))
+    expect behind(coop) == [6]
+  })
+}
+
+test "a turn goes by the range at the end of its day, even after a restart" {
+  play(() => {
+    coop = cooperative()
+    reserve(coop.ann, coop.hill, 3)
+    pass_days(2)
+    set_range(coop, 10, 16)
+    expect hill(coop).status == :too_early
+    pass_days(1)
+    expect behind(coop).is_empty()
+    set_range(coop, 7, 14)
+    kill()
+    start([])
+    expect behind(coop).is_empty()
+  })
+}
+
+test "today's turn is settled once the plot reserves another beside it" {
+  play(() => {
+    coop = cooperative()
+    reserve(coop.ann, coop.hill, 3)
+    pass_days(2)
+    reserve(coop.ann, coop.hill, 9)
+    set_range(coop, 10, 16)
+    expect coop.leader.send(Server.crew.sheet(none)).to_pick.map(plot => plot.id) == [coop.hill]
+    expect hill(coop).status == :due_today
+    pass_days(1)
+    expect behind(coop) == [3]
+  })
+}
