@@ -1,6 +1,7 @@
 // Plays generated weeks of a cooperative against a slow, plain model of NOTES.md, which counts days
 // as numbers and keeps no totals. The two have to accept the same bookings and show the same turns.
-import calls { Seen }
+import calls { Edit, Seen }
+import random
 import server/saved_state
 import ../share/days { march }
 import ../share/rounds { Terms }
@@ -10,6 +11,7 @@ import ./plots { Details }
 import ./roles { Role }
 import ./standing
 import ./state { State }
+import ./terms
 import ./turns
 
 type PlotNumber = Int where 0 <= it <= 2
@@ -19,45 +21,68 @@ type Few = Int where 1 <= it <= 4
 type Step =
   | reserve(PlotNumber, Offset)
   | cancel_upcoming(PlotNumber)
+  | cancel_due(PlotNumber)
   | pick(PlotNumber, Few)
   | remove_last_picking(PlotNumber)
   | set_capacity(Few)
+  | set_range(Few)
   | wait(Few)
 
-const min_days = 2
-const max_days = 4
+// How many days after its first day a range ends.
+const range_width = 2
 
-// `turns` has every day that was reserved and not moved or cancelled. `current` is the last one,
-// until it's cancelled.
-data ModelPlot { bushes: Int, picked: List<Int> = [0], turns: List<Int> = [], current: Int? = none }
+// `settled_by` is the days to regrow at the moment when the turn was settled.
+data ModelTurn { day: Int, settled_by: Int? = none }
 
-data Model { today: Int = 1, capacity: Int = 3, plots: List<ModelPlot> }
+// `turns` has every day that was reserved and not moved or cancelled.
+data ModelPlot { bushes: Int, picked: List<Int> = [0], turns: List<ModelTurn> = [] }
+
+data Model { today: Int = 1, capacity: Int = 3, min_days: Int = 2, plots: List<ModelPlot> }
 
 fn ModelPlot.last_picked(self) -> Int { @picked.max() else panic("there's always one") }
 
-fn Model.upcoming(self, n: Int) -> Int? { @plots[n].turns.first_where(day => day > @today) }
+fn ModelPlot.owed(self) -> Int? {
+  @turns
+    .filter(turn => turn.settled_by is some(min_days) and turn.day >= @last_picked() + min_days)
+    .map(turn => turn.day)
+    .max()
+}
+
+fn ModelPlot.unsettled(self) -> Int? {
+  @turns.first_where(turn => turn.settled_by is none and turn.day > @last_picked())?.day
+}
+
+fn Model.upcoming(self, n: Int) -> Int? {
+  @plots[n].turns.first_where(turn => turn.day > @today)?.day
+}
 
 fn Model.due(self, n: Int) -> Int? {
-  plot = @plots[n]
-  plot.turns
-    .filter(day => {
-      is_flagged_today = day == @today and plot.current == day and day > plot.last_picked()
-      day <= @today and (day >= plot.last_picked() + min_days or is_flagged_today)
-    })
-    .max()
+  if @plots[n].unsettled() == @today { @today } else { @plots[n].owed() }
+}
+
+fn Model.is_too_early(self, n: Int) -> Bool {
+  @plots[n].unsettled() is some(day) and day < @plots[n].last_picked() + @min_days
+}
+
+fn Model.settle(edit self, n: Int) {
+  (today, min_days) = (@today, @min_days)
+  for edit turn in @plots[n].turns {
+    if turn.day <= today and turn.settled_by is none { turn.settled_by = min_days }
+  }
 }
 
 fn Model.fits(self, n: Int, day: Int) -> Bool {
   var total = @plots[n].bushes
   for other, plot in @plots {
-    if other != n and plot.turns.has(day) { total += plot.bushes }
+    if other != n and plot.turns.any(turn => turn.day == day) { total += plot.bushes }
   }
 
   day > @today and total <= @capacity
 }
 
 fn Model.accepts(self, n: Int, day: Int) -> Bool {
-  (first, last) = (@plots[n].last_picked() + min_days, @plots[n].last_picked() + max_days)
+  first = @plots[n].last_picked() + @min_days
+  last = first + range_width
   var latest = max(last, @today) + 7
   for good_day in first..=last {
     if @fits(n, good_day) { latest = last }
@@ -68,8 +93,17 @@ fn Model.accepts(self, n: Int, day: Int) -> Bool {
 
 fn Model.cancel_upcoming(edit self, n: Int) {
   today = @today
-  @plots[n].turns.retain(day => day <= today)
-  @plots[n].current = none
+  @plots[n].turns.retain(turn => turn.day <= today)
+}
+
+// The turns before it go too, unless that would lose an owed turn for one that's too early.
+fn Model.cancel_due(edit self, n: Int, day: Int) {
+  goes_alone = @plots[n].unsettled() == day and @is_too_early(n) and @plots[n].owed() is not none
+  @plots[n].turns.retain(turn => turn.day > day or (goes_alone and turn.day < day))
+}
+
+fn Model.terms(self) -> Terms {
+  Terms { min_days: @min_days, max_days: @min_days + range_width, daily_bushes: @capacity }
 }
 
 fn clerk_on(day: Int) -> saved_state.Tx {
@@ -86,13 +120,18 @@ fn take_step(edit db: State, edit model: Model, ids: [Text], step: Step) {
       expect is_refused != model.accepts(n, day)
       if is_refused { return }
       model.cancel_upcoming(n)
-      model.plots[n].turns.push(day)
-      model.plots[n].current = day
+      model.settle(n)
+      model.plots[n].turns.push(ModelTurn { day })
     }
     :cancel_upcoming(n) => {
       day = model.upcoming(n) else return
       turns.cancel(edit db, edit tx, Seen.of(turns.held(db, ids[n], today)), march(day))
       model.cancel_upcoming(n)
+    }
+    :cancel_due(n) => {
+      day = model.due(n) else return
+      turns.cancel(edit db, edit tx, Seen.of(turns.held(db, ids[n], today)), march(day))
+      model.cancel_due(n, day)
     }
     :pick(n, count) => {
       day = model.today + 1 - count
@@ -107,24 +146,33 @@ fn take_step(edit db: State, edit model: Model, ids: [Text], step: Step) {
       model.plots[n].picked.retain(other => other != day)
     }
     :set_capacity(bushes) => (db.terms.daily_bushes, model.capacity) = (bushes, bushes)
-    :wait(count) => model.today += count
+    :set_range(min_days) => {
+      owed_before = ids.map(id => turns.held(db, id, today))
+      model.min_days = min_days
+      _ = terms.update(edit db, edit tx, Edit.of(db.terms, model.terms()))
+
+      // Whatever the model says, no range adds to the crew's work or takes from it.
+      expect ids.map(id => turns.held(db, id, today)) == owed_before
+    }
+    :wait(count) => for _ in 0..count {
+      for n in 0..ids.size { model.settle(n) }
+      model.today += 1
+    }
   }
 }
 
 fn expect_same(db: State, model: Model, n: Int, id: Str) {
   plot = access.plot(db, access.author(clerk_on(model.today)), id, :see)
   shown = standing.summary(db, plot, march(model.today))
-  last_picked = model.plots[n].last_picked()
-  expect shown.schedule.range.first == march(last_picked + min_days)
+  expect shown.schedule.range.first == march(model.plots[n].last_picked() + model.min_days)
   expect shown.schedule.upcoming == model.upcoming(n).map(march)
   expect shown.schedule.due == model.due(n).map(march)
-  waiting = [model.due(n), model.upcoming(n)].filter_map(day => day)
-  expect (shown.status == :too_early) == waiting.any(day => day < last_picked + min_days)
+  expect (shown.status == :too_early) == model.is_too_early(n)
 }
 
-test "the book agrees with a plain model" (steps: List<Step>) {
-  var db = State { terms: Terms { min_days, max_days, daily_bushes: 3 } }, tx = clerk_on(1)
+fn play_steps(steps: [Step]) {
   var model = Model { plots: [] }, ids = List<Text>()
+  var db = State { terms: model.terms() }, tx = clerk_on(1)
   for bushes in 1..=3 {
     details = Details { name: "Plot {bushes}", farmer: "Cy", bushes }
     ids.push(plots.register(edit db, edit tx, details, march(0)))
@@ -135,4 +183,27 @@ test "the book agrees with a plain model" (steps: List<Step>) {
     take_step(edit db, edit model, ids, step)
     for n, id in ids { expect_same(db, model, n, id) }
   }
+}
+
+test "the book agrees with a plain model" (steps: List<Step>) { play_steps(steps) }
+
+// Generated steps seldom leave a plot with several turns behind it. Here each has a reservation
+// every few days, among whatever else happens.
+test "a busy book agrees with a plain model" (seed: Int) {
+  var rng = random.new(seed), steps = List<Step>()
+  for _ in 0..150 {
+    (n, few) = (rng.below(3), 1 + rng.below(4))
+    steps.push(match rng.below(20) {
+      0..=6 => :reserve(n, few)
+      7..=10 => :wait(1)
+      11..=12 => :set_range(few)
+      13..=14 => :pick(n, 1 + rng.below(2))
+      15 => :remove_last_picking(n)
+      16 => :cancel_upcoming(n)
+      17 => :cancel_due(n)
+      else => :set_capacity(few)
+    })
+  }
+
+  play_steps(steps)
 }
