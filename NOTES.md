@@ -20,7 +20,8 @@ Who may see and do what:
 - A new booking never takes a day past the crew's capacity. Nor does moving a turn, or adding bushes to a plot that has a future one.
 - Each plot holds at most one future turn.
 - Only a plot's farmer or the clerk can reserve, move or cancel its turn. Recording a picking never does, and nor does a change to the range or the capacity.
-- A turn that a picking has made too early is flagged until it is moved, cancelled or picked, or its day has passed.
+- A turn that's too early by the current range is flagged until it is moved, cancelled, picked or settled. It's settled once its day has passed, or once its day has come and the plot reserves another beside it.
+- Changing the range never adds a settled turn to what the crew owes, or takes one away.
 - A move that's refused leaves the plot with the turn that it had.
 - No picking is recorded for a day that hasn't come, or twice for one plot on one day.
 - A farmer learns nothing about another's plots, apart from how much room each day has left.
@@ -40,7 +41,9 @@ Who may see and do what:
 - A picking is recorded as it happened, even if the plot had no turn, it was too early, or the crew picked more than its capacity.
 - The last picking is the one with the latest date, in whatever order they were recorded. Removing it brings back the range and the turn as they were. A plot's only picking can't be removed.
 - A turn that's flagged keeps its room in the crew's day until it's moved or cancelled.
-- A turn that was too early lapses once its day has passed or the plot has reserved another, and the crew isn't shown as behind with it.
+- A settled turn goes by the range that was in force when it was settled. If it was too early by that range, it lapses, and the crew isn't shown as behind with it. Recording or removing a picking can still complete it, make it lapse or bring it back, by that same range.
+- A turn that was already settled in a book from before this rule goes by the range that the book had when it was opened.
+- A plot with several turns waiting whose days have come is listed once, by the latest. Cancelling that one cancels them all, unless it's flagged as too early.
 - A picking may have the weight of its green leaf, which the plot's farmer can see.
 - No two plots have both the same name and the same farmer's name.
 - A plot that's given to another account takes its turn and its pickings along. An invitation can't be withdrawn while a plot names its account.

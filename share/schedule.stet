@@ -1,18 +1,29 @@
 // Where one plot stands today: its range, and the turns that are still to be picked.
 import time { Date }
-import ./rounds { Range, Terms }
+import ./rounds { Range, RoundDays, Terms }
 
-// `due` is a turn whose day has come without a picking, and `upcoming` is the one future turn.
-pub data Schedule { today: Date, last_picked: Date, range: Range, due: Date?, upcoming: Date? }
+// A turn is settled once its day has passed, or has come and the plot has reserved another beside
+// it. `min_days` is how long shoots took to regrow by the range at that moment.
+pub data SettledTurn { day: Date, min_days: RoundDays }
 
-// `turn` is the day that the plot last reserved. `earlier_turn` is one whose day had already come
-// by then. Pickings never change either, so it's here that a turn is found to be complete.
+pub data Schedule {
+  today: Date,
+  last_picked: Date,
+  range: Range,
+  owed: Date?,       // the latest settled turn that the crew still owes
+  unsettled: Date?,  // a turn that's still waiting, today or later, and goes by the current range
+  due: Date?,        // the latest of those two whose day has come
+  upcoming: Date?,   // the one future turn
+}
+
+// `turn` is the day that the plot last reserved. Once that has passed, it's among `settled` too.
+// Pickings never change either, so it's here that a turn is found to be complete.
 pub fn work_out(
   terms: Terms,
   today: Date,
   last_picked: Date,
   turn: Date?,
-  earlier_turn: Date?,
+  settled: [SettledTurn],
 ) -> Schedule {
   // A picking never takes away a future turn, or adds one.
   claim result.upcoming == if turn is some(day) and day.is_after(today) { turn } else { none }
@@ -23,29 +34,49 @@ pub fn work_out(
     (result.too_early_turn() == day) == (time.days_between(last_picked, day) < terms.min_days)
   }
 
-  // The crew is never sent to shoots that haven't regrown without a flag.
-  claim if result.due is some(day) and time.days_between(last_picked, day) < terms.min_days {
-    result.too_early_turn() == day
+  // The crew is never sent to shoots that haven't regrown without being told so.
+  claim if result.due is some(day) and time.days_between(last_picked, today) < terms.min_days {
+    result.too_early_turn() == day or result.not_ready_until() == result.range.first
   }
 
-  // A good turn that the crew has missed isn't forgotten, however long ago it was.
-  claim if turn is some(day)
-      and not day.is_after(today)
-      and time.days_between(last_picked, day) >= terms.min_days {
-    result.due == day
+  // A good turn that the crew has missed isn't forgotten, however long ago it was, and no other is
+  // owed. Neither depends on `terms`.
+  claim every it in settled {
+    if time.days_between(last_picked, it.day) >= it.min_days {
+      result.owed is some(day) and day >= it.day
+    }
   }
 
-  range = terms.range_after(last_picked)
-  var schedule = Schedule { today, last_picked, range, due: none, upcoming: none }
+  claim if result.owed is some(day) {
+    any it in settled {
+      it.day == day and time.days_between(last_picked, day) >= it.min_days
+    }
+  }
+
+  claim result.due == if turn == today and today.is_after(last_picked) { turn } else { result.owed }
 
   // The crew still owes a turn unless the plot has been picked since, or it came too early to pick.
-  if earlier_turn is some(day) and not day.is_before(range.first) { schedule.due = day }
-  if turn is some(day) {
-    if day.is_after(today) {
-      schedule.upcoming = day
-    } else if not day.is_before(range.first) or (day == today and day.is_after(last_picked)) {
-      schedule.due = day
-    }
+  owed = settled
+    .filter(it => time.days_between(last_picked, it.day) >= it.min_days)
+    .map(it => it.day)
+    .max()
+
+  range = terms.range_after(last_picked)
+  var schedule = Schedule {
+    today,
+    last_picked,
+    range,
+    owed,
+    unsettled: none,
+    due: owed,
+    upcoming: none,
+  }
+
+  day = turn else return schedule
+  if day.is_after(today) {
+    (schedule.unsettled, schedule.upcoming) = (day, day)
+  } else if day == today and day.is_after(last_picked) {
+    (schedule.unsettled, schedule.due) = (day, day)
   }
 
   schedule
@@ -60,10 +91,15 @@ pub fn Schedule.next_turn(self) -> Date? {
   if @upcoming is none and @due == @today { @due } else { @upcoming }
 }
 
-// The turn that falls before the shoots have regrown, if there is one.
+// The unsettled turn, if it falls before the shoots have regrown.
 pub fn Schedule.too_early_turn(self) -> Date? {
-  day = try @next_turn()
+  day = try @unsettled
   if @range.timing(day) is :too_early { day } else { none }
+}
+
+// The day when the shoots will have regrown, if the crew owes a turn and they haven't yet.
+pub fn Schedule.not_ready_until(self) -> Date? {
+  if @owed is not none and @range.timing(@today) is :too_early { @range.first } else { none }
 }
 
 // The most pressing thing to say about a plot. The cases go from most pressing to least.

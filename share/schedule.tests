@@ -2,7 +2,10 @@ import ./days { march }
 
 // Each number is a day in March. The round is 7 to 14 days.
 fn on(today: Int, picked: Int, turn: Int? = none, earlier: Int? = none) -> Schedule {
-  work_out(Terms {}, march(today), march(picked), turn.map(march), earlier.map(march))
+  settled = [earlier, if turn is some(day) and day < today { turn } else { none }].filter_map(
+    day => SettledTurn { day: march(try day), min_days: 7 }
+  )
+  work_out(Terms {}, march(today), march(picked), turn.map(march), settled)
 }
 
 test "a turn is upcoming until its day, and then due until the plot is picked" {

@@ -66,9 +66,10 @@ fn resize_turn(edit db: State, id: Str, bushes: Bushes, today: Date) {
 // Takes a plot out of the rounds, as after pruning. That cancels the turns that the clerk saw.
 export mutation pause(edit db: State, edit tx: Tx, seen: Seen<Held>) {
   plot = access.plot(db, access.author(tx), seen.value.plot_id, :manage)
-  turns.check_unchanged(db, plot.id, days.in_kenya(tx.now), seen)
+  today = days.in_kenya(tx.now)
+  turns.check_unchanged(db, plot.id, today, seen)
   db.clear_turn(plot.id)
-  db.earlier_turns.remove(plot.id)
+  db.clear_turns_through(plot.id, today)
   db.plots.put(plot.id, Private(plot.owner, Plot { ..plot.row, is_paused: true }))
 }
 

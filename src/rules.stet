@@ -9,6 +9,9 @@ pub fn changes_only_own_turns(before: State, after: State, user_id: Str) -> Bool
     and after.earlier_turns.all_changes(before.earlier_turns, (id, _, _) => {
       is_farmer_of(before, id, user_id)
     })
+    and after.settled_ranges.all_changes(before.settled_ranges, (key, _, _) => {
+      is_farmer_of(before, key.0, user_id)
+    })
 }
 
 fn is_farmer_of(db: State, plot_id: Str, user_id: Str) -> Bool {

@@ -1,4 +1,5 @@
 // What the crew owes when the clerk changes the range. Hill was last picked on 24 February.
+import calls { Seen }
 import server/scenarios { kill, start }
 import ../share/days { march }
 import ../share/rounds { RoundDays, Terms }
@@ -6,7 +7,9 @@ import ./crew
 import ./helpers { Cooperative, cooperative, page_of, pass_days, reserve, set_terms }
 import ./main { play }
 import ./pickings
+import ./plots
 import ./standing { Summary }
+import ./turns
 
 with scenarios
 
@@ -77,5 +80,58 @@ test "today's turn is settled once the plot reserves another beside it" {
     expect hill(coop).status == :due_today
     pass_days(1)
     expect behind(coop) == [3]
+  })
+}
+
+test "a settled turn for today isn't flagged when the day beside it is cancelled" {
+  play(() => {
+    coop = cooperative()
+    reserve(coop.ann, coop.hill, 3)
+    pass_days(2)
+    reserve(coop.ann, coop.hill, 9)
+    cancel(coop, 9)
+    set_range(coop, 10, 16)
+    expect hill(coop).status == :due_today
+  })
+}
+
+fn cancel(coop: Cooperative, day: Int) {
+  coop.ann.send(Server.turns.cancel(Seen.of(page_of(coop.ann, coop.hill).held), march(day)))
+}
+
+// It's 9 March. Hill was missed on the 3rd, and a longer range has made today's turn too early.
+fn owed_and_too_early() -> Cooperative {
+  coop = cooperative()
+  reserve(coop.ann, coop.hill, 3)
+  pass_days(3)
+  reserve(coop.ann, coop.hill, 9)
+  set_range(coop, 15, 20)
+  pass_days(5)
+  expect hill(coop).status == :too_early
+  coop
+}
+
+test "a missed turn outlasts a later one that lapses or is cancelled as too early" {
+  play(() => {
+    coop = owed_and_too_early()
+    match each("passes", "replaced", "cancelled") {
+      "passes" => pass_days(1)
+      "replaced" => reserve(coop.ann, coop.hill, 12)
+      else => cancel(coop, 9)
+    }
+
+    expect behind(coop) == [3]
+    set_range(coop, 7, 14)
+    expect behind(coop) == [3]
+    cancel(coop, 3)
+    expect behind(coop).is_empty()
+  })
+}
+
+test "pausing a plot cancels a turn that an earlier range settled" {
+  play(() => {
+    coop = owed_and_too_early()
+    coop.clerk.send(Server.plots.pause(Seen.of(page_of(coop.clerk, coop.hill).held)))
+    expect hill(coop).schedule.due is none
   })
 }

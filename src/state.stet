@@ -6,8 +6,8 @@ import server/private_rows { Private }
 import server/saved_state
 import server/store
 import ../share/days
-import ../share/rounds { Bushes, Terms }
-import ../share/schedule { Schedule }
+import ../share/rounds { Bushes, RoundDays, Terms }
+import ../share/schedule { Schedule, SettledTurn }
 import ./roles { Role }
 import ./rules
 
@@ -73,6 +73,10 @@ pub type State {
   // By plot. When a plot reserves again, a turn whose day has already come is kept here.
   pub earlier_turns: store.Table<Text, Date> = store.Table(),
 
+  // By plot and day. When the range changes, each turn that's settled is kept here, with the days
+  // to regrow that it was settled by. Any that isn't here was settled by the current range.
+  pub settled_ranges: store.Table<(Text, Date), RoundDays> = store.Table(),
+
   // The bushes in each day's `turns`.
   pub loads: store.Table<Date, Int> = store.Table(),
 }
@@ -91,8 +95,37 @@ pub fn State.last_picked(self, plot_id: Str) -> Date {
 }
 
 pub fn State.schedule(self, plot_id: Str, today: Date) -> Schedule {
-  (turn, earlier_turn) = (@turns.get(plot_id)?.day, @earlier_turns.get(plot_id))
-  schedule.work_out(@terms, today, @last_picked(plot_id), turn, earlier_turn)
+  last_picked = @last_picked(plot_id)
+
+  // Those up to the last picking are complete, so they needn't be read.
+  kept = @settled_ranges.all().under(plot_id).after((plot_id, last_picked)).to_list()
+  var settled = kept.map(((key, min_days)) => SettledTurn { day: key.1, min_days })
+  for day in @settled_by_current_range(plot_id, today) {
+    settled.push(SettledTurn { day, min_days: @terms.min_days })
+  }
+
+  schedule.work_out(@terms, today, last_picked, @turns.get(plot_id)?.day, settled)
+}
+
+// Of the turns that one range has settled, a later one is owed whenever an earlier one is. That's
+// why `earlier_turns` only has to hold the last.
+fn State.settled_by_current_range(self, plot_id: Str, today: Date) -> List<Date> {
+  var found = List<Date>()
+  if @earlier_turns.get(plot_id) is some(day) { found.push(day) }
+  if @turns.get(plot_id) is some(turn) and turn.day < today { found.push(turn.day) }
+  found.filter(day => not @settled_ranges.has((plot_id, day)))
+}
+
+pub fn State.set_terms(edit self, terms: Terms, today: Date) {
+  if terms.min_days != @terms.min_days {
+    for plot_id in @plots.all().keys() {
+      for day in @settled_by_current_range(plot_id, today) {
+        @settled_ranges.put((plot_id, day), @terms.min_days)
+      }
+    }
+  }
+
+  @terms = terms
 }
 
 pub fn State.capacity_on(self, day: Date) -> Int {
@@ -124,6 +157,15 @@ pub fn State.clear_turn(edit self, plot_id: Str) {
   @turns.remove(plot_id)
 }
 
+// Cancels the plot's turns up to that day, including those that a mistaken picking could be hiding.
+pub fn State.clear_turns_through(edit self, plot_id: Str, last: Date) {
+  if @turns.get(plot_id) is some(turn) and turn.day <= last { @clear_turn(plot_id) }
+  if @earlier_turns.get(plot_id) is some(day) and day <= last { @earlier_turns.remove(plot_id) }
+  for key in @settled_ranges.all().under(plot_id).through((plot_id, last)).keys() {
+    @settled_ranges.remove(key)
+  }
+}
+
 pub const database = saved_state.Database<State>.new()
 
 // Users sign in with an email address that they've shown is theirs. Their session is in a cookie.
@@ -144,7 +186,18 @@ pub State is saved_state.Stored {
   // for every mutation, including any that's added later.
   fn rules(before: State, after: State, edit tx: saved_state.Tx) {
     // A new table won't compile until it's listed here. `invariants` covers the loads.
-    State { terms, special_days, names, plots, pickings, turns: _, earlier_turns, loads: _ } = after
+    State {
+      terms,
+      special_days,
+      names,
+      plots,
+      pickings,
+      turns: _,
+      earlier_turns,
+      settled_ranges,
+      loads: _,
+    } = after
+
     is_clerk = tx.role >= Role.clerk.rank()
     today = days.in_kenya(tx.now)
 
@@ -179,6 +232,10 @@ pub State is saved_state.Stored {
 
     // `turns` has one row for each plot, so a second future turn could only be among these.
     one_turn = earlier_turns.all_new_values(before.earlier_turns, day => day, day => day <= today)
+      and settled_ranges.all_changes(
+        before.settled_ranges,
+        (key, _, row) => row is none or key.1 <= today,
+      )
     kept_one_turn = tx.keeps_rule("a plot holds one future turn", one_turn)
     proved require kept_one_turn
 

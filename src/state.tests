@@ -96,11 +96,14 @@ test "only its farmer or a clerk can change a plot's turn" {
   expect broken_rule(outsider, db => db.set_turn("hill", turn_on(6))) == rule
   expect broken_rule(outsider, db => db.clear_turn("hill")) == rule
   expect broken_rule(outsider, db => db.earlier_turns.put("hill", march(1))) == rule
+  expect broken_rule(outsider, db => db.settled_ranges.put(("hill", march(1)), 7)) == rule
 }
 
 test "a plot holds one future turn" {
   expect broken_rule("ann", db => db.earlier_turns.put("hill", march(1))) is none
   expect broken_rule("ann", db => db.earlier_turns.put("hill", march(2)))
+    == "a plot holds one future turn"
+  expect broken_rule("ann", db => db.settled_ranges.put(("hill", march(2)), 7))
     == "a plot holds one future turn"
 }
 

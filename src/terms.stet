@@ -1,16 +1,17 @@
 // The range of days and the crew's capacity, which the clerk sets.
 import calls { Edit }
 import server/backend { Tx, User }
+import ../share/days
 import ../share/rounds { Terms }
 import ./access
 import ./state { State }
 
 export query current(_user: User, db: State) -> Terms { db.terms }
 
-// Turns that no longer fit the terms are flagged, and never moved.
+// Turns that no longer fit the terms are flagged, and never moved. Settled ones keep their range.
 // allow(mass-assignment): the clerk sets every one of the terms.
 export mutation update(edit db: State, edit tx: Tx, change: Edit<Terms>) -> Terms {
   access.author(tx).permit(:manage)
-  db.terms = change.over(db.terms)
+  db.set_terms(change.over(db.terms), days.in_kenya(tx.now))
   db.terms
 }

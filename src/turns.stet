@@ -44,12 +44,17 @@ export mutation reserve(edit db: State, edit tx: Tx, seen: Seen<Held>, day: Date
 // `day` says whether it's the due turn or the upcoming one.
 export mutation cancel(edit db: State, edit tx: Tx, seen: Seen<Held>, day: Date) {
   plot = access.plot(db, access.author(tx), seen.value.plot_id, :book)
-  check_unchanged(db, plot.id, days.in_kenya(tx.now), seen)
-  Held { due, upcoming, .. } = seen.value
-  if due != day and upcoming != day {
+  today = days.in_kenya(tx.now)
+  check_unchanged(db, plot.id, today, seen)
+  schedule = db.schedule(plot.id, today)
+  if schedule.due != day and schedule.upcoming != day {
     fail calls.invalid("This plot has no turn on {days.label(day)}.")
   }
 
-  if due == day { db.earlier_turns.remove(plot.id) }
-  if db.turns.get(plot.id)?.day == day { db.clear_turn(plot.id) }
+  // The due turn stands for any that were missed before it, unless it's too early itself.
+  if schedule.upcoming == day or (schedule.too_early_turn() == day and schedule.owed is not none) {
+    db.clear_turn(plot.id)
+  } else {
+    db.clear_turns_through(plot.id, day)
+  }
 }

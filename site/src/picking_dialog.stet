@@ -58,7 +58,7 @@ fn warning(schedule: Schedule, picked: Date) -> Text? {
     return "A later picking is recorded, on {days.label(schedule.last_picked)}, so the range won't change."
   }
 
-  turn = try schedule.next_turn()
+  turn = try schedule.unsettled
   min_days = time.days_between(schedule.last_picked, schedule.range.first)
   if not (0 < time.days_between(picked, turn) < min_days) { return none }
   "This makes the turn on {days.label(turn)} too early. It will be flagged for the farmer to move."
