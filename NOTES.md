@@ -22,6 +22,7 @@ Who may see and do what:
 - Only a plot's farmer or the clerk can reserve, move or cancel its turn. Recording a picking never does, and nor does a change to the range or the capacity.
 - A turn that's too early by the current range is flagged until it is moved, cancelled, picked or settled. It's settled once its day has passed, or once its day has come and the plot reserves another beside it.
 - Changing the range never adds a settled turn to what the crew owes, or takes one away.
+- The crew is never sent to shoots that haven't regrown without being told so.
 - A move that's refused leaves the plot with the turn that it had.
 - No picking is recorded for a day that hasn't come, or twice for one plot on one day.
 - A farmer learns nothing about another's plots, apart from how much room each day has left.
@@ -42,6 +43,7 @@ Who may see and do what:
 - The last picking is the one with the latest date, in whatever order they were recorded. Removing it brings back the range and the turn as they were. A plot's only picking can't be removed.
 - A turn that's flagged keeps its room in the crew's day until it's moved or cancelled.
 - A settled turn goes by the range that was in force when it was settled. If it was too early by that range, it lapses, and the crew isn't shown as behind with it. Recording or removing a picking can still complete it, make it lapse or bring it back, by that same range.
+- If the crew owes a turn but by the current range the plot isn't ready today, the turn stays. The crew's sheet, the office's list and the farmer's screen say that it's not ready, and until when.
 - A turn that was already settled in a book from before this rule goes by the range that the book had when it was opened.
 - A plot with several turns waiting whose days have come is listed once, by the latest. Cancelling that one cancels them all, unless it's flagged as too early.
 - A picking may have the weight of its green leaf, which the plot's farmer can see.

@@ -1,5 +1,6 @@
 // What the crew owes when the clerk changes the range. Hill was last picked on 24 February.
 import calls { Seen }
+import test_tabs { css }
 import server/scenarios { kill, start }
 import ../share/days { march }
 import ../share/rounds { RoundDays, Terms }
@@ -11,7 +12,7 @@ import ./plots
 import ./standing { Summary }
 import ./turns
 
-with scenarios
+with scenarios, test_tabs
 
 fn set_range(coop: Cooperative, min_days: RoundDays, max_days: RoundDays) {
   set_terms(coop.clerk, Terms { min_days, max_days, daily_bushes: 1_000 })
@@ -133,5 +134,69 @@ test "pausing a plot cancels a turn that an earlier range settled" {
     coop = owed_and_too_early()
     coop.clerk.send(Server.plots.pause(Seen.of(page_of(coop.clerk, coop.hill).held)))
     expect hill(coop).schedule.due is none
+  })
+}
+
+// What the crew's sheet and the office say of Hill, and the last line of its farmer's notice.
+fn told(coop: Cooperative) -> List<Text> {
+  line = ".plot-line:has(a[href='/plots/{coop.hill}'])"
+  [
+    coop.leader.open_tab("/crew").texts(css("{line} :is(.note, .badge)")).join(" | "),
+    coop.clerk.open_tab("/office").texts(css("{line} .note")).join(" | "),
+    coop.ann.open_tab("/").texts(css(".notice > :last-child")).join(" | "),
+  ]
+}
+
+test "everyone is told that an owed plot isn't ready, until the day when it is" {
+  play(() => {
+    coop = cooperative()
+    reserve(coop.ann, coop.hill, 3)
+    pass_days(3)
+    set_range(coop, 10, 16)
+    expect coop.clerk.open_tab("/office").texts(css(".stats dd"))[2] == "1 plot"
+    expect told(coop) == [
+      "8 days' growth, was due Wed 3 Mar, not ready until Sat 6 Mar | Not ready",
+      "Was due Wed 3 Mar. It's not ready until Sat 6 Mar",
+      "The crew owes this plot a turn, but it's not ready until Sat 6 Mar.",
+    ]
+
+    pass_days(2)
+    expect told(coop) == [
+      "10 days' growth, was due Wed 3 Mar",
+      "Was due Wed 3 Mar",
+      "It stays on the crew's sheet until it's picked. Another day can be reserved as well.",
+    ]
+  })
+}
+
+test "they're told so whatever else there is to say of the plot" {
+  play(() => {
+    coop = cooperative()
+    reserve(coop.ann, coop.hill, 3)
+    pass_days(2)
+    reserve(coop.ann, coop.hill, 9)
+    (min_days, ready, office): (RoundDays, Text, Text) = each(
+      (10, "Sat 6 Mar", ""),
+      (14, "Wed 10 Mar", "Booked for Tue 9 Mar, but not ready until Wed 10 Mar"),
+    )
+
+    set_range(coop, min_days, 16)
+    expect told(coop) == [
+      "7 days' growth, not ready until {ready}, also booked for Tue 9 Mar | Not ready",
+      office,
+      "The crew owes this plot a turn, but it's not ready until {ready}.",
+    ]
+  })
+}
+
+test "the office says that an owed plot isn't ready when its next day is overbooked too" {
+  play(() => {
+    coop = cooperative()
+    reserve(coop.ann, coop.hill, 3)
+    pass_days(3)
+    reserve(coop.ann, coop.hill, 9)
+    set_terms(coop.clerk, Terms { min_days: 10, daily_bushes: 599 })
+    expect told(coop)[1]
+      == "Booked for Tue 9 Mar, which has more than the crew can pick. It's not ready until Sat 6 Mar"
   })
 }

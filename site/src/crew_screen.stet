@@ -104,12 +104,17 @@ view Totals(sheet: Sheet) {
 
 view Stop(plot: Summary, sheet: Sheet, on.record) {
   live is_too_early = plot.schedule.too_early_turn() == sheet.day
+  live is_not_ready = sheet.day <= sheet.today and plot.schedule.not_ready_until() is not none
 
   <PlotLine plot={plot} note={stop_note(plot, sheet.day)} shows_directions={true}>
-    if @is_too_early { <StatusBadge status={:too_early}/> }
+    if @is_too_early {
+      <StatusBadge status={:too_early}/>
+    } else if @is_not_ready {
+      <span class="badge warning">"Not ready"</span>
+    }
     if sheet.day <= sheet.today {
       <button
-        class.primary={not @is_too_early}
+        class.primary={not @is_too_early and not @is_not_ready}
         aria-label="Record {plot.details.name} of {plot.details.farmer}"
         on.click={on.record()}
       >
@@ -125,6 +130,10 @@ fn stop_note(plot: Summary, day: Date) -> Text {
   var parts: List<Text> = ["{growth} growth"]
   if day <= schedule.today {
     if schedule.due is some(due) and due != day { parts.push("was due {days.label(due)}") }
+    if schedule.not_ready_until() is some(ready) {
+      parts.push("not ready until {days.label(ready)}")
+    }
+
     if schedule.upcoming is some(next) { parts.push("also booked for {days.label(next)}") }
   }
 

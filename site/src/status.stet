@@ -32,6 +32,9 @@ pub view StatusNotice(status: Status, schedule: Schedule) {
   <div class="notice tone-{tone(status)}" role="status">
     <strong>{@notice.headline}</strong>
     <p>{@notice.detail}</p>
+    if schedule.not_ready_until() is some(day) {
+      <p>"The crew owes this plot a turn, but it's not ready until {days.label(day)}."</p>
+    }
   </div>
 }
 
