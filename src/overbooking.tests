@@ -1,0 +1,82 @@
+// What everyone is told when today has more turns than the crew can pick.
+import calls { Seen }
+import test_tabs { css }
+import server/scenarios { TestClient }
+import ../share/days { march }
+import ../share/rounds { Terms }
+import ./helpers { Cooperative, cooperative, page_of, pass_days, reserve, set_terms }
+import ./main { play }
+import ./plots { Details }
+import ./turns
+
+with scenarios, test_tabs
+
+// It's Wednesday 3 March, Hill's day, and the capacity has been cut to 700. Bo's Ridge has 400
+// bushes and a turn on `ridge_day`. Returns Ridge's id too.
+fn cut_to_700(ridge_day: Int = 3) -> (Cooperative, Text) {
+  coop = cooperative()
+  details = Details { ..page_of(coop.bo, coop.brook).plot.details, name: "Ridge", bushes: 400 }
+  ridge = coop.clerk.send(Server.plots.register(details, march(-4)))
+  reserve(coop.ann, coop.hill, 3)
+  reserve(coop.bo, ridge, ridge_day)
+  pass_days(2)
+  set_terms(coop.clerk, Terms { daily_bushes: 700 })
+  (coop, ridge)
+}
+
+fn sheet_warning(coop: Cooperative) -> Text {
+  coop.leader.open_tab("/crew").texts(css(".stats .danger")).join("")
+}
+
+fn office_flags(coop: Cooperative) -> List<Text> {
+  lines = coop.clerk.open_tab("/office").texts(css(".plot-line :is(.plot-name, .note)")).chunks(2)
+  lines.map(it => it.join(": ")).filter(line => line.contains("more than the crew can pick"))
+}
+
+fn notice(farmer: TestClient, plot_id: Str) -> List<Text> {
+  farmer.open_tab("/plots/{plot_id}").texts(css(".notice > *"))
+}
+
+const overbooked_today = "The crew is overbooked on Wednesday 3 March"
+const office_note = "Booked for Wed 3 Mar, which has more than the crew can pick"
+
+test "today stays overbooked when a plot reserves another day, until a turn is cancelled" {
+  play(() => {
+    (coop, ridge) = cut_to_700()
+    reserve(coop.ann, coop.hill, 5)
+    expect sheet_warning(coop) == "Overbooked by 300"
+    expect office_flags(coop) == ["Hill: {office_note}", "Ridge: {office_note}"]
+    expect notice(coop.ann, coop.hill)[0] == overbooked_today
+    expect notice(coop.bo, ridge)[0] == overbooked_today
+
+    coop.ann.send(Server.turns.cancel(Seen.of(page_of(coop.ann, coop.hill).held), march(3)))
+    expect sheet_warning(coop) == "" and office_flags(coop).is_empty()
+    expect notice(coop.bo, ridge)[0] == "The plot's turn is today"
+    expect notice(coop.ann, coop.hill)[0] == "The crew comes on Friday 5 March"
+  })
+}
+
+test "a turn that's been picked today still counts, while another is waiting" {
+  play(() => {
+    (coop, ridge) = cut_to_700()
+    coop.pick(coop.hill, march(3))
+    if each(false, true) { reserve(coop.ann, coop.hill, 10) }
+    expect sheet_warning(coop) == "Overbooked by 300"
+    expect office_flags(coop) == ["Ridge: {office_note}"]
+    expect notice(coop.bo, ridge)[0] == overbooked_today
+    expect notice(coop.ann, coop.hill)[0] != overbooked_today
+
+    coop.pick(ridge, march(3))
+    expect sheet_warning(coop) == "" and office_flags(coop).is_empty()
+  })
+}
+
+test "an earlier day's turn that's picked today doesn't count" {
+  play(() => {
+    (coop, ridge) = cut_to_700(ridge_day: 4)
+    pass_days(1)
+    coop.pick(coop.hill, march(4))
+    expect sheet_warning(coop) == "" and office_flags(coop).is_empty()
+    expect notice(coop.bo, ridge)[0] == "The plot's turn is today"
+  })
+}
