@@ -24,6 +24,8 @@ type Step =
   | cancel_due(PlotNumber)
   | pick(PlotNumber, Few)
   | remove_last_picking(PlotNumber)
+  | recount(PlotNumber, Few)
+  | pause_and_resume(PlotNumber)
   | set_capacity(Few)
   | set_range(Few)
   | wait(Few)
@@ -34,8 +36,14 @@ const range_width = 2
 // `settled_by` is the days to regrow at the moment when the turn was settled.
 data ModelTurn { day: Int, settled_by: Int? = none }
 
-// `turns` has every day that was reserved and not moved or cancelled.
-data ModelPlot { bushes: Int, picked: List<Int> = [0], turns: List<ModelTurn> = [] }
+// `turns` has every day that was reserved and not moved or cancelled. `picked_on_turn` has the days
+// on which the plot was picked while that day's turn was waiting.
+data ModelPlot {
+  bushes: Int,
+  picked: List<Int> = [0],
+  picked_on_turn: List<Int> = [],
+  turns: List<ModelTurn> = [],
+}
 
 data Model { today: Int = 1, capacity: Int = 3, min_days: Int = 2, plots: List<ModelPlot> }
 
@@ -62,6 +70,30 @@ fn Model.due(self, n: Int) -> Int? {
 
 fn Model.is_too_early(self, n: Int) -> Bool {
   @plots[n].unsettled() is some(day) and day < @plots[n].last_picked() + @min_days
+}
+
+fn Model.is_waiting(self, n: Int, day: Int) -> Bool { @due(n) == day or @upcoming(n) == day }
+
+// Whether the plot's turn for that day is waiting, or has been picked on it.
+fn Model.is_booked(self, n: Int, day: Int) -> Bool {
+  var unpicked = copy self
+  if @plots[n].picked.size > 1 { unpicked.plots[n].picked.retain(other => other != day) }
+  @plots[n].picked_on_turn.has(day) or unpicked.is_waiting(n, day)
+}
+
+// How far today or a later day is overbooked.
+fn Model.excess(self, day: Int) -> Int {
+  var total = 0, is_any_waiting = false
+  for n, plot in @plots {
+    if @is_booked(n, day) { total += plot.bushes }
+    if @is_waiting(n, day) { is_any_waiting = true }
+  }
+
+  if is_any_waiting and total > @capacity { total - @capacity } else { 0 }
+}
+
+fn Model.overbooked_days(self, n: Int) -> List<Int> {
+  [@due(n), @upcoming(n)].filter_map(day => day).filter(day => day >= @today and @excess(day) > 0)
 }
 
 fn Model.settle(edit self, n: Int) {
@@ -137,6 +169,7 @@ fn take_step(edit db: State, edit model: Model, ids: [Text], step: Step) {
       day = model.today + 1 - count
       if model.plots[n].picked.has(day) { return }
       pickings.record(edit db, edit tx, ids[n], march(day), none)
+      if day == model.today and model.due(n) == day { model.plots[n].picked_on_turn.push(day) }
       model.plots[n].picked.push(day)
     }
     :remove_last_picking(n) => {
@@ -144,6 +177,21 @@ fn take_step(edit db: State, edit model: Model, ids: [Text], step: Step) {
       day = model.plots[n].last_picked()
       pickings.remove(edit db, edit tx, ids[n], march(day))
       model.plots[n].picked.retain(other => other != day)
+      model.plots[n].picked_on_turn.retain(other => other != day)
+    }
+    :recount(n, bushes) => {
+      details = plots.details_of(access.plot(db, access.author(tx), ids[n], :see))
+      change = Edit.of(details, Details { ..details, bushes })
+      is_refused = plots.update(edit db, edit tx, ids[n], change) fails _
+      model.plots[n].bushes = bushes
+      expect is_refused
+        == (bushes > details.bushes and model.upcoming(n) is some(day) and not model.fits(n, day))
+      if is_refused { model.plots[n].bushes = details.bushes }
+    }
+    :pause_and_resume(n) => {
+      plots.pause(edit db, edit tx, Seen.of(turns.held(db, ids[n], today)))
+      plots.resume(edit db, edit tx, ids[n])
+      model.plots[n].turns.clear()
     }
     :set_capacity(bushes) => (db.terms.daily_bushes, model.capacity) = (bushes, bushes)
     :set_range(min_days) => {
@@ -168,6 +216,8 @@ fn expect_same(db: State, model: Model, n: Int, id: Str) {
   expect shown.schedule.upcoming == model.upcoming(n).map(march)
   expect shown.schedule.due == model.due(n).map(march)
   expect (shown.status == :too_early) == model.is_too_early(n)
+  expect (shown.status == :overbooked)
+    == (not model.is_too_early(n) and not model.overbooked_days(n).is_empty())
 }
 
 fn play_steps(steps: [Step]) {
@@ -193,7 +243,7 @@ test "a busy book agrees with a plain model" (seed: Int) {
   var rng = random.new(seed), steps = List<Step>()
   for _ in 0..150 {
     (n, few) = (rng.below(3), 1 + rng.below(4))
-    steps.push(match rng.below(20) {
+    steps.push(match rng.below(23) {
       0..=6 => :reserve(n, few)
       7..=10 => :wait(1)
       11..=12 => :set_range(few)
@@ -201,6 +251,8 @@ test "a busy book agrees with a plain model" (seed: Int) {
       15 => :remove_last_picking(n)
       16 => :cancel_upcoming(n)
       17 => :cancel_due(n)
+      18 => :recount(n, few)
+      19 => :pause_and_resume(n)
       else => :set_capacity(few)
     })
   }
