@@ -23,6 +23,7 @@ Who may see and do what:
 - A turn that's too early by the current range is flagged until it is moved, cancelled, picked or settled. It's settled once its day has passed, or once its day has come and the plot reserves another beside it.
 - Changing the range never adds a settled turn to what the crew owes, or takes one away.
 - The crew is never sent to shoots that haven't regrown without being told so.
+- While a turn is waiting on a day, the crew's sheet, the office and its farmer agree on whether that day is overbooked, unless "Too early" is shown instead.
 - A move that's refused leaves the plot with the turn that it had.
 - No picking is recorded for a day that hasn't come, or twice for one plot on one day.
 - A farmer learns nothing about another's plots, apart from how much room each day has left.
@@ -41,11 +42,13 @@ Who may see and do what:
 - A picking on or after a turn's day completes that turn. An earlier one leaves it in place.
 - A picking is recorded as it happened, even if the plot had no turn, it was too early, or the crew picked more than its capacity.
 - The last picking is the one with the latest date, in whatever order they were recorded. Removing it brings back the range and the turn as they were. A plot's only picking can't be removed.
-- A turn that's flagged keeps its room in the crew's day until it's moved or cancelled.
+- A turn that's flagged keeps its room in the crew's day until it's moved or cancelled, or lapses.
 - A settled turn goes by the range that was in force when it was settled. If it was too early by that range, it lapses, and the crew isn't shown as behind with it. Recording or removing a picking can still complete it, make it lapse or bring it back, by that same range.
 - If the crew owes a turn but by the current range the plot isn't ready today, the turn stays. The crew's sheet, the office's list and the farmer's screen say that it's not ready, and until when.
 - A turn that was already settled in a book from before this rule goes by the range that the book had when it was opened.
 - A plot with several turns waiting whose days have come is listed once, by the latest. Cancelling that one cancels them all, unless it's flagged as too early.
+- Today's booked bushes are those of today's turns that are still waiting or were picked today, each with the bushes that its plot has now. Reserving another day takes nothing off, and nor does pausing a plot that's been picked. Cancelled turns, earlier days' turns and pickings with no turn don't count. Nor does a turn that has lapsed, even if its plot is then picked.
+- While that's over today's capacity and any of those turns is waiting, the sheet and the list of special days give the excess, and each waiting plot is flagged as overbooked. Its notice names today, and then its future day if that's overbooked too. "Too early" comes first.
 - A picking may have the weight of its green leaf, which the plot's farmer can see.
 - No two plots have both the same name and the same farmer's name.
 - A plot that's given to another account takes its turn and its pickings along. An invitation can't be withdrawn while a plot names its account.

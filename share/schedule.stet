@@ -86,11 +86,6 @@ pub fn Schedule.latest_turn(self) -> Date? {
   if @upcoming is none { @due } else { @upcoming }
 }
 
-// The upcoming turn, or else today's.
-pub fn Schedule.next_turn(self) -> Date? {
-  if @upcoming is none and @due == @today { @due } else { @upcoming }
-}
-
 // The unsettled turn, if it falls before the shoots have regrown.
 pub fn Schedule.too_early_turn(self) -> Date? {
   day = try @unsettled
@@ -114,7 +109,8 @@ pub type Status =
   | booked
   | paused
 
-// `is_overbooked` says that the day of `next_turn` now holds more than the crew can pick.
+// `is_overbooked` says that a day on which it has a turn waiting now holds more than the crew can
+// pick.
 pub fn Schedule.status(self, is_overbooked: Bool) -> Status {
   // No other news ever hides the flag.
   claim (result == :too_early) == (@too_early_turn() is not none)

@@ -83,3 +83,13 @@ pub fn picking(of_plot: OpenPlot, stored: Private<Picking>) -> Picking {
 
   stored.read(private_rows.read_as(of_plot.id)) else panic("that picking is of another plot")
 }
+
+// Every farmer's flag depends on how much of today the other plots take, so these two are read for
+// anyone. They're only for src/overbooking.stet, which gives out nothing but the day's excess.
+pub fn bushes(stored: Private<Plot>) -> Int {
+  stored.read(private_rows.read_as(stored.owner))?.bushes else panic("its owner can read it")
+}
+
+pub fn was_on_turn(stored: Private<Picking>) -> Bool {
+  stored.read(private_rows.read_as(stored.owner))?.was_on_turn == true
+}

@@ -3,6 +3,7 @@ import time { Date }
 import server/backend { Now, User }
 import ../share/days
 import ./access { OpenPlot }
+import ./overbooking
 import ./pickings { Kilos }
 import ./standing { Summary }
 import ./state { State }
@@ -15,6 +16,7 @@ pub data Sheet {
   today: Date,
   day: Date,
   capacity: Int,
+  excess: Int,
   note: Text?,
   behind: List<Summary> = [],
   to_pick: List<Summary> = [],
@@ -25,8 +27,10 @@ pub data Sheet {
 export query sheet(user: User, db: State, now: Now, chosen_day: Date?) -> Sheet {
   today = days.in_kenya(now)
   day = chosen_day else today
-  var found = Sheet { today, day, capacity: db.capacity_on(day), note: db.note_on(day) }
-  for plot in access.all_plots(db, access.reader(user)) { found.add(db, plot) }
+  excess = overbooking.excess_on(db, today, day)
+  excess_today = if day == today { excess } else { overbooking.excess_on(db, today, today) }
+  var found = Sheet { today, day, capacity: db.capacity_on(day), excess, note: db.note_on(day) }
+  for plot in access.all_plots(db, access.reader(user)) { found.add(db, plot, excess_today) }
 
   // The leaf that has waited longest comes first.
   found.behind.sort_by(plot => plot.schedule.last_picked)
@@ -34,8 +38,8 @@ export query sheet(user: User, db: State, now: Now, chosen_day: Date?) -> Sheet 
   found
 }
 
-fn Sheet.add(edit self, db: State, plot: OpenPlot) {
-  summary = standing.summary(db, plot, @today)
+fn Sheet.add(edit self, db: State, plot: OpenPlot, excess_today: Int) {
+  summary = standing.summary(db, plot, @today, excess_today)
   (due, upcoming) = (summary.schedule.due, summary.schedule.upcoming)
   if due == @day or upcoming == @day {
     @to_pick.push(summary)

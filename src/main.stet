@@ -13,12 +13,23 @@ import server/http
 import server/private_rows
 import server/saved_state
 import ./access
+import ./overbooking
 import ./people
 import ./routes
 import ./state { database }
 
 // Only these can look inside a saved plot or picking.
-claim never uses private_rows.read_as except [access.open, access.picking, state.State.rules]
+claim never uses private_rows.read_as except [
+  access.open,
+  access.picking,
+  access.bushes,
+  access.was_on_turn,
+  state.State.rules,
+]
+
+// What's read of other farmers' plots only goes into a day's total.
+claim never uses access.bushes except [overbooking.excess_on]
+claim never uses access.was_on_turn except [overbooking.excess_on]
 
 fn main() {
   system.private_file_modes()  // so that this machine's other users can't read what it saves

@@ -6,6 +6,7 @@ import server/saved_state
 import ../share/days { march }
 import ../share/rounds { Terms }
 import ./access
+import ./overbooking
 import ./pickings
 import ./plots { Details }
 import ./roles { Role }
@@ -211,11 +212,17 @@ fn take_step(edit db: State, edit model: Model, ids: [Text], step: Step) {
 
 fn expect_same(db: State, model: Model, n: Int, id: Str) {
   plot = access.plot(db, access.author(clerk_on(model.today)), id, :see)
-  shown = standing.summary(db, plot, march(model.today))
+  today = march(model.today)
+  shown = standing.summary(db, plot, today, overbooking.excess_on(db, today, today))
   expect shown.schedule.range.first == march(model.plots[n].last_picked() + model.min_days)
   expect shown.schedule.upcoming == model.upcoming(n).map(march)
   expect shown.schedule.due == model.due(n).map(march)
   expect (shown.status == :too_early) == model.is_too_early(n)
+  expect shown.overbooked == model.overbooked_days(n).map(march)
+  for day in [model.today, model.upcoming(n) else model.today + 1] {
+    expect overbooking.excess_on(db, today, march(day)) == model.excess(day)
+  }
+
   expect (shown.status == :overbooked)
     == (not model.is_too_early(n) and not model.overbooked_days(n).is_empty())
 }
@@ -236,6 +243,11 @@ fn play_steps(steps: [Step]) {
 }
 
 test "the book agrees with a plain model" (steps: List<Step>) { play_steps(steps) }
+
+test "it agrees on the weeks that once showed a mistake" {
+  play_steps([:reserve(0, 1), :wait(2), :set_range(3)])
+  play_steps([:recount(2, 1), :reserve(2, 2), :set_capacity(1), :wait(2), :recount(2, 2)])
+}
 
 // Generated steps seldom leave a plot with several turns behind it. Here each has a reservation
 // every few days, among whatever else happens.

@@ -1,12 +1,14 @@
 // What everyone is told when today has more turns than the crew can pick.
-import calls { Seen }
+import calls { Edit, Seen }
 import test_tabs { css }
 import server/scenarios { TestClient }
 import ../share/days { march }
-import ../share/rounds { Terms }
+import ../share/rounds { Bushes, Terms }
 import ./helpers { Cooperative, cooperative, page_of, pass_days, reserve, set_terms }
 import ./main { play }
+import ./pickings
 import ./plots { Details }
+import ./special_days
 import ./turns
 
 with scenarios, test_tabs
@@ -47,7 +49,8 @@ test "today stays overbooked when a plot reserves another day, until a turn is c
     expect sheet_warning(coop) == "Overbooked by 300"
     expect office_flags(coop) == ["Hill: {office_note}", "Ridge: {office_note}"]
     expect notice(coop.ann, coop.hill)[0] == overbooked_today
-    expect notice(coop.bo, ridge)[0] == overbooked_today
+    expect coop.bo.open_tab("/my-plots").texts(css(".notice strong"))
+      == ["No day is reserved yet", overbooked_today]
 
     coop.ann.send(Server.turns.cancel(Seen.of(page_of(coop.ann, coop.hill).held), march(3)))
     expect sheet_warning(coop) == "" and office_flags(coop).is_empty()
@@ -78,5 +81,69 @@ test "an earlier day's turn that's picked today doesn't count" {
     coop.pick(coop.hill, march(4))
     expect sheet_warning(coop) == "" and office_flags(coop).is_empty()
     expect notice(coop.bo, ridge)[0] == "The plot's turn is today"
+  })
+}
+
+test "a plot is told of both its days if both are overbooked, with today first" {
+  play(() => {
+    (coop, _) = cut_to_700()
+    reserve(coop.ann, coop.hill, 5)
+    set_terms(coop.clerk, Terms { daily_bushes: 599 })
+    expect notice(coop.ann, coop.hill)[0] == overbooked_today
+    expect notice(coop.ann, coop.hill)[1].ends_with("safer. Fri 5 Mar is overbooked too.")
+    expect office_flags(coop)[0]
+      == "Hill: Booked for Wed 3 Mar and Fri 5 Mar, which have more than the crew can pick"
+    expect coop.leader.open_tab("/crew?day=2027-03-05").is_visible("Overbooked by 1")
+  })
+}
+
+test "a plot counts with the bushes that it has now, even if it's paused after its picking" {
+  play(() => {
+    (coop, ridge) = cut_to_700()
+    coop.pick(coop.hill, march(3))
+    coop.clerk.send(Server.plots.pause(Seen.of(page_of(coop.clerk, coop.hill).held)))
+    hill = page_of(coop.clerk, coop.hill).plot.details
+    (bushes, warning): (Bushes, Text) = each((301, "Overbooked by 1"), (300, ""))
+    _ = coop.clerk.send(Server.plots.update(coop.hill, Edit.of(hill, Details { ..hill, bushes })))
+    expect sheet_warning(coop) == warning
+    expect (notice(coop.bo, ridge)[0] == overbooked_today) == (bushes == 301)
+  })
+}
+
+test "a turn that's too early counts if it's picked, even once its plot reserves again" {
+  play(() => {
+    (coop, _) = cut_to_700()
+    coop.pick(coop.hill, march(1))
+    expect notice(coop.ann, coop.hill)[0] == "Wednesday 3 March is now too early"
+    expect sheet_warning(coop) == "Overbooked by 300"
+    coop.pick(coop.hill, march(3))
+    reserve(coop.ann, coop.hill, 10)
+    expect sheet_warning(coop) == "Overbooked by 300"
+  })
+}
+
+test "a turn that has lapsed doesn't count, even if its plot is picked, until it's brought back" {
+  play(() => {
+    (coop, _) = cut_to_700()
+    coop.pick(coop.hill, march(1))
+    reserve(coop.ann, coop.hill, 10)
+    expect sheet_warning(coop) == ""
+    coop.pick(coop.hill, march(3))
+    expect sheet_warning(coop) == ""
+    coop.leader.send(Server.pickings.remove(coop.hill, march(1)))
+    expect sheet_warning(coop) == "Overbooked by 300"
+  })
+}
+
+test "the list of special days gives today the same excess as the sheet does" {
+  play(() => {
+    (coop, ridge) = cut_to_700()
+    coop.clerk.send(Server.special_days.add(march(3), 650, "Short crew"))
+    reserve(coop.ann, coop.hill, 5)
+    badge = css(".special-days .badge")
+    expect coop.clerk.open_tab("/settings").texts(badge) == ["350 too many booked"]
+    coop.pick(coop.hill, march(3))
+    coop.pick(ridge, march(3))
+    expect coop.clerk.open_tab("/settings").count(badge) == 0
   })
 }

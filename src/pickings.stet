@@ -22,7 +22,9 @@ export mutation record(edit db: State, edit tx: Tx, plot_id: Text, day: Date, ki
   }
 
   check_has_come(day, tx.now, field: "day")
-  db.pickings.insert((plot.id, day), Private(plot.id, Picking { kilos, recorded_by: caller.id }))
+  was_on_turn = db.schedule(plot.id, days.in_kenya(tx.now)).due == day
+  picking = Picking { kilos, recorded_by: caller.id, was_on_turn }
+  db.pickings.insert((plot.id, day), Private(plot.id, picking))
 }
 
 pub fn check_has_come(day: Date, now: Moment, field: Str = "") {

@@ -4,20 +4,22 @@ import time { Date }
 import server/backend { Now, Tx, User }
 import ../share/days
 import ./access
+import ./overbooking
 import ./state { SpecialDay, State }
 
 pub type Capacity = state.Capacity
 pub type Reason = state.Reason
 
-pub data Listed { key day: Date, capacity: Int, reason: Text, booked: Int }
+pub data Listed { key day: Date, capacity: Int, reason: Text, excess: Int }
 
 export query coming(user: User, db: State, now: Now) -> List<Listed> {
   access.reader(user).permit(:manage)
-  db.special_days.all().from(days.in_kenya(now)).to_list().map(((day, special)) => Listed {
+  today = days.in_kenya(now)
+  db.special_days.all().from(today).to_list().map(((day, special)) => Listed {
     day,
     capacity: special.capacity,
     reason: special.reason,
-    booked: db.load_on(day),
+    excess: overbooking.excess_on(db, today, day),
   })
 }
 

@@ -7,11 +7,18 @@ import ../share/schedule { Schedule, Status }
 import ./access { Caller, OpenPlot }
 import ./account
 import ./booking { Verdict }
+import ./overbooking
 import ./plots { Details }
 import ./state { State }
 import ./turns { Held }
 
-pub data Summary { key id: Text, details: Details, schedule: Schedule, status: Status }
+pub data Summary {
+  key id: Text,
+  details: Details,
+  schedule: Schedule,
+  status: Status,
+  overbooked: List<Date>,  // the overbooked days on which it has a turn waiting, with today first
+}
 
 // One day that a plot could ask for. `room` counts the plot's own turn as free, and `note` is
 // the clerk's reason if it's a special day.
@@ -28,33 +35,51 @@ pub data PlotPage {
 }
 
 export query mine(user: User, db: State, now: Now) -> List<PlotPage> {
-  caller = access.reader(user)
-  access.own_plots(db, caller).map(plot => page(db, caller, plot, days.in_kenya(now)))
+  (caller, today) = (access.reader(user), days.in_kenya(now))
+  own = access.own_plots(db, caller)
+  excess_today = excess_if_due(db, own, today)
+  own.map(plot => page(db, caller, plot, today, excess_today))
 }
 
 export query of_plot(user: User, db: State, now: Now, plot_id: Text) -> PlotPage {
-  caller = access.reader(user)
-  page(db, caller, access.plot(db, caller, plot_id, :see), days.in_kenya(now))
+  (caller, today) = (access.reader(user), days.in_kenya(now))
+  plot = access.plot(db, caller, plot_id, :see)
+  page(db, caller, plot, today, excess_if_due(db, [plot], today))
+}
+
+// Today's excess takes a look at every plot, so a farmer with no turn today is spared it.
+fn excess_if_due(db: State, shown: [OpenPlot], today: Date) -> Int {
+  is_due = shown.any(plot => db.schedule(plot.id, today).due == today)
+  if is_due { overbooking.excess_on(db, today, today) } else { 0 }
 }
 
 export query all(user: User, db: State, now: Now) -> List<Summary> {
-  access.all_plots(db, access.reader(user)).map(plot => summary(db, plot, days.in_kenya(now)))
+  today = days.in_kenya(now)
+  excess_today = overbooking.excess_on(db, today, today)
+  access.all_plots(db, access.reader(user)).map(plot => summary(db, plot, today, excess_today))
 }
 
-pub fn summary(db: State, plot: OpenPlot, today: Date) -> Summary {
+// The caller works out today's excess, since that's too slow to do again for each plot.
+pub fn summary(db: State, plot: OpenPlot, today: Date, excess_today: Int) -> Summary {
   schedule = db.schedule(plot.id, today)
-  is_overbooked = schedule.next_turn() is some(day) and db.load_on(day) > db.capacity_on(day)
+  var overbooked = List<Date>()
+  if schedule.due == today and excess_today > 0 { overbooked.push(today) }
+  if schedule.upcoming is some(day) and overbooking.excess_on(db, today, day) > 0 {
+    overbooked.push(day)
+  }
+
   Summary {
     id: plot.id,
     details: plots.details_of(plot),
     schedule,
-    status: if plot.row.is_paused { :paused } else { schedule.status(is_overbooked) },
+    status: if plot.row.is_paused { :paused } else { schedule.status(not overbooked.is_empty()) },
+    overbooked,
   }
 }
 
-fn page(db: State, caller: Caller, plot: OpenPlot, today: Date) -> PlotPage {
+fn page(db: State, caller: Caller, plot: OpenPlot, today: Date, excess_today: Int) -> PlotPage {
   PlotPage {
-    plot: summary(db, plot, today),
+    plot: summary(db, plot, today, excess_today),
     held: turns.held(db, plot.id, today),
     booked_by: other_booker(db, caller, plot.id, today),
     offers: offers(db, plot, today),

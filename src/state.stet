@@ -35,8 +35,10 @@ pub type Tenths = Decimal(1)
 pub type Kilos = Tenths
   where 0.1 <= it <= 100_000.0, "Enter a weight such as 84.5, or leave it blank."
 
-// `kilos` is the weight of the green leaf, if it was weighed.
-pub data Picking { kilos: Kilos?, recorded_by: Text }
+// `kilos` is the weight of the green leaf, if it was weighed. `was_on_turn` says that the plot had
+// a turn waiting on that very day, which can't always be told once it has reserved again or been
+// paused.
+pub data Picking { kilos: Kilos?, recorded_by: Text, was_on_turn: Bool = false }
 
 pub type Capacity = Int where 0 <= it <= 1_000_000, "Enter a number from 0 to 1,000,000."
 
@@ -95,8 +97,11 @@ pub fn State.last_picked(self, plot_id: Str) -> Date {
 }
 
 pub fn State.schedule(self, plot_id: Str, today: Date) -> Schedule {
-  last_picked = @last_picked(plot_id)
+  @schedule_after(@last_picked(plot_id), plot_id, today)
+}
 
+// How the plot would stand if that were its last picking.
+pub fn State.schedule_after(self, last_picked: Date, plot_id: Str, today: Date) -> Schedule {
   // Those up to the last picking are complete, so they needn't be read.
   kept = @settled_ranges.all().under(plot_id).after((plot_id, last_picked)).to_list()
   var settled = kept.map(((key, min_days)) => SettledTurn { day: key.1, min_days })

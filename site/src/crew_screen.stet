@@ -93,8 +93,8 @@ view Totals(sheet: Sheet) {
       <div>
         <dt>"Capacity"</dt>
         <dd>{sheet.capacity.with_commas()}</dd>
-        if @to_pick > sheet.capacity {
-          <dd class="danger">"Overbooked by {(@to_pick - sheet.capacity).with_commas()}"</dd>
+        if sheet.excess > 0 {
+          <dd class="danger">"Overbooked by {sheet.excess.with_commas()}"</dd>
         }
         if sheet.note is some(note) { <dd>{note}</dd> }
       </div>

@@ -64,12 +64,16 @@ fn count_of(plots: [Summary], status: Status) -> Int { plots.count(plot => plot.
 
 fn reason(plot: Summary) -> Text {
   schedule = plot.schedule
-  turn = schedule.next_turn().map(days.label) else ""
+  turn = schedule.unsettled.map(days.label) else ""
   not_ready =
     schedule.not_ready_until().map(day => ". It's not ready until {days.label(day)}") else ""
   match plot.status {
     :too_early => "Booked for {turn}, but not ready until {days.label(schedule.range.first)}"
-    :overbooked => "Booked for {turn}, which has more than the crew can pick{not_ready}"
+    :overbooked => {
+      booked = plot.overbooked.map(days.label).join(" and ")
+      verb = if plot.overbooked.size == 1 { "has" } else { "have" }
+      "Booked for {booked}, which {verb} more than the crew can pick{not_ready}"
+    }
     :missed => "Was due {schedule.due.map(days.label) else ""}{not_ready}"
     :overdue => "Should have been picked by {days.label(schedule.range.last)}"
     else => "Should be picked by {days.label(schedule.range.last)}"

@@ -96,15 +96,13 @@ view SpecialDayRow(special: special_days.Listed) {
     words.bush_count(special.capacity)
   }
 
-  live excess = special.booked - special.capacity
-
   <li>
     <div>
       <strong>"{days.label(special.day)} {special.day.year}"</strong>
       <small>"{@capacity} · {special.reason}"</small>
     </div>
-    if @excess > 0 {
-      <span class="badge warning">"{@excess.with_commas()} too many booked"</span>
+    if special.excess > 0 {
+      <span class="badge warning">"{special.excess.with_commas()} too many booked"</span>
     }
     <button
       class="ghost small"

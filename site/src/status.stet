@@ -1,6 +1,7 @@
 // A plot's status, as a badge and in sentences.
 import ../../share/days
 import ../../share/schedule { Schedule, Status }
+import ../../src/standing { Summary }
 import ./words
 
 pub table status_title(status: Status) -> Str {
@@ -26,13 +27,13 @@ pub view StatusBadge(status: Status) {
   <span class="badge {tone(status)}">{status_title(status)}</span>
 }
 
-pub view StatusNotice(status: Status, schedule: Schedule) {
-  live notice = explain(status, schedule)
+pub view StatusNotice(plot: Summary) {
+  live notice = explain(plot)
 
-  <div class="notice tone-{tone(status)}" role="status">
+  <div class="notice tone-{tone(plot.status)}" role="status">
     <strong>{@notice.headline}</strong>
     <p>{@notice.detail}</p>
-    if schedule.not_ready_until() is some(day) {
+    if plot.schedule.not_ready_until() is some(day) {
       <p>"The crew owes this plot a turn, but it's not ready until {days.label(day)}."</p>
     }
   </div>
@@ -40,19 +41,23 @@ pub view StatusNotice(status: Status, schedule: Schedule) {
 
 pub data Notice { headline: Text, detail: Text }
 
-pub fn explain(status: Status, schedule: Schedule) -> Notice {
+pub fn explain(plot: Summary) -> Notice {
+  schedule = plot.schedule
   Schedule { today, last_picked, range, due, .. } = schedule
-  turn = schedule.next_turn() else today
+  turn = schedule.unsettled else today
   (turn_name, last_day) = (days.long_label(turn), days.label(range.last))
-  (headline, detail): (Text, Text) = match status {
+  (headline, detail): (Text, Text) = match plot.status {
     :too_early => (
       "{turn_name} is now too early",
       "The plot was picked on {days.label(last_picked)}, so its shoots need until {days.label(range.first)}.",
     )
-    :overbooked => (
-      "The crew is overbooked on {turn_name}",
-      "Its capacity for that day has been cut. The turn stands, but another day would be safer.",
-    )
+    :overbooked => {
+      also = plot.overbooked.get(1).map(day => " {days.label(day)} is overbooked too.") else ""
+      (
+        "The crew is overbooked on {days.long_label(plot.overbooked[0])}",
+        "Its capacity for that day has been cut. The turn stands, but another day would be safer.{also}",
+      )
+    }
     :missed =>
       ("The turn on {days.long_label(due else today)} is still waiting", while_due(schedule))
     :due_today => ("The plot's turn is today", while_due(schedule))

@@ -40,7 +40,7 @@ pub view TurnPanel(page: PlotPage) {
 
   <div class="turn-panel">
     <div class="stack">
-      <StatusNotice status={page.plot.status} schedule={@schedule}/>
+      <StatusNotice plot={page.plot}/>
       if not @is_paused { <GrowthBar schedule={@schedule}/> }
     </div>
     if page.may_book and not @is_paused {
