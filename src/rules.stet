@@ -18,6 +18,35 @@ fn is_farmer_of(db: State, plot_id: Str, user_id: Str) -> Bool {
   user_id != no_account and db.plots.get(plot_id) is some(plot) and plot.owner == user_id
 }
 
+// Otherwise a new range could add to what the crew owes, or take from it.
+pub fn settled_turns_keep_their_range(before: State, after: State, today: Date) -> Bool {
+  is_new_range = after.terms.min_days != before.terms.min_days
+  are_true = after.settled_ranges.all_changes(before.settled_ranges, (key, old_row, new_row) => {
+    if old_row == new_row { return true }
+
+    // A row goes only when its turn is cancelled, and is never edited.
+    if new_row is none { return not is_new_range }
+    old_row is none and new_row == before.terms.min_days and is_settled(before, key.0, key.1, today)
+  })
+
+  are_true
+    and (not is_new_range or after.plots.all().keys().all(id => has_ranges(after, id, today)))
+}
+
+fn is_settled(db: State, plot_id: Str, day: Date, today: Date) -> Bool {
+  db.earlier_turns.get(plot_id) == day or (db.turns.get(plot_id)?.day == day and day < today)
+}
+
+// Whether each of the plot's settled turns has a range of its own.
+fn has_ranges(db: State, plot_id: Str, today: Date) -> Bool {
+  if db.earlier_turns.get(plot_id) is some(day) and not db.settled_ranges.has((plot_id, day)) {
+    return false
+  }
+
+  turn = db.turns.get(plot_id) else return true
+  turn.day >= today or db.settled_ranges.has((plot_id, turn.day))
+}
+
 pub fn new_days_are_regrown(before: State, after: State, today: Date) -> Bool {
   after.turns.all_changes(before.turns, (id, old_turn, new_turn) => {
     turn = new_turn else return true

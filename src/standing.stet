@@ -61,6 +61,13 @@ export query all(user: User, db: State, now: Now) -> List<Summary> {
 
 // The caller works out today's excess, since that's too slow to do again for each plot.
 pub fn summary(db: State, plot: OpenPlot, today: Date, excess_today: Int) -> Summary {
+  // Nothing but "too early" or a pause hides the news that a waiting turn's day is overbooked.
+  claim if result.status is not :too_early | :paused {
+    (result.status == :overbooked)
+      == ((result.schedule.due == today and excess_today > 0)
+        or (result.schedule.upcoming is some(day) and db.load_on(day) > db.capacity_on(day)))
+  }
+
   schedule = db.schedule(plot.id, today)
   var overbooked = List<Date>()
   if schedule.due == today and excess_today > 0 { overbooked.push(today) }

@@ -97,24 +97,40 @@ pub fn State.last_picked(self, plot_id: Str) -> Date {
 }
 
 pub fn State.schedule(self, plot_id: Str, today: Date) -> Schedule {
+  // The crew is never shown as owing a turn that was too early by the range that settled it.
+  claim if result.owed is some(day) {
+    @range_that_settled(plot_id, day, today) is some(min_days)
+      and time.days_between(@last_picked(plot_id), day) >= min_days
+  }
+
   @schedule_after(@last_picked(plot_id), plot_id, today)
 }
 
 // How the plot would stand if that were its last picking.
 pub fn State.schedule_after(self, last_picked: Date, plot_id: Str, today: Date) -> Schedule {
-  // Those up to the last picking are complete, so they needn't be read.
-  kept = @settled_ranges.all().under(plot_id).after((plot_id, last_picked)).to_list()
-  var settled = kept.map(((key, min_days)) => SettledTurn { day: key.1, min_days })
-  for day in @settled_by_current_range(plot_id, today) {
-    settled.push(SettledTurn { day, min_days: @terms.min_days })
-  }
-
+  settled = @settled_after(last_picked, plot_id, today)
   schedule.work_out(@terms, today, last_picked, @turns.get(plot_id)?.day, settled)
+}
+
+// Those up to the last picking are complete, so they needn't be read.
+fn State.settled_after(self, last_picked: Date, plot_id: Str, today: Date) -> List<SettledTurn> {
+  claim every it in result { @range_that_settled(plot_id, it.day, today) == it.min_days }
+
+  kept = @settled_ranges.all().under(plot_id).after((plot_id, last_picked)).to_list()
+  recent = @settled_by_current_range(plot_id, today)
+  kept.map(((key, min_days)) => SettledTurn { day: key.1, min_days })
+    + recent.map(day => SettledTurn { day, min_days: @terms.min_days })
 }
 
 // Of the turns that one range has settled, a later one is owed whenever an earlier one is. That's
 // why `earlier_turns` only has to hold the last.
 fn State.settled_by_current_range(self, plot_id: Str, today: Date) -> List<Date> {
+  claim every day: Date {
+    result.has(day)
+      == (@settled_ranges.row((plot_id, day)) is none
+        and @range_that_settled(plot_id, day, today) is not none)
+  }
+
   var found = List<Date>()
   if @earlier_turns.get(plot_id) is some(day) { found.push(day) }
   if @turns.get(plot_id) is some(turn) and turn.day < today { found.push(turn.day) }
@@ -123,14 +139,46 @@ fn State.settled_by_current_range(self, plot_id: Str, today: Date) -> List<Date>
 
 pub fn State.set_terms(edit self, terms: Terms, today: Date) {
   if terms.min_days != @terms.min_days {
-    for plot_id in @plots.all().keys() {
-      for day in @settled_by_current_range(plot_id, today) {
-        @settled_ranges.put((plot_id, day), @terms.min_days)
+    ids = @plots.all().keys()
+    for done, plot_id in ids {
+      invariant identical(self, State { ..old self, settled_ranges: @settled_ranges })
+      invariant every id: Text, day: Date {
+        @settled_ranges.row((id, day))
+          == if ids[..done].has(id) {
+            (old self).range_that_settled(id, day, today)
+          } else {
+            old @settled_ranges.row((id, day))
+          }
       }
+
+      @keep_range(plot_id, today)
     }
   }
 
   @terms = terms
+}
+
+fn State.keep_range(edit self, plot_id: Str, today: Date) {
+  claim identical(self, State { ..old self, settled_ranges: @settled_ranges })
+  claim every id: Text, day: Date {
+    @settled_ranges.row((id, day))
+      == if id == plot_id {
+        (old self).range_that_settled(id, day, today)
+      } else {
+        old @settled_ranges.row((id, day))
+      }
+  }
+
+  for day in @settled_by_current_range(plot_id, today) {
+    @settled_ranges.put((plot_id, day), @terms.min_days)
+  }
+}
+
+// The days to regrow that the plot's turn on that day goes by, or none if it has no settled one.
+spec fn State.range_that_settled(self, plot_id: Str, day: Date, today: Date) -> RoundDays? {
+  if @settled_ranges.row((plot_id, day)) is some(min_days) { return min_days }
+  has_passed = @turns.row(plot_id)?.day == day and day < today
+  if has_passed or @earlier_turns.row(plot_id) == day { @terms.min_days } else { none }
 }
 
 pub fn State.capacity_on(self, day: Date) -> Int {
@@ -167,6 +215,10 @@ pub fn State.clear_turns_through(edit self, plot_id: Str, last: Date) {
   if @turns.get(plot_id) is some(turn) and turn.day <= last { @clear_turn(plot_id) }
   if @earlier_turns.get(plot_id) is some(day) and day <= last { @earlier_turns.remove(plot_id) }
   for key in @settled_ranges.all().under(plot_id).through((plot_id, last)).keys() {
+    invariant every it: (Text, Date) {
+      @settled_ranges.row(it) is none or @settled_ranges.row(it) == old @settled_ranges.row(it)
+    }
+
     @settled_ranges.remove(key)
   }
 }
@@ -199,7 +251,7 @@ pub State is saved_state.Stored {
       pickings,
       turns: _,
       earlier_turns,
-      settled_ranges,
+      settled_ranges: _,
       loads: _,
     } = after
 
@@ -237,12 +289,12 @@ pub State is saved_state.Stored {
 
     // `turns` has one row for each plot, so a second future turn could only be among these.
     one_turn = earlier_turns.all_new_values(before.earlier_turns, day => day, day => day <= today)
-      and settled_ranges.all_changes(
-        before.settled_ranges,
-        (key, _, row) => row is none or key.1 <= today,
-      )
     kept_one_turn = tx.keeps_rule("a plot holds one future turn", one_turn)
     proved require kept_one_turn
+
+    same_range = rules.settled_turns_keep_their_range(before, after, today)
+    kept_same_range = tx.keeps_rule("a settled turn keeps the range that settled it", same_range)
+    proved require kept_same_range
 
     regrown = rules.new_days_are_regrown(before, after, today)
     kept_regrown =

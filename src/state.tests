@@ -16,7 +16,8 @@ fn picking_of(plot_id: Str) -> Private<Picking> {
 }
 
 // It's 1 March. Ann farms the plot "hill", which was last picked on 24 February and has a turn
-// on 5 March. Bo's "brook" has none. The crew picks 1,000 bushes a day.
+// on 5 March. Bo's "brook" has only turns whose days have passed. The crew picks 1,000 bushes a
+// day.
 fn sample_state() -> State {
   var sample = State { terms: Terms { daily_bushes: 1_000 } }
   sample.names.put("ann", "Ann")
@@ -25,6 +26,9 @@ fn sample_state() -> State {
   sample.plots.put("brook", plot_of("bo", 601))
   sample.pickings.put(("brook", march(-9)), picking_of("brook"))
   sample.set_turn("hill", turn_on(5))
+  sample.settled_ranges.put(("brook", march(-2)), 6)
+  sample.earlier_turns.put("brook", march(-1))
+  sample.set_turn("brook", turn_on(0, 601))
   sample
 }
 
@@ -103,8 +107,20 @@ test "a plot holds one future turn" {
   expect broken_rule("ann", db => db.earlier_turns.put("hill", march(1))) is none
   expect broken_rule("ann", db => db.earlier_turns.put("hill", march(2)))
     == "a plot holds one future turn"
-  expect broken_rule("ann", db => db.settled_ranges.put(("hill", march(2)), 7))
-    == "a plot holds one future turn"
+}
+
+test "a settled turn keeps the range that settled it" {
+  rule = "a settled turn keeps the range that settled it"
+  (today, longer) = (march(1), Terms { min_days: 10 })
+  expect broken_rule("clerk", db => db.set_terms(longer, today)) is none
+  expect broken_rule("clerk", db => db.terms = longer) == rule
+  expect broken_rule("clerk", db => db.settled_ranges.put(("brook", march(-1)), 8)) == rule
+  expect broken_rule("clerk", db => db.settled_ranges.put(("brook", march(-2)), 7)) == rule
+  expect broken_rule("ann", db => db.settled_ranges.put(("hill", march(each(0, 2, 5))), 7)) == rule
+  expect broken_rule("clerk", db => {
+    db.set_terms(longer, today)
+    db.settled_ranges.remove(each(("brook", march(-2)), ("brook", march(-1)), ("brook", march(0))))
+  }) == rule
 }
 
 test "a turn is reserved for a future day when the shoots have regrown" {

@@ -11,6 +11,8 @@ export query current(_user: User, db: State) -> Terms { db.terms }
 // Turns that no longer fit the terms are flagged, and never moved. Settled ones keep their range.
 // allow(mass-assignment): the clerk sets every one of the terms.
 export mutation update(edit db: State, edit tx: Tx, change: Edit<Terms>) -> Terms {
+  claim identical(db, State { ..old db, terms: db.terms, settled_ranges: db.settled_ranges })
+
   access.author(tx).permit(:manage)
   db.set_terms(change.over(db.terms), days.in_kenya(tx.now))
   db.terms
