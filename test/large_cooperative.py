@@ -92,3 +92,11 @@ with tempfile.TemporaryDirectory() as data:
     with running(data):
         assert len(timed("standing/all", {}, cookie)) == PLOTS
         assert len(timed("crew/sheet", {"chosen_day": day(5)}, cookie)["to_pick"]) == accepted
+
+        # Today's overbooking and a change of range each look at every plot.
+        for plot_id in ids:
+            call("pickings/record", {"plot_id": plot_id, "day": day(0)}, cookie)
+        terms = call("terms/current", {}, cookie)
+        timed("terms/update", {"change": {"was": terms, "now": {**terms, "min_days": 10}}}, cookie)
+        sheet = timed("crew/sheet", {}, cookie)
+        assert len(sheet["picked"]) == PLOTS and sheet["excess"] == 0
