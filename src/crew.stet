@@ -3,6 +3,7 @@ import time { Date }
 import server/backend { Now, User }
 import ../share/days
 import ./access { OpenPlot }
+import ./facts
 import ./overbooking
 import ./pickings { Kilos }
 import ./standing { Summary }
@@ -23,8 +24,16 @@ pub data Sheet {
   picked: List<Picked> = [],
 }
 
+spec fn Sheet.is_true_of(self, db: State) -> Bool {
+  (every it in @behind { facts.is_true_of(db, @today, it) })
+    and (every it in @to_pick { facts.is_true_of(db, @today, it) })
+    and (every it in @picked { facts.is_true_of(db, @today, it.plot) })
+}
+
 // With no day, this gives today's.
 export query sheet(user: User, db: State, now: Now, chosen_day: Date?) -> Sheet {
+  claim if succeeds { result.today == days.in_kenya(now) and result.is_true_of(db) }
+
   today = days.in_kenya(now)
   day = chosen_day else today
   excess = overbooking.excess_on(db, today, day)

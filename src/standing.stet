@@ -7,6 +7,7 @@ import ../share/schedule { Schedule, Status }
 import ./access { Caller, OpenPlot }
 import ./account
 import ./booking { Verdict }
+import ./facts
 import ./overbooking
 import ./plots { Details }
 import ./state { State }
@@ -35,6 +36,8 @@ pub data PlotPage {
 }
 
 export query mine(user: User, db: State, now: Now) -> List<PlotPage> {
+  claim succeeds and every it in result { facts.is_true_of(db, days.in_kenya(now), it.plot) }
+
   (caller, today) = (access.reader(user), days.in_kenya(now))
   own = access.own_plots(db, caller)
   excess_today = excess_if_due(db, own, today)
@@ -42,6 +45,10 @@ export query mine(user: User, db: State, now: Now) -> List<PlotPage> {
 }
 
 export query of_plot(user: User, db: State, now: Now, plot_id: Text) -> PlotPage {
+  claim if succeeds {
+    result.plot.id == plot_id and facts.is_true_of(db, days.in_kenya(now), result.plot)
+  }
+
   (caller, today) = (access.reader(user), days.in_kenya(now))
   plot = access.plot(db, caller, plot_id, :see)
   page(db, caller, plot, today, excess_if_due(db, [plot], today))
@@ -54,6 +61,10 @@ fn excess_if_due(db: State, shown: [OpenPlot], today: Date) -> Int {
 }
 
 export query all(user: User, db: State, now: Now) -> List<Summary> {
+  claim if succeeds {
+    every it in result { facts.is_true_of(db, days.in_kenya(now), it) }
+  }
+
   today = days.in_kenya(now)
   excess_today = overbooking.excess_on(db, today, today)
   access.all_plots(db, access.reader(user)).map(plot => summary(db, plot, today, excess_today))
@@ -61,6 +72,8 @@ export query all(user: User, db: State, now: Now) -> List<Summary> {
 
 // The caller works out today's excess, since that's too slow to do again for each plot.
 pub fn summary(db: State, plot: OpenPlot, today: Date, excess_today: Int) -> Summary {
+  claim result.id == plot.id and facts.is_true_of(db, today, result)
+
   // Nothing but "too early" or a pause hides the news that a waiting turn's day is overbooked.
   claim if result.status is not :too_early | :paused {
     (result.status == :overbooked)
@@ -85,6 +98,8 @@ pub fn summary(db: State, plot: OpenPlot, today: Date, excess_today: Int) -> Sum
 }
 
 fn page(db: State, caller: Caller, plot: OpenPlot, today: Date, excess_today: Int) -> PlotPage {
+  claim result.plot.id == plot.id and facts.is_true_of(db, today, result.plot)
+
   PlotPage {
     plot: summary(db, plot, today, excess_today),
     held: turns.held(db, plot.id, today),

@@ -8,6 +8,7 @@ import server/store
 import ../share/days
 import ../share/rounds { Bushes, RoundDays, Terms }
 import ../share/schedule { Schedule, SettledTurn }
+import ./facts
 import ./roles { Role }
 import ./rules
 
@@ -97,6 +98,9 @@ pub fn State.last_picked(self, plot_id: Str) -> Date {
 }
 
 pub fn State.schedule(self, plot_id: Str, today: Date) -> Schedule {
+  // A plot's range always runs from its last actual picking.
+  claim result.today == today and facts.runs_from_last_picking(self, plot_id, result)
+
   // The crew is never shown as owing a turn that was too early by the range that settled it.
   claim if result.owed is some(day) {
     @range_that_settled(plot_id, day, today) is some(min_days)
