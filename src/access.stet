@@ -73,6 +73,10 @@ pub fn own_plots(db: State, caller: Caller) -> List<OpenPlot> {
 }
 
 pub fn all_plots(db: State, caller: Caller) -> List<OpenPlot> {
+  claim if succeeds {
+    result.map(it => it.id) == db.plots.entries().map(row => row.0)
+  }
+
   caller.permit(:see)
   db.plots.all().to_list().filter_map(((id, stored)) => open(caller, id, stored))
 }

@@ -2,6 +2,7 @@
 import time { Date }
 import server/backend { Now, User }
 import ../share/days
+import ../share/schedule { Schedule }
 import ./access { OpenPlot }
 import ./facts
 import ./overbooking
@@ -30,16 +31,58 @@ spec fn Sheet.is_true_of(self, db: State) -> Bool {
     and (every it in @picked { facts.is_true_of(db, @today, it.plot) })
 }
 
+// `to_pick` has just the plots with a turn waiting on the sheet's day, and `behind` just those with
+// an earlier one.
+spec fn Sheet.has_right_lists(self) -> Bool {
+  (every it in @to_pick { @is_to_pick(it.schedule) })
+    and (every it in @behind { @is_behind(it.schedule) })
+}
+
+spec fn Sheet.has_turn_of(self, plot_id: Str, schedule: Schedule) -> Bool {
+  (if @is_to_pick(schedule) {
+    any it in @to_pick { it.id == plot_id }
+  })
+    and (if @is_behind(schedule) {
+      any it in @behind { it.id == plot_id }
+    })
+}
+
+spec fn Sheet.is_to_pick(self, schedule: Schedule) -> Bool {
+  schedule.due == @day or schedule.upcoming == @day
+}
+
+spec fn Sheet.is_behind(self, schedule: Schedule) -> Bool {
+  @day == @today and schedule.due is not none and not @is_to_pick(schedule)
+}
+
 // With no day, this gives today's.
 export query sheet(user: User, db: State, now: Now, chosen_day: Date?) -> Sheet {
   claim if succeeds { result.today == days.in_kenya(now) and result.is_true_of(db) }
+
+  claim if succeeds {
+    result.day == (chosen_day else result.today) and result.has_right_lists()
+  }
+
+  // No plot is left off, so a good turn that was missed is on today's sheet until it's picked.
+  claim if succeeds {
+    every id: Text {
+      if db.plots.row(id) is not none { result.has_turn_of(id, db.schedule(id, result.today)) }
+    }
+  }
 
   today = days.in_kenya(now)
   day = chosen_day else today
   excess = overbooking.excess_on(db, today, day)
   excess_today = if day == today { excess } else { overbooking.excess_on(db, today, today) }
   var found = Sheet { today, day, capacity: db.capacity_on(day), excess, note: db.note_on(day) }
-  for plot in access.all_plots(db, access.reader(user)) { found.add(db, plot, excess_today) }
+  plots = access.all_plots(db, access.reader(user))
+  for done, plot in plots {
+    invariant found.today == today and found.day == day
+    invariant found.is_true_of(db) and found.has_right_lists()
+    invariant every it in plots[..done] { found.has_turn_of(it.id, db.schedule(it.id, today)) }
+
+    found.add(db, plot, excess_today)
+  }
 
   // The leaf that has waited longest comes first.
   found.behind.sort_by(plot => plot.schedule.last_picked)

@@ -2,13 +2,17 @@
 // written apart from the code that works out the same things, so that a slip there can't change
 // them too.
 import time { Date }
+import ../share/rounds { RoundDays }
 import ../share/schedule { Schedule }
 import ./standing { Summary }
 import ./state { State }
 
 // Whether what a screen is sent about a plot is all true of the book.
 pub spec fn is_true_of(db: State, today: Date, shown: Summary) -> Bool {
-  shown.schedule.today == today and runs_from_last_picking(db, shown.id, shown.schedule)
+  schedule = shown.schedule
+  schedule.today == today
+    and runs_from_last_picking(db, shown.id, schedule)
+    and has_turns_as_saved(db, shown.id, schedule)
 }
 
 pub spec fn runs_from_last_picking(db: State, plot_id: Str, schedule: Schedule) -> Bool {
@@ -21,4 +25,43 @@ pub spec fn is_last_picking(db: State, plot_id: Str, day: Date) -> Bool {
   db.pickings.row((plot_id, day)) is not none and every other: Date {
     if db.pickings.row((plot_id, other)) is not none { other <= day }
   }
+}
+
+// This takes the schedule's word for today and for the last picking.
+pub spec fn has_turns_as_saved(db: State, plot_id: Str, schedule: Schedule) -> Bool {
+  Schedule { today, last_picked, owed, unsettled, due, upcoming, .. } = schedule
+  reserved = db.turns.row(plot_id)?.day
+  is_future = reserved is some(day) and day > today
+  is_waiting_today = reserved == today and today > last_picked
+  is_latest_owed(db, plot_id, last_picked, today, owed)
+    and upcoming == (if is_future { reserved } else { none })
+    and unsettled == (if is_future or is_waiting_today { reserved } else { none })
+    and due == (if is_waiting_today { reserved } else { owed })
+}
+
+// A good turn that the crew has missed isn't forgotten, however long ago it was, and no other is
+// owed. A plot that has several is listed by the latest.
+pub spec fn is_latest_owed(
+  db: State,
+  plot_id: Str,
+  picked: Date,
+  today: Date,
+  owed: Date?,
+) -> Bool {
+  (if owed is some(latest) { is_owed(db, plot_id, picked, today, latest) }) and every day: Date {
+    if is_owed(db, plot_id, picked, today, day) { owed is some(latest) and latest >= day }
+  }
+}
+
+// Whether the crew owes the plot's turn on `day`, if it was last picked on `picked`.
+pub spec fn is_owed(db: State, plot_id: Str, picked: Date, today: Date, day: Date) -> Bool {
+  range_that_settled(db, plot_id, day, today) is some(min_days)
+    and time.days_between(picked, day) >= min_days
+}
+
+// The days to regrow that the plot's turn on that day goes by, or none if it has no settled one.
+pub spec fn range_that_settled(db: State, plot_id: Str, day: Date, today: Date) -> RoundDays? {
+  if db.settled_ranges.row((plot_id, day)) is some(min_days) { return min_days }
+  has_passed = db.turns.row(plot_id)?.day == day and day < today
+  if has_passed or db.earlier_turns.row(plot_id) == day { db.terms.min_days } else { none }
 }

@@ -73,6 +73,7 @@ export query all(user: User, db: State, now: Now) -> List<Summary> {
 // The caller works out today's excess, since that's too slow to do again for each plot.
 pub fn summary(db: State, plot: OpenPlot, today: Date, excess_today: Int) -> Summary {
   claim result.id == plot.id and facts.is_true_of(db, today, result)
+  claim result.schedule == db.schedule(plot.id, today)
 
   // Nothing but "too early" or a pause hides the news that a waiting turn's day is overbooked.
   claim if result.status is not :too_early | :paused {

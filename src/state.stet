@@ -8,6 +8,7 @@ import server/store
 import ../share/days
 import ../share/rounds { Bushes, RoundDays, Terms }
 import ../share/schedule { Schedule, SettledTurn }
+import ./day_keys
 import ./facts
 import ./roles { Role }
 import ./rules
@@ -101,25 +102,35 @@ pub fn State.schedule(self, plot_id: Str, today: Date) -> Schedule {
   // A plot's range always runs from its last actual picking.
   claim result.today == today and facts.runs_from_last_picking(self, plot_id, result)
 
-  // The crew is never shown as owing a turn that was too early by the range that settled it.
-  claim if result.owed is some(day) {
-    @range_that_settled(plot_id, day, today) is some(min_days)
-      and time.days_between(@last_picked(plot_id), day) >= min_days
-  }
+  // The crew owes each good turn that it has missed, in whichever table that's saved, and never one
+  // that was too early by the range that settled it.
+  claim facts.has_turns_as_saved(self, plot_id, result)
 
   @schedule_after(@last_picked(plot_id), plot_id, today)
 }
 
 // How the plot would stand if that were its last picking.
 pub fn State.schedule_after(self, last_picked: Date, plot_id: Str, today: Date) -> Schedule {
+  claim result.today == today and result.last_picked == last_picked
+  claim facts.has_turns_as_saved(self, plot_id, result)
+
   settled = @settled_after(last_picked, plot_id, today)
   schedule.work_out(@terms, today, last_picked, @turns.get(plot_id)?.day, settled)
 }
 
 // Those up to the last picking are complete, so they needn't be read.
 fn State.settled_after(self, last_picked: Date, plot_id: Str, today: Date) -> List<SettledTurn> {
-  claim every it in result { @range_that_settled(plot_id, it.day, today) == it.min_days }
+  claim every it in result {
+    facts.range_that_settled(self, plot_id, it.day, today) == it.min_days
+  }
 
+  claim every day: Date {
+    if day > last_picked and facts.range_that_settled(self, plot_id, day, today) is some(min_days) {
+      result.has(SettledTurn { day, min_days })
+    }
+  }
+
+  proof day_keys.are_in_order(plot_id, last_picked)
   kept = @settled_ranges.all().under(plot_id).after((plot_id, last_picked)).to_list()
   recent = @settled_by_current_range(plot_id, today)
   kept.map(((key, min_days)) => SettledTurn { day: key.1, min_days })
@@ -132,7 +143,7 @@ fn State.settled_by_current_range(self, plot_id: Str, today: Date) -> List<Date>
   claim every day: Date {
     result.has(day)
       == (@settled_ranges.row((plot_id, day)) is none
-        and @range_that_settled(plot_id, day, today) is not none)
+        and facts.range_that_settled(self, plot_id, day, today) is not none)
   }
 
   var found = List<Date>()
@@ -149,7 +160,7 @@ pub fn State.set_terms(edit self, terms: Terms, today: Date) {
       invariant every id: Text, day: Date {
         @settled_ranges.row((id, day))
           == if ids[..done].has(id) {
-            (old self).range_that_settled(id, day, today)
+            facts.range_that_settled(old self, id, day, today)
           } else {
             old @settled_ranges.row((id, day))
           }
@@ -167,7 +178,7 @@ fn State.keep_range(edit self, plot_id: Str, today: Date) {
   claim every id: Text, day: Date {
     @settled_ranges.row((id, day))
       == if id == plot_id {
-        (old self).range_that_settled(id, day, today)
+        facts.range_that_settled(old self, id, day, today)
       } else {
         old @settled_ranges.row((id, day))
       }
@@ -176,13 +187,6 @@ fn State.keep_range(edit self, plot_id: Str, today: Date) {
   for day in @settled_by_current_range(plot_id, today) {
     @settled_ranges.put((plot_id, day), @terms.min_days)
   }
-}
-
-// The days to regrow that the plot's turn on that day goes by, or none if it has no settled one.
-spec fn State.range_that_settled(self, plot_id: Str, day: Date, today: Date) -> RoundDays? {
-  if @settled_ranges.row((plot_id, day)) is some(min_days) { return min_days }
-  has_passed = @turns.row(plot_id)?.day == day and day < today
-  if has_passed or @earlier_turns.row(plot_id) == day { @terms.min_days } else { none }
 }
 
 pub fn State.capacity_on(self, day: Date) -> Int {
