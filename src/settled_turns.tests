@@ -200,3 +200,20 @@ test "the office says that an owed plot isn't ready when its next day is overboo
       == "Booked for Tue 9 Mar, which has more than the crew can pick. It's not ready until Sat 6 Mar"
   })
 }
+
+test "a missed turn isn't forgotten if the server's clock is put back" {
+  play(() => {
+    coop = cooperative()
+    reserve(coop.ann, coop.hill, 9)
+    pass_days(8)
+    reserve(coop.ann, coop.hill, 10)
+    pass_days(-2)
+    reserve(coop.ann, coop.hill, 8)
+    pass_days(3)
+    reserve(coop.ann, coop.hill, 12)
+
+    // This makes the turn on the 8th lapse, but the one on the 9th was a good one.
+    coop.pick(coop.hill, march(2))
+    expect behind(coop) == [9]
+  })
+}

@@ -206,6 +206,21 @@ pub fn State.note_on(self, day: Date) -> Text? { @special_days.get(day)?.reason 
 
 pub fn State.load_on(self, day: Date) -> Int { @loads.get(day) else 0 }
 
+// Makes way for another turn. One whose day has come is kept, since the crew may still owe it.
+pub fn State.settle_turn(edit self, plot_id: Str, today: Date) {
+  turn = @turns.get(plot_id) else return
+  if turn.day > today { return }
+
+  // It only stands for the turn that it replaces if it's later, and goes by the same range. It can
+  // be earlier once the server's clock has been put back.
+  if @earlier_turns.get(plot_id) is some(day) and not @settled_ranges.has((plot_id, day)) {
+    is_covered = day <= turn.day and not @settled_ranges.has((plot_id, turn.day))
+    if not is_covered { @settled_ranges.put((plot_id, day), @terms.min_days) }
+  }
+
+  @earlier_turns.put(plot_id, turn.day)
+}
+
 pub fn State.set_turn(edit self, plot_id: Str, turn: Turn) {
   @clear_turn(plot_id)
   @loads.put(turn.day, @load_on(turn.day) + turn.bushes)

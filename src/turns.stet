@@ -5,6 +5,7 @@ import server/backend { Tx }
 import ../share/days
 import ./access
 import ./booking
+import ./facts
 import ./state { State, Turn }
 
 // A plot's turns as someone saw them. If the clerk and the farmer both act, whoever comes second is
@@ -28,16 +29,16 @@ export mutation reserve(edit db: State, edit tx: Tx, seen: Seen<Held>, day: Date
   claim db.turns.differs_only_at(old db.turns, seen.value.plot_id)
   claim if fails { identical(db, old db) }
 
+  // Reserving never makes the crew forget a turn whose day has come, or owe one that wasn't made.
+  claim if succeeds {
+    facts.has_settled(db, old db, seen.value.plot_id, days.in_kenya(tx.now))
+  }
+
   plot = access.plot(db, access.author(tx), seen.value.plot_id, :book)
   today = days.in_kenya(tx.now)
   check_unchanged(db, plot.id, today, seen)
   booking.check_day(db, plot, today, day)
-
-  // A turn whose day has come is kept, since the crew may still owe it.
-  if db.turns.get(plot.id) is some(turn) and turn.day <= today {
-    db.earlier_turns.put(plot.id, turn.day)
-  }
-
+  db.settle_turn(plot.id, today)
   db.set_turn(plot.id, Turn { day, bushes: plot.row.bushes, booked_by: tx.user_id })
 }
 
