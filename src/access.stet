@@ -3,6 +3,7 @@
 import calls
 import server/backend { Tx, User }
 import server/private_rows { Private }
+import ./facts
 import ./roles { Role }
 import ./state { Picking, Plot, State, no_account }
 
@@ -53,6 +54,9 @@ pub fn open(caller: Caller, id: Str, stored: Private<Plot>) -> OpenPlot? {
 
 // Returns the plot if the caller may do `action` to it. Another farmer can't tell that it exists.
 pub fn plot(db: State, caller: Caller, id: Str, action: Action) -> OpenPlot {
+  claim succeeds == facts.is_allowed(db, caller, id, action)
+  claim if succeeds { result.id == id and facts.is_saved(db, result) }
+
   if action is :record | :manage { caller.permit(action) }
   stored = db.plots.get(id) else fail no_such_plot()
   found = open(caller, id, stored) else fail no_such_plot()
@@ -68,6 +72,8 @@ fn no_such_plot() -> calls.CallError { calls.not_found("There's no such plot in 
 pub fn Caller.may_book(self, seen: OpenPlot) -> Bool { may(@role, :book, @farms(seen.owner)) }
 
 pub fn own_plots(db: State, caller: Caller) -> List<OpenPlot> {
+  claim every it in result { facts.is_saved(db, it) }
+
   rows = db.plots.all_with_key(it => it.account, caller.id).to_list()
   rows.filter_map(((id, stored)) => open(caller, id, stored))
 }
@@ -75,6 +81,7 @@ pub fn own_plots(db: State, caller: Caller) -> List<OpenPlot> {
 pub fn all_plots(db: State, caller: Caller) -> List<OpenPlot> {
   claim if succeeds {
     result.map(it => it.id) == db.plots.entries().map(row => row.0)
+      and every it in result { facts.is_saved(db, it) }
   }
 
   caller.permit(:see)

@@ -5,6 +5,8 @@ import time { Date }
 import ../share/days
 import ../share/rounds { Range }
 import ./access { OpenPlot }
+import ./facts
+import ./open_days
 import ./state { State }
 
 pub type Verdict = open | open_late | paused | past | too_early | too_late | resting | full
@@ -13,25 +15,15 @@ pub type Verdict = open | open_late | paused | past | too_early | too_late | res
 const late_days = 7
 
 pub fn verdict(db: State, plot: OpenPlot, today: Date, day: Date) -> Verdict {
+  proved require facts.is_saved(db, plot)
   spec picked = db.last_picked(plot.id)
 
   // The rules would all hold if every day were refused, so this says exactly which are open.
-  claim (result == :open)
-    == (not plot.row.is_paused
-      and day.is_after(today)
-      and db.terms.min_days <= time.days_between(picked, day) <= db.terms.max_days
-      and db.capacity_on(day) > 0
-      and fits(db, plot, day))
+  claim (result == :open) == open_days.is_open(db, plot.id, picked, today, day)
+  claim (result == :open_late) == open_days.is_open_late(db, plot.id, picked, today, day)
 
   // Nobody is offered coarse leaf while there's a good day to be had.
-  claim if result == :open_late {
-    every other: Date {
-      if other.is_after(today)
-          and db.terms.min_days <= time.days_between(picked, other) <= db.terms.max_days {
-        not fits(db, plot, other)
-      }
-    }
-  }
+  claim if result == :open_late { not open_days.has_good_day(db, plot.id, picked, today) }
 
   range = db.terms.range_after(db.last_picked(plot.id))
   timing = range.timing(day)
@@ -44,16 +36,31 @@ pub fn verdict(db: State, plot: OpenPlot, today: Date, day: Date) -> Verdict {
   if timing is :late { :open_late } else { :open }
 }
 
-// Whether the day would be within its capacity if the plot's turn were moved to it.
-spec fn fits(db: State, plot: OpenPlot, day: Date) -> Bool {
-  held = if db.turns.row(plot.id) is some(turn) and turn.day == day { turn.bushes } else { 0 }
-  db.load_on(day) - held + plot.row.bushes <= db.capacity_on(day)
-}
-
 // This is the end of the range, unless the plot would then be left with no day at all.
 pub fn last_offered(db: State, plot: OpenPlot, today: Date) -> Date {
+  proved require facts.is_saved(db, plot)
+  spec picked = db.last_picked(plot.id)
+  claim {
+    days_past_range = time.days_between(picked, result) - db.terms.max_days
+    if open_days.has_good_day(db, plot.id, picked, today) {
+      days_past_range == 0
+    } else {
+      min(days_past_range, time.days_between(today, result)) == 7
+    }
+  }
+
   Range { first, last } = db.terms.range_after(db.last_picked(plot.id))
-  if first.through(last).any(day => day.is_after(today) and has_room(db, plot, day)) { return last }
+  in_range = first.through(last)
+  for done, day in in_range {
+    invariant every it in in_range[..done] { not open_days.is_good(db, plot.id, picked, today, it) }
+
+    if day.is_after(today) and has_room(db, plot, day) { return last }
+  }
+
+  prove every day: Date {
+    if open_days.is_good(db, plot.id, picked, today, day) { in_range.has(day) }
+  }
+
   days.after(max(last, today), late_days)
 }
 
@@ -69,6 +76,9 @@ pub fn room_for(db: State, plot_id: Str, day: Date) -> Int {
 
 // Fails with the reason if the plot can't have this day.
 pub fn check_day(db: State, plot: OpenPlot, today: Date, day: Date) {
+  proved require facts.is_saved(db, plot)
+  claim succeeds == (verdict(db, plot, today, day) is :open | :open_late)
+
   range = db.terms.range_after(db.last_picked(plot.id))
   name = days.label(day)
   reason: Text = match verdict(db, plot, today, day) {

@@ -2,10 +2,34 @@
 // written apart from the code that works out the same things, so that a slip there can't change
 // them too.
 import time { Date }
+import server/private_rows { Private }
 import ../share/rounds { RoundDays }
 import ../share/schedule { Schedule }
+import ./access { Action, Caller, OpenPlot }
 import ./standing { Summary }
-import ./state { State }
+import ./state { Plot, State, no_account }
+
+pub spec fn inside<T: Copy>(stored: Private<T>) -> T? {
+  stored.read(private_rows.read_as(stored.owner))
+}
+
+pub spec fn plot(db: State, plot_id: Str) -> Plot? { inside(try db.plots.row(plot_id)) }
+
+pub spec fn is_saved(db: State, opened: OpenPlot) -> Bool {
+  db.plots.row(opened.id)?.owner == opened.owner and plot(db, opened.id) == opened.row
+}
+
+// The table of who may do what, for a plot that exists.
+pub spec fn is_allowed(db: State, caller: Caller, plot_id: Str, action: Action) -> Bool {
+  stored = db.plots.row(plot_id) else return false
+  is_own = stored.owner == caller.id and caller.id != no_account
+  match action {
+    :see => caller.role != :farmer or is_own
+    :book => caller.role == :clerk or is_own
+    :record => caller.role != :farmer
+    :manage => caller.role == :clerk
+  }
+}
 
 // Whether what a screen is sent about a plot is all true of the book.
 pub spec fn is_true_of(db: State, today: Date, shown: Summary) -> Bool {

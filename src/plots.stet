@@ -8,6 +8,7 @@ import ../share/days
 import ../share/rounds { Bushes }
 import ./access { Caller, OpenPlot }
 import ./booking
+import ./facts
 import ./pickings
 import ./state { Picking, Plot, State, Turn, no_account }
 import ./turns { Held }
@@ -46,11 +47,23 @@ export mutation update(edit db: State, edit tx: Tx, id: Text, change: Edit<Detai
   check_details(db, caller, id, details)
   resize_turn(edit db, id, details.bushes, days.in_kenya(tx.now))
   db.plots.put(id, to_row(details, plot.row.is_paused))
+  prove facts.plot(db, id)?.bushes == details.bushes
   details
 }
 
 // A future turn takes as much of its day as the plot has bushes, so more of them have to fit.
 fn resize_turn(edit db: State, id: Str, bushes: Bushes, today: Date) {
+  claim identical(db, State { ..old db, turns: db.turns, loads: db.loads })
+  claim db.turns.differs_only_at(old db.turns, id)
+  claim if succeeds {
+    db.turns.row(id)
+      == if old db.turns.row(id) is some(turn) and turn.day > today {
+        Turn { ..turn, bushes }
+      } else {
+        old db.turns.row(id)
+      }
+  }
+
   turn = db.turns.get(id) else return
   if turn.day <= today { return }
   if bushes > turn.bushes and bushes > booking.room_for(db, id, turn.day) {

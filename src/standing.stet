@@ -8,6 +8,7 @@ import ./access { Caller, OpenPlot }
 import ./account
 import ./booking { Verdict }
 import ./facts
+import ./open_days
 import ./overbooking
 import ./plots { Details }
 import ./state { State }
@@ -37,6 +38,7 @@ pub data PlotPage {
 
 export query mine(user: User, db: State, now: Now) -> List<PlotPage> {
   claim succeeds and every it in result { facts.is_true_of(db, days.in_kenya(now), it.plot) }
+  claim succeeds and every it in result { open_days.are_offered(db, it) }
 
   (caller, today) = (access.reader(user), days.in_kenya(now))
   own = access.own_plots(db, caller)
@@ -48,6 +50,8 @@ export query of_plot(user: User, db: State, now: Now, plot_id: Text) -> PlotPage
   claim if succeeds {
     result.plot.id == plot_id and facts.is_true_of(db, days.in_kenya(now), result.plot)
   }
+
+  claim if succeeds { open_days.are_offered(db, result) }
 
   (caller, today) = (access.reader(user), days.in_kenya(now))
   plot = access.plot(db, caller, plot_id, :see)
@@ -99,7 +103,9 @@ pub fn summary(db: State, plot: OpenPlot, today: Date, excess_today: Int) -> Sum
 }
 
 fn page(db: State, caller: Caller, plot: OpenPlot, today: Date, excess_today: Int) -> PlotPage {
+  proved require facts.is_saved(db, plot)
   claim result.plot.id == plot.id and facts.is_true_of(db, today, result.plot)
+  claim open_days.are_offered(db, result)
 
   PlotPage {
     plot: summary(db, plot, today, excess_today),
@@ -119,6 +125,9 @@ fn other_booker(db: State, caller: Caller, plot_id: Str, today: Date) -> Text? {
 }
 
 fn offers(db: State, plot: OpenPlot, today: Date) -> List<Offer> {
+  proved require facts.is_saved(db, plot)
+  claim open_days.are_right(db, plot.id, db.last_picked(plot.id), today, result)
+
   first = max(db.schedule(plot.id, today).range.first, days.after(today, 1))
   first.through(booking.last_offered(db, plot, today)).map(day => Offer {
     day,

@@ -237,9 +237,22 @@ pub fn State.clear_turn(edit self, plot_id: Str) {
 pub fn State.clear_turns_through(edit self, plot_id: Str, last: Date) {
   if @turns.get(plot_id) is some(turn) and turn.day <= last { @clear_turn(plot_id) }
   if @earlier_turns.get(plot_id) is some(day) and day <= last { @earlier_turns.remove(plot_id) }
-  for key in @settled_ranges.all().under(plot_id).through((plot_id, last)).keys() {
+  @clear_ranges_through(plot_id, last)
+}
+
+fn State.clear_ranges_through(edit self, plot_id: Str, last: Date) {
+  claim identical(self, State { ..old self, settled_ranges: @settled_ranges })
+  claim every id: Text, day: Date {
+    @settled_ranges.row((id, day))
+      == if id == plot_id and day <= last { none } else { old @settled_ranges.row((id, day)) }
+  }
+
+  proof day_keys.are_in_order(plot_id, last)
+  keys = @settled_ranges.all().under(plot_id).through((plot_id, last)).keys()
+  for done, key in keys {
     invariant every it: (Text, Date) {
-      @settled_ranges.row(it) is none or @settled_ranges.row(it) == old @settled_ranges.row(it)
+      @settled_ranges.row(it)
+        == if keys[..done].has(it) { none } else { old @settled_ranges.row(it) }
     }
 
     @settled_ranges.remove(key)
