@@ -6,6 +6,8 @@ const ahead_of_utc = 3h
 
 pub fn in_kenya(now: Moment) -> Date { time.date(now + ahead_of_utc) }
 
+pub const end_of_calendar = Date { year: 9999, month: 12, day: 31 }
+
 pub fn after(day: Date, count: Int) -> Date {
   day.plus_days(count) else panic("the calendar runs from the year 0 to 9999")
 }

@@ -89,30 +89,3 @@ pub spec fn range_that_settled(db: State, plot_id: Str, day: Date, today: Date) 
   has_passed = db.turns.row(plot_id)?.day == day and day < today
   if has_passed or db.earlier_turns.row(plot_id) == day { db.terms.min_days } else { none }
 }
-
-// Whether each turn whose day had come is now settled, by the range that it went by, and no other
-// is. One may give way to a later one with the same range, which is owed whenever it would be.
-pub spec fn has_settled(db: State, was: State, plot_id: Str, today: Date) -> Bool {
-  every day: Date {
-    is_todays = day == today and was.turns.row(plot_id)?.day == today
-    before = range_that_settled(was, plot_id, day, today)
-    wanted: RoundDays? = if before is none and is_todays { was.terms.min_days } else { before }
-    now = range_that_settled(db, plot_id, day, today)
-    now == wanted
-      or (now is none
-        and db.earlier_turns.row(plot_id) is some(later)
-        and later > day
-        and range_that_settled(db, plot_id, later, today) == wanted)
-  }
-}
-
-// So a missed turn outlasts a new booking, whatever pickings are recorded or removed later.
-pub proof fn missed_turn_is_kept(db: State, was: State, id: Str, picked: Date, today: Date) {
-  require has_settled(db, was, id, today)
-
-  claim every missed: Date {
-    if is_owed(was, id, picked, today, missed) {
-      any kept: Date { kept >= missed and is_owed(db, id, picked, today, kept) }
-    }
-  }
-}

@@ -8,6 +8,7 @@ import ../share/days
 import ../share/rounds { Bushes }
 import ./access { Caller, OpenPlot }
 import ./booking
+import ./changes
 import ./facts
 import ./pickings
 import ./state { Picking, Plot, State, Turn, no_account }
@@ -30,6 +31,12 @@ pub data Details {
 
 // A plot begins with one picking, for its first range to run from.
 export mutation register(edit db: State, edit tx: Tx, details: Details, last_picked: Date) -> Text {
+  claim identical(db, State { ..old db, plots: db.plots, pickings: db.pickings })
+  claim if succeeds { db.pickings.row((result, last_picked)) is not none }
+  claim if succeeds {
+    db.pickings.differs_only_at(old db.pickings, (result, last_picked))
+  }
+
   caller = access.author(tx)
   caller.permit(:manage)
   id = tx.new_id()
@@ -41,6 +48,18 @@ export mutation register(edit db: State, edit tx: Tx, details: Details, last_pic
 }
 
 export mutation update(edit db: State, edit tx: Tx, id: Text, change: Edit<Details>) -> Details {
+  claim identical(db, State { ..old db, plots: db.plots, turns: db.turns, loads: db.loads })
+  claim db.plots.differs_only_at(old db.plots, id) and db.turns.differs_only_at(old db.turns, id)
+  claim if fails { identical(db, old db) }
+
+  // The plot keeps its day, even if it changes hands, and stays paused if it was.
+  claim db.turns.row(id)?.day == old db.turns.row(id)?.day
+  claim facts.plot(db, id)?.is_paused == facts.plot(old db, id)?.is_paused
+  claim if succeeds {
+    db.plots.row(id)?.owner == (result.account_id else no_account)
+      and facts.plot(db, id)?.bushes == result.bushes
+  }
+
   caller = access.author(tx)
   plot = access.plot(db, caller, id, :manage)
   details = change.over(details_of(plot))
@@ -55,6 +74,7 @@ export mutation update(edit db: State, edit tx: Tx, id: Text, change: Edit<Detai
 fn resize_turn(edit db: State, id: Str, bushes: Bushes, today: Date) {
   claim identical(db, State { ..old db, turns: db.turns, loads: db.loads })
   claim db.turns.differs_only_at(old db.turns, id)
+  claim if fails { identical(db, old db) }
   claim if succeeds {
     db.turns.row(id)
       == if old db.turns.row(id) is some(turn) and turn.day > today {
@@ -78,15 +98,31 @@ fn resize_turn(edit db: State, id: Str, bushes: Bushes, today: Date) {
 
 // Takes a plot out of the rounds, as after pruning. That cancels the turns that the clerk saw.
 export mutation pause(edit db: State, edit tx: Tx, seen: Seen<Held>) {
+  spec id = seen.value.plot_id
+  claim succeeds
+    == (facts.is_allowed(old db, access.author(old tx), id, :manage)
+      and seen.value == turns.held(old db, id, days.in_kenya(old tx.now)))
+  claim if succeeds {
+    changes.cancel_all(db, id) and changes.set_paused(db, old db, id, true)
+  }
+
+  claim changes.are_only_to_turns(db, State { ..old db, plots: db.plots })
+  claim changes.leave_other_plots(db, old db, id)
+  claim if fails { identical(db, old db) }
+
   plot = access.plot(db, access.author(tx), seen.value.plot_id, :manage)
-  today = days.in_kenya(tx.now)
-  turns.check_unchanged(db, plot.id, today, seen)
-  db.clear_turn(plot.id)
-  db.clear_turns_through(plot.id, today)
+  turns.check_unchanged(db, plot.id, days.in_kenya(tx.now), seen)
+  db.clear_turns_through(plot.id, days.end_of_calendar)
+  spec paused = Plot { ..plot.row, is_paused: true }
   db.plots.put(plot.id, Private(plot.owner, Plot { ..plot.row, is_paused: true }))
+  prove facts.plot(db, id) == paused
 }
 
 export mutation resume(edit db: State, edit tx: Tx, id: Text) {
+  claim succeeds == facts.is_allowed(old db, access.author(old tx), id, :manage)
+  claim if succeeds { changes.set_paused(db, old db, id, false) }
+  claim identical(db, State { ..old db, plots: db.plots })
+
   plot = access.plot(db, access.author(tx), id, :manage)
   db.plots.put(id, Private(plot.owner, Plot { ..plot.row, is_paused: false }))
 }

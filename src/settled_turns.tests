@@ -217,3 +217,16 @@ test "a missed turn isn't forgotten if the server's clock is put back" {
     expect behind(coop) == [9]
   })
 }
+
+test "pausing a plot cancels a turn that was settled before the server's clock was put back" {
+  play(() => {
+    coop = cooperative()
+    reserve(coop.ann, coop.hill, 9)
+    pass_days(8)
+    reserve(coop.ann, coop.hill, 10)
+    pass_days(-1)
+    coop.clerk.send(Server.plots.pause(Seen.of(page_of(coop.clerk, coop.hill).held)))
+    pass_days(2)
+    expect behind(coop).is_empty()
+  })
+}

@@ -8,6 +8,7 @@ import server/store
 import ../share/days
 import ../share/rounds { Bushes, RoundDays, Terms }
 import ../share/schedule { Schedule, SettledTurn }
+import ./changes
 import ./day_keys
 import ./facts
 import ./roles { Role }
@@ -235,6 +236,10 @@ pub fn State.clear_turn(edit self, plot_id: Str) {
 
 // Cancels the plot's turns up to that day, including those that a mistaken picking could be hiding.
 pub fn State.clear_turns_through(edit self, plot_id: Str, last: Date) {
+  claim changes.cancel_through(self, old self, plot_id, last)
+  claim changes.are_only_to_turns(self, old self)
+  claim changes.leave_other_plots(self, old self, plot_id)
+
   if @turns.get(plot_id) is some(turn) and turn.day <= last { @clear_turn(plot_id) }
   if @earlier_turns.get(plot_id) is some(day) and day <= last { @earlier_turns.remove(plot_id) }
   @clear_ranges_through(plot_id, last)
