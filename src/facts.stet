@@ -7,13 +7,17 @@ import ../share/rounds { RoundDays }
 import ../share/schedule { Schedule }
 import ./access { Action, Caller, OpenPlot }
 import ./standing { Summary }
-import ./state { Plot, State, no_account }
+import ./state { Picking, Plot, State, no_account }
 
-pub spec fn inside<T: Copy>(stored: Private<T>) -> T? {
+spec fn inside<T: Copy>(stored: Private<T>) -> T? {
   stored.read(private_rows.read_as(stored.owner))
 }
 
 pub spec fn plot(db: State, plot_id: Str) -> Plot? { inside(try db.plots.row(plot_id)) }
+
+pub spec fn picking(db: State, plot_id: Str, day: Date) -> Picking? {
+  inside(try db.pickings.row((plot_id, day)))
+}
 
 pub spec fn is_saved(db: State, opened: OpenPlot) -> Bool {
   db.plots.row(opened.id)?.owner == opened.owner and plot(db, opened.id) == opened.row

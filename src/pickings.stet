@@ -7,6 +7,7 @@ import server/private_rows { Private }
 import ../share/days
 import ./access
 import ./account
+import ./facts
 import ./state { Picking, State }
 
 pub type Kilos = state.Kilos
@@ -14,6 +15,19 @@ pub type Kilos = state.Kilos
 // A picking is a fact, so it's recorded whether or not the plot had a turn, or the crew had room.
 export mutation record(edit db: State, edit tx: Tx, plot_id: Text, day: Date, kilos: Kilos?) {
   claim identical(db, State { ..old db, pickings: db.pickings })
+  claim db.pickings.differs_only_at(old db.pickings, (plot_id, day))
+  claim succeeds
+    == (facts.is_allowed(old db, access.author(old tx), plot_id, :record)
+      and day <= days.in_kenya(old tx.now)
+      and old db.pickings.row((plot_id, day)) is none)
+
+  claim if succeeds { facts.picking(db, plot_id, day)?.kilos == kilos }
+
+  // Today's total goes by this.
+  claim if succeeds {
+    due = (old db).schedule(plot_id, days.in_kenya(old tx.now)).due
+    facts.picking(db, plot_id, day)?.was_on_turn == (due == day)
+  }
 
   caller = access.author(tx)
   plot = access.plot(db, caller, plot_id, :record)
@@ -25,6 +39,7 @@ export mutation record(edit db: State, edit tx: Tx, plot_id: Text, day: Date, ki
   was_on_turn = db.schedule(plot.id, days.in_kenya(tx.now)).due == day
   picking = Picking { kilos, recorded_by: caller.id, was_on_turn }
   db.pickings.insert((plot.id, day), Private(plot.id, picking))
+  prove facts.picking(db, plot_id, day)?.was_on_turn == was_on_turn
 }
 
 pub fn check_has_come(day: Date, now: Moment, field: Str = "") {
@@ -35,6 +50,10 @@ pub fn check_has_come(day: Date, now: Moment, field: Str = "") {
 
 // Takes back a picking that was recorded by mistake.
 export mutation remove(edit db: State, edit tx: Tx, plot_id: Text, day: Date) {
+  claim identical(db, State { ..old db, pickings: db.pickings })
+  claim db.pickings.differs_only_at(old db.pickings, (plot_id, day))
+  claim if succeeds { db.pickings.row((plot_id, day)) is none }
+
   plot = access.plot(db, access.author(tx), plot_id, :record)
   if not db.pickings.has((plot.id, day)) { return }
   if not has_several(db, plot.id) {

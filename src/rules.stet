@@ -18,6 +18,29 @@ fn is_farmer_of(db: State, plot_id: Str, user_id: Str) -> Bool {
   user_id != no_account and db.plots.get(plot_id) is some(plot) and plot.owner == user_id
 }
 
+// A clerk may change any turn, but not as a side effect. Only pausing a plot cancels its turns.
+pub fn turns_stay_through_other_changes(before: State, after: State) -> Bool {
+  same_facts = after.terms == before.terms
+    and after.special_days.all_changes(before.special_days, (_, _, _) => false)
+    and after.pickings.all_changes(before.pickings, (_, _, _) => false)
+  if same_facts and after.plots.all_changes(before.plots, (_, _, _) => false) { return true }
+
+  after.turns.all_changes(before.turns, (id, old_turn, new_turn) => {
+    old_turn?.day == new_turn?.day or (new_turn is none and same_facts and is_paused(after, id))
+  })
+    and after.earlier_turns.all_changes(before.earlier_turns, (id, old_day, new_day) => {
+      old_day == new_day or (new_day is none and same_facts and is_paused(after, id))
+    })
+    and after.settled_ranges.all_changes(before.settled_ranges, (key, _, new_row) => {
+      new_row is not none or (same_facts and is_paused(after, key.0))
+    })
+}
+
+fn is_paused(db: State, plot_id: Str) -> Bool {
+  db.plots.get(plot_id) is some(plot)
+    and plot.read(private_rows.read_as(plot.owner))?.is_paused == true
+}
+
 // Otherwise a new range could add to what the crew owes, or take from it.
 pub fn settled_turns_keep_their_range(before: State, after: State, today: Date) -> Bool {
   is_new_range = after.terms.min_days != before.terms.min_days

@@ -25,6 +25,14 @@ export query coming(user: User, db: State, now: Now) -> List<Listed> {
 
 // The day's turns stay, even if they no longer fit. They're then flagged as overbooked.
 export mutation add(edit db: State, edit tx: Tx, day: Date, capacity: Capacity, reason: Reason) {
+  claim identical(db, State { ..old db, special_days: db.special_days })
+  claim db.special_days.differs_only_at(old db.special_days, day)
+  claim succeeds
+    == (access.author(old tx).role == :clerk
+      and day >= days.in_kenya(old tx.now)
+      and old db.special_days.row(day) is none)
+  claim if succeeds { db.capacity_on(day) == capacity }
+
   access.author(tx).permit(:manage)
   if day < days.in_kenya(tx.now) {
     fail calls.invalid("{days.label(day)} has already passed.", field: "day")
@@ -38,6 +46,11 @@ export mutation add(edit db: State, edit tx: Tx, day: Date, capacity: Capacity, 
 }
 
 export mutation remove(edit db: State, edit tx: Tx, day: Date) {
+  claim identical(db, State { ..old db, special_days: db.special_days })
+  claim db.special_days.differs_only_at(old db.special_days, day)
+  claim succeeds == (access.author(old tx).role == :clerk)
+  claim if succeeds { db.special_days.row(day) is none }
+
   access.author(tx).permit(:manage)
   db.special_days.remove(day)
 }

@@ -337,6 +337,11 @@ pub State is saved_state.Stored {
     kept_same_range = tx.keeps_rule("a settled turn keeps the range that settled it", same_range)
     proved require kept_same_range
 
+    turns_stay = rules.turns_stay_through_other_changes(before, after)
+    kept_turns_stay =
+      tx.keeps_rule("new terms, pickings and edits of a plot move no turn", turns_stay)
+    proved require kept_turns_stay
+
     regrown = rules.new_days_are_regrown(before, after, today)
     kept_regrown =
       tx.keeps_rule("a turn is reserved for a future day when the shoots have regrown", regrown)

@@ -3,8 +3,15 @@
 
 import ../share/days { march }
 
-fn plot_of(account_id: Str, bushes: Bushes = 400) -> Private<Plot> {
-  Private(account_id, Plot { name: "Hill", farmer: "Someone", phone: "", directions: "", bushes })
+fn plot_of(account_id: Str, bushes: Bushes = 400, is_paused: Bool = false) -> Private<Plot> {
+  Private(account_id, Plot {
+    name: "Hill",
+    farmer: "Someone",
+    phone: "",
+    directions: "",
+    bushes,
+    is_paused,
+  })
 }
 
 fn turn_on(day: Int, bushes: Bushes = 400) -> Turn {
@@ -121,6 +128,39 @@ test "a settled turn keeps the range that settled it" {
     db.set_terms(longer, today)
     db.settled_ranges.remove(each(("brook", march(-2)), ("brook", march(-1)), ("brook", march(0))))
   }) == rule
+}
+
+type OtherChange = capacity | special_day | picking | new_farmer | pause_hill | pause_brook
+
+fn make(edit db: State, change: OtherChange) {
+  match change {
+    :capacity => db.terms.daily_bushes = 900
+    :special_day => db.special_days.put(march(5), SpecialDay { capacity: 0, reason: "Holiday" })
+    :picking => db.pickings.put(("brook", march(-8)), picking_of("brook"))
+    :new_farmer => db.plots.put("brook", plot_of("cy", 601))
+    :pause_hill => db.plots.put("hill", plot_of("ann", is_paused: true))
+    :pause_brook => db.plots.put("brook", plot_of("bo", 601, is_paused: true))
+  }
+}
+
+test "new terms, pickings and edits of a plot move no turn" {
+  rule = "new terms, pickings and edits of a plot move no turn"
+  change = OtherChange.all[each(0..OtherChange.all.size)]
+  expect broken_rule("clerk", db => make(edit db, change)) is none
+  expect broken_rule("clerk", db => {
+    make(edit db, change)
+    db.set_turn("brook", turn_on(6, 601))
+  }) == rule
+
+  dropped = each("turn", "earlier turn", "settled turn")
+  expect broken_rule("clerk", db => {
+    make(edit db, change)
+    match dropped {
+      "turn" => db.clear_turn("brook")
+      "earlier turn" => db.earlier_turns.remove("brook")
+      else => db.settled_ranges.remove(("brook", march(-2)))
+    }
+  }) == if change == :pause_brook { none } else { some(rule) }
 }
 
 test "a turn is reserved for a future day when the shoots have regrown" {
