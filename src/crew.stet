@@ -4,6 +4,7 @@ import server/backend { Now, User }
 import ../share/days
 import ../share/schedule { Schedule }
 import ./access { OpenPlot }
+import ./day_totals
 import ./facts
 import ./overbooking
 import ./pickings { Kilos }
@@ -63,6 +64,11 @@ export query sheet(user: User, db: State, now: Now, chosen_day: Date?) -> Sheet 
     result.day == (chosen_day else result.today) and result.has_right_lists()
   }
 
+  // The plots' flags go by this same total, wherever they're shown.
+  claim if succeeds {
+    result.excess == day_totals.excess(db, result.today, result.day)
+  }
+
   // No plot is left off, so a good turn that was missed is on today's sheet until it's picked.
   claim if succeeds {
     every id: Text {
@@ -77,7 +83,7 @@ export query sheet(user: User, db: State, now: Now, chosen_day: Date?) -> Sheet 
   var found = Sheet { today, day, capacity: db.capacity_on(day), excess, note: db.note_on(day) }
   plots = access.all_plots(db, access.reader(user))
   for done, plot in plots {
-    invariant found.today == today and found.day == day
+    invariant found.today == today and found.day == day and found.excess == excess
     invariant found.is_true_of(db) and found.has_right_lists()
     invariant every it in plots[..done] { found.has_turn_of(it.id, db.schedule(it.id, today)) }
 
@@ -91,6 +97,8 @@ export query sheet(user: User, db: State, now: Now, chosen_day: Date?) -> Sheet 
 }
 
 fn Sheet.add(edit self, db: State, plot: OpenPlot, excess_today: Int) {
+  proved require facts.is_saved(db, plot) and excess_today == day_totals.excess(db, @today, @today)
+
   summary = standing.summary(db, plot, @today, excess_today)
   (due, upcoming) = (summary.schedule.due, summary.schedule.upcoming)
   if due == @day or upcoming == @day {

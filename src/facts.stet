@@ -6,6 +6,7 @@ import server/private_rows { Private }
 import ../share/rounds { RoundDays }
 import ../share/schedule { Schedule }
 import ./access { Action, Caller, OpenPlot }
+import ./day_totals
 import ./standing { Summary }
 import ./state { Picking, Plot, State, no_account }
 
@@ -41,6 +42,7 @@ pub spec fn is_true_of(db: State, today: Date, shown: Summary) -> Bool {
   schedule.today == today
     and runs_from_last_picking(db, shown.id, schedule)
     and has_turns_as_saved(db, shown.id, schedule)
+    and day_totals.is_flagged_rightly(db, shown)
 }
 
 pub spec fn runs_from_last_picking(db: State, plot_id: Str, schedule: Schedule) -> Bool {

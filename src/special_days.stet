@@ -4,6 +4,7 @@ import time { Date }
 import server/backend { Now, Tx, User }
 import ../share/days
 import ./access
+import ./day_totals
 import ./overbooking
 import ./state { SpecialDay, State }
 
@@ -13,6 +14,12 @@ pub type Reason = state.Reason
 pub data Listed { key day: Date, capacity: Int, reason: Text, excess: Int }
 
 export query coming(user: User, db: State, now: Now) -> List<Listed> {
+  claim if succeeds {
+    every it in result {
+      it.excess == day_totals.excess(db, days.in_kenya(now), it.day)
+    }
+  }
+
   access.reader(user).permit(:manage)
   today = days.in_kenya(now)
   db.special_days.all().from(today).to_list().map(((day, special)) => Listed {

@@ -7,6 +7,7 @@ import ../share/schedule { Schedule, Status }
 import ./access { Caller, OpenPlot }
 import ./account
 import ./booking { Verdict }
+import ./day_totals
 import ./facts
 import ./open_days
 import ./overbooking
@@ -60,7 +61,9 @@ export query of_plot(user: User, db: State, now: Now, plot_id: Text) -> PlotPage
 
 // Today's excess takes a look at every plot, so a farmer with no turn today is spared it.
 fn excess_if_due(db: State, shown: [OpenPlot], today: Date) -> Int {
-  is_due = shown.any(plot => db.schedule(plot.id, today).due == today)
+  claim every it in shown { is_excess_for(db, it, today, result) }
+
+  is_due = shown.any(plot => overbooking.is_due_today(db, plot.id, today))
   if is_due { overbooking.excess_on(db, today, today) } else { 0 }
 }
 
@@ -69,13 +72,25 @@ export query all(user: User, db: State, now: Now) -> List<Summary> {
     every it in result { facts.is_true_of(db, days.in_kenya(now), it) }
   }
 
+  claim if succeeds {
+    result.map(it => it.id) == db.plots.entries().map(row => row.0)
+  }
+
   today = days.in_kenya(now)
   excess_today = overbooking.excess_on(db, today, today)
   access.all_plots(db, access.reader(user)).map(plot => summary(db, plot, today, excess_today))
 }
 
+// Today's excess only matters to a plot that has a turn waiting today.
+pub spec fn is_excess_for(db: State, plot: OpenPlot, today: Date, excess_today: Int) -> Bool {
+  if day_totals.is_waiting(db, plot.id, today) {
+    excess_today == day_totals.excess(db, today, today)
+  }
+}
+
 // The caller works out today's excess, since that's too slow to do again for each plot.
 pub fn summary(db: State, plot: OpenPlot, today: Date, excess_today: Int) -> Summary {
+  proved require facts.is_saved(db, plot) and is_excess_for(db, plot, today, excess_today)
   claim result.id == plot.id and facts.is_true_of(db, today, result)
   claim result.schedule == db.schedule(plot.id, today)
 
@@ -87,6 +102,7 @@ pub fn summary(db: State, plot: OpenPlot, today: Date, excess_today: Int) -> Sum
   }
 
   schedule = db.schedule(plot.id, today)
+  prove (schedule.due == today) == overbooking.is_due_today(db, plot.id, today)
   var overbooked = List<Date>()
   if schedule.due == today and excess_today > 0 { overbooked.push(today) }
   if schedule.upcoming is some(day) and overbooking.excess_on(db, today, day) > 0 {
@@ -103,7 +119,7 @@ pub fn summary(db: State, plot: OpenPlot, today: Date, excess_today: Int) -> Sum
 }
 
 fn page(db: State, caller: Caller, plot: OpenPlot, today: Date, excess_today: Int) -> PlotPage {
-  proved require facts.is_saved(db, plot)
+  proved require facts.is_saved(db, plot) and is_excess_for(db, plot, today, excess_today)
   claim result.plot.id == plot.id and facts.is_true_of(db, today, result.plot)
   claim open_days.are_offered(db, result)
 
