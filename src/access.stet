@@ -73,9 +73,13 @@ pub fn Caller.may_book(self, seen: OpenPlot) -> Bool { may(@role, :book, @farms(
 
 pub fn own_plots(db: State, caller: Caller) -> List<OpenPlot> {
   claim every it in result { facts.is_saved(db, it) }
+  claim if caller.id != no_account { facts.are_farmed_by(db, caller.id, result.map(it => it.id)) }
 
   rows = db.plots.all_with_key(it => it.account, caller.id).to_list()
-  rows.filter_map(((id, stored)) => open(caller, id, stored))
+  prove facts.are_farmed_by(db, caller.id, rows.map(row => row.0))
+  own = rows.filter_map(((id, stored)) => open(caller, id, stored))
+  prove if caller.id != no_account { own.map(it => it.id) == rows.map(row => row.0) }
+  own
 }
 
 pub fn all_plots(db: State, caller: Caller) -> List<OpenPlot> {

@@ -21,6 +21,7 @@ pub fn verdict(db: State, plot: OpenPlot, today: Date, day: Date) -> Verdict {
   // The rules would all hold if every day were refused, so this says exactly which are open.
   claim (result == :open) == open_days.is_open(db, plot.id, picked, today, day)
   claim (result == :open_late) == open_days.is_open_late(db, plot.id, picked, today, day)
+  claim result == open_days.verdict(db, plot.id, picked, today, day)
 
   // Nobody is offered coarse leaf while there's a good day to be had.
   claim if result == :open_late { not open_days.has_good_day(db, plot.id, picked, today) }
@@ -40,14 +41,7 @@ pub fn verdict(db: State, plot: OpenPlot, today: Date, day: Date) -> Verdict {
 pub fn last_offered(db: State, plot: OpenPlot, today: Date) -> Date {
   proved require facts.is_saved(db, plot)
   spec picked = db.last_picked(plot.id)
-  claim {
-    days_past_range = time.days_between(picked, result) - db.terms.max_days
-    if open_days.has_good_day(db, plot.id, picked, today) {
-      days_past_range == 0
-    } else {
-      min(days_past_range, time.days_between(today, result)) == 7
-    }
-  }
+  claim time.days_between(picked, result) == open_days.days_to_last(db, plot.id, picked, today)
 
   Range { first, last } = db.terms.range_after(db.last_picked(plot.id))
   in_range = first.through(last)

@@ -6,9 +6,13 @@ import server/private_rows { Private }
 import ../share/rounds { RoundDays }
 import ../share/schedule { Schedule }
 import ./access { Action, Caller, OpenPlot }
+import ./account
 import ./day_totals
-import ./standing { Summary }
+import ./open_days
+import ./plots { Details }
+import ./standing { PlotPage, Summary }
 import ./state { Picking, Plot, State, no_account }
+import ./turns { Held }
 
 spec fn inside<T: Copy>(stored: Private<T>) -> T? {
   stored.read(private_rows.read_as(stored.owner))
@@ -43,6 +47,41 @@ pub spec fn is_true_of(db: State, today: Date, shown: Summary) -> Bool {
     and runs_from_last_picking(db, shown.id, schedule)
     and has_turns_as_saved(db, shown.id, schedule)
     and day_totals.is_flagged_rightly(db, shown)
+    and (shown.status is :paused or shown.status == schedule.status(shown.overbooked.size > 0))
+    and has_details_as_saved(db, shown.id, shown.details)
+}
+
+// The same for all that's on a plot's own screen.
+pub spec fn is_right_page(db: State, caller: Caller, today: Date, page: PlotPage) -> Bool {
+  Summary { id, schedule, .. } = page.plot
+  is_true_of(db, today, page.plot)
+    and open_days.are_offered(db, page)
+    and page.held == Held { plot_id: id, due: schedule.due, upcoming: schedule.upcoming }
+    and page.may_book == is_allowed(db, caller, id, :book)
+    and page.may_record == is_allowed(db, caller, id, :record)
+    and page.may_manage == is_allowed(db, caller, id, :manage)
+    and if db.turns.row(id) is some(turn) and turn.day > today and turn.booked_by != caller.id {
+      page.booked_by == account.name_of(db, turn.booked_by)
+    } else {
+      page.booked_by is none
+    }
+}
+
+spec fn has_details_as_saved(db: State, plot_id: Str, details: Details) -> Bool {
+  owner = db.plots.row(plot_id)?.owner else return false
+  Plot { name, farmer, phone, directions, bushes, .. } = plot(db, plot_id) else return false
+  account_id = if owner == no_account { none } else { some(owner) }
+  details == Details { name, farmer, phone, directions, bushes, account_id }
+}
+
+// Whether these are the plots that the account farms, in the order of their ids.
+pub spec fn are_farmed_by(db: State, account_id: Str, ids: [Text]) -> Bool {
+  ids.strictly_sorted((first, second) => first < second)
+    and every id: Text { ids.has(id) == is_farmed_by(db, account_id, id) }
+}
+
+pub spec fn is_farmed_by(db: State, account_id: Str, plot_id: Str) -> Bool {
+  db.plots.row(plot_id)?.owner == account_id
 }
 
 pub spec fn runs_from_last_picking(db: State, plot_id: Str, schedule: Schedule) -> Bool {

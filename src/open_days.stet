@@ -2,6 +2,7 @@
 // src/booking.stet. `id` is the plot's, and `picked` is the day of its last picking.
 import time { Date }
 import ../share/schedule { Schedule }
+import ./booking { Verdict }
 import ./facts
 import ./standing { Offer, PlotPage }
 import ./state { State }
@@ -52,6 +53,7 @@ pub spec fn room(db: State, id: Str, day: Date) -> Int {
 pub spec fn are_offered(db: State, page: PlotPage) -> Bool {
   Schedule { today, last_picked, .. } = page.plot.schedule
   are_right(db, page.plot.id, last_picked, today, page.offers)
+    and is_calendar(db, page.plot.id, last_picked, today, page.offers)
 }
 
 pub spec fn are_right(db: State, id: Str, picked: Date, today: Date, offers: [Offer]) -> Bool {
@@ -66,4 +68,33 @@ pub spec fn are_right(db: State, id: Str, picked: Date, today: Date, offers: [Of
       any it in offers { it.day == day }
     }
   }
+}
+
+// Whether the calendar has each day from the plot's first to its last, and says what's so of each.
+pub spec fn is_calendar(db: State, id: Str, picked: Date, today: Date, offers: [Offer]) -> Bool {
+  first = max(db.terms.min_days, time.days_between(picked, today) + 1)
+  offers.size == max(0, days_to_last(db, id, picked, today) - first + 1) and every i, it in offers {
+    time.days_between(picked, it.day) == first + i
+      and it.verdict == verdict(db, id, picked, today, it.day)
+      and it.room == max(0, room(db, id, it.day))
+      and it.note == db.special_days.row(it.day)?.reason
+  }
+}
+
+// How many days after the picking the calendar ends.
+pub spec fn days_to_last(db: State, id: Str, picked: Date, today: Date) -> Int {
+  if has_good_day(db, id, picked, today) { return db.terms.max_days }
+  max(db.terms.max_days, time.days_between(picked, today)) + 7
+}
+
+// This adds the reason that's given for a day that isn't open.
+pub spec fn verdict(db: State, id: Str, picked: Date, today: Date, day: Date) -> Verdict {
+  growth = time.days_between(picked, day)
+  if not is_in_rounds(db, id) { return :paused }
+  if not day.is_after(today) { return :past }
+  if growth < db.terms.min_days { return :too_early }
+  if growth > days_to_last(db, id, picked, today) { return :too_late }
+  if db.capacity_on(day) == 0 { return :resting }
+  if not fits(db, id, day) { return :full }
+  if growth > db.terms.max_days { :open_late } else { :open }
 }

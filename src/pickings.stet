@@ -5,7 +5,7 @@ import time { Date }
 import server/backend { Tx, User }
 import server/private_rows { Private }
 import ../share/days
-import ./access
+import ./access { OpenPlot }
 import ./account
 import ./facts
 import ./state { Picking, State }
@@ -70,12 +70,31 @@ pub data Entry { key day: Date, days_since_previous: Int?, kilos: Kilos?, record
 
 pub Entry is fields.Fields
 
+pub type Row = ((Text, Date), Private<Picking>)
+
 // Gives the newest first.
 export query history(user: User, db: State, plot_id: Text) -> List<Entry> {
   plot = access.plot(db, access.reader(user), plot_id, :see)
+  entries_of(db, plot, rows_of(db, plot.id))
+}
+
+// All of the plot's pickings, with the oldest first.
+pub fn rows_of(db: State, plot_id: Str) -> List<Row> {
+  claim result.strictly_sorted((first, second) => first.0 < second.0)
+  claim every (key, stored) in result {
+    key.0 == plot_id and identical(db.pickings.row(key), some(stored))
+  }
+
+  claim every day: Date {
+    if db.pickings.row((plot_id, day)) is some(stored) { result.has(((plot_id, day), stored)) }
+  }
+
+  db.pickings.all().under(plot_id).to_list()
+}
+
+fn entries_of(db: State, plot: OpenPlot, rows: [Row]) -> List<Entry> {
   var entries = List<Entry>()
-  for row in db.pickings.all().under(plot.id) {
-    (day, stored) = (row.key().1, row.value())
+  for ((_, day), stored) in rows {
     picking = access.picking(plot, stored)
     entries.push(Entry {
       day,

@@ -12,7 +12,7 @@ import ./facts
 import ./open_days
 import ./overbooking
 import ./plots { Details }
-import ./state { State }
+import ./state { State, no_account }
 import ./turns { Held }
 
 pub data Summary {
@@ -38,8 +38,14 @@ pub data PlotPage {
 }
 
 export query mine(user: User, db: State, now: Now) -> List<PlotPage> {
-  claim succeeds and every it in result { facts.is_true_of(db, days.in_kenya(now), it.plot) }
-  claim succeeds and every it in result { open_days.are_offered(db, it) }
+  claim succeeds and every it in result {
+    facts.is_right_page(db, access.reader(user), days.in_kenya(now), it)
+  }
+
+  claim succeeds
+    and if user.id != no_account {
+      facts.are_farmed_by(db, user.id, result.map(it => it.plot.id))
+    }
 
   (caller, today) = (access.reader(user), days.in_kenya(now))
   own = access.own_plots(db, caller)
@@ -48,11 +54,11 @@ export query mine(user: User, db: State, now: Now) -> List<PlotPage> {
 }
 
 export query of_plot(user: User, db: State, now: Now, plot_id: Text) -> PlotPage {
+  claim succeeds == facts.is_allowed(db, access.reader(user), plot_id, :see)
   claim if succeeds {
-    result.plot.id == plot_id and facts.is_true_of(db, days.in_kenya(now), result.plot)
+    result.plot.id == plot_id
+      and facts.is_right_page(db, access.reader(user), days.in_kenya(now), result)
   }
-
-  claim if succeeds { open_days.are_offered(db, result) }
 
   (caller, today) = (access.reader(user), days.in_kenya(now))
   plot = access.plot(db, caller, plot_id, :see)
@@ -120,8 +126,7 @@ pub fn summary(db: State, plot: OpenPlot, today: Date, excess_today: Int) -> Sum
 
 fn page(db: State, caller: Caller, plot: OpenPlot, today: Date, excess_today: Int) -> PlotPage {
   proved require facts.is_saved(db, plot) and is_excess_for(db, plot, today, excess_today)
-  claim result.plot.id == plot.id and facts.is_true_of(db, today, result.plot)
-  claim open_days.are_offered(db, result)
+  claim result.plot.id == plot.id and facts.is_right_page(db, caller, today, result)
 
   PlotPage {
     plot: summary(db, plot, today, excess_today),
@@ -143,6 +148,7 @@ fn other_booker(db: State, caller: Caller, plot_id: Str, today: Date) -> Text? {
 fn offers(db: State, plot: OpenPlot, today: Date) -> List<Offer> {
   proved require facts.is_saved(db, plot)
   claim open_days.are_right(db, plot.id, db.last_picked(plot.id), today, result)
+  claim open_days.is_calendar(db, plot.id, db.last_picked(plot.id), today, result)
 
   first = max(db.schedule(plot.id, today).range.first, days.after(today, 1))
   first.through(booking.last_offered(db, plot, today)).map(day => Offer {
