@@ -1,10 +1,11 @@
-import calls { Seen }
+import calls { Edit, Seen }
 import server/access_test { Customer }
 import server/scenarios { TestClient, anonymous }
 import server/two_worlds
 import ../share/days { march }
+import ../share/rounds { Terms }
 import ./account { joined, signed_in }
-import ./helpers { cooperative, page_of, reserve }
+import ./helpers { cooperative, page_of, pass_days, reserve, set_terms }
 import ./main { play }
 import ./people { invited }
 import ./pickings
@@ -73,6 +74,28 @@ test "a farmer can't tell that another has a plot" with scenarios {
       outsiders: [coop.bo, anonymous()],
       () => coop.clerk.post_call(Server.plots.register(ridge, march(0))),
     )
+    try_turn_of(coop.hill, [coop.bo, anonymous()])
+  })
+}
+
+// Unlike src/privacy.stet, this finds any new export by itself.
+test "a farmer with a turn today can tell if it's overbooked, but not by how much" with scenarios {
+  set_time_limit(5m)
+  two_worlds.run(play, worlds => {
+    coop = cooperative()
+    set_terms(coop.clerk, Terms { daily_bushes: 1_100 })
+    reserve(coop.bo, coop.brook, 4)
+    reserve(coop.ann, coop.hill, 4)
+    pass_days(3)
+    hill = page_of(coop.ann, coop.hill).plot.details
+    (some_bushes, more) = (Details { ..hill, bushes: 700 }, Details { ..hill, bushes: 900 })
+    _ = worlds.secretly_either(
+      owner: coop.clerk,
+      outsiders: [coop.bo, anonymous()],
+      () => coop.clerk.post_call(Server.plots.update(coop.hill, Edit.of(hill, some_bushes))),
+      () => coop.clerk.post_call(Server.plots.update(coop.hill, Edit.of(hill, more))),
+    )
+    expect page_of(coop.bo, coop.brook).plot.status == :overbooked
     try_turn_of(coop.hill, [coop.bo, anonymous()])
   })
 }

@@ -4,8 +4,9 @@ import server/backend { Password, Session, User }
 import ../share/joining { anyone_may_join }
 import ./access
 import ./account_mail
+import ./facts
 import ./roles { Role }
-import ./state { database, State }
+import ./state { database, State, no_account }
 
 pub type UserName = state.UserName
 
@@ -15,6 +16,10 @@ pub fn name_of(db: State, user_id: Str) -> Text { db.names.get(user_id) else "" 
 pub data Me { name: Text, role: Role, sees_all_plots: Bool, may_manage: Bool, has_plots: Bool }
 
 export query me(user: User, db: State) -> Me {
+  claim if succeeds and user.id != no_account {
+    result.has_plots == any id: Text { facts.is_farmed_by(db, user.id, id) }
+  }
+
   caller = access.reader(user)
   Me {
     name: name_of(db, caller.id),

@@ -15,6 +15,7 @@ import server/saved_state
 import ./access
 import ./overbooking
 import ./people
+import ./privacy  // so that its claims are proved
 import ./routes
 import ./state { database }
 
