@@ -3,13 +3,14 @@
 import calls { Edit, Seen }
 import random
 import server/saved_state
-import ../share/days { march }
+import ../share/days { Weekday, march }
 import ../share/rounds { Terms }
 import ./access
 import ./overbooking
 import ./pickings
 import ./plots { Details }
 import ./roles { Role }
+import ./special_days
 import ./standing
 import ./state { State }
 import ./terms
@@ -18,6 +19,8 @@ import ./turns
 type PlotNumber = Int where 0 <= it <= 2
 type Offset = Int where 0 <= it <= 12
 type Few = Int where 1 <= it <= 4
+
+type Special = Int where 0 <= it <= 5  // a special day's capacity
 
 type Step =
   | reserve(PlotNumber, Offset)
@@ -29,6 +32,9 @@ type Step =
   | pause_and_resume(PlotNumber)
   | set_capacity(Few)
   | set_range(Few)
+  | set_rest_day(Weekday?)
+  | add_special_day(Offset, Special)
+  | remove_special_day(Offset)
   | wait(Few)
 
 // How many days after its first day a range ends.
@@ -46,7 +52,20 @@ data ModelPlot {
   turns: List<ModelTurn> = [],
 }
 
-data Model { today: Int = 1, capacity: Int = 3, min_days: Int = 2, plots: List<ModelPlot> }
+data Model {
+  today: Int = 1,
+  capacity: Int = 3,
+  rest_day: Weekday? = none,
+  special_days: Map<Int, Int> = Map(),
+  min_days: Int = 2,
+  plots: List<ModelPlot>,
+}
+
+// Day 1 is a Monday.
+fn Model.capacity_on(self, day: Int) -> Int {
+  if @special_days.get(day) is some(special) { return special }
+  if @rest_day == Weekday.all[(day - 1) % 7] { 0 } else { @capacity }
+}
 
 fn ModelPlot.last_picked(self) -> Int { @picked.max() else panic("there's always one") }
 
@@ -73,6 +92,11 @@ fn Model.is_too_early(self, n: Int) -> Bool {
   @plots[n].unsettled() is some(day) and day < @plots[n].last_picked() + @min_days
 }
 
+fn Model.not_ready_until(self, n: Int) -> Int? {
+  ready = @plots[n].last_picked() + @min_days
+  if @plots[n].owed() is not none and @today < ready { ready } else { none }
+}
+
 fn Model.is_waiting(self, n: Int, day: Int) -> Bool { @due(n) == day or @upcoming(n) == day }
 
 // Whether the plot's turn for that day is waiting, or has been picked on it.
@@ -90,7 +114,7 @@ fn Model.excess(self, day: Int) -> Int {
     if @is_waiting(n, day) { is_any_waiting = true }
   }
 
-  if is_any_waiting and total > @capacity { total - @capacity } else { 0 }
+  if is_any_waiting { max(0, total - @capacity_on(day)) } else { 0 }
 }
 
 fn Model.overbooked_days(self, n: Int) -> List<Int> {
@@ -110,7 +134,7 @@ fn Model.fits(self, n: Int, day: Int) -> Bool {
     if other != n and plot.turns.any(turn => turn.day == day) { total += plot.bushes }
   }
 
-  day > @today and total <= @capacity
+  day > @today and total <= @capacity_on(day)
 }
 
 fn Model.accepts(self, n: Int, day: Int) -> Bool {
@@ -136,7 +160,12 @@ fn Model.cancel_due(edit self, n: Int, day: Int) {
 }
 
 fn Model.terms(self) -> Terms {
-  Terms { min_days: @min_days, max_days: @min_days + range_width, daily_bushes: @capacity }
+  Terms {
+    min_days: @min_days,
+    max_days: @min_days + range_width,
+    daily_bushes: @capacity,
+    rest_days: if @rest_day is some(day) { [day] } else { [] },
+  }
 }
 
 fn clerk_on(day: Int) -> saved_state.Tx {
@@ -194,7 +223,24 @@ fn take_step(edit db: State, edit model: Model, ids: [Text], step: Step) {
       plots.resume(edit db, edit tx, ids[n])
       model.plots[n].turns.clear()
     }
-    :set_capacity(bushes) => (db.terms.daily_bushes, model.capacity) = (bushes, bushes)
+    :set_capacity(bushes) => {
+      model.capacity = bushes
+      _ = terms.update(edit db, edit tx, Edit.of(db.terms, model.terms()))
+    }
+    :set_rest_day(day) => {
+      model.rest_day = day
+      _ = terms.update(edit db, edit tx, Edit.of(db.terms, model.terms()))
+    }
+    :add_special_day(offset, capacity) => {
+      day = model.today + offset
+      is_refused = special_days.add(edit db, edit tx, march(day), capacity, "Special") fails _
+      expect is_refused == model.special_days.has(day)
+      if not is_refused { model.special_days[day] = capacity }
+    }
+    :remove_special_day(offset) => {
+      special_days.remove(edit db, edit tx, march(model.today + offset))
+      _ = model.special_days.swap_remove(model.today + offset)
+    }
     :set_range(min_days) => {
       owed_before = ids.map(id => turns.held(db, id, today))
       model.min_days = min_days
@@ -218,6 +264,7 @@ fn expect_same(db: State, model: Model, n: Int, id: Str) {
   expect shown.schedule.upcoming == model.upcoming(n).map(march)
   expect shown.schedule.due == model.due(n).map(march)
   expect (shown.status == :too_early) == model.is_too_early(n)
+  expect shown.schedule.not_ready_until() == model.not_ready_until(n).map(march)
   expect shown.overbooked == model.overbooked_days(n).map(march)
   for day in [model.today, model.upcoming(n) else model.today + 1] {
     expect overbooking.excess_on(db, today, march(day)) == model.excess(day)
@@ -251,21 +298,36 @@ test "it agrees on the weeks that once showed a mistake" {
 
 // Generated steps seldom leave a plot with several turns behind it. Here each has a reservation
 // every few days, among whatever else happens.
+fn busy_step(edit rng: random.Rng) -> Step {
+  (n, few) = (rng.below(3), 1 + rng.below(4))
+  match rng.below(23) {
+    0..=6 => :reserve(n, few)
+    7..=10 => :wait(1)
+    11..=12 => :set_range(few)
+    13..=14 => :pick(n, 1 + rng.below(2))
+    15 => :remove_last_picking(n)
+    16 => :cancel_upcoming(n)
+    17 => :cancel_due(n)
+    18 => :recount(n, few)
+    19 => :pause_and_resume(n)
+    else => :set_capacity(few)
+  }
+}
+
 test "a busy book agrees with a plain model" (seed: Int) {
   var rng = random.new(seed), steps = List<Step>()
+  for _ in 0..150 { steps.push(busy_step(edit rng)) }
+  play_steps(steps)
+}
+
+test "so does one with rest days and special days" (seed: Int) {
+  var rng = random.new(seed), steps = List<Step>()
   for _ in 0..150 {
-    (n, few) = (rng.below(3), 1 + rng.below(4))
-    steps.push(match rng.below(23) {
-      0..=6 => :reserve(n, few)
-      7..=10 => :wait(1)
-      11..=12 => :set_range(few)
-      13..=14 => :pick(n, 1 + rng.below(2))
-      15 => :remove_last_picking(n)
-      16 => :cancel_upcoming(n)
-      17 => :cancel_due(n)
-      18 => :recount(n, few)
-      19 => :pause_and_resume(n)
-      else => :set_capacity(few)
+    steps.push(match rng.below(20) {
+      0 => :set_rest_day(Weekday.all.get(rng.below(9)))
+      1..=2 => :add_special_day(rng.below(4), rng.below(6))
+      3 => :remove_special_day(rng.below(4))
+      else => busy_step(edit rng)
     })
   }
 
