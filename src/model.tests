@@ -2,6 +2,7 @@
 // as numbers and keeps no totals. The two have to accept the same bookings and show the same turns.
 import calls { Edit, Seen }
 import random
+import server/backend
 import server/saved_state
 import ../share/days { Weekday, march }
 import ../share/rounds { Terms }
@@ -11,7 +12,7 @@ import ./pickings
 import ./plots { Details }
 import ./roles { Role }
 import ./special_days
-import ./standing
+import ./standing { Summary }
 import ./state { State }
 import ./terms
 import ./turns
@@ -22,13 +23,25 @@ type Few = Int where 1 <= it <= 4
 
 type Special = Int where 0 <= it <= 5  // a special day's capacity
 
+table Person | role: Role {
+  clerk      | :clerk
+  leader     | :crew_leader
+  ann        | :farmer
+  bo         | :farmer
+}
+
+// The clerk takes each step, unless it comes just after `next_by`.
 type Step =
+  | next_by(Person)
   | reserve(PlotNumber, Offset)
   | cancel_upcoming(PlotNumber)
   | cancel_due(PlotNumber)
   | pick(PlotNumber, Few)
   | remove_last_picking(PlotNumber)
   | recount(PlotNumber, Few)
+  | hand_over(PlotNumber, Person?)
+  | pause(PlotNumber)
+  | resume(PlotNumber)
   | pause_and_resume(PlotNumber)
   | set_capacity(Few)
   | set_range(Few)
@@ -47,6 +60,8 @@ data ModelTurn { day: Int, settled_by: Int? = none }
 // on which the plot was picked while that day's turn was waiting.
 data ModelPlot {
   bushes: Int,
+  farmer: Person?,
+  is_paused: Bool = false,
   picked: List<Int> = [0],
   picked_on_turn: List<Int> = [],
   turns: List<ModelTurn> = [],
@@ -145,7 +160,7 @@ fn Model.accepts(self, n: Int, day: Int) -> Bool {
     if @fits(n, good_day) { latest = last }
   }
 
-  first <= day <= latest and @fits(n, day)
+  first <= day <= latest and @fits(n, day) and not @plots[n].is_paused
 }
 
 fn Model.cancel_upcoming(edit self, n: Int) {
@@ -168,124 +183,187 @@ fn Model.terms(self) -> Terms {
   }
 }
 
-fn clerk_on(day: Int) -> saved_state.Tx {
-  saved_state.fake_tx("clerk", march(day).start_of_day(), Role.clerk.rank())
+fn Model.may(self, who: Person, step: Step) -> Bool {
+  match step {
+    :reserve(n, _) | :cancel_upcoming(n) | :cancel_due(n) =>
+      who == :clerk or @plots[n].farmer == who
+    :pick(_, _) | :remove_last_picking(_) => who is :clerk | :leader
+    :wait(_) | :next_by(_) => true
+    else => who == :clerk
+  }
 }
 
-fn take_step(edit db: State, edit model: Model, ids: [Text], step: Step) {
-  var tx = clerk_on(model.today)
-  today = march(model.today)
+// Returns false if the step should be refused, and the model is then thrown away.
+fn Model.apply(edit self, step: Step) -> Bool {
   match step {
     :reserve(n, offset) => {
-      (day, seen) = (model.today + offset, Seen.of(turns.held(db, ids[n], today)))
-      is_refused = turns.reserve(edit db, edit tx, seen, march(day)) fails _
-      expect is_refused != model.accepts(n, day)
-      if is_refused { return }
-      model.cancel_upcoming(n)
-      model.settle(n)
-      model.plots[n].turns.push(ModelTurn { day })
+      day = @today + offset
+      if not @accepts(n, day) { return false }
+      @cancel_upcoming(n)
+      @settle(n)
+      @plots[n].turns.push(ModelTurn { day })
     }
     :cancel_upcoming(n) => {
-      day = model.upcoming(n) else return
-      turns.cancel(edit db, edit tx, Seen.of(turns.held(db, ids[n], today)), march(day))
-      model.cancel_upcoming(n)
+      if @upcoming(n) is none { return false }
+      @cancel_upcoming(n)
     }
-    :cancel_due(n) => {
-      day = model.due(n) else return
-      turns.cancel(edit db, edit tx, Seen.of(turns.held(db, ids[n], today)), march(day))
-      model.cancel_due(n, day)
-    }
+    :cancel_due(n) => @cancel_due(n, @due(n) else return false)
     :pick(n, count) => {
-      day = model.today + 1 - count
-      if model.plots[n].picked.has(day) { return }
-      pickings.record(edit db, edit tx, ids[n], march(day), none)
-      if day == model.today and model.due(n) == day { model.plots[n].picked_on_turn.push(day) }
-      model.plots[n].picked.push(day)
+      day = @today + 1 - count
+      if @plots[n].picked.has(day) { return false }
+      if day == @today and @due(n) == day { @plots[n].picked_on_turn.push(day) }
+      @plots[n].picked.push(day)
     }
     :remove_last_picking(n) => {
-      if model.plots[n].picked.size == 1 { return }
-      day = model.plots[n].last_picked()
-      pickings.remove(edit db, edit tx, ids[n], march(day))
-      model.plots[n].picked.retain(other => other != day)
-      model.plots[n].picked_on_turn.retain(other => other != day)
+      if @plots[n].picked.size == 1 { return false }
+      day = @plots[n].last_picked()
+      @plots[n].picked.retain(other => other != day)
+      @plots[n].picked_on_turn.retain(other => other != day)
     }
     :recount(n, bushes) => {
-      details = plots.details_of(access.plot(db, access.author(tx), ids[n], :see))
-      change = Edit.of(details, Details { ..details, bushes })
-      is_refused = plots.update(edit db, edit tx, ids[n], change) fails _
-      model.plots[n].bushes = bushes
-      expect is_refused
-        == (bushes > details.bushes and model.upcoming(n) is some(day) and not model.fits(n, day))
-      if is_refused { model.plots[n].bushes = details.bushes }
+      has_grown = bushes > @plots[n].bushes
+      @plots[n].bushes = bushes
+      if has_grown and @upcoming(n) is some(day) and not @fits(n, day) { return false }
     }
-    :pause_and_resume(n) => {
-      plots.pause(edit db, edit tx, Seen.of(turns.held(db, ids[n], today)))
-      plots.resume(edit db, edit tx, ids[n])
-      model.plots[n].turns.clear()
-    }
-    :set_capacity(bushes) => {
-      model.capacity = bushes
-      _ = terms.update(edit db, edit tx, Edit.of(db.terms, model.terms()))
-    }
-    :set_rest_day(day) => {
-      model.rest_day = day
-      _ = terms.update(edit db, edit tx, Edit.of(db.terms, model.terms()))
-    }
+    :hand_over(n, farmer) => @plots[n].farmer = farmer
+    :pause(n) => (@plots[n].turns, @plots[n].is_paused) = ([], true)
+    :resume(n) => @plots[n].is_paused = false
+    :pause_and_resume(n) => (@plots[n].turns, @plots[n].is_paused) = ([], false)
+    :set_capacity(bushes) => @capacity = bushes
+    :set_range(min_days) => @min_days = min_days
+    :set_rest_day(day) => @rest_day = day
     :add_special_day(offset, capacity) => {
-      day = model.today + offset
-      is_refused = special_days.add(edit db, edit tx, march(day), capacity, "Special") fails _
-      expect is_refused == model.special_days.has(day)
-      if not is_refused { model.special_days[day] = capacity }
+      if @special_days.has(@today + offset) { return false }
+      @special_days[@today + offset] = capacity
     }
-    :remove_special_day(offset) => {
-      special_days.remove(edit db, edit tx, march(model.today + offset))
-      _ = model.special_days.swap_remove(model.today + offset)
-    }
-    :set_range(min_days) => {
-      owed_before = ids.map(id => turns.held(db, id, today))
-      model.min_days = min_days
-      _ = terms.update(edit db, edit tx, Edit.of(db.terms, model.terms()))
-
-      // Whatever the model says, no range adds to the crew's work or takes from it.
-      expect ids.map(id => turns.held(db, id, today)) == owed_before
-    }
+    :remove_special_day(offset) => _ = @special_days.swap_remove(@today + offset)
     :wait(count) => for _ in 0..count {
-      for n in 0..ids.size { model.settle(n) }
-      model.today += 1
+      for n in 0..@plots.size { @settle(n) }
+      @today += 1
     }
+    :next_by(_) => {}
   }
+
+  true
+}
+
+fn tx_of(who: Person, day: Int) -> saved_state.Tx {
+  saved_state.fake_tx(who.name, march(day).start_of_day(), who.role.rank())
+}
+
+// Makes the step's call to the real book. `wanted` are the terms that the step asks for.
+fn send(edit db: State, who: Person, model: Model, ids: [Text], step: Step, wanted: Terms) {
+  var tx = tx_of(who, model.today)
+  seen = ids.map(id => Seen.of(turns.held(db, id, march(model.today))))
+  clerk = access.author(tx_of(:clerk, model.today))
+  saved = ids.map(id => plots.details_of(access.plot(db, clerk, id, :see)))
+  match step {
+    :reserve(n, offset) => turns.reserve(edit db, edit tx, seen[n], march(model.today + offset))
+    :cancel_upcoming(n) => turns.cancel(edit db, edit tx, seen[n], march(model.upcoming(n) else 0))
+    :cancel_due(n) => turns.cancel(edit db, edit tx, seen[n], march(model.due(n) else 0))
+    :pick(n, count) =>
+      pickings.record(edit db, edit tx, ids[n], march(model.today + 1 - count), none)
+    :remove_last_picking(n) =>
+      pickings.remove(edit db, edit tx, ids[n], march(model.plots[n].last_picked()))
+    :recount(n, bushes) =>
+      _ = plots.update(edit db, edit tx, ids[n], Edit.of(saved[n], Details { ..saved[n], bushes }))
+    :hand_over(n, farmer) => {
+      details = Details { ..saved[n], account_id: account_of(farmer) }
+      _ = plots.update(edit db, edit tx, ids[n], Edit.of(saved[n], details))
+    }
+    :pause(n) => plots.pause(edit db, edit tx, seen[n])
+    :resume(n) => plots.resume(edit db, edit tx, ids[n])
+    :pause_and_resume(n) => {
+      plots.pause(edit db, edit tx, seen[n])
+      plots.resume(edit db, edit tx, ids[n])
+    }
+    :set_capacity(_) | :set_range(_) | :set_rest_day(_) => {
+      _ = terms.update(edit db, edit tx, Edit.of(db.terms, wanted))
+
+      // Whatever the model says, no terms add to the crew's work or take from it.
+      expect ids.map(id => turns.held(db, id, march(model.today))) == seen.map(it => it.value)
+    }
+    :add_special_day(offset, capacity) =>
+      special_days.add(edit db, edit tx, march(model.today + offset), capacity, "Special")
+    :remove_special_day(offset) =>
+      special_days.remove(edit db, edit tx, march(model.today + offset))
+    :wait(_) | :next_by(_) => {}
+  }
+}
+
+fn account_of(farmer: Person?) -> Text? { "{(try farmer).name}" }
+
+fn take_step(edit db: State, edit model: Model, ids: [Text], who: Person, step: Step) {
+  var after = copy model
+  is_accepted = after.apply(step) and model.may(who, step)
+  is_refused = send(edit db, who, model, ids, step, after.terms()) fails _
+  expect is_refused != is_accepted
+  if is_accepted { model = after }
 }
 
 fn expect_same(db: State, model: Model, n: Int, id: Str) {
-  plot = access.plot(db, access.author(clerk_on(model.today)), id, :see)
+  plot = access.plot(db, access.author(tx_of(:clerk, model.today)), id, :see)
   today = march(model.today)
-  shown = standing.summary(db, plot, today, overbooking.excess_on(db, today, today))
-  expect shown.schedule.range.first == march(model.plots[n].last_picked() + model.min_days)
-  expect shown.schedule.upcoming == model.upcoming(n).map(march)
-  expect shown.schedule.due == model.due(n).map(march)
-  expect (shown.status == :too_early) == model.is_too_early(n)
-  expect shown.schedule.not_ready_until() == model.not_ready_until(n).map(march)
-  expect shown.overbooked == model.overbooked_days(n).map(march)
+  expect_shown(standing.summary(db, plot, today, overbooking.excess_on(db, today, today)), model, n)
   for day in [model.today, model.upcoming(n) else model.today + 1] {
     expect overbooking.excess_on(db, today, march(day)) == model.excess(day)
   }
+}
 
+fn expect_shown(shown: Summary, model: Model, n: Int) {
+  expect shown.schedule.range.first == march(model.plots[n].last_picked() + model.min_days)
+  expect shown.schedule.upcoming == model.upcoming(n).map(march)
+  expect shown.schedule.due == model.due(n).map(march)
+  expect (shown.status == :paused) == model.plots[n].is_paused
+  expect (shown.status == :too_early) == model.is_too_early(n)
+  expect shown.schedule.not_ready_until() == model.not_ready_until(n).map(march)
+  expect shown.overbooked == model.overbooked_days(n).map(march)
   expect (shown.status == :overbooked)
     == (not model.is_too_early(n) and not model.overbooked_days(n).is_empty())
 }
 
+// A farmer is shown the plots that are theirs now, each with its turns, its flag and its open days.
+fn expect_same_screen(db: State, model: Model, ids: [Text], farmer: Person) {
+  pages = standing.mine(backend.fake_user(farmer.name), db, march(model.today).start_of_day())
+  expect pages.size == model.plots.count(plot => plot.farmer == farmer)
+  for page in pages {
+    n = ids.find(page.plot.id) else panic("there are no other plots")
+    expect model.plots[n].farmer == farmer
+    expect_shown(page.plot, model, n)
+    open = page.offers.filter(offer => offer.verdict is :open | :open_late).map(offer => offer.day)
+    var accepted = List<Int>()
+    for day in model.today..model.today + 15 {
+      if model.accepts(n, day) { accepted.push(day) }
+    }
+
+    expect open == accepted.map(march)
+  }
+}
+
 fn play_steps(steps: [Step]) {
   var model = Model { plots: [] }, ids = List<Text>()
-  var db = State { terms: model.terms() }, tx = clerk_on(1)
+  var db = State { terms: model.terms() }, tx = tx_of(:clerk, 1)
+  for person in Person.all { db.names.put(person.name, "Someone") }
+  farmers: List<Person?> = [:ann, :bo, none]
   for bushes in 1..=3 {
-    details = Details { name: "Plot {bushes}", farmer: "Cy", bushes }
+    farmer = farmers[bushes - 1]
+    details = Details {
+      name: "Plot {bushes}",
+      farmer: "Cy",
+      bushes,
+      account_id: account_of(farmer),
+    }
+
     ids.push(plots.register(edit db, edit tx, details, march(0)))
-    model.plots.push(ModelPlot { bushes })
+    model.plots.push(ModelPlot { bushes, farmer })
   }
 
+  var who = Person.clerk
   for step in steps {
-    take_step(edit db, edit model, ids, step)
+    take_step(edit db, edit model, ids, who, step)
+    who = if step is :next_by(next) { next } else { :clerk }
     for n, id in ids { expect_same(db, model, n, id) }
+    for farmer in [Person.ann, :bo] { expect_same_screen(db, model, ids, farmer) }
   }
 }
 
@@ -327,6 +405,24 @@ test "so does one with rest days and special days" (seed: Int) {
       0 => :set_rest_day(Weekday.all.get(rng.below(9)))
       1..=2 => :add_special_day(rng.below(4), rng.below(6))
       3 => :remove_special_day(rng.below(4))
+      else => busy_step(edit rng)
+    })
+  }
+
+  play_steps(steps)
+}
+
+test "so does one where everyone tries everything, and plots change hands" (seed: Int) {
+  var rng = random.new(seed), steps = List<Step>()
+  for _ in 0..150 {
+    if rng.below(2) == 0 { steps.push(:next_by(Person.all[rng.below(4)])) }
+    steps.push(match rng.below(25) {
+      0..=1 => :hand_over(rng.below(3), Person.all.get(rng.below(5)))
+      2 => :pause(rng.below(3))
+      3..=5 => :resume(rng.below(3))
+      6 => :set_rest_day(Weekday.all.get(rng.below(9)))
+      7 => :add_special_day(rng.below(4), rng.below(6))
+      8 => :remove_special_day(rng.below(4))
       else => busy_step(edit rng)
     })
   }
