@@ -39,6 +39,10 @@ pub fn work_out(
     result.too_early_turn() == day or result.not_ready_until() == result.range.first
   }
 
+  // Nobody is told that a plot isn't ready unless the crew owes it a turn, and it isn't.
+  claim (result.not_ready_until() is not none)
+    == (result.owed is not none and time.days_between(last_picked, today) < terms.min_days)
+
   // A good turn that the crew has missed isn't forgotten, however long ago it was, and no other is
   // owed. Neither depends on `terms`.
   claim every it in settled {

@@ -10,10 +10,24 @@ import ./state { Picking, Plot, State, no_account }
 // Only this module can make a Caller, so no export can ask as someone else.
 pub check Caller { pub readonly id: Text, pub readonly role: Role }
 
-pub fn reader(user: User) -> Caller { Caller { id: user.id, role: roles.with_rank(user.role) } }
+pub fn reader(user: User) -> Caller {
+  claim result.stands_for(user.id, user.role)
+
+  Caller { id: user.id, role: roles.with_rank(user.role) }
+}
 
 // A mutation goes by its transaction, which is who `State.rules` judges.
-pub fn author(tx: Tx) -> Caller { Caller { id: tx.user_id, role: roles.with_rank(tx.role) } }
+pub fn author(tx: Tx) -> Caller {
+  claim result.stands_for(tx.user_id, tx.role)
+
+  Caller { id: tx.user_id, role: roles.with_rank(tx.role) }
+}
+
+// Other claims call `reader` and `author`, so only this would notice a mistake in them. The ranks
+// are written out, since a saved one can't change its meaning.
+spec fn Caller.stands_for(self, account_id: Str, rank: Int) -> Bool {
+  @id == account_id and (@role == :clerk) == (rank >= 5) and (@role == :farmer) == (rank < 1)
+}
 
 pub type Action = see | book | record | manage
 

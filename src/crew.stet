@@ -58,8 +58,8 @@ spec fn Sheet.is_behind(self, schedule: Schedule) -> Bool {
 
 // With no day, this gives today's.
 export query sheet(user: User, db: State, now: Now, chosen_day: Date?) -> Sheet {
+  claim succeeds == (access.reader(user).role != :farmer)
   claim if succeeds { result.today == days.in_kenya(now) and result.is_true_of(db) }
-
   claim if succeeds {
     result.day == (chosen_day else result.today) and result.has_right_lists()
   }
@@ -119,6 +119,14 @@ const outlook_days = 14
 
 // How full the coming days are, from tomorrow on.
 export query outlook(user: User, db: State, now: Now) -> List<DayLoad> {
+  claim succeeds == (access.reader(user).role != :farmer)
+  claim if succeeds { result.size == 14 }
+  claim if succeeds {
+    every it in result {
+      max(0, it.booked - it.capacity) == day_totals.excess(db, days.in_kenya(now), it.day)
+    }
+  }
+
   access.reader(user).permit(:see)
   today = days.in_kenya(now)
   days.after(today, 1)

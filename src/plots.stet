@@ -112,6 +112,8 @@ export mutation pause(edit db: State, edit tx: Tx, seen: Seen<Held>) {
 
   plot = access.plot(db, access.author(tx), seen.value.plot_id, :manage)
   turns.check_unchanged(db, plot.id, days.in_kenya(tx.now), seen)
+
+  // A settled turn can be dated after today, if the server's clock has been put back.
   db.clear_turns_through(plot.id, days.end_of_calendar)
   spec paused = Plot { ..plot.row, is_paused: true }
   db.plots.put(plot.id, Private(plot.owner, Plot { ..plot.row, is_paused: true }))

@@ -14,6 +14,7 @@ pub type Reason = state.Reason
 pub data Listed { key day: Date, capacity: Int, reason: Text, excess: Int }
 
 export query coming(user: User, db: State, now: Now) -> List<Listed> {
+  claim succeeds == (access.reader(user).role == :clerk)
   claim if succeeds {
     every it in result {
       it.excess == day_totals.excess(db, days.in_kenya(now), it.day)

@@ -74,6 +74,7 @@ fn excess_if_due(db: State, shown: [OpenPlot], today: Date) -> Int {
 }
 
 export query all(user: User, db: State, now: Now) -> List<Summary> {
+  claim succeeds == (access.reader(user).role != :farmer)
   claim if succeeds {
     every it in result { facts.is_true_of(db, days.in_kenya(now), it) }
   }

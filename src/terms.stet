@@ -14,6 +14,7 @@ export query current(_user: User, db: State) -> Terms { db.terms }
 // allow(mass-assignment): the clerk sets every one of the terms.
 export mutation update(edit db: State, edit tx: Tx, change: Edit<Terms>) -> Terms {
   claim identical(db, State { ..old db, terms: db.terms, settled_ranges: db.settled_ranges })
+  claim if succeeds { db.terms == change.over(old db.terms) }
 
   // Changing the range never adds a settled turn to what the crew owes, or takes one away.
   claim every id: Text, day: Date {
