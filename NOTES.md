@@ -19,17 +19,18 @@ Who may see and do what:
 - Nobody can reserve a day before the shoots have regrown.
 - A new booking never takes a day past the crew's capacity. Nor does moving a turn, or adding bushes to a plot that has a future one.
 - Each plot holds at most one future turn.
-- Only a plot's farmer or the clerk can reserve, move or cancel its turn. Recording a picking never does, and nor does a change to the range or the capacity.
+- Only a plot's farmer or the clerk can reserve, move or cancel its turn. Recording a picking never does, and nor does editing a plot, or a change to the range or the capacity.
 - A turn that's too early by the current range is flagged until it is moved, cancelled, picked or settled. It's settled once its day has passed, or once its day has come and the plot reserves another beside it.
 - Changing the range never adds a settled turn to what the crew owes, or takes one away.
 - The crew is never sent to shoots that haven't regrown without being told so.
 - While a turn is waiting on a day, the crew's sheet, the office and its farmer agree on whether that day is overbooked, unless "Too early" is shown instead.
 - A move that's refused leaves the plot with the turn that it had.
 - No picking is recorded for a day that hasn't come, or twice for one plot on one day.
-- A farmer learns nothing about another's plots, apart from how much room each day has left.
+- A farmer learns nothing about another's plots, apart from how much room each day has left, and whether it's overbooked.
 
 ## Other rules that a user would notice
 - A day is a day in Kenya (UTC+3), wherever the phone or the server is.
+- If the server's clock is put back, a settled turn stays settled, and pausing its plot still cancels it.
 - Turns are reserved from tomorrow on, so nothing is added to the crew's day once it has begun.
 - If every day in a plot's range has gone or is full, it's offered the seven days after its range ends (or after today, if that's later), marked as late. Those are never offered while a day in the range has room for it.
 - A turn whose day has come is no longer the plot's "one future turn". It stays on the crew's sheet until the plot is picked or the turn is cancelled, and the farmer may reserve one future day beside it. If the crew then comes late, that day is flagged as too early.
