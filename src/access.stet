@@ -50,8 +50,10 @@ table refusal(action: Action) -> Str {
 pub fn Caller.may(self, action: Action) -> Bool { may(@role, action, is_own_plot: false) }
 
 pub fn Caller.permit(self, action: Action) {
-  if not @may(action) { fail calls.forbidden(refusal(action)) }
+  if not @may(action) { fail forbidden(action) }
 }
+
+pub fn forbidden(action: Action) -> calls.CallError { calls.forbidden(refusal(action)) }
 
 fn Caller.farms(self, owner: Str) -> Bool { owner != no_account and owner == @id }
 
@@ -74,9 +76,7 @@ pub fn plot(db: State, caller: Caller, id: Str, action: Action) -> OpenPlot {
   if action is :record | :manage { caller.permit(action) }
   stored = db.plots.get(id) else fail no_such_plot()
   found = open(caller, id, stored) else fail no_such_plot()
-  if not may(caller.role, action, caller.farms(stored.owner)) {
-    fail calls.forbidden(refusal(action))
-  }
+  if not may(caller.role, action, caller.farms(stored.owner)) { fail forbidden(action) }
 
   found
 }

@@ -9,7 +9,7 @@ import server/backend { Now, Tx, User }
 import ../share/days
 import ../share/rounds { Terms }
 import ../share/schedule { Schedule }
-import ./access { Caller, OpenPlot }
+import ./access { Action, Caller, OpenPlot }
 import ./account
 import ./booking
 import ./crew
@@ -187,7 +187,23 @@ pub type OtherCall =
   | record_picking(Text, Date, Kilos?)
   | remove_picking(Text, Date)
 
+spec fn action_of(call: OtherCall) -> Action {
+  match call {
+    :register_of_plots | :sheet(_) | :outlook => :see
+    :record_picking(_, _, _) | :remove_picking(_, _) => :record
+    else => :manage
+  }
+}
+
 fn send(edit db: State, edit tx: Tx, user: User, now: Now, call: OtherCall) {
+  claim if access.reader(user).role == :farmer and access.author(old tx).role == :farmer {
+    fails calls.CallError(refusal) and identical(refusal, access.forbidden(action_of(call)))
+  } by {
+    cases call
+  }
+
+  claim tx.role == old tx.role
+
   match call {
     :register_of_plots => _ = standing.all(user, db, now)
     :sheet(day) => _ = crew.sheet(user, db, now, day)
