@@ -129,6 +129,21 @@ test "a missed turn outlasts a later one that lapses or is cancelled as too earl
   })
 }
 
+test "cancelling a turn that a mistaken picking made too early leaves the missed one that it hid" {
+  play(() => {
+    coop = cooperative()
+    reserve(coop.ann, coop.hill, 3)
+    pass_days(3)
+    reserve(coop.ann, coop.hill, 5)
+    coop.pick(coop.hill, march(4))
+    pass_days(each(0, 1))
+    expect hill(coop).status == :too_early and behind(coop).is_empty()
+    cancel(coop, 5)
+    coop.leader.send(Server.pickings.remove(coop.hill, march(4)))
+    expect behind(coop) == [3]
+  })
+}
+
 test "pausing a plot cancels a turn that an earlier range settled" {
   play(() => {
     coop = owed_and_too_early()
