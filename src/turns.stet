@@ -76,11 +76,15 @@ export mutation cancel(edit db: State, edit tx: Tx, seen: Seen<Held>, day: Date)
     db.turns.row(id) == turn
   }
 
-  // Nor do they lose a missed turn by cancelling one that's still to come, or is too early.
+  // Nor do they lose a settled turn by cancelling one that's still to come, or is too early. That
+  // includes one that's only owed once a mistaken picking has been removed.
   claim if succeeds {
     was = (old db).schedule(id, date)
-    if (was.upcoming == day or was.too_early_turn() == day) and was.owed is some(missed) {
-      facts.is_owed(db, id, was.last_picked, date, missed)
+    if was.upcoming == day or was.too_early_turn() == day {
+      every settled: Date {
+        facts.range_that_settled(db, id, settled, date)
+          == facts.range_that_settled(old db, id, settled, date)
+      }
     }
   }
 
