@@ -168,9 +168,9 @@ fn Model.cancel_upcoming(edit self, n: Int) {
   @plots[n].turns.retain(turn => turn.day <= today)
 }
 
-// The turns before it go too, unless that would lose an owed turn for one that's too early.
+// The turns before it go too, unless it's flagged as too early.
 fn Model.cancel_due(edit self, n: Int, day: Int) {
-  goes_alone = @plots[n].unsettled() == day and @is_too_early(n) and @plots[n].owed() is not none
+  goes_alone = @plots[n].unsettled() == day and @is_too_early(n)
   @plots[n].turns.retain(turn => turn.day > day or (goes_alone and turn.day < day))
 }
 

@@ -64,7 +64,7 @@ export mutation cancel(edit db: State, edit tx: Tx, seen: Seen<Held>, day: Date)
   claim if fails { identical(db, old db) }
   claim if succeeds {
     was = (old db).schedule(id, date)
-    if was.upcoming == day or (was.too_early_turn() == day and was.owed is not none) {
+    if was.upcoming == day or was.too_early_turn() == day {
       changes.cancel_last_reserved(db, old db, id)
     } else {
       changes.cancel_through(db, old db, id, day)
@@ -97,7 +97,7 @@ export mutation cancel(edit db: State, edit tx: Tx, seen: Seen<Held>, day: Date)
   }
 
   // The due turn stands for any that were missed before it, unless it's too early itself.
-  if schedule.upcoming == day or (schedule.too_early_turn() == day and schedule.owed is not none) {
+  if schedule.upcoming == day or schedule.too_early_turn() == day {
     db.clear_turn(plot.id)
   } else {
     db.clear_turns_through(plot.id, day)
