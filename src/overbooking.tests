@@ -135,6 +135,20 @@ test "a turn that has lapsed doesn't count, even if its plot is picked, until it
   })
 }
 
+test "a picked turn still counts if its date was put right, and the plot is then paused" {
+  play(() => {
+    (coop, ridge) = cut_to_700()
+    reserve(coop.ann, coop.hill, 10)
+    coop.pick(coop.hill, march(2))
+    coop.pick(coop.hill, march(3))
+    coop.leader.send(Server.pickings.remove(coop.hill, march(2)))
+    expect sheet_warning(coop) == "Overbooked by 300"
+    coop.clerk.send(Server.plots.pause(Seen.of(page_of(coop.clerk, coop.hill).held)))
+    expect sheet_warning(coop) == "Overbooked by 300"
+    expect notice(coop.bo, ridge)[0] == overbooked_today
+  })
+}
+
 test "the list of special days gives today the same excess as the sheet does" {
   play(() => {
     (coop, ridge) = cut_to_700()
