@@ -45,6 +45,14 @@ pub spec fn was_picked_on_turn(db: State, id: Str, today: Date) -> Bool {
   }
 }
 
+// Only a change to the pickings can take a picked turn out of today's total. So reserving,
+// cancelling and pausing never do.
+pub proof fn picked_turn_stays_counted(db: State, was: State, id: Str, today: Date) {
+  require identical(db.pickings, was.pickings)
+
+  claim was_picked_on_turn(db, id, today) == was_picked_on_turn(was, id, today)
+}
+
 pub spec fn is_last_before(db: State, id: Str, picked: Date, today: Date) -> Bool {
   picked < today and db.pickings.row((id, picked)) is not none and every day: Date {
     if picked < day < today { db.pickings.row((id, day)) is none }
