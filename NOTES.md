@@ -48,7 +48,7 @@ Who may see and do what:
 - If the crew owes a turn but by the current range the plot isn't ready today, the turn stays. The crew's sheet, the office's list and the farmer's screen say that it's not ready, and until when.
 - A turn that was already settled in a book from before this rule goes by the range that the book had when it was opened.
 - A plot with several turns waiting whose days have come is listed once, by the latest. Cancelling that one cancels them all, unless it's flagged as too early.
-- Today's booked bushes are those of today's turns that are still waiting or were picked today, each with the bushes that its plot has now. Reserving another day takes nothing off, and nor does pausing a plot that's been picked. Cancelled turns, earlier days' turns and pickings with no turn don't count. Nor does a turn that has lapsed, even if its plot is then picked.
+- Today's booked bushes are those of today's turns that are still waiting or were picked today, each with the bushes that its plot has now. Reserving another day takes nothing off, and nor does pausing a plot that's been picked. Cancelled turns, earlier days' turns and pickings with no turn don't count. Nor does a turn that has lapsed, even if its plot is then picked, unless the picking that made it lapse is removed.
 - While that's over today's capacity and any of those turns is waiting, the sheet and the list of special days give the excess, and each waiting plot is flagged as overbooked. Its notice names today, and then its future day if that's overbooked too. "Too early" comes first.
 - A picking may have the weight of its green leaf, which the plot's farmer can see.
 - No two plots have both the same name and the same farmer's name.

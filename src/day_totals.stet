@@ -37,12 +37,9 @@ pub spec fn is_waiting(db: State, id: Str, today: Date) -> Bool {
   }
 }
 
-// The turn was waiting when today's picking was recorded, or would be now without it.
+// The claims of `pickings.record` and `pickings.match_to_turn` say when this is set.
 pub spec fn was_picked_on_turn(db: State, id: Str, today: Date) -> Bool {
-  picking = facts.picking(db, id, today) else return false
-  picking.was_on_turn or any picked: Date {
-    is_last_before(db, id, picked, today) and would_wait(db, id, picked, today)
-  }
+  facts.picking(db, id, today)?.was_on_turn == true
 }
 
 // Only a change to the pickings can take a picked turn out of today's total. So reserving,
@@ -51,6 +48,11 @@ pub proof fn picked_turn_stays_counted(db: State, was: State, id: Str, today: Da
   require identical(db.pickings, was.pickings)
 
   claim was_picked_on_turn(db, id, today) == was_picked_on_turn(was, id, today)
+}
+
+// Whether the plot would have a turn waiting today, if it hadn't been picked today.
+pub spec fn would_wait_unpicked(db: State, id: Str, today: Date) -> Bool {
+  any picked: Date { is_last_before(db, id, picked, today) and would_wait(db, id, picked, today) }
 }
 
 pub spec fn is_last_before(db: State, id: Str, picked: Date, today: Date) -> Bool {

@@ -38,6 +38,7 @@ type Step =
   | cancel_due(PlotNumber)
   | pick(PlotNumber, Few)
   | remove_last_picking(PlotNumber)
+  | remove_previous_picking(PlotNumber)
   | recount(PlotNumber, Few)
   | hand_over(PlotNumber, Person?)
   | pause(PlotNumber)
@@ -116,9 +117,28 @@ fn Model.is_waiting(self, n: Int, day: Int) -> Bool { @due(n) == day or @upcomin
 
 // Whether the plot's turn for that day is waiting, or has been picked on it.
 fn Model.is_booked(self, n: Int, day: Int) -> Bool {
-  var unpicked = copy self
-  if @plots[n].picked.size > 1 { unpicked.plots[n].picked.retain(other => other != day) }
-  @plots[n].picked_on_turn.has(day) or unpicked.is_waiting(n, day)
+  @plots[n].picked_on_turn.has(day) or @is_waiting(n, day)
+}
+
+// The latest picking before the last, or the last if it's the only one.
+fn ModelPlot.previous_picking(self) -> Int {
+  @picked.filter(day => day < @last_picked()).max() else @last_picked()
+}
+
+fn Model.remove_picking(edit self, n: Int, day: Int) -> Bool {
+  if @plots[n].picked.size == 1 { return false }
+  @plots[n].picked.retain(other => other != day)
+  @plots[n].picked_on_turn.retain(other => other != day)
+
+  // That may have brought back a turn which today's picking completes.
+  today = @today
+  if @plots[n].picked.has(today) and @plots[n].picked.size > 1 {
+    var unpicked = copy self
+    unpicked.plots[n].picked.retain(other => other != today)
+    if unpicked.is_waiting(n, today) { @plots[n].picked_on_turn.push(today) }
+  }
+
+  true
 }
 
 // How far today or a later day is overbooked.
@@ -187,7 +207,7 @@ fn Model.may(self, who: Person, step: Step) -> Bool {
   match step {
     :reserve(n, _) | :cancel_upcoming(n) | :cancel_due(n) =>
       who == :clerk or @plots[n].farmer == who
-    :pick(_, _) | :remove_last_picking(_) => who is :clerk | :leader
+    :pick(_, _) | :remove_last_picking(_) | :remove_previous_picking(_) => who is :clerk | :leader
     :wait(_) | :next_by(_) => true
     else => who == :clerk
   }
@@ -214,12 +234,8 @@ fn Model.apply(edit self, step: Step) -> Bool {
       if day == @today and @due(n) == day { @plots[n].picked_on_turn.push(day) }
       @plots[n].picked.push(day)
     }
-    :remove_last_picking(n) => {
-      if @plots[n].picked.size == 1 { return false }
-      day = @plots[n].last_picked()
-      @plots[n].picked.retain(other => other != day)
-      @plots[n].picked_on_turn.retain(other => other != day)
-    }
+    :remove_last_picking(n) => return @remove_picking(n, @plots[n].last_picked())
+    :remove_previous_picking(n) => return @remove_picking(n, @plots[n].previous_picking())
     :recount(n, bushes) => {
       has_grown = bushes > @plots[n].bushes
       @plots[n].bushes = bushes
@@ -265,6 +281,8 @@ fn send(edit db: State, who: Person, model: Model, ids: [Text], step: Step, want
       pickings.record(edit db, edit tx, ids[n], march(model.today + 1 - count), none)
     :remove_last_picking(n) =>
       pickings.remove(edit db, edit tx, ids[n], march(model.plots[n].last_picked()))
+    :remove_previous_picking(n) =>
+      pickings.remove(edit db, edit tx, ids[n], march(model.plots[n].previous_picking()))
     :recount(n, bushes) =>
       _ = plots.update(edit db, edit tx, ids[n], Edit.of(saved[n], Details { ..saved[n], bushes }))
     :hand_over(n, farmer) => {
@@ -372,13 +390,17 @@ test "the book agrees with a plain model" (steps: List<Step>) { play_steps(steps
 test "it agrees on the weeks that once showed a mistake" {
   play_steps([:reserve(0, 1), :wait(2), :set_range(3)])
   play_steps([:recount(2, 1), :reserve(2, 2), :set_capacity(1), :wait(2), :recount(2, 2)])
+  play_steps([
+    :reserve(0, 1), :reserve(1, 1), :wait(1), :set_capacity(2), :reserve(0, 2), :pick(0, 2),
+    :pick(0, 1), :remove_previous_picking(0), :pause(0),
+  ])
 }
 
 // Generated steps seldom leave a plot with several turns behind it. Here each has a reservation
 // every few days, among whatever else happens.
 fn busy_step(edit rng: random.Rng) -> Step {
   (n, few) = (rng.below(3), 1 + rng.below(4))
-  match rng.below(23) {
+  match rng.below(24) {
     0..=6 => :reserve(n, few)
     7..=10 => :wait(1)
     11..=12 => :set_range(few)
@@ -388,6 +410,7 @@ fn busy_step(edit rng: random.Rng) -> Step {
     17 => :cancel_due(n)
     18 => :recount(n, few)
     19 => :pause_and_resume(n)
+    20 => :remove_previous_picking(n)
     else => :set_capacity(few)
   }
 }

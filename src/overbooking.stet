@@ -2,7 +2,6 @@
 // here, so that they agree.
 import time { Date }
 import ./access
-import ./day_keys
 import ./day_totals
 import ./state { State }
 
@@ -44,24 +43,9 @@ pub fn is_due_today(db: State, plot_id: Str, today: Date) -> Bool {
   db.schedule(plot_id, today).due == today
 }
 
-// Whether the plot was picked today, for today's turn. That turn was waiting when the picking was
-// recorded, or would be now without it, as when a mistake that made it lapse has been removed.
+// Whether the plot was picked today, for today's turn.
 fn was_picked_on_turn(db: State, plot_id: Str, today: Date) -> Bool {
   claim result == day_totals.was_picked_on_turn(db, plot_id, today)
 
-  picking = db.pickings.get((plot_id, today)) else return false
-  if access.was_on_turn(picking) { return true }
-  picked = picked_before(db, plot_id, today) else return false
-  is_due = db.schedule_after(picked, plot_id, today).due == today
-  prove is_due == day_totals.would_wait(db, plot_id, picked, today)
-  is_due
-}
-
-fn picked_before(db: State, plot_id: Str, today: Date) -> Date? {
-  claim every day: Date {
-    day_totals.is_last_before(db, plot_id, day, today) == (result == day)
-  }
-
-  proof day_keys.are_in_order(plot_id, today)
-  db.pickings.all().under(plot_id).before((plot_id, today)).reversed().limit(1).keys().first()?.1
+  db.pickings.get((plot_id, today)) is some(picking) and access.was_on_turn(picking)
 }

@@ -7,6 +7,8 @@ import server/private_rows { Private }
 import ../share/days
 import ./access { OpenPlot }
 import ./account
+import ./day_keys
+import ./day_totals
 import ./facts
 import ./state { Picking, State }
 
@@ -50,9 +52,25 @@ pub fn check_has_come(day: Date, now: Moment, field: Str = "") {
 
 // Takes back a picking that was recorded by mistake.
 export mutation remove(edit db: State, edit tx: Tx, plot_id: Text, day: Date) {
+  spec date = days.in_kenya(old tx.now)
   claim identical(db, State { ..old db, pickings: db.pickings })
-  claim db.pickings.differs_only_at(old db.pickings, (plot_id, day))
+  claim if fails { identical(db, old db) }
   claim if succeeds { db.pickings.row((plot_id, day)) is none }
+
+  // No other picking changes, except that today's may turn out to have been on its turn.
+  claim every key: (Text, Date) {
+    if key != (plot_id, day) and key != (plot_id, date) {
+      identical(db.pickings.row(key), old db.pickings.row(key))
+    }
+  }
+
+  claim if day != date {
+    match facts.picking(old db, plot_id, date) {
+      some(was) => facts.picking(db, plot_id, date) is some(now)
+        and (now == was or now == Picking { ..was, was_on_turn: true })
+      none => facts.picking(db, plot_id, date) is none
+    }
+  }
 
   plot = access.plot(db, access.author(tx), plot_id, :record)
   if not db.pickings.has((plot.id, day)) { return }
@@ -61,6 +79,39 @@ export mutation remove(edit db: State, edit tx: Tx, plot_id: Text, day: Date) {
   }
 
   db.pickings.remove((plot.id, day))
+  match_to_turn(edit db, plot, days.in_kenya(tx.now))
+}
+
+// Removing a mistake can bring back today's turn after the plot has been picked. That's saved with
+// the picking, since pausing the plot would leave no turn to tell it by.
+fn match_to_turn(edit db: State, plot: OpenPlot, today: Date) {
+  claim identical(db, State { ..old db, pickings: db.pickings })
+  claim db.pickings.differs_only_at(old db.pickings, (plot.id, today))
+  claim if facts.picking(old db, plot.id, today) is some(was) {
+    was_on_turn = was.was_on_turn or day_totals.would_wait_unpicked(old db, plot.id, today)
+    facts.picking(db, plot.id, today) == Picking { ..was, was_on_turn }
+  } else {
+    facts.picking(db, plot.id, today) is none
+  }
+
+  stored = db.pickings.get((plot.id, today)) else return
+  picked = picked_before(db, plot.id, today) else return
+  is_due = db.schedule_after(picked, plot.id, today).due == today
+  prove is_due == day_totals.would_wait(db, plot.id, picked, today)
+  if not is_due { return }
+  picking = Picking { ..access.picking(plot, stored), was_on_turn: true }
+  spec marked = picking
+  db.pickings.put((plot.id, today), Private(plot.id, picking))
+  prove facts.picking(db, plot.id, today) == marked
+}
+
+fn picked_before(db: State, plot_id: Str, today: Date) -> Date? {
+  claim every day: Date {
+    day_totals.is_last_before(db, plot_id, day, today) == (result == day)
+  }
+
+  proof day_keys.are_in_order(plot_id, today)
+  db.pickings.all().under(plot_id).before((plot_id, today)).reversed().limit(1).keys().first()?.1
 }
 
 pub fn has_several(db: State, plot_id: Str) -> Bool { db.pickings.count_under(plot_id) > 1 }

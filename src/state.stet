@@ -39,8 +39,8 @@ pub type Kilos = Tenths
   where 0.1 <= it <= 100_000.0, "Enter a weight such as 84.5, or leave it blank."
 
 // `kilos` is the weight of the green leaf, if it was weighed. `was_on_turn` says that the plot had
-// a turn waiting on that very day, which can't always be told once it has reserved again or been
-// paused.
+// a turn waiting on that very day, or would have but for a picking that's since been removed. That
+// can't always be told once it has reserved again or been paused.
 pub data Picking { kilos: Kilos?, recorded_by: Text, was_on_turn: Bool = false }
 
 pub type Capacity = Int where 0 <= it <= 1_000_000, "Enter a number from 0 to 1,000,000."
