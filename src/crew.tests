@@ -106,6 +106,26 @@ test "the crew leader is told if the clerk has already recorded the same picking
   })
 }
 
+test "the crew leader doesn't remove a picking that the clerk put right while they were deciding" {
+  play(() => {
+    coop = cooperative()
+    coop.leader.send(Server.pickings.record(coop.hill, march(1), 8.0))
+    (address, button): (Text, Text) = each(
+      ("/crew", "Remove Hill of Ann"),
+      ("/plots/{coop.hill}", "Remove the picking on Mon 1 Mar"),
+    )
+    (tab, office) = (coop.leader.open_tab(address), coop.clerk.open_tab(address))
+    tab.click(button)
+    office.click(button)
+    office.click("Remove")
+    coop.clerk.send(Server.pickings.record(coop.hill, march(1), 80.0))
+    wait(3s)
+    tab.click("Remove")
+    expect coop.ann.send(Server.pickings.history(coop.hill))[0].kilos == 80.0
+    expect tab.screen().contains("has changed")
+  })
+}
+
 test "a farmer can't open the sheet, and the crew leader can open any day's" {
   play(() => {
     coop = cooperative()

@@ -1,9 +1,10 @@
 import test_tabs { css }
-import server/scenarios
+import server/scenarios { wait }
 import ../share/days { march }
 import ../share/rounds { Terms }
 import ./helpers { cooperative, page_of, pass_days, reserve, set_terms }
 import ./main { play }
+import ./people { invited }
 
 test "a special day's capacity takes the place of the usual one, even on a rest day"
     with scenarios {
@@ -69,5 +70,22 @@ test "the list has only the days to come, and doesn't flag one that's just full"
     pass_days(2)
     expect coop.clerk.open_tab("/settings").texts(css(".special-days :is(strong, small, .badge)"))
       == ["Wed 3 Mar 2027", "600 bushes · Short crew"]
+  })
+}
+
+test "a removal that arrives late leaves a special day that has been set afresh"
+    with scenarios, test_tabs {
+  play(() => {
+    coop = cooperative()
+    coop.clerk.send(Server.special_days.add(march(5), 0, "Factory closed"))
+    (slow, other) =
+      (coop.clerk.open_tab("/settings"), invited("Di", :clerk).0.open_tab("/settings"))
+    slow.set_network(:late_request(10s), only: "/_calls/special_days/remove")
+    slow.click("Remove Fri 5 Mar")
+    other.click("Remove Fri 5 Mar")
+    coop.clerk.send(Server.special_days.add(march(5), 500, "Half day"))
+    wait(20s)
+    expect coop.clerk.send(Server.special_days.coming()).map(it => it.capacity) == [500]
+    expect slow.screen().contains("has changed")
   })
 }
