@@ -52,7 +52,9 @@ pub proof fn picked_turn_stays_counted(db: State, was: State, id: Str, today: Da
 
 // Whether the plot would have a turn waiting today, if it hadn't been picked today.
 pub spec fn would_wait_unpicked(db: State, id: Str, today: Date) -> Bool {
-  any picked: Date { is_last_before(db, id, picked, today) and would_wait(db, id, picked, today) }
+  any picked: Date {
+    is_last_before(db, id, picked, today) and would_wait(db, id, picked, today)
+  }
 }
 
 pub spec fn is_last_before(db: State, id: Str, picked: Date, today: Date) -> Bool {

@@ -6,7 +6,7 @@ import ../share/days { march }
 import ../share/rounds { Bushes, Terms }
 import ./account { signed_in }
 import ./people { invited }
-import ./pickings
+import ./pickings { Recorded }
 import ./plots { Details, PlotName }
 import ./standing { PlotPage }
 import ./terms
@@ -51,6 +51,15 @@ pub fn Cooperative.add_plot(self, name: PlotName, bushes: Bushes, picked: Int) -
 
 pub fn Cooperative.pick(self, plot_id: Str, day: Date) {
   @leader.send(Server.pickings.record(plot_id, day, none))
+}
+
+// A picking that wasn't weighed, as a screen shows it.
+pub fn unweighed(plot_id: Str, day: Date) -> Seen<Recorded> {
+  Seen.of(Recorded { plot_id, day, kilos: none })
+}
+
+pub fn Cooperative.remove_picking(self, plot_id: Str, day: Date) {
+  @leader.send(Server.pickings.remove(unweighed(plot_id, day)))
 }
 
 pub fn page_of(reader: TestClient, plot_id: Str) -> PlotPage {

@@ -7,11 +7,12 @@ import server/saved_state
 import ../share/days { Weekday, march }
 import ../share/rounds { Terms }
 import ./access
+import ./helpers { unweighed }
 import ./overbooking
 import ./pickings
 import ./plots { Details }
 import ./roles { Role }
-import ./special_days
+import ./special_days { Setting }
 import ./standing { Summary }
 import ./state { State }
 import ./terms
@@ -280,9 +281,9 @@ fn send(edit db: State, who: Person, model: Model, ids: [Text], step: Step, want
     :pick(n, count) =>
       pickings.record(edit db, edit tx, ids[n], march(model.today + 1 - count), none)
     :remove_last_picking(n) =>
-      pickings.remove(edit db, edit tx, ids[n], march(model.plots[n].last_picked()))
+      pickings.remove(edit db, edit tx, unweighed(ids[n], march(model.plots[n].last_picked())))
     :remove_previous_picking(n) =>
-      pickings.remove(edit db, edit tx, ids[n], march(model.plots[n].previous_picking()))
+      pickings.remove(edit db, edit tx, unweighed(ids[n], march(model.plots[n].previous_picking())))
     :recount(n, bushes) =>
       _ = plots.update(edit db, edit tx, ids[n], Edit.of(saved[n], Details { ..saved[n], bushes }))
     :hand_over(n, farmer) => {
@@ -303,8 +304,12 @@ fn send(edit db: State, who: Person, model: Model, ids: [Text], step: Step, want
     }
     :add_special_day(offset, capacity) =>
       special_days.add(edit db, edit tx, march(model.today + offset), capacity, "Special")
-    :remove_special_day(offset) =>
-      special_days.remove(edit db, edit tx, march(model.today + offset))
+    :remove_special_day(offset) => {
+      day = model.today + offset
+      capacity = model.special_days.get(day) else 0
+      shown = Setting { day: march(day), capacity, reason: "Special" }
+      special_days.remove(edit db, edit tx, Seen.of(shown))
+    }
     :wait(_) | :next_by(_) => {}
   }
 }

@@ -6,7 +6,6 @@ import ../share/days { march }
 import ../share/rounds { Bushes, Terms }
 import ./helpers { Cooperative, cooperative, page_of, pass_days, reserve, set_terms }
 import ./main { play }
-import ./pickings
 import ./plots { Details }
 import ./special_days
 import ./turns
@@ -130,7 +129,7 @@ test "a turn that has lapsed doesn't count, even if its plot is picked, until it
     expect sheet_warning(coop) == ""
     coop.pick(coop.hill, march(3))
     expect sheet_warning(coop) == ""
-    coop.leader.send(Server.pickings.remove(coop.hill, march(1)))
+    coop.remove_picking(coop.hill, march(1))
     expect sheet_warning(coop) == "Overbooked by 300"
   })
 }
@@ -141,7 +140,7 @@ test "a picked turn still counts if its date was put right, and the plot is then
     reserve(coop.ann, coop.hill, 10)
     coop.pick(coop.hill, march(2))
     coop.pick(coop.hill, march(3))
-    coop.leader.send(Server.pickings.remove(coop.hill, march(2)))
+    coop.remove_picking(coop.hill, march(2))
     expect sheet_warning(coop) == "Overbooked by 300"
     coop.clerk.send(Server.plots.pause(Seen.of(page_of(coop.clerk, coop.hill).held)))
     expect sheet_warning(coop) == "Overbooked by 300"

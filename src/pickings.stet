@@ -1,5 +1,5 @@
 // When each plot was really picked, as the crew leader records it.
-import calls
+import calls { Seen }
 import fields
 import time { Date }
 import server/backend { Tx, User }
@@ -50,30 +50,40 @@ pub fn check_has_come(day: Date, now: Moment, field: Str = "") {
   }
 }
 
+// A picking as someone saw it. Whoever removes it is told if it has since been put right.
+pub data Recorded { plot_id: Text, day: Date, kilos: Kilos? }
+
 // Takes back a picking that was recorded by mistake.
-export mutation remove(edit db: State, edit tx: Tx, plot_id: Text, day: Date) {
+export mutation remove(edit db: State, edit tx: Tx, seen: Seen<Recorded>) {
+  spec id = seen.value.plot_id
+  spec removed = seen.value.day
   spec date = days.in_kenya(old tx.now)
   claim identical(db, State { ..old db, pickings: db.pickings })
   claim if fails { identical(db, old db) }
-  claim if succeeds { db.pickings.row((plot_id, day)) is none }
+  claim if succeeds { db.pickings.row((id, removed)) is none }
+  claim if succeeds and facts.picking(old db, id, removed) is some(was) {
+    was.kilos == seen.value.kilos
+  }
 
   // No other picking changes, except that today's may turn out to have been on its turn.
   claim every key: (Text, Date) {
-    if key != (plot_id, day) and key != (plot_id, date) {
+    if key != (id, removed) and key != (id, date) {
       identical(db.pickings.row(key), old db.pickings.row(key))
     }
   }
 
-  claim if day != date {
-    match facts.picking(old db, plot_id, date) {
-      some(was) => facts.picking(db, plot_id, date) is some(now)
+  claim if removed != date {
+    match facts.picking(old db, id, date) {
+      some(was) => facts.picking(db, id, date) is some(now)
         and (now == was or now == Picking { ..was, was_on_turn: true })
-      none => facts.picking(db, plot_id, date) is none
+      none => facts.picking(db, id, date) is none
     }
   }
 
+  Recorded { plot_id, day, .. } = seen.value
   plot = access.plot(db, access.author(tx), plot_id, :record)
-  if not db.pickings.has((plot.id, day)) { return }
+  stored = db.pickings.get((plot.id, day)) else return
+  seen.check_unchanged(Recorded { plot_id, day, kilos: access.picking(plot, stored).kilos })
   if not has_several(db, plot.id) {
     fail calls.invalid("The plot's range runs from this picking. Record the right one first.")
   }

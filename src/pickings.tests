@@ -1,7 +1,7 @@
 import server/scenarios { move_clock }
 import ../share/days { march }
 import ../share/rounds { Range }
-import ./helpers { Cooperative, cooperative, page_of }
+import ./helpers { Cooperative, cooperative, page_of, unweighed }
 import ./main { play }
 
 fn hill_range(coop: Cooperative) -> Range { page_of(coop.ann, coop.hill).plot.schedule.range }
@@ -25,9 +25,9 @@ test "removing a picking brings back the range, but a plot keeps its only one" w
   play(() => {
     coop = cooperative()
     coop.pick(coop.hill, march(1))
-    coop.leader.send(Server.pickings.remove(coop.hill, march(1)))
+    coop.remove_picking(coop.hill, march(1))
     expect hill_range(coop).first == march(3)
-    expect coop.leader.send(Server.pickings.remove(coop.hill, march(-4))) fails e
+    expect coop.remove_picking(coop.hill, march(-4)) fails e
       and e.message == "The plot's range runs from this picking. Record the right one first."
   })
 }
@@ -52,7 +52,7 @@ test "a farmer can't change their own pickings, or read another's" with scenario
     coop.pick(coop.hill, march(0))
     for call in [
       Server.pickings.record(coop.hill, march(1), none),
-      Server.pickings.remove(coop.hill, march(0)),
+      Server.pickings.remove(unweighed(coop.hill, march(0))),
     ] {
       expect coop.ann.send(call) fails e
         and e.message == "Only the crew leader or the clerk can record a picking."

@@ -16,9 +16,9 @@ import ./crew
 import ./day_totals
 import ./facts
 import ./open_days
-import ./pickings { Kilos }
+import ./pickings { Kilos, Recorded }
 import ./plots { Details }
-import ./special_days { Capacity, Reason }
+import ./special_days { Capacity, Reason, Setting }
 import ./standing { PlotPage }
 import ./state { State, no_account }
 import ./terms
@@ -178,19 +178,19 @@ pub type OtherCall =
   | outlook
   | coming_special_days
   | add_special_day(Date, Capacity, Reason)
-  | remove_special_day(Date)
+  | remove_special_day(Seen<Setting>)
   | update_terms(Edit<Terms>)
   | register(Details, Date)
   | update_plot(Text, Edit<Details>)
   | pause(Seen<Held>)
   | resume(Text)
   | record_picking(Text, Date, Kilos?)
-  | remove_picking(Text, Date)
+  | remove_picking(Seen<Recorded>)
 
 spec fn action_of(call: OtherCall) -> Action {
   match call {
     :register_of_plots | :sheet(_) | :outlook => :see
-    :record_picking(_, _, _) | :remove_picking(_, _) => :record
+    :record_picking(_, _, _) | :remove_picking(_) => :record
     else => :manage
   }
 }
@@ -211,14 +211,14 @@ fn send(edit db: State, edit tx: Tx, user: User, now: Now, call: OtherCall) {
     :coming_special_days => _ = special_days.coming(user, db, now)
     :add_special_day(day, capacity, reason) =>
       special_days.add(edit db, edit tx, day, capacity, reason)
-    :remove_special_day(day) => special_days.remove(edit db, edit tx, day)
+    :remove_special_day(seen) => special_days.remove(edit db, edit tx, seen)
     :update_terms(change) => _ = terms.update(edit db, edit tx, change)
     :register(details, picked) => _ = plots.register(edit db, edit tx, details, picked)
     :update_plot(id, change) => _ = plots.update(edit db, edit tx, id, change)
     :pause(seen) => plots.pause(edit db, edit tx, seen)
     :resume(id) => plots.resume(edit db, edit tx, id)
     :record_picking(id, day, kilos) => pickings.record(edit db, edit tx, id, day, kilos)
-    :remove_picking(id, day) => pickings.remove(edit db, edit tx, id, day)
+    :remove_picking(seen) => pickings.remove(edit db, edit tx, seen)
   }
 }
 

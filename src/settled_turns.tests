@@ -7,7 +7,6 @@ import ../share/rounds { RoundDays, Terms }
 import ./crew
 import ./helpers { Cooperative, cooperative, page_of, pass_days, reserve, set_terms }
 import ./main { play }
-import ./pickings
 import ./plots
 import ./standing { Summary }
 import ./turns
@@ -49,7 +48,7 @@ test "a shorter range doesn't bring back a lapsed turn, though removing the pick
     pass_days(6)
     set_range(coop, 5, 14)
     expect behind(coop).is_empty() and hill(coop).status == :unbooked
-    coop.leader.send(Server.pickings.remove(coop.hill, march(1)))
+    coop.remove_picking(coop.hill, march(1))
     expect behind(coop) == [6]
   })
 }
@@ -139,7 +138,7 @@ test "cancelling a turn that a mistaken picking made too early leaves the missed
     pass_days(each(0, 1))
     expect hill(coop).status == :too_early and behind(coop).is_empty()
     cancel(coop, 5)
-    coop.leader.send(Server.pickings.remove(coop.hill, march(4)))
+    coop.remove_picking(coop.hill, march(4))
     expect behind(coop) == [3]
   })
 }

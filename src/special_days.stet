@@ -1,5 +1,5 @@
 // Dates on which the crew picks more or less than usual, such as a holiday.
-import calls
+import calls { Seen }
 import time { Date }
 import server/backend { Now, Tx, User }
 import ../share/days
@@ -53,12 +53,24 @@ export mutation add(edit db: State, edit tx: Tx, day: Date, capacity: Capacity, 
   db.special_days.insert(day, SpecialDay { capacity, reason })
 }
 
-export mutation remove(edit db: State, edit tx: Tx, day: Date) {
+// A special day as a clerk saw it. They're told if it has since been set afresh.
+pub data Setting { day: Date, capacity: Int, reason: Text }
+
+export mutation remove(edit db: State, edit tx: Tx, seen: Seen<Setting>) {
+  spec shown = seen.value
   claim identical(db, State { ..old db, special_days: db.special_days })
-  claim db.special_days.differs_only_at(old db.special_days, day)
-  claim succeeds == (access.author(old tx).role == :clerk)
-  claim if succeeds { db.special_days.row(day) is none }
+  claim db.special_days.differs_only_at(old db.special_days, shown.day)
+  claim succeeds
+    == (access.author(old tx).role == :clerk
+      and if old db.special_days.row(shown.day) is some(was) {
+        was.capacity == shown.capacity and was.reason == shown.reason
+      })
+
+  claim if succeeds { db.special_days.row(shown.day) is none }
 
   access.author(tx).permit(:manage)
+  day = seen.value.day
+  SpecialDay { capacity, reason } = db.special_days.get(day) else return
+  seen.check_unchanged(Setting { day, capacity, reason })
   db.special_days.remove(day)
 }

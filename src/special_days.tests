@@ -17,7 +17,8 @@ test "a special day's capacity takes the place of the usual one, even on a rest 
     reserve(coop.ann, coop.hill, 7)
     reserve(coop.bo, coop.brook, 7)
 
-    coop.clerk.send(Server.special_days.remove(march(7)))
+    extra_hands = Setting { day: march(7), capacity: 1_100, reason: "Extra hands" }
+    coop.clerk.send(Server.special_days.remove(Seen.of(extra_hands)))
     expect page_of(coop.bo, coop.brook).plot.status == :overbooked
   })
 }
@@ -28,7 +29,8 @@ test "only the clerk sets a special day, once, and not in the past" with scenari
     adding = Server.special_days.add(march(1), 0, "Hail")
     expect coop.leader.send(adding) fails e and e.kind is :forbidden
     coop.clerk.send(adding)
-    expect coop.leader.send(Server.special_days.remove(march(1))) fails e and e.kind is :forbidden
+    hail = Seen.of(Setting { day: march(1), capacity: 0, reason: "Hail" })
+    expect coop.leader.send(Server.special_days.remove(hail)) fails e and e.kind is :forbidden
     expect coop.clerk.send(adding) fails e
       and e.message == "That's already a special day. Remove it first."
     expect coop.clerk.send(Server.special_days.add(march(0), 0, "Hail")) fails e

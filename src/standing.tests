@@ -4,7 +4,6 @@ import ../share/days { march }
 import ../share/rounds { Terms }
 import ./helpers { Cooperative, cooperative, page_of, pass_days, reserve, set_terms }
 import ./main { play }
-import ./pickings
 
 fn hill_status(coop: Cooperative) -> Status { page_of(coop.ann, coop.hill).plot.status }
 
@@ -37,7 +36,7 @@ test "removing a mistaken picking brings back the turn that it completed" with s
     coop.pick(coop.hill, march(3))
     expect hill_status(coop) == :unbooked
     reserve(coop.ann, coop.hill, 12)
-    coop.leader.send(Server.pickings.remove(coop.hill, march(3)))
+    coop.remove_picking(coop.hill, march(3))
     expect page_of(coop.ann, coop.hill).held
       == Held { plot_id: coop.hill, due: march(3), upcoming: march(12) }
   })

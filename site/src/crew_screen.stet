@@ -6,7 +6,7 @@ import ../../src/crew { Picked, Sheet }
 import ../../src/standing { Summary }
 import ./layout { Shell }
 import ./outlook { Outlook }
-import ./picking_dialog { PickingDialog, remove_picking }
+import ./picking_dialog { PickingDialog, RemovePickingButton }
 import ./plot_line { PlotLine }
 import ./status { StatusBadge }
 import ./words
@@ -147,13 +147,13 @@ view PickedList(picked: List<Picked>, day: Date) {
       for entry in picked key entry.plot.id {
         <PlotLine plot={entry.plot} note={entry.kilos.map(words.weight) else ""}>
           if entry.may_remove {
-            <button
+            <RemovePickingButton
+              plot={entry.plot}
+              day={day}
+              kilos={entry.kilos}
               class="ghost"
               aria-label="Remove {entry.plot.details.name} of {entry.plot.details.farmer}"
-              on.click={await remove_picking(entry.plot, day)}
-            >
-              "Remove"
-            </button>
+            />
           }
         </PlotLine>
       }

@@ -1,10 +1,11 @@
 // Recording a picking, and removing one that was a mistake.
+import calls
 import time { Date }
 import widgets/dialog
 import widgets/toasts
 import ../../share/days
 import ../../share/schedule { Schedule }
-import ../../src/pickings { Kilos }
+import ../../src/pickings { Kilos, Recorded }
 import ../../src/standing { Summary }
 import ./layout { Field }
 
@@ -64,14 +65,20 @@ fn warning(schedule: Schedule, picked: Date) -> Text? {
   "This makes the turn on {days.label(turn)} too early. It will be flagged for the farmer to move."
 }
 
-pub fn remove_picking(plot: Summary, day: Date) {
-  is_sure = await dialog.confirm(
-    "Remove {plot.details.name}'s picking on {days.label(day)}?",
-    detail: "Do this only if it was recorded by mistake.",
-    accept: "Remove",
-    decline: "Keep it",
-    is_destructive: true,
-  )
+pub view RemovePickingButton(plot: Summary, day: Date, kilos: Kilos?, ...button) {
+  live decision = calls.deciding_on(Recorded { plot_id: plot.id, day, kilos })
 
-  if is_sure { await Server.pickings.remove(plot.id, day) }
+  fn remove() {
+    is_sure = await dialog.confirm(
+      "Remove {plot.details.name}'s picking on {days.label(day)}?",
+      detail: "Do this only if it was recorded by mistake.",
+      accept: "Remove",
+      decline: "Keep it",
+      is_destructive: true,
+    )
+
+    if is_sure { await Server.pickings.remove(@decision.seen) }
+  }
+
+  <button on.click={await remove()} ...>"Remove"</button>
 }

@@ -9,7 +9,7 @@ import ../../src/plots
 import ../../src/standing { PlotPage, Summary }
 import ./farmer_line { FarmerLine }
 import ./layout { Shell }
-import ./picking_dialog { PickingDialog, remove_picking }
+import ./picking_dialog { PickingDialog, RemovePickingButton }
 import ./plot_dialogs { EditPlotDialog }
 import ./turn_panel { TurnPanel }
 import ./words
@@ -104,13 +104,13 @@ view History(plot: Summary, entries: List<Entry>, may_remove: Bool) {
         "day" => "{days.label(entry.day)} {entry.day.year}"
         "days_since_previous" => "{entry.days_since_previous?.with_noun("day", "days") else "–"}"
         "kilos" => "{entry.kilos.map(words.weight) else "–"}"
-        "actions" => <button
+        "actions" => <RemovePickingButton
+          plot={plot}
+          day={entry.day}
+          kilos={entry.kilos}
           class="ghost small"
           aria-label="Remove the picking on {days.label(entry.day)}"
-          on.click={await remove_picking(plot, entry.day)}
-        >
-          "Remove"
-        </button>
+        />
         else => "{entry.recorded_by}"
       }
     }

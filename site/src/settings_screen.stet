@@ -1,9 +1,10 @@
 // Where the clerk sets the range of days and the crew's capacity.
+import calls
 import editing { Draft }
 import widgets/toasts
 import ../../share/days { Weekday }
 import ../../share/rounds { Terms }
-import ../../src/special_days
+import ../../src/special_days { Setting }
 import ../../src/terms
 import ./layout { Field, Shell }
 import ./words
@@ -90,6 +91,12 @@ view SpecialDays(coming: List<special_days.Listed>) {
 }
 
 view SpecialDayRow(special: special_days.Listed) {
+  live decision = calls.deciding_on(Setting {
+    day: special.day,
+    capacity: special.capacity,
+    reason: special.reason,
+  })
+
   live capacity: Text = if special.capacity == 0 {
     "No picking"
   } else {
@@ -107,7 +114,7 @@ view SpecialDayRow(special: special_days.Listed) {
     <button
       class="ghost small"
       aria-label="Remove {days.label(special.day)}"
-      on.click={await Server.special_days.remove(special.day)}
+      on.click={await Server.special_days.remove(@decision.seen)}
     >
       "Remove"
     </button>
