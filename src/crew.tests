@@ -5,6 +5,7 @@ import ../share/days { march }
 import ./helpers { Cooperative, cooperative, pass_days, reserve, set_terms }
 import ./main { play }
 import ./pickings
+import ./plots { Details, Phone }
 
 with scenarios, test_tabs
 
@@ -123,6 +124,24 @@ test "the crew leader doesn't remove a picking that the clerk put right while th
     tab.click("Remove")
     expect coop.ann.send(Server.pickings.history(coop.hill))[0].kilos == 80.0
     expect tab.screen().contains("has changed")
+  })
+}
+
+test "a tap calls the number that's shown, and what isn't one number is only shown" {
+  play(() => {
+    (phone, link): (Phone, Text?) = each(
+      ("+254 712 345 678", "tel:+254712345678"),
+      ("(0712) 345-678", "tel:0712345678"),
+      ("0712 345 678 / 0722 111 222", none),
+    )
+
+    coop = cooperative()
+    ridge = Details { name: "Ridge", farmer: "Cy", phone, bushes: 10 }
+    _ = coop.clerk.send(Server.plots.register(ridge, march(1)))
+    tab = coop.leader.open_tab("/crew")
+    expect tab.is_visible(phone)
+    call = css(".farmer-line a")
+    expect (if tab.count(call) == 0 { none } else { tab.attribute(call, "href") }) == link
   })
 }
 
