@@ -5,8 +5,10 @@ import ./words
 pub view FarmerLine(details: Details) {
   <span class="farmer-line">
     <span>"{details.farmer} · {words.bush_count(details.bushes)}"</span>
-    if not details.phone.is_blank() {
-      <a href="tel:{details.phone.replace(" ", "")}">{details.phone}</a>
+    if Href.tel(details.phone) is some(call) {
+      <a href={call}>{details.phone}</a>
+    } else if not details.phone.is_blank() {
+      <span>{details.phone}</span>
     }
   </span>
 }
