@@ -109,6 +109,21 @@ test "a plot counts with the bushes that it has now, even if it's paused after i
   })
 }
 
+test "a farmer isn't told that the capacity was cut when a recount overbooked the day" {
+  play(() => {
+    coop = cooperative()
+    reserve(coop.ann, coop.hill, 3)
+    pass_days(2)
+    hill = page_of(coop.clerk, coop.hill).plot.details
+    recounted = Details { ..hill, bushes: 1_001 }
+    _ = coop.clerk.send(Server.plots.update(coop.hill, Edit.of(hill, recounted)))
+    expect notice(coop.ann, coop.hill) == [
+      overbooked_today,
+      "More bushes are booked than it can pick. The turn stands, but another day would be safer.",
+    ]
+  })
+}
+
 test "a turn that's too early counts if it's picked, even once its plot reserves again" {
   play(() => {
     (coop, _) = cut_to_700()
