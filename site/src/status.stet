@@ -55,7 +55,7 @@ pub fn explain(plot: Summary) -> Notice {
       also = plot.overbooked.get(1).map(day => " {days.label(day)} is overbooked too.") else ""
       (
         "The crew is overbooked on {days.long_label(plot.overbooked[0])}",
-        "Its capacity for that day has been cut. The turn stands, but another day would be safer.{also}",
+        "More bushes are booked than it can pick. The turn stands, but another day would be safer.{also}",
       )
     }
     :missed =>
