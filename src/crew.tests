@@ -95,6 +95,18 @@ test "the sheet warns of a turn that's too early, and of a day that's overbooked
   })
 }
 
+test "the crew leader is warned of a day that's reserved while they're recording" {
+  play(() => {
+    coop = on_thursday()
+    tab = coop.leader.open_tab("/crew")
+    tab.click("Record Hill of Ann")
+    reserve(coop.ann, coop.hill, 6)
+    wait(3s)
+    expect tab.texts(css("dialog .alert"))
+      == ["This makes the turn on Sat 6 Mar too early. It will be flagged for the farmer to move."]
+  })
+}
+
 test "the crew leader is told if the clerk has already recorded the same picking" {
   play(() => {
     coop = on_thursday()
