@@ -1,11 +1,13 @@
+import calls { Seen }
 import test_tabs { BrowserTab, css }
 import server/scenarios { becomes_true, wait }
 import ../share/rounds { Terms }
 import ../share/days { march }
-import ./helpers { Cooperative, cooperative, pass_days, reserve, set_terms }
+import ./helpers { Cooperative, cooperative, page_of, pass_days, reserve, set_terms }
 import ./main { play }
 import ./pickings
 import ./plots { Details, Phone }
+import ./turns
 
 with scenarios, test_tabs
 
@@ -104,6 +106,37 @@ test "the crew leader is warned of a day that's reserved while they're recording
     wait(3s)
     expect tab.texts(css("dialog .alert"))
       == ["This makes the turn on Sat 6 Mar too early. It will be flagged for the farmer to move."]
+  })
+}
+
+test "whatever happens to the plot, an open picking form warns as a new one does" {
+  play(() => {
+    coop = on_thursday()
+    reserve(coop.ann, coop.hill, 6)
+    (address, button): (Text, Text) =
+      each(("/crew", "Record Hill of Ann"), ("/plots/{coop.hill}", "Record a picking"))
+    tab = coop.leader.open_tab(address)
+    tab.click(button)
+    tab.type("Kilos, if weighed", "80")
+    held = Seen.of(page_of(coop.ann, coop.hill).held)
+    match each("moved", "cancelled", "picked", "paused", "new range") {
+      "moved" => reserve(coop.ann, coop.hill, 7)
+      "cancelled" => coop.ann.send(Server.turns.cancel(held, march(6)))
+      "picked" => coop.pick(coop.hill, march(4))
+      "paused" => coop.clerk.send(Server.plots.pause(held))
+      else => set_terms(coop.clerk, Terms { min_days: 2 })
+    }
+
+    wait(3s)
+    fresh = coop.leader.open_tab("/plots/{coop.hill}")
+    fresh.click("Record a picking")
+    for day in ["2027-03-03", "2027-03-04"] {
+      tab.type("Picked on", day)
+      fresh.type("Picked on", day)
+      expect tab.texts(css("dialog .alert")) == fresh.texts(css("dialog .alert"))
+    }
+
+    expect tab.value("Kilos, if weighed") == "80"
   })
 }
 
