@@ -47,8 +47,15 @@ view CrewScreen(day: Date? = none) at "/crew" in Shell {
   if @sheet.day <= @sheet.today { <PickedList picked={@sheet.picked} day={@sheet.day}/> }
   <Outlook loads={@loads}/>
   if @recording is some(plot) {
-    <PickingDialog plot={plot} day={@sheet.day} on.close={@recording = none}/>
+    <Recording plot={plot} day={@sheet.day} on.close={@recording = none}/>
   }
+}
+
+// The plot may change while its form is open, or leave the sheet, so it's followed by itself.
+view Recording(plot: Summary, day: Date, on.close) {
+  live latest = Server.standing.of_plot(plot.id)
+
+  <PickingDialog plot={@latest?.plot else plot} day={day} on.close={on.close()}/>
 }
 
 view DayLinks(day: Date, today: Date) {
