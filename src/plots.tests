@@ -37,6 +37,18 @@ test "a plot isn't registered twice, or to an account that doesn't exist" with s
   })
 }
 
+test "a plot isn't registered twice under names that read the same" with scenarios {
+  play(() => {
+    clerk = signed_in("clerk")
+    hill = Details { name: "Upper Hill", farmer: "Ann Ng'ang'a", bushes: 400 }
+    _ = clerk.send(Server.plots.register(hill, march(0)))
+    again =
+      each(Details { ..hill, name: "Upper  Hill" }, Details { ..hill, farmer: "Ann Ng’ang’a" })
+    expect clerk.send(Server.plots.register(again, march(0))) fails e
+      and e.message.ends_with("already has a plot by that name.")
+  })
+}
+
 test "a plot with a turn can only grow as far as its day has room" with scenarios {
   play(() => {
     coop = cooperative()
