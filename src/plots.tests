@@ -1,3 +1,4 @@
+import random
 import test_tabs { css }
 import server/scenarios { wait }
 import ../share/days { march }
@@ -47,6 +48,33 @@ test "a plot isn't registered twice under names that read the same" with scenari
     expect clerk.send(Server.plots.register(again, march(0))) fails e
       and e.message.ends_with("already has a plot by that name.")
   })
+}
+
+// The name as another keyboard, or a paste from an address book, might give it.
+fn retyped(name: Str, edit rng: random.Rng) -> Text {
+  var typed = ""
+  for char in " {name} ".chars {
+    ways: List<Text> = match char {
+      ' ' => [" ", "  ", "\t", "\u{a0}", " \u{200b} "]
+      '\'' => ["'", "’", "‘", "ʼ"]
+      else => ["{char}", unicode.upper("{char}"), unicode.nfd("{char}"), "{char}\u{200e}"]
+    }
+
+    typed.add(ways[rng.below(ways.size)])
+  }
+
+  typed
+}
+
+test "names are the same exactly when they read the same, however they're typed" (seed: Int) {
+  var rng = random.new(seed)
+  names: [Str] = ["ann ng'ang'a", "ann nganga", "wanjirũ", "wanjiru", "plot 1 2", "plot 12"]
+  for first in names {
+    for second in names {
+      (one, other) = (retyped(first, edit rng), retyped(second, edit rng))
+      expect is_same_name(one, other) == (first == second)
+    }
+  }
 }
 
 test "a plot with a turn can only grow as far as its day has room" with scenarios {
