@@ -51,7 +51,7 @@ Who may see and do what:
 - Today's booked bushes are those of today's turns that are still waiting or were picked today, each with the bushes that its plot has now. Reserving another day takes nothing off, and nor does pausing a plot that's been picked. Cancelled turns, earlier days' turns and pickings with no turn don't count. Nor does a turn that has lapsed, even if its plot is then picked, unless the picking that made it lapse is removed.
 - While that's over today's capacity and any of those turns is waiting, the sheet and the list of special days give the excess, and each waiting plot is flagged as overbooked. Its notice names today, and then its future day if that's overbooked too. "Too early" comes first.
 - A picking may have the weight of its green leaf, which the plot's farmer can see.
-- No two plots have both the same name and the same farmer's name.
+- No two plots have both the same name and the same farmer's name. Case, extra spaces, unseen marks and the shape of an apostrophe don't make a name different.
 - A plot that's given to another account takes its turn and its pickings along. An invitation can't be withdrawn while a plot names its account.
 - A farmer needn't have an account. The clerk then reserves for them.
 - Pausing a plot, as after pruning, cancels its turns, and it can't be booked until it's resumed. Plots are never deleted.

@@ -157,4 +157,16 @@ fn check_details(db: State, caller: Caller, id: Str, details: Details) {
   }
 }
 
-fn is_same_name(a: Str, b: Str) -> Bool { unicode.name_key(a) == unicode.name_key(b) }
+fn is_same_name(a: Str, b: Str) -> Bool { as_read(a) == as_read(b) }
+
+// Leaves out what a reader wouldn't notice: case, extra spaces, unseen marks, and the shape of an
+// apostrophe.
+fn as_read(name: Str) -> Text {
+  var seen = ""
+  for char in name.chars {
+    if unicode.is_default_ignorable(char) { continue }
+    seen.push_char(if char is '’' | '‘' | 'ʼ' { '\'' } else { char })
+  }
+
+  unicode.name_key(unicode.words(seen).join(" "))
+}
