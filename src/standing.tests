@@ -1,9 +1,12 @@
 import calls { Seen }
+import server/private_rows { Private }
 import server/scenarios
 import ../share/days { march }
 import ../share/rounds { Terms }
+import ./crew
 import ./helpers { Cooperative, cooperative, page_of, pass_days, reserve, set_terms }
 import ./main { play }
+import ./state { Plot }
 
 fn hill_status(coop: Cooperative) -> Status { page_of(coop.ann, coop.hill).plot.status }
 
@@ -88,4 +91,20 @@ test "a plot whose range has gone is offered the coming week" with scenarios {
     expect overdue.offers.map(offer => offer.day) == march(12).through(march(18))
     expect overdue.offers.all(offer => offer.verdict == :open_late)
   })
+}
+
+test "a farmer is refused the register and the sheet before any plot is looked at" {
+  // This plot has no picking, so working out how it stands would panic.
+  var db = State {}
+  db.plots.put("hill", Private("ann", Plot {
+    name: "Hill",
+    farmer: "Ann",
+    phone: "",
+    directions: "",
+    bushes: 400,
+  }))
+
+  (bo, now) = (backend.fake_user("bo"), march(1).start_of_day())
+  expect all(bo, db, now) fails _
+  expect crew.sheet(bo, db, now, none) fails _
 }
