@@ -16,6 +16,7 @@ import ./crew
 import ./day_totals
 import ./facts
 import ./open_days
+import ./overbooking
 import ./pickings { Kilos, Recorded }
 import ./plots { Details }
 import ./special_days { Capacity, Reason, Setting }
@@ -200,6 +201,11 @@ fn send(edit db: State, edit tx: Tx, user: User, now: Now, call: OtherCall) {
     fails calls.CallError(refusal) and identical(refusal, access.forbidden(action_of(call)))
   } by {
     cases call
+  }
+
+  // Today isn't added up first, since the wait would tell them how many plots there are.
+  claim if access.reader(user).role == :farmer and access.author(old tx).role == :farmer {
+    overbooking.excess_on never called
   }
 
   claim tx.role == old tx.role
