@@ -76,12 +76,12 @@ export query sheet(user: User, db: State, now: Now, chosen_day: Date?) -> Sheet 
     }
   }
 
+  plots = access.all_plots(db, access.reader(user))
   today = days.in_kenya(now)
   day = chosen_day else today
   excess = overbooking.excess_on(db, today, day)
   excess_today = if day == today { excess } else { overbooking.excess_on(db, today, today) }
   var found = Sheet { today, day, capacity: db.capacity_on(day), excess, note: db.note_on(day) }
-  plots = access.all_plots(db, access.reader(user))
   for done, plot in plots {
     invariant found.today == today and found.day == day and found.excess == excess
     invariant found.is_true_of(db) and found.has_right_lists()

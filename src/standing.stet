@@ -83,9 +83,10 @@ export query all(user: User, db: State, now: Now) -> List<Summary> {
     result.map(it => it.id) == db.plots.entries().map(row => row.0)
   }
 
+  register = access.all_plots(db, access.reader(user))
   today = days.in_kenya(now)
   excess_today = overbooking.excess_on(db, today, today)
-  access.all_plots(db, access.reader(user)).map(plot => summary(db, plot, today, excess_today))
+  register.map(plot => summary(db, plot, today, excess_today))
 }
 
 // Today's excess only matters to a plot that has a turn waiting today.
