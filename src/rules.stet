@@ -41,6 +41,13 @@ fn is_paused(db: State, plot_id: Str) -> Bool {
     and plot.read(private_rows.read_as(plot.owner))?.is_paused == true
 }
 
+// Otherwise a turn could be added to today, or to what the crew owes, and pass no other rule.
+pub fn earlier_turns_were_reserved(before: State, after: State) -> Bool {
+  after.earlier_turns.all_changes(before.earlier_turns, (id, old_day, new_day) => {
+    new_day is none or new_day == old_day or new_day == before.turns.get(id)?.day
+  })
+}
+
 // Otherwise a new range could add to what the crew owes, or take from it.
 pub fn settled_turns_keep_their_range(before: State, after: State, today: Date) -> Bool {
   is_new_range = after.terms.min_days != before.terms.min_days
@@ -48,7 +55,7 @@ pub fn settled_turns_keep_their_range(before: State, after: State, today: Date) 
     if old_row == new_row { return true }
 
     // A row goes only when its turn is cancelled, and is never edited.
-    if new_row is none { return not is_new_range }
+    if new_row is none { return not is_new_range and not is_settled(after, key.0, key.1, today) }
     old_row is none and new_row == before.terms.min_days and is_settled(before, key.0, key.1, today)
   })
 

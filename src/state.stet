@@ -333,6 +333,10 @@ pub State is saved_state.Stored {
     kept_one_turn = tx.keeps_rule("a plot holds one future turn", one_turn)
     proved require kept_one_turn
 
+    reserved = rules.earlier_turns_were_reserved(before, after)
+    kept_reserved = tx.keeps_rule("only a day that was reserved becomes a settled turn", reserved)
+    proved require kept_reserved
+
     same_range = rules.settled_turns_keep_their_range(before, after, today)
     kept_same_range = tx.keeps_rule("a settled turn keeps the range that settled it", same_range)
     proved require kept_same_range

@@ -47,7 +47,10 @@ table role_of(user_id: Str) -> Role {
 
 // Returns the name of the rule that refuses this edit of the sample, if any does.
 fn broken_rule(user_id: Str, make_edit: fn(edit State)) -> Text? {
-  before = sample_state()
+  broken_rule_in(sample_state(), user_id, make_edit)
+}
+
+fn broken_rule_in(before: State, user_id: Str, make_edit: fn(edit State)) -> Text? {
   var after = copy before
   var tx = saved_state.fake_tx(user_id, march(1).start_of_day(), role_of(user_id).rank())
   make_edit(edit after)
@@ -111,9 +114,14 @@ test "only its farmer or a clerk can change a plot's turn" {
 }
 
 test "a plot holds one future turn" {
-  expect broken_rule("ann", db => db.earlier_turns.put("hill", march(1))) is none
   expect broken_rule("ann", db => db.earlier_turns.put("hill", march(2)))
     == "a plot holds one future turn"
+}
+
+test "only a day that was reserved becomes a settled turn" {
+  expect broken_rule("bo", db => db.earlier_turns.put("brook", march(0))) is none
+  expect broken_rule(each("ann", "clerk"), db => db.earlier_turns.put("hill", march(1)))
+    == "only a day that was reserved becomes a settled turn"
 }
 
 test "a settled turn keeps the range that settled it" {
@@ -123,6 +131,12 @@ test "a settled turn keeps the range that settled it" {
   expect broken_rule("clerk", db => db.terms = longer) == rule
   expect broken_rule("clerk", db => db.settled_ranges.put(("brook", march(-1)), 8)) == rule
   expect broken_rule("clerk", db => db.settled_ranges.put(("brook", march(-2)), 7)) == rule
+  for day in [march(-1), march(0)] {
+    var before = sample_state()
+    before.set_terms(longer, today)
+    expect broken_rule_in(before, "bo", db => db.settled_ranges.remove(("brook", day))) == rule
+  }
+
   expect broken_rule("ann", db => db.settled_ranges.put(("hill", march(each(0, 2, 5))), 7)) == rule
   expect broken_rule("clerk", db => {
     db.set_terms(longer, today)
