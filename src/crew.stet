@@ -64,6 +64,8 @@ export query sheet(user: User, db: State, now: Now, chosen_day: Date?) -> Sheet 
     result.day == (chosen_day else result.today) and result.has_right_lists()
   }
 
+  claim if succeeds { result.capacity == db.capacity_on(result.day) }
+
   // The plots' flags go by this same total, wherever they're shown.
   claim if succeeds {
     result.excess == day_totals.excess(db, result.today, result.day)
@@ -84,6 +86,7 @@ export query sheet(user: User, db: State, now: Now, chosen_day: Date?) -> Sheet 
   var found = Sheet { today, day, capacity: db.capacity_on(day), excess, note: db.note_on(day) }
   for done, plot in plots {
     invariant found.today == today and found.day == day and found.excess == excess
+    invariant found.capacity == db.capacity_on(day)
     invariant found.is_true_of(db) and found.has_right_lists()
     invariant every it in plots[..done] { found.has_turn_of(it.id, db.schedule(it.id, today)) }
 

@@ -67,7 +67,7 @@ pub spec fn is_right_page(db: State, caller: Caller, today: Date, page: PlotPage
     }
 }
 
-spec fn has_details_as_saved(db: State, plot_id: Str, details: Details) -> Bool {
+pub spec fn has_details_as_saved(db: State, plot_id: Str, details: Details) -> Bool {
   owner = db.plots.row(plot_id)?.owner else return false
   Plot { name, farmer, phone, directions, bushes, .. } = plot(db, plot_id) else return false
   account_id = if owner == no_account { none } else { some(owner) }

@@ -32,6 +32,7 @@ pub data Details {
 // A plot begins with one picking, for its first range to run from.
 export mutation register(edit db: State, edit tx: Tx, details: Details, last_picked: Date) -> Text {
   claim identical(db, State { ..old db, plots: db.plots, pickings: db.pickings })
+  claim if succeeds { facts.has_details_as_saved(db, result, details) }
   claim if succeeds { db.pickings.row((result, last_picked)) is not none }
   claim if succeeds {
     db.pickings.differs_only_at(old db.pickings, (result, last_picked))
@@ -44,6 +45,7 @@ export mutation register(edit db: State, edit tx: Tx, details: Details, last_pic
   pickings.check_has_come(last_picked, tx.now, field: "last_picked")
   db.plots.insert(id, to_row(details, is_paused: false))
   db.pickings.put((id, last_picked), Private(id, Picking { kilos: none, recorded_by: caller.id }))
+  prove facts.has_details_as_saved(db, id, details)
   id
 }
 
@@ -55,10 +57,7 @@ export mutation update(edit db: State, edit tx: Tx, id: Text, change: Edit<Detai
   // The plot keeps its day, even if it changes hands, and stays paused if it was.
   claim db.turns.row(id)?.day == old db.turns.row(id)?.day
   claim facts.plot(db, id)?.is_paused == facts.plot(old db, id)?.is_paused
-  claim if succeeds {
-    db.plots.row(id)?.owner == (result.account_id else no_account)
-      and facts.plot(db, id)?.bushes == result.bushes
-  }
+  claim if succeeds { facts.has_details_as_saved(db, id, result) }
 
   caller = access.author(tx)
   plot = access.plot(db, caller, id, :manage)
@@ -66,7 +65,7 @@ export mutation update(edit db: State, edit tx: Tx, id: Text, change: Edit<Detai
   check_details(db, caller, id, details)
   resize_turn(edit db, id, details.bushes, days.in_kenya(tx.now))
   db.plots.put(id, to_row(details, plot.row.is_paused))
-  prove facts.plot(db, id)?.bushes == details.bushes
+  prove facts.has_details_as_saved(db, id, details)
   details
 }
 
@@ -141,7 +140,8 @@ fn to_row(details: Details, is_paused: Bool) -> Private<Plot> {
 }
 
 fn check_details(db: State, caller: Caller, id: Str, details: Details) {
-  if details.account_id is some(account_id) and not db.names.has(account_id) {
+  if details.account_id is some(account_id)
+      and (account_id == no_account or not db.names.has(account_id)) {
     fail calls.invalid("That account no longer exists.", field: "account_id")
   }
 
