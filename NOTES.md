@@ -1,7 +1,10 @@
 # Notes
 
 ## Open questions
-None.
+- Should a very old "last picked" date be questioned? Any past date is accepted, and only the history shows its year. A plot that's registered with last year's date by mistake is "Turning coarse", and can be booked from tomorrow, before its shoots have regrown. The form could warn of a date that's long past, or refuse it.
+- Should the office list a plot with no turn before it's ready? It's listed from the first day of its range, which by then can't be reserved. With a range of one day, only late days are left. It could be listed a day or two sooner.
+- When a plot changes hands, may its new farmer see who reserved its turn? They're shown the former farmer's name. That could be left out.
+- Does it matter that a farmer with a turn today could estimate how many plots there are, from how long their screen takes? It's about 1.5 ms more for each 1,000. Hiding that would take a saved total for today.
 
 ## Rules that must always hold
 Who may see and do what:
@@ -40,17 +43,20 @@ Who may see and do what:
 - Until the clerk changes them, the range is 7 to 14 days, and the crew picks 6,000 bushes on every day of the week.
 - A turn is one whole plot on one day. A plot that's bigger than the crew's day has to be registered in parts.
 - The clerk can give the crew weekly rest days, and give any date a capacity of its own, which overrides a rest day.
+- A special day's reason is shown to the farmers whose calendars have that day.
 - A picking on or after a turn's day completes that turn. An earlier one leaves it in place.
 - A picking is recorded as it happened, even if the plot had no turn, it was too early, or the crew picked more than its capacity.
 - The last picking is the one with the latest date, in whatever order they were recorded. Removing it brings back the range and the turn as they were. A plot's only picking can't be removed.
 - A turn that's flagged keeps its room in the crew's day until it's moved or cancelled, or lapses.
 - A settled turn goes by the range that was in force when it was settled. If it was too early by that range, it lapses, and the crew isn't shown as behind with it. Recording or removing a picking can still complete it, make it lapse or bring it back, by that same range.
-- If the crew owes a turn but by the current range the plot isn't ready today, the turn stays. The crew's sheet, the office's list and the farmer's screen say that it's not ready, and until when.
+- If the crew owes a turn but by the current range the plot isn't ready today, the turn stays. The crew's sheet and the farmer's screen say that it's not ready, and until when. So does the office's list, if it has that plot.
 - A turn that was already settled in a book from before this rule goes by the range that the book had when it was opened.
 - A plot with several turns waiting whose days have come is listed once, by the latest. Cancelling that one cancels them all, unless it's flagged as too early.
 - Today's booked bushes are those of today's turns that are still waiting or were picked today, each with the bushes that its plot has now. Reserving another day takes nothing off, and nor does pausing a plot that's been picked. Cancelled turns, earlier days' turns and pickings with no turn don't count. Nor does a turn that has lapsed, even if its plot is then picked, unless the picking that made it lapse is removed.
 - While that's over today's capacity and any of those turns is waiting, the sheet and the list of special days give the excess, and each waiting plot is flagged as overbooked. Its notice names today, and then its future day if that's overbooked too. "Too early" comes first.
 - A picking may have the weight of its green leaf, which the plot's farmer can see.
+- Removing a picking or a special day is refused if someone has changed it since it was shown.
+- A tap on a farmer's phone number calls it. Anything else in that field, such as two numbers, is only shown.
 - No two plots have both the same name and the same farmer's name. Case, extra spaces, unseen marks and the shape of an apostrophe don't make a name different.
 - A plot that's given to another account takes its turn and its pickings along. An invitation can't be withdrawn while a plot names its account.
 - A farmer needn't have an account. The clerk then reserves for them.
