@@ -55,7 +55,10 @@ pub fn settled_turns_keep_their_range(before: State, after: State, today: Date) 
     if old_row == new_row { return true }
 
     // A row goes only when its turn is cancelled, and is never edited.
-    if new_row is none { return not is_new_range and not is_settled(after, key.0, key.1, today) }
+    if new_row is none {
+      return not is_new_range and not is_settled(after, key.0, key.1, today)
+    }
+
     old_row is none and new_row == before.terms.min_days and is_settled(before, key.0, key.1, today)
   })
 
