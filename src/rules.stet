@@ -80,6 +80,13 @@ fn has_ranges(db: State, plot_id: Str, today: Date) -> Bool {
   turn.day >= today or db.settled_ranges.has((plot_id, turn.day))
 }
 
+// Only a new row is tested, since a saved picking stays however old it becomes.
+pub fn new_pickings_are_recent(before: State, after: State, today: Date) -> Bool {
+  after.pickings.all_changes(before.pickings, (key, old_row, new_row) => {
+    old_row is not none or new_row is none or time.days_between(key.1, today) <= 180
+  })
+}
+
 pub fn new_days_are_regrown(before: State, after: State, today: Date) -> Bool {
   after.turns.all_changes(before.turns, (id, old_turn, new_turn) => {
     turn = new_turn else return true

@@ -324,6 +324,10 @@ pub State is saved_state.Stored {
     kept_have_come = tx.keeps_rule("no picking is recorded for a day that hasn't come", have_come)
     proved require kept_have_come
 
+    recent = rules.new_pickings_are_recent(before, after, today)
+    kept_recent = tx.keeps_rule("no picking is newly saved for over 180 days ago", recent)
+    proved require kept_recent
+
     by_farmer = is_clerk or rules.changes_only_own_turns(before, after, tx.user_id)
     kept_by_farmer = tx.keeps_rule("only its farmer or a clerk can change a plot's turn", by_farmer)
     proved require kept_by_farmer

@@ -97,6 +97,20 @@ test "no picking is recorded for a day that hasn't come" {
     == "no picking is recorded for a day that hasn't come"
 }
 
+test "no picking is newly saved for over 180 days ago" {
+  oldest = ("hill", march(1 - 180))
+  too_old = ("hill", march(1 - 181))
+  expect broken_rule("leader", db => db.pickings.put(oldest, picking_of("hill"))) is none
+  expect broken_rule(each("leader", "clerk"), db => db.pickings.put(too_old, picking_of("hill")))
+    == "no picking is newly saved for over 180 days ago"
+
+  var before = sample_state()
+  before.pickings.put(too_old, picking_of("hill"))
+  weighed = Private("hill", Picking { kilos: 62.0, recorded_by: "leader" })
+  expect broken_rule_in(before, "leader", db => db.pickings.put(too_old, weighed)) is none
+  expect broken_rule_in(before, "leader", db => db.pickings.remove(too_old)) is none
+}
+
 test "every plot has a picking for its range to run from" {
   rule = "every plot has a picking for its range to run from"
   expect broken_rule("clerk", db => db.plots.put("new", plot_of("ann"))) == rule
