@@ -1,7 +1,6 @@
 # Notes
 
 ## Open questions
-- Should a very old "last picked" date be questioned? Any past date is accepted, and only the history shows its year. A plot that's registered with last year's date by mistake is "Turning coarse", and can be booked from tomorrow, before its shoots have regrown. The form could warn of a date that's long past, or refuse it.
 - Should the office list a plot with no turn before it's ready? It's listed from the first day of its range, which by then can't be reserved. With a range of one day, only late days are left. It could be listed a day or two sooner.
 - When a plot changes hands, may its new farmer see who reserved its turn? They're shown the former farmer's name. That could be left out.
 - Does it matter that a farmer with a turn today could estimate how many plots there are, from how long their screen takes? It's about 1.5 ms more for each 1,000. Hiding that would take a saved total for today.
@@ -29,6 +28,7 @@ Who may see and do what:
 - While a turn is waiting on a day, the crew's sheet, the office and its farmer agree on whether that day is overbooked, unless "Too early" is shown instead.
 - A move that's refused leaves the plot with the turn that it had.
 - No picking is recorded for a day that hasn't come, or twice for one plot on one day.
+- No picking is newly saved with a date more than 180 days before today, and no saved one is lost for its age.
 - A farmer learns nothing about another's plots, apart from how much room each day has left, and whether it's overbooked.
 
 ## Other rules that a user would notice
@@ -46,6 +46,7 @@ Who may see and do what:
 - A special day's reason is shown to the farmers whose calendars have that day.
 - A picking on or after a turn's day completes that turn. An earlier one leaves it in place.
 - A picking is recorded as it happened, even if the plot had no turn, it was too early, or the crew picked more than its capacity.
+- A date that's more than 180 days ago is refused beside its field, with its year, even if the plot already has a picking on it. The form keeps what was typed.
 - The last picking is the one with the latest date, in whatever order they were recorded. Removing it brings back the range and the turn as they were. A plot's only picking can't be removed.
 - A turn that's flagged keeps its room in the crew's day until it's moved or cancelled, or lapses.
 - A settled turn goes by the range that was in force when it was settled. If it was too early by that range, it lapses, and the crew isn't shown as behind with it. Recording or removing a picking can still complete it, make it lapse or bring it back, by that same range.

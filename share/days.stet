@@ -31,6 +31,9 @@ pub fn short_month(day: Date) -> Str { time.month_names[day.month - 1].first_byt
 // As in "Mon 1 Mar". The server's refusals and the page both use this, so that they agree.
 pub fn label(day: Date) -> Text { "{weekday(day).short_title()} {day.day} {short_month(day)}" }
 
+// As in "Mon 1 Mar 2027".
+pub fn label_with_year(day: Date) -> Text { "{label(day)} {day.year}" }
+
 // As in "Monday 1 March".
 pub fn long_label(day: Date) -> Text {
   "{weekday(day).title} {day.day} {time.month_names[day.month - 1]}"

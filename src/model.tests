@@ -38,6 +38,7 @@ type Step =
   | cancel_upcoming(PlotNumber)
   | cancel_due(PlotNumber)
   | pick(PlotNumber, Few)
+  | pick_long_ago(PlotNumber, Few)
   | remove_last_picking(PlotNumber)
   | remove_previous_picking(PlotNumber)
   | recount(PlotNumber, Few)
@@ -126,6 +127,16 @@ fn ModelPlot.previous_picking(self) -> Int {
   @picked.filter(day => day < @last_picked()).max() else @last_picked()
 }
 
+// These fall on both sides of the oldest day that can be recorded.
+fn Model.long_ago(self, count: Few) -> Int { @today - 178 - count }
+
+fn Model.pick(edit self, n: Int, day: Int) -> Bool {
+  if @plots[n].picked.has(day) or @today - day > 180 { return false }
+  if day == @today and @due(n) == day { @plots[n].picked_on_turn.push(day) }
+  @plots[n].picked.push(day)
+  true
+}
+
 fn Model.remove_picking(edit self, n: Int, day: Int) -> Bool {
   if @plots[n].picked.size == 1 { return false }
   @plots[n].picked.retain(other => other != day)
@@ -208,7 +219,8 @@ fn Model.may(self, who: Person, step: Step) -> Bool {
   match step {
     :reserve(n, _) | :cancel_upcoming(n) | :cancel_due(n) =>
       who == :clerk or @plots[n].farmer == who
-    :pick(_, _) | :remove_last_picking(_) | :remove_previous_picking(_) => who is :clerk | :leader
+    :pick(_, _) | :pick_long_ago(_, _) | :remove_last_picking(_) | :remove_previous_picking(_) =>
+      who is :clerk | :leader
     :wait(_) | :next_by(_) => true
     else => who == :clerk
   }
@@ -229,12 +241,8 @@ fn Model.apply(edit self, step: Step) -> Bool {
       @cancel_upcoming(n)
     }
     :cancel_due(n) => @cancel_due(n, @due(n) else return false)
-    :pick(n, count) => {
-      day = @today + 1 - count
-      if @plots[n].picked.has(day) { return false }
-      if day == @today and @due(n) == day { @plots[n].picked_on_turn.push(day) }
-      @plots[n].picked.push(day)
-    }
+    :pick(n, count) => return @pick(n, @today + 1 - count)
+    :pick_long_ago(n, count) => return @pick(n, @long_ago(count))
     :remove_last_picking(n) => return @remove_picking(n, @plots[n].last_picked())
     :remove_previous_picking(n) => return @remove_picking(n, @plots[n].previous_picking())
     :recount(n, bushes) => {
@@ -280,6 +288,8 @@ fn send(edit db: State, who: Person, model: Model, ids: [Text], step: Step, want
     :cancel_due(n) => turns.cancel(edit db, edit tx, seen[n], march(model.due(n) else 0))
     :pick(n, count) =>
       pickings.record(edit db, edit tx, ids[n], march(model.today + 1 - count), none)
+    :pick_long_ago(n, count) =>
+      pickings.record(edit db, edit tx, ids[n], march(model.long_ago(count)), none)
     :remove_last_picking(n) =>
       pickings.remove(edit db, edit tx, unweighed(ids[n], march(model.plots[n].last_picked())))
     :remove_previous_picking(n) =>
@@ -444,13 +454,14 @@ test "so does one where everyone tries everything, and plots change hands" (seed
   var rng = random.new(seed), steps = List<Step>()
   for _ in 0..150 {
     if rng.below(2) == 0 { steps.push(:next_by(Person.all[rng.below(4)])) }
-    steps.push(match rng.below(25) {
+    steps.push(match rng.below(26) {
       0..=1 => :hand_over(rng.below(3), Person.all.get(rng.below(5)))
       2 => :pause(rng.below(3))
       3..=5 => :resume(rng.below(3))
       6 => :set_rest_day(Weekday.all.get(rng.below(9)))
       7 => :add_special_day(rng.below(4), rng.below(6))
       8 => :remove_special_day(rng.below(4))
+      9 => :pick_long_ago(rng.below(3), 1 + rng.below(4))
       else => busy_step(edit rng)
     })
   }

@@ -21,6 +21,7 @@ export mutation record(edit db: State, edit tx: Tx, plot_id: Text, day: Date, ki
   claim succeeds
     == (facts.is_allowed(old db, access.author(old tx), plot_id, :record)
       and day <= days.in_kenya(old tx.now)
+      and time.days_between(day, days.in_kenya(old tx.now)) <= 180
       and old db.pickings.row((plot_id, day)) is none)
 
   claim if succeeds { facts.picking(db, plot_id, day)?.kilos == kilos }
@@ -33,6 +34,9 @@ export mutation record(edit db: State, edit tx: Tx, plot_id: Text, day: Date, ki
 
   caller = access.author(tx)
   plot = access.plot(db, caller, plot_id, :record)
+
+  // This comes first, or last year's picking on that date would pass for this year's.
+  check_is_recent(day, tx.now, field: "day")
   if db.pickings.has((plot.id, day)) {
     fail calls.invalid("This plot's picking on {days.label(day)} has already been recorded.")
   }
@@ -47,6 +51,18 @@ export mutation record(edit db: State, edit tx: Tx, plot_id: Text, day: Date, ki
 pub fn check_has_come(day: Date, now: Moment, field: Str = "") {
   if day > days.in_kenya(now) {
     fail calls.invalid("{days.label(day)} hasn't come yet.", field: field)
+  }
+}
+
+// An older date is taken for a mistyped year.
+const max_days_ago = 180
+
+pub fn check_is_recent(day: Date, now: Moment, field: Str = "") {
+  if time.days_between(day, days.in_kenya(now)) > max_days_ago {
+    fail calls.invalid(
+      "{days.label_with_year(day)} is more than {max_days_ago} days ago. Check the year.",
+      field: field,
+    )
   }
 }
 

@@ -43,6 +43,7 @@ export mutation register(edit db: State, edit tx: Tx, details: Details, last_pic
   id = tx.new_id()
   check_details(db, caller, id, details)
   pickings.check_has_come(last_picked, tx.now, field: "last_picked")
+  pickings.check_is_recent(last_picked, tx.now, field: "last_picked")
   db.plots.insert(id, to_row(details, is_paused: false))
   db.pickings.put((id, last_picked), Private(id, Picking { kilos: none, recorded_by: caller.id }))
   prove facts.has_details_as_saved(db, id, details)

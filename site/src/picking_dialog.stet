@@ -29,6 +29,7 @@ pub view PickingDialog(plot: Summary, day: Date, on.close) {
       <div class="field-pair">
         <Field
           label="Picked on"
+          name="day"
           type="date"
           max="{plot.schedule.today}"
           value={edit @chosen}
@@ -53,7 +54,7 @@ pub view PickingDialog(plot: Summary, day: Date, on.close) {
   </dialog.Dialog>
 }
 
-// What the crew leader may not expect of a picking on that day. It can be recorded all the same.
+// What the crew leader may not expect of a picking on that day. None of it is a reason to refuse.
 fn warning(schedule: Schedule, picked: Date) -> Text? {
   if picked < schedule.last_picked {
     return "A later picking is recorded, on {days.label(schedule.last_picked)}, so the range won't change."

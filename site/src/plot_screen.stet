@@ -101,7 +101,7 @@ view History(plot: Summary, entries: List<Entry>, may_remove: Bool) {
   <data_table.Table table={@table} label="Pickings">
     view cell(entry, field) {
       match field {
-        "day" => "{days.label(entry.day)} {entry.day.year}"
+        "day" => "{days.label_with_year(entry.day)}"
         "days_since_previous" => "{entry.days_since_previous?.with_noun("day", "days") else "–"}"
         "kilos" => "{entry.kilos.map(words.weight) else "–"}"
         "actions" => <RemovePickingButton
