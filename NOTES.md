@@ -1,9 +1,7 @@
 # Notes
 
 ## Open questions
-- Should the office list a plot with no turn before it's ready? It's listed from the first day of its range, which by then can't be reserved. With a range of one day, only late days are left. It could be listed a day or two sooner.
-- When a plot changes hands, may its new farmer see who reserved its turn? They're shown the former farmer's name. That could be left out.
-- Does it matter that a farmer with a turn today could estimate how many plots there are, from how long their screen takes? It's about 1.5 ms more for each 1,000. Hiding that would take a saved total for today.
+None.
 
 ## Rules that must always hold
 Who may see and do what:
@@ -21,15 +19,17 @@ Who may see and do what:
 - Nobody can reserve a day before the shoots have regrown.
 - A new booking never takes a day past the crew's capacity. Nor does moving a turn, or adding bushes to a plot that has a future one.
 - Each plot holds at most one future turn.
+- A paused plot never gains a turn.
 - Only a plot's farmer or the clerk can reserve, move or cancel its turn. Recording a picking never does, and nor does editing a plot, or a change to the range or the capacity.
 - A turn that's too early by the current range is flagged until it is moved, cancelled, picked or settled. It's settled once its day has passed, or once its day has come and the plot reserves another beside it.
 - Changing the range never adds a settled turn to what the crew owes, or takes one away.
 - The crew is never sent to shoots that haven't regrown without being told so.
 - While a turn is waiting on a day, the crew's sheet, the office and its farmer agree on whether that day is overbooked, unless "Too early" is shown instead.
+- A picked turn that's brought back by removing a mistake counts in today's total.
 - A move that's refused leaves the plot with the turn that it had.
 - No picking is recorded for a day that hasn't come, or twice for one plot on one day.
 - No picking is newly saved with a date more than 180 days before today, and no saved one is lost for its age.
-- A farmer learns nothing about another's plots, apart from how much room each day has left, and whether it's overbooked.
+- A farmer learns nothing about another's plots, apart from how much room each day has left, and whether it's overbooked. A screen's speed may hint at the number of plots.
 
 ## Other rules that a user would notice
 - A day is a day in Kenya (UTC+3), wherever the phone or the server is.
@@ -55,10 +55,11 @@ Who may see and do what:
 - A plot with several turns waiting whose days have come is listed once, by the latest. Cancelling that one cancels them all, unless it's flagged as too early.
 - Today's booked bushes are those of today's turns that are still waiting or were picked today, each with the bushes that its plot has now. Reserving another day takes nothing off, and nor does pausing a plot that's been picked. Cancelled turns, earlier days' turns and pickings with no turn don't count. Nor does a turn that has lapsed, even if its plot is then picked, unless the picking that made it lapse is removed.
 - While that's over today's capacity and any of those turns is waiting, the sheet and the list of special days give the excess, and each waiting plot is flagged as overbooked. Its notice names today, and then its future day if that's overbooked too. "Too early" comes first.
+- The office lists a plot that has no turn, and isn't paused, from two days before its range begins. Until the range begins, its line also says when it will be ready.
 - A picking may have the weight of its green leaf, which the plot's farmer can see.
 - Removing a picking or a special day is refused if someone has changed it since it was shown.
 - A tap on a farmer's phone number calls it. Anything else in that field, such as two numbers, is only shown.
 - No two plots have both the same name and the same farmer's name. Case, extra spaces, unseen marks and the shape of an apostrophe don't make a name different.
-- A plot that's given to another account takes its turn and its pickings along. An invitation can't be withdrawn while a plot names its account.
+- A plot that's given to another account takes its turn and its pickings along, and its new farmer may see who reserved that turn. An invitation can't be withdrawn while a plot names its account.
 - A farmer needn't have an account. The clerk then reserves for them.
 - Pausing a plot, as after pruning, cancels its turns, and it can't be booked until it's resumed. Plots are never deleted.
