@@ -49,11 +49,13 @@ view OfficeScreen() at "/office" in Shell {
   }
 }
 
-// A plot with no turn can wait until its shoots have regrown.
+// A plot with no turn is listed this long before its range, while its first day can be reserved.
+const days_of_notice = 2
+
 fn needs_attention(plot: Summary) -> Bool {
   match plot.status {
     :too_early | :overbooked | :missed | :overdue => true
-    :unbooked => plot.schedule.today >= plot.schedule.range.first
+    :unbooked => days.after(plot.schedule.today, days_of_notice) >= plot.schedule.range.first
     :due_today | :booked_late | :booked | :paused => false
   }
 }
@@ -76,6 +78,7 @@ fn reason(plot: Summary) -> Text {
     }
     :missed => "Was due {schedule.due.map(days.label) else ""}{not_ready}"
     :overdue => "Should have been picked by {days.label(schedule.range.last)}"
+    :unbooked if schedule.today < schedule.range.first => "Ready from {days.label(schedule.range.first)}. Should be picked by {days.label(schedule.range.last)}"
     else => "Should be picked by {days.label(schedule.range.last)}"
   }
 }
