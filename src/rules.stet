@@ -95,6 +95,13 @@ pub fn new_days_are_regrown(before: State, after: State, today: Date) -> Bool {
   })
 }
 
+// Other rules see to it that a settled turn was in `turns` first.
+pub fn paused_plots_gain_no_turn(before: State, after: State) -> Bool {
+  after.turns.all_changes(before.turns, (id, old_turn, new_turn) => {
+    new_turn is none or old_turn?.day == new_turn?.day or not is_paused(after, id)
+  })
+}
+
 // The clerk may lower the capacity, so a day is only tested when something is added to it.
 pub fn new_turns_fit(before: State, after: State) -> Bool {
   after.turns.all_changes(before.turns, (_, old_turn, new_turn) => {

@@ -355,6 +355,10 @@ pub State is saved_state.Stored {
       tx.keeps_rule("a turn is reserved for a future day when the shoots have regrown", regrown)
     proved require kept_regrown
 
+    in_rounds = rules.paused_plots_gain_no_turn(before, after)
+    kept_in_rounds = tx.keeps_rule("a paused plot never gains a turn", in_rounds)
+    proved require kept_in_rounds
+
     all_fit = rules.new_turns_fit(before, after)
     kept_all_fit = tx.keeps_rule("a booking never takes a day past its capacity", all_fit)
     proved require kept_all_fit

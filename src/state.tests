@@ -198,6 +198,15 @@ test "a turn is reserved for a future day when the shoots have regrown" {
   expect broken_rule("clerk", db => db.set_turn("brook", turn_on(1, 601))) == rule
 }
 
+test "a paused plot never gains a turn" {
+  var before = sample_state()
+  make(edit before, :pause_hill)
+  if each(true, false) { before.clear_turn("hill") }
+  expect broken_rule_in(before, each("ann", "clerk"), db => db.set_turn("hill", turn_on(3)))
+    == "a paused plot never gains a turn"
+  expect broken_rule_in(before, "clerk", db => db.set_turn("brook", turn_on(3, 601))) is none
+}
+
 test "a booking never takes a day past its capacity" {
   rule = "a booking never takes a day past its capacity"
   expect broken_rule("bo", db => db.set_turn("brook", turn_on(6, 601))) is none
