@@ -37,7 +37,7 @@ pub spec fn is_waiting(db: State, id: Str, today: Date) -> Bool {
   }
 }
 
-// The claims of `pickings.record` and `pickings.match_to_turn` say when this is set.
+// The claims of `pickings.record` and `pickings.remove` say when this is set.
 pub spec fn was_picked_on_turn(db: State, id: Str, today: Date) -> Bool {
   facts.picking(db, id, today)?.was_on_turn == true
 }

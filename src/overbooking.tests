@@ -163,6 +163,22 @@ test "a picked turn still counts if its date was put right, and the plot is then
   })
 }
 
+test "a picked turn that's brought back counts with all its bushes, and a pause keeps them" {
+  play(() => {
+    (coop, ridge) = cut_to_700()
+    set_terms(coop.clerk, Terms { daily_bushes: 900 })
+    reserve(coop.ann, coop.hill, 10)
+    coop.pick(coop.hill, march(2))
+    coop.pick(coop.hill, march(3))
+    expect sheet_warning(coop) == ""
+    coop.remove_picking(coop.hill, march(2))
+    coop.clerk.send(Server.plots.pause(Seen.of(page_of(coop.clerk, coop.hill).held)))
+    expect sheet_warning(coop) == "Overbooked by 100"
+    expect office_flags(coop) == ["Ridge: {office_note}"]
+    expect notice(coop.bo, ridge)[0] == overbooked_today
+  })
+}
+
 test "the list of special days gives today the same excess as the sheet does" {
   play(() => {
     (coop, ridge) = cut_to_700()

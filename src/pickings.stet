@@ -74,6 +74,7 @@ export mutation remove(edit db: State, edit tx: Tx, seen: Seen<Recorded>) {
   spec id = seen.value.plot_id
   spec removed = seen.value.day
   spec date = days.in_kenya(old tx.now)
+  spec was_saved = old db.pickings.row((id, removed)) is not none
   claim identical(db, State { ..old db, pickings: db.pickings })
   claim if fails { identical(db, old db) }
   claim if succeeds { db.pickings.row((id, removed)) is none }
@@ -89,10 +90,18 @@ export mutation remove(edit db: State, edit tx: Tx, seen: Seen<Recorded>) {
   }
 
   claim if removed != date {
+    has_turn_back = succeeds and was_saved and day_totals.would_wait_unpicked(db, id, date)
     match facts.picking(old db, id, date) {
-      some(was) => facts.picking(db, id, date) is some(now)
-        and (now == was or now == Picking { ..was, was_on_turn: true })
+      some(was) => facts.picking(db, id, date)
+        == Picking { ..was, was_on_turn: was.was_on_turn or has_turn_back }
       none => facts.picking(db, id, date) is none
+    }
+  }
+
+  // A picked turn that's brought back counts in today's total.
+  claim if succeeds and was_saved and db.pickings.row((id, date)) is not none {
+    if day_totals.would_wait_unpicked(db, id, date) {
+      day_totals.bushes_today(db, id, date) == facts.plot(db, id)?.bushes
     }
   }
 
