@@ -1,7 +1,7 @@
 # Notes
 
 ## Open questions
-None.
+- When a turn gives way in a plan, a turn that had no place on that day may then fit. Should its plot drop out of the plan? For now it keeps its line, since turns are judged good once, before any line. It gets its earliest open day, which may be the one that it had.
 
 ## Rules that must always hold
 Who may see and do what:
@@ -13,6 +13,7 @@ Who may see and do what:
 | Record a picking, or remove a mistaken one | No | Yes | Yes |
 | Register a plot, edit it or pause it | No | No | Yes |
 | Set the range of days and the crew's capacity | No | No | Yes |
+| See a plan to catch up, or confirm one | No | No | Yes |
 | See accounts, invite people and give roles | No | No | Yes |
 
 - A plot's range always runs from its last actual picking, and never from a day that was only reserved.
@@ -27,6 +28,9 @@ Who may see and do what:
 - While a turn is waiting on a day, the crew's sheet, the office and its farmer agree on whether that day is overbooked, unless "Too early" is shown instead.
 - A picked turn that's brought back by removing a mistake counts in today's total.
 - A move that's refused leaves the plot with the turn that it had.
+- A plan is saved whole, exactly as it was shown, or not at all. Looking at one changes nothing.
+- A plan never loses a plot its turn without giving it another, and a good turn only moves to a later day inside its range.
+- A plan never takes a day past its capacity, or gives a day before the shoots have regrown.
 - No picking is recorded for a day that hasn't come, or twice for one plot on one day.
 - No picking is newly saved with a date more than 180 days before today, and no saved one is lost for its age.
 - A farmer learns nothing about another's plots, apart from how much room each day has left, and whether it's overbooked. A screen's speed may hint at the number of plots.
@@ -56,6 +60,7 @@ Who may see and do what:
 - Today's booked bushes are those of today's turns that are still waiting or were picked today, each with the bushes that its plot has now. Reserving another day takes nothing off, and nor does pausing a plot that's been picked. Cancelled turns, earlier days' turns and pickings with no turn don't count. Nor does a turn that has lapsed, even if its plot is then picked, unless the picking that made it lapse is removed.
 - While that's over today's capacity and any of those turns is waiting, the sheet and the list of special days give the excess, and each waiting plot is flagged as overbooked. Its notice names today, and then its future day if that's overbooked too. "Too early" comes first.
 - The office lists a plot that has no turn, and isn't paused, from two days before its range begins. Until the range begins, its line also says when it will be ready.
+- The office's "Turning coarse" counts every plot that's past its range and isn't paused, whatever its turn. The badge of that name is only for a plot with no turn.
 - A picking may have the weight of its green leaf, which the plot's farmer can see.
 - Removing a picking or a special day is refused if someone has changed it since it was shown.
 - A tap on a farmer's phone number calls it. Anything else in that field, such as two numbers, is only shown.
@@ -63,3 +68,18 @@ Who may see and do what:
 - A plot that's given to another account takes its turn and its pickings along, and its new farmer may see who reserved that turn. An invitation can't be withdrawn while a plot names its account.
 - A farmer needn't have an account. The clerk then reserves for them.
 - Pausing a plot, as after pruning, cancels its turns, and it can't be booked until it's resumed. Plots are never deleted.
+
+### Catching up
+- The order throughout is oldest last picking, then more bushes, then first registered.
+- A waiting turn, today or later, is *good* if it isn't flagged as too early and has a place. On each day, picked turns have their places first. The rest that aren't too early are taken in order, and each has a place if it still fits.
+- The plan takes every plot that isn't paused and has no good turn, if it has a turn that's missed, too early or without a place, or if it has no account and is under "Needs attention".
+- Those plots are taken in order, as if the lines above had been saved, so a turn that's further down still takes its room. Each gets the first of these that there is:
+  1. The earliest open day in its range.
+  2. The earliest future day in its range on which moving one good turn would make room. That turn moves to the earliest later day that's open in its own range, before the plot leaves its old day. If several could, the last in order gives way. A turn never gives way if this plan gave it its day, or if its plot is due today, behind or left out.
+  3. Its earliest late day, marked "Late".
+  4. "No room". It keeps all that it has.
+- A line has the plot, its farmer, phone and bushes, why it's there, its old day and its new one. With several turns, the old day and the reason are the latest's. A turn that gives way has its own line, above the plot that it makes room for. An empty plan says "Nothing to catch up."
+- The clerk can leave out any line's plot, and put it back. It keeps all that it has, and the other days are worked out again.
+- Confirming is as if the clerk had cancelled all of the waiting turns of each plot with a new day, and reserved that day. The lines then stay on her screen until she leaves it.
+- A plan on the screen doesn't follow other people's changes. If its plots, their old days or their new days would now be different, confirming saves nothing, and she sees the new plan with "The plan has changed. Check it again." No other change stops her, not even one to the order of the lines.
+- Where a plan changed a plot's day, its screen says "The clerk moved this turn from Wed 3 Mar." for as long as that's its future turn. It says nothing of any other plot.
