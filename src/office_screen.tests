@@ -62,6 +62,24 @@ test "the office counts and lists the plots that need a call, most pressing firs
   })
 }
 
+test "every plot that's past its range is counted as turning coarse, unless it's paused" {
+  play(() => {
+    coop = cooperative()
+    reserve(coop.ann, coop.hill, 3)
+    _ = coop.add_plot("On its last day", 10, picked: -1)
+    pruned = coop.add_plot("Pruned", 10, picked: -20)
+    coop.clerk.send(Server.plots.pause(Seen.of(page_of(coop.clerk, pruned).held)))
+    pass_days(12)
+    tab = coop.clerk.open_tab("/office")
+    expect tab.texts(css(".stats dd")) == ["0 plots", "0 plots", "1 plot", "2 plots"]
+
+    reserve(coop.bo, coop.brook, 14)
+    pass_days(1)
+    tab.reload()
+    expect tab.texts(css(".stats dd")) == ["1 plot", "0 plots", "1 plot", "3 plots"]
+  })
+}
+
 test "a plot with no turn is listed from two days before its range, until it has one" {
   play(() => {
     coop = with_hill_unbooked()

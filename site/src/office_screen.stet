@@ -32,7 +32,7 @@ view OfficeScreen() at "/office" in Shell {
       />
       <Count label="Too early" count={count_of(@all, :too_early)} is_bad={true}/>
       <Count label="Crew is behind" count={@all.count(is_missed)} is_bad={true}/>
-      <Count label="Turning coarse" count={count_of(@all, :overdue)} is_bad={true}/>
+      <Count label="Turning coarse" count={@all.count(is_turning_coarse)} is_bad={true}/>
     </dl>
     <Outlook loads={@loads}/>
     <section aria-label="Needs attention">
@@ -61,6 +61,11 @@ fn needs_attention(plot: Summary) -> Bool {
 }
 
 fn is_missed(plot: Summary) -> Bool { plot.schedule.due is some(day) and day < plot.schedule.today }
+
+// This ignores the plot's turn, or a late day would hide it.
+fn is_turning_coarse(plot: Summary) -> Bool {
+  plot.status is not :paused and plot.schedule.range.timing(plot.schedule.today) is :late
+}
 
 fn count_of(plots: [Summary], status: Status) -> Int { plots.count(plot => plot.status == status) }
 
