@@ -1,5 +1,6 @@
 // Where one plot stands today: its range, and the turns that are still to be picked.
 import time { Date }
+import ./days
 import ./rounds { Range, RoundDays, Terms }
 
 // A turn is settled once its day has passed, or has come and the plot has reserved another beside
@@ -100,6 +101,12 @@ pub fn Schedule.too_early_turn(self) -> Date? {
 pub fn Schedule.not_ready_until(self) -> Date? {
   if @owed is not none and @range.timing(@today) is :too_early { @range.first } else { none }
 }
+
+// A plot with no turn needs attention this long before its range, while its first day can be
+// reserved.
+const days_of_notice = 2
+
+pub fn Schedule.is_time_to_book(self) -> Bool { days.after(@today, days_of_notice) >= @range.first }
 
 // The most pressing thing to say about a plot. The cases go from most pressing to least.
 pub type Status =

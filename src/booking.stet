@@ -12,7 +12,7 @@ import ./state { State }
 pub type Verdict = open | open_late | paused | past | too_early | too_late | resting | full
 
 // How many days past its range a plot is offered, once no day inside it is left.
-const late_days = 7
+pub const late_days = 7
 
 pub fn verdict(db: State, plot: OpenPlot, today: Date, day: Date) -> Verdict {
   proved require facts.is_saved(db, plot)

@@ -12,6 +12,7 @@ import ../share/schedule { Schedule }
 import ./access { Action, Caller, OpenPlot }
 import ./account
 import ./booking
+import ./catch_up
 import ./crew
 import ./day_totals
 import ./facts
@@ -187,6 +188,7 @@ pub type OtherCall =
   | resume(Text)
   | record_picking(Text, Date, Kilos?)
   | remove_picking(Seen<Recorded>)
+  | plan(List<Text>)
 
 spec fn action_of(call: OtherCall) -> Action {
   match call {
@@ -225,6 +227,7 @@ fn send(edit db: State, edit tx: Tx, user: User, now: Now, call: OtherCall) {
     :resume(id) => plots.resume(edit db, edit tx, id)
     :record_picking(id, day, kilos) => pickings.record(edit db, edit tx, id, day, kilos)
     :remove_picking(seen) => pickings.remove(edit db, edit tx, seen)
+    :plan(left_out) => _ = catch_up.plan(user, db, now, left_out)
   }
 }
 

@@ -3,6 +3,7 @@ import server/backend
 import server/http
 import ./account
 import ./account_mail
+import ./catch_up
 import ./crew
 import ./people
 import ./pickings
@@ -24,6 +25,7 @@ pub fn config() -> http.Config {
 // A file's add_routes serves its queries and mutations.
 pub fn add(edit router: backend.Router) {
   account.add_routes(edit router)
+  catch_up.add_routes(edit router)
   crew.add_routes(edit router)
   people.add_routes(edit router)
   pickings.add_routes(edit router)

@@ -49,13 +49,10 @@ view OfficeScreen() at "/office" in Shell {
   }
 }
 
-// A plot with no turn is listed this long before its range, while its first day can be reserved.
-const days_of_notice = 2
-
 fn needs_attention(plot: Summary) -> Bool {
   match plot.status {
     :too_early | :overbooked | :missed | :overdue => true
-    :unbooked => days.after(plot.schedule.today, days_of_notice) >= plot.schedule.range.first
+    :unbooked => plot.schedule.is_time_to_book()
     :due_today | :booked_late | :booked | :paused => false
   }
 }

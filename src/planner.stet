@@ -1,0 +1,72 @@
+// Works out the new days in a plan to catch up.
+import time { Date }
+import ../share/days
+import ./booking { late_days }
+import ./places { Entry, Why }
+import ./plots { Details }
+import ./state { State }
+
+// `from` is the plot's latest turn. `to` is none if there's no room for it.
+pub data Move { from: Date?, to: Date? }
+
+pub data Line { key id: Text, details: Details, why: Why, move: Move, is_late: Bool }
+
+// A plot's days are counted from today here, since a search may try each of them many times.
+// `first` and `last` are the ends of what's left of its range, and `held` is its future turn.
+data Candidate { entry: Entry, bushes: Int, first: Int, last: Int, held: Int? }
+
+fn Candidate.new(entry: Entry) -> Candidate {
+  (today, range) = (entry.schedule.today, entry.schedule.range)
+  Candidate {
+    entry,
+    bushes: entry.details.bushes,
+    first: max(1, time.days_between(today, range.first)),
+    last: max(0, time.days_between(today, range.last)),
+    held: entry.schedule.upcoming.map(day => time.days_between(today, day)),
+  }
+}
+
+// `room` is what each day would have left if the lines so far had been saved.
+type Draft { today: Date, room: List<Int>, lines: List<Line> = [] }
+
+// The plots come in order. Any that isn't among them keeps the room that it has.
+pub fn lines(db: State, entries: [Entry], today: Date) -> List<Line> {
+  candidates = entries.map(entry => Candidate(entry))
+  horizon = candidates.map(it => max(it.last + late_days, it.held else 0)).max() else return []
+  coming = today.through(days.after(today, horizon))
+  var draft = Draft { today, room: coming.map(day => db.capacity_on(day) - db.load_on(day)) }
+  for plot in candidates {
+    if plot.entry.need() is some(why) { draft.add_line(plot, why, draft.find_day(plot)) }
+  }
+
+  draft.lines
+}
+
+fn Draft.find_day(self, plot: Candidate) -> Int? {
+  if @earliest_open(plot, plot.first, plot.last) is some(day) { return day }
+  @earliest_open(plot, plot.last + 1, plot.last + late_days)
+}
+
+fn Draft.earliest_open(self, plot: Candidate, first: Int, last: Int) -> Int? {
+  for day in first..=last {
+    if plot.bushes <= @room_for(plot, day) { return day }
+  }
+
+  none
+}
+
+// A plot's own turn isn't in its way.
+fn Draft.room_for(self, plot: Candidate, day: Int) -> Int {
+  @room[day] + if plot.held == day { plot.bushes } else { 0 }
+}
+
+fn Draft.add_line(edit self, plot: Candidate, why: Why, new_day: Int?) {
+  if new_day is some(day) {
+    if plot.held is some(held) { @room[held] += plot.bushes }
+    @room[day] -= plot.bushes
+  }
+
+  Entry { id, details, schedule, .. } = plot.entry
+  move = Move { from: schedule.latest_turn(), to: new_day.map(day => days.after(@today, day)) }
+  @lines.push(Line { id, details, why, move, is_late: new_day is some(day) and day > plot.last })
+}
