@@ -105,6 +105,63 @@ test "case 5: turns that are too early are moved, and plots with no account are 
   })
 }
 
+// It's the 7th. Brook was missed on the 6th, and Hill has the 8th, the last day of Brook's range.
+pub fn with_hill_in_the_way() -> Cooperative {
+  coop = cooperative()
+  reserve(coop.bo, coop.brook, 6)
+  reserve(coop.ann, coop.hill, 8)
+  pass_days(6)
+  coop
+}
+
+test "case 6: a good turn gives way, unless it's left out or has no later day in its range" {
+  play(() => {
+    coop = with_hill_in_the_way()
+    expect planned(coop) == ["Hill gives_way 8>9", "Brook missed 6>8"]
+    expect planned(coop, [coop.hill]) == ["Brook missed 6>9 late"]
+    expect planned(coop, [coop.brook]).is_empty()
+    coop.pick(coop.hill, march(-6))
+    coop.remove_picking(coop.hill, march(-4))
+    expect planned(coop) == ["Brook missed 6>9 late"]
+  })
+}
+
+test "a turn doesn't give way if its plot is due today or behind" {
+  play(() => {
+    coop = cooperative()
+    reserve(coop.bo, coop.brook, 5)
+    reserve(coop.ann, coop.hill, each(6, 7))
+    pass_days(6)
+    reserve(coop.ann, coop.hill, 8)
+    expect planned(coop) == ["Brook missed 5>9 late"]
+  })
+}
+
+test "the last in order that makes enough room gives way, on the earliest day that has one" {
+  play(() => {
+    coop = cooperative()
+    reserve(coop.bo, coop.brook, 4)
+    _ = booked_plot(coop, "Stuck", 600, picked: -8, day: 6)
+    _ = booked_plot(coop, "First", 400, picked: -3, day: 7)
+    _ = booked_plot(coop, "Second", 400, picked: -2, day: 7)
+    _ = booked_plot(coop, "Small", 100, picked: -1, day: 7)
+    reserve(coop.ann, coop.hill, 8)
+    pass_days(4)
+    expect planned(coop) == ["Second gives_way 7>8", "Brook missed 4>7"]
+  })
+}
+
+test "a turn doesn't give way if this plan gave it its day" {
+  play(() => {
+    coop = cooperative()
+    reserve(coop.bo, coop.brook, 5)
+    _ = booked_plot(coop, "Ridge", 800, picked: -5, day: 6)
+    _ = booked_plot(coop, "Vale", 600, picked: -2, day: 8)
+    pass_days(6)
+    expect planned(coop) == ["Vale gives_way 8>9", "Brook missed 5>8", "Ridge missed 6>10 late"]
+  })
+}
+
 test "case 7: a plot that fits nowhere has no room, and a paused one isn't taken" {
   play(() => {
     coop = cooperative()

@@ -8,7 +8,7 @@ import ./state { State }
 pub data Entry { id: Text, details: Details, schedule: Schedule, has_good_turn: Bool }
 
 // Why a plot has a line in a plan.
-pub type Why = missed | too_early | no_place | no_turn
+pub type Why = missed | too_early | no_place | no_turn | gives_way
 
 // The plots that aren't paused, in the order that gives them their places.
 pub fn in_order(db: State, register: [OpenPlot], today: Date) -> List<Entry> {
@@ -59,3 +59,6 @@ pub fn Entry.need(self) -> Why? {
   if @schedule.due is not none { return :missed }
   if @details.account_id is none and @schedule.is_time_to_book() { :no_turn } else { none }
 }
+
+// If the plot is neither due today nor behind, its good turn is its future one.
+pub fn Entry.may_give_way(self) -> Bool { @has_good_turn and @schedule.due is none }

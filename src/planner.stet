@@ -26,25 +26,59 @@ fn Candidate.new(entry: Entry) -> Candidate {
   }
 }
 
-// `room` is what each day would have left if the lines so far had been saved.
-type Draft { today: Date, room: List<Int>, lines: List<Line> = [] }
+type Draft {
+  today: Date,
+  room: List<Int>,  // what each day would have left if the lines so far had been saved
+  movable: List<List<Candidate>>,  // each day's turns that may still give way, in order
+  lines: List<Line> = [],
+}
 
 // The plots come in order. Any that isn't among them keeps the room that it has.
 pub fn lines(db: State, entries: [Entry], today: Date) -> List<Line> {
   candidates = entries.map(entry => Candidate(entry))
   horizon = candidates.map(it => max(it.last + late_days, it.held else 0)).max() else return []
   coming = today.through(days.after(today, horizon))
-  var draft = Draft { today, room: coming.map(day => db.capacity_on(day) - db.load_on(day)) }
+  var draft = Draft {
+    today,
+    room: coming.map(day => db.capacity_on(day) - db.load_on(day)),
+    movable: coming.map(_ => List<Candidate>()),
+  }
+
   for plot in candidates {
-    if plot.entry.need() is some(why) { draft.add_line(plot, why, draft.find_day(plot)) }
+    if plot.entry.may_give_way() and plot.held is some(day) { draft.movable[day].push(plot) }
+  }
+
+  for plot in candidates {
+    why = plot.entry.need() else continue
+    new_day = draft.find_day(plot)
+    draft.add_line(plot, why, new_day)
   }
 
   draft.lines
 }
 
-fn Draft.find_day(self, plot: Candidate) -> Int? {
+// This may add the line of a turn that gives way.
+fn Draft.find_day(edit self, plot: Candidate) -> Int? {
   if @earliest_open(plot, plot.first, plot.last) is some(day) { return day }
+  for day in plot.first..=plot.last {
+    if @make_room(day, plot.bushes - @room_for(plot, day)) { return day }
+  }
+
   @earliest_open(plot, plot.last + 1, plot.last + late_days)
+}
+
+// Moves the day's last turn that frees that many bushes and can go later, if it has one.
+fn Draft.make_room(edit self, day: Int, wanted: Int) -> Bool {
+  for at in reverse 0..@movable[day].size {
+    other = @movable[day][at]
+    if other.bushes < wanted { continue }
+    later = @earliest_open(other, day + 1, other.last) else continue
+    moved = @movable[day].remove(at)
+    @add_line(moved, :gives_way, later)
+    return true
+  }
+
+  false
 }
 
 fn Draft.earliest_open(self, plot: Candidate, first: Int, last: Int) -> Int? {
