@@ -5,6 +5,7 @@ import server/two_worlds
 import ../share/days { march }
 import ../share/rounds { Terms }
 import ./account { joined, signed_in }
+import ./catch_up
 import ./helpers { cooperative, page_of, pass_days, reserve, set_terms }
 import ./main { play }
 import ./people { invited }
@@ -106,6 +107,7 @@ fn try_turn_of(plot_id: Str, outsiders: [TestClient]) {
   for outsider in outsiders {
     _ = outsider.post_call(Server.turns.reserve(seen, march(6)))
     _ = outsider.post_call(Server.turns.cancel(seen, march(4)))
+    _ = outsider.post_call(Server.catch_up.confirm([], Seen.of(Map())))
   }
 }
 

@@ -1,15 +1,53 @@
 // A plan of new days for the plots that have no good turn, which the clerk confirms in one go.
+import calls { Seen }
 import time { Date }
-import server/backend { Now, User }
+import server/backend { Now, Tx, User }
 import ../share/days
 import ./access { Caller }
+import ./booking
 import ./places
-import ./planner { Line }
-import ./state { State }
+import ./planner { Line, Move }
+import ./state { State, Turn }
 
 // `left_out` has the ids of the plots that are to keep all that they have.
 export query plan(user: User, db: State, now: Now, left_out: List<Text>) -> List<Line> {
   work_out(db, access.reader(user), days.in_kenya(now), left_out)
+}
+
+// `seen` has each line's days, by plot. Maps are equal in any order, so only those days matter.
+export mutation confirm(
+  edit db: State,
+  edit tx: Tx,
+  left_out: List<Text>,
+  seen: Seen<Map<Text, Move>>,
+) {
+  (caller, today) = (access.author(tx), days.in_kenya(tx.now))
+  moves = Map.of(work_out(db, caller, today, left_out), line => (line.id, line.move))
+  seen.check_unchanged(moves, message: "The plan has changed. Check it again.")
+  for plot_id, move in moves {
+    if move.to is some(day) { rebook(edit db, caller, plot_id, today, day) }
+  }
+}
+
+// Cancels all of the plot's waiting turns, and reserves the day by the same test as any booking.
+fn rebook(edit db: State, caller: Caller, plot_id: Str, today: Date, day: Date) {
+  plot = access.plot(db, caller, plot_id, :book)
+  booking.check_day(db, plot, today, day)
+  schedule = db.schedule(plot_id, today)
+
+  // A turn that keeps its day also keeps whatever an earlier plan said of it.
+  old_day = schedule.latest_turn()
+  moved_from = if old_day == day { db.turns.get(plot_id)?.moved_from } else { old_day }
+
+  if schedule.upcoming is not none or schedule.too_early_turn() is not none {
+    db.clear_turn(plot_id)
+  } else if schedule.due == today {
+    db.clear_turns_through(plot_id, today)
+  }
+
+  if schedule.owed is some(missed) { db.clear_turns_through(plot_id, missed) }
+  db.settle_turn(plot_id, today)
+  db.set_turn(plot_id, Turn { day, bushes: plot.row.bushes, booked_by: caller.id, moved_from })
 }
 
 fn work_out(db: State, caller: Caller, today: Date, left_out: [Text]) -> List<Line> {

@@ -1,12 +1,16 @@
 // The plans that the clerk is given. The numbered cases are the owner's.
-import calls { Seen }
+import calls { Edit, Seen }
+import tasks
 import server/scenarios { anonymous }
 import ../share/days { march }
 import ../share/rounds { Terms }
 import ./helpers { Cooperative, cooperative, page_of, pass_days, reserve, set_terms }
 import ./main { play }
-import ./plots
+import ./crew
+import ./plots { Details }
 import ./special_days
+import ./standing
+import ./turns
 
 with scenarios
 
@@ -17,6 +21,29 @@ fn planned(coop: Cooperative, left_out: List<Text> = []) -> List<Text> {
     "{line.details.name} {line.why.name} {from}>{to}{if line.is_late { " late" } else { "" }}"
   })
 }
+
+fn seen_now(coop: Cooperative, left_out: List<Text> = []) -> Seen<Map<Text, Move>> {
+  Seen.of(Map.of(coop.clerk.send(Server.catch_up.plan(left_out)), line => (line.id, line.move)))
+}
+
+pub fn confirm_now(coop: Cooperative, left_out: List<Text> = []) {
+  coop.clerk.send(Server.catch_up.confirm(left_out, seen_now(coop, left_out)))
+}
+
+fn behind(coop: Cooperative) -> List<Text> {
+  coop.leader.send(Server.crew.sheet(none)).behind.map(plot => plot.details.name)
+}
+
+fn turn_days(coop: Cooperative) -> List<Text> {
+  coop.clerk.send(Server.standing.all()).map(plot => day_or(plot.schedule.upcoming, "none"))
+}
+
+fn edit_plot(coop: Cooperative, plot_id: Str, make_edit: fn(Details) -> Details) {
+  saved = page_of(coop.clerk, plot_id).plot.details
+  _ = coop.clerk.send(Server.plots.update(plot_id, Edit.of(saved, make_edit(saved))))
+}
+
+const has_changed = "The plan has changed. Check it again."
 
 fn day_or(date: Date?, otherwise: Str) -> Text {
   if date is some(it) { "{it.day}" } else { otherwise }
@@ -53,27 +80,45 @@ test "case 1: missed plots get the earliest open days, in order" {
   play(() => {
     (coop, _) = after_rain()
     expect planned(coop) == ["Brook missed 4>6", "Hill missed 3>7", "Ridge missed 3>6"]
+    expect behind(coop) == ["Brook", "Hill", "Ridge"]
+
+    confirm_now(coop)
+    expect behind(coop).is_empty() and turn_days(coop) == ["7", "6", "6"]
+    expect coop.clerk.send(Server.crew.outlook())[0].booked == 900
+    expect planned(coop).is_empty()
   })
 }
 
-test "case 2: a plot can be left out, and only a clerk sees a plan" {
+test "case 2: a plot can be left out, and only a clerk sees or confirms a plan" {
   play(() => {
     (coop, _) = after_rain()
     expect planned(coop, [coop.brook]) == ["Hill missed 3>6", "Ridge missed 3>6"]
+    confirming = Server.catch_up.confirm([coop.brook], seen_now(coop, [coop.brook]))
     for outsider in [coop.ann, coop.leader] {
+      expect outsider.send(confirming) fails e and e.message == "Only the clerk can do that."
       expect outsider.send(Server.catch_up.plan([])) fails e
         and e.message == "Only the clerk can do that."
     }
 
     expect anonymous().send(Server.catch_up.plan([])) fails e and e.kind is :signed_out
+    coop.clerk.send(confirming)
+    expect behind(coop) == ["Brook"] and turn_days(coop) == ["6", "none", "6"]
   })
 }
 
-test "case 3: a plot with a good turn isn't taken, even if it was missed" {
+test "case 3: a plan that has changed is refused, and a plot with a good turn isn't taken" {
   play(() => {
-    (coop, _) = after_rain()
+    (coop, ridge) = after_rain()
+    first = seen_now(coop)
     reserve(coop.ann, coop.hill, 9)
+    expect coop.clerk.send(Server.catch_up.confirm([], first)) fails e and e.message == has_changed
+    expect behind(coop) == ["Brook", "Hill", "Ridge"] and turn_days(coop) == ["9", "none", "none"]
     expect planned(coop) == ["Brook missed 4>6", "Ridge missed 3>6"]
+
+    second = seen_now(coop)
+    edit_plot(coop, ridge, it => Details { ..it, directions: "Past the church" })
+    coop.clerk.send(Server.catch_up.confirm([], second))
+    expect behind(coop) == ["Hill"] and turn_days(coop) == ["9", "6", "6"]
   })
 }
 
@@ -87,8 +132,12 @@ test "case 4: picked turns have their places first, and then bigger plots" {
     expect planned(coop) == ["Ridge no_place 3>4"]
     coop.pick(ridge, march(3))
     expect planned(coop) == ["Hill no_place 3>4"]
-    pause(coop, ridge)
+    if each(false, true) { pause(coop, ridge) }
     expect planned(coop) == ["Hill no_place 3>4"]
+    expect coop.leader.send(Server.crew.sheet(none)).excess == 100
+    confirm_now(coop)
+    sheet = coop.leader.send(Server.crew.sheet(none))
+    expect sheet.excess == 0 and sheet.to_pick.is_empty()
   })
 }
 
@@ -169,8 +218,15 @@ test "case 7: a plot that fits nowhere has no room, and a paused one isn't taken
     set_terms(coop.clerk, Terms { daily_bushes: 400 })
     vale = coop.add_plot("Vale", 300, picked: -6)
     expect planned(coop) == ["Brook no_place 2>no room", "Vale no_turn >3"]
-    pause(coop, vale)
-    expect planned(coop) == ["Brook no_place 2>no room"]
+    is_paused = each(false, true)
+    if is_paused {
+      pause(coop, vale)
+      expect planned(coop) == ["Brook no_place 2>no room"]
+    }
+
+    confirm_now(coop)
+    expect turn_days(coop) == ["none", "2", if is_paused { "none" } else { "3" }]
+    expect page_of(coop.bo, coop.brook).plot.status == :overbooked
   })
 }
 
@@ -180,6 +236,8 @@ test "case 8: a plot that's past its range gets a late day" {
     reserve(coop.ann, coop.hill, 3)
     pass_days(12)
     expect planned(coop) == ["Hill missed 3>14 late"]
+    confirm_now(coop)
+    expect page_of(coop.ann, coop.hill).plot.status == :booked_late
   })
 }
 
@@ -204,5 +262,68 @@ test "a turn that's too early takes no place, but keeps its room until its own l
     coop.pick(coop.hill, march(1))
     coop.clerk.send(Server.special_days.add(march(3), 500, "Short crew"))
     expect planned(coop) == ["Vale no_turn >4", "Hill too_early 3>8"]
+  })
+}
+
+test "confirming cancels a missed turn along with the one that's too early beside it" {
+  play(() => {
+    coop = cooperative()
+    reserve(coop.ann, coop.hill, 3)
+    pass_days(3)
+    reserve(coop.ann, coop.hill, 5)
+    pass_days(each(0, 1))
+    set_terms(coop.clerk, Terms { min_days: 12, daily_bushes: 1_000 })
+    expect planned(coop) == ["Hill too_early 5>8"]
+    confirm_now(coop)
+    schedule = page_of(coop.ann, coop.hill).plot.schedule
+    expect schedule.due is none and schedule.upcoming == march(8)
+  })
+}
+
+test "a plan is still confirmed if only its order has changed" {
+  play(() => {
+    (coop, ridge) = after_rain()
+    set_terms(coop.clerk, Terms {})
+    seen = seen_now(coop)
+    edit_plot(coop, ridge, it => Details { ..it, bushes: 700 })
+    expect planned(coop) == ["Brook missed 4>6", "Ridge missed 3>6", "Hill missed 3>6"]
+    coop.clerk.send(Server.catch_up.confirm([], seen))
+    expect coop.clerk.send(Server.crew.outlook())[0].booked == 1_800
+  })
+}
+
+test "a plan is refused if it's yesterday's, or has been cut short or tampered with" {
+  play(() => {
+    (coop, ridge) = after_rain()
+    var moves = copy seen_now(coop).value
+    match each("yesterday's", "short", "new day", "old day") {
+      "yesterday's" => pass_days(1)
+      "short" => _ = moves.swap_remove(ridge)
+      "new day" => moves[ridge] = Move { from: march(3), to: march(8) }
+      else => moves[ridge] = Move { from: none, to: march(6) }
+    }
+
+    expect coop.clerk.send(Server.catch_up.confirm([], Seen.of(moves))) fails e
+      and e.message == has_changed
+    expect behind(coop).size == 3 and turn_days(coop) == ["none", "none", "none"]
+  })
+}
+
+test "when a plan is confirmed twice while a farmer reserves, exactly one of them is saved" {
+  set_time_limit(2m)
+  play(() => {
+    (coop, _) = after_rain()
+    confirming = Server.catch_up.confirm([], seen_now(coop))
+    reserving = Server.turns.reserve(Seen.of(page_of(coop.ann, coop.hill).held), march(6))
+    simulate(only: [], () => {
+      (first, second, ann) = tasks.all(
+        () => coop.clerk.post_call(confirming),
+        () => coop.clerk.post_call(confirming),
+        () => coop.ann.post_call(reserving),
+      )
+      expect [first, second, ann].count(reply => reply.status() == 200) == 1
+      expect turn_days(coop)
+        == if ann.status() == 200 { ["6", "none", "none"] } else { ["7", "6", "6"] }
+    })
   })
 }

@@ -19,6 +19,7 @@ import ./facts
 import ./open_days
 import ./overbooking
 import ./pickings { Kilos, Recorded }
+import ./planner { Move }
 import ./plots { Details }
 import ./special_days { Capacity, Reason, Setting }
 import ./standing { PlotPage }
@@ -189,6 +190,7 @@ pub type OtherCall =
   | record_picking(Text, Date, Kilos?)
   | remove_picking(Seen<Recorded>)
   | plan(List<Text>)
+  | confirm_plan(List<Text>, Seen<Map<Text, Move>>)
 
 spec fn action_of(call: OtherCall) -> Action {
   match call {
@@ -228,6 +230,7 @@ fn send(edit db: State, edit tx: Tx, user: User, now: Now, call: OtherCall) {
     :record_picking(id, day, kilos) => pickings.record(edit db, edit tx, id, day, kilos)
     :remove_picking(seen) => pickings.remove(edit db, edit tx, seen)
     :plan(left_out) => _ = catch_up.plan(user, db, now, left_out)
+    :confirm_plan(left_out, seen) => catch_up.confirm(edit db, edit tx, left_out, seen)
   }
 }
 
