@@ -57,6 +57,8 @@ pub spec fn is_right_page(db: State, caller: Caller, today: Date, page: PlotPage
   is_true_of(db, today, page.plot)
     and open_days.are_offered(db, page)
     and page.held == Held { plot_id: id, due: schedule.due, upcoming: schedule.upcoming }
+    and page.moved_from
+      == (if schedule.upcoming is none { none } else { db.turns.row(id)?.moved_from })
     and page.may_book == is_allowed(db, caller, id, :book)
     and page.may_record == is_allowed(db, caller, id, :record)
     and page.may_manage == is_allowed(db, caller, id, :manage)

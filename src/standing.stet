@@ -30,7 +30,8 @@ pub data Offer { key day: Date, verdict: Verdict, room: Int, note: Text? }
 pub data PlotPage {
   plot: Summary,
   held: Held,
-  booked_by: Text?,  // who reserved the upcoming turn, if that wasn't the reader
+  booked_by: Text?,   // who reserved the upcoming turn, if that wasn't the reader
+  moved_from: Date?,  // the plot's old day, if a plan to catch up gave it the upcoming turn
   offers: List<Offer>,
   may_book: Bool,
   may_record: Bool,
@@ -134,6 +135,11 @@ fn page(db: State, caller: Caller, plot: OpenPlot, today: Date, excess_today: In
     plot: summary(db, plot, today, excess_today),
     held: turns.held(db, plot.id, today),
     booked_by: other_booker(db, caller, plot.id, today),
+    moved_from: if db.turns.get(plot.id) is some(turn) and turn.day > today {
+      turn.moved_from
+    } else {
+      none
+    },
     offers: offers(db, plot, today),
     may_book: caller.may_book(plot),
     may_record: caller.may(:record),

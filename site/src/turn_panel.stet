@@ -41,6 +41,9 @@ pub view TurnPanel(page: PlotPage) {
   <div class="turn-panel">
     <div class="stack">
       <StatusNotice plot={page.plot}/>
+      if page.moved_from is some(day) {
+        <p class="alert moved">"The clerk moved this turn from {days.label(day)}."</p>
+      }
       if not @is_paused { <GrowthBar schedule={@schedule}/> }
     </div>
     if page.may_book and not @is_paused {
