@@ -1,4 +1,5 @@
 // Works out the new days in a plan to catch up.
+import fields
 import time { Date }
 import ../share/days
 import ./booking { late_days }
@@ -10,6 +11,8 @@ import ./state { State }
 pub data Move { from: Date?, to: Date? }
 
 pub data Line { key id: Text, details: Details, why: Why, move: Move, is_late: Bool }
+
+pub Line is fields.Fields
 
 // A plot's days are counted from today here, since a search may try each of them many times.
 // `first` and `last` are the ends of what's left of its range, and `held` is its future turn.

@@ -5,6 +5,7 @@ import site
 import ../../src/account
 import ../../src/standing
 import ./account_screen
+import ./catch_up_screen
 import ./crew_screen
 import ./layout { Layout, Shell }
 import ./my_plots_screen { MyPlots }

@@ -2,6 +2,7 @@
 import icons { Icon }
 import ../../share/days
 import ../../share/schedule { Status }
+import ../../src/account
 import ../../src/crew
 import ../../src/standing { Summary }
 import ./layout { Shell }
@@ -10,6 +11,7 @@ import ./plot_line { PlotLine }
 import ./status { StatusBadge }
 
 view OfficeScreen() at "/office" in Shell {
+  live me = await Server.account.me()
   live all = await Server.standing.all()
   live loads = await Server.crew.outlook()
   live pressing =
@@ -21,6 +23,9 @@ view OfficeScreen() at "/office" in Shell {
       <h1>"The office"</h1>
       if @all.first() is some(plot) { <p>{days.long_label(plot.schedule.today)}</p> }
     </hgroup>
+    if @me.may_manage and not @all.is_empty() {
+      <a class="button" href="/office/catch-up">"Catch up"</a>
+    }
   </header>
   if @all.is_empty() {
     <FirstSteps/>
