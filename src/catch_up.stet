@@ -50,7 +50,7 @@ fn rebook(edit db: State, caller: Caller, plot_id: Str, today: Date, day: Date) 
   db.set_turn(plot_id, Turn { day, bushes: plot.row.bushes, booked_by: caller.id, moved_from })
 }
 
-fn work_out(db: State, caller: Caller, today: Date, left_out: [Text]) -> List<Line> {
+pub fn work_out(db: State, caller: Caller, today: Date, left_out: [Text]) -> List<Line> {
   caller.permit(:manage)
   skipped = Set.of(left_out)
   entries = places.in_order(db, access.all_plots(db, caller), today)

@@ -2,14 +2,18 @@
 // as numbers and keeps no totals. The two have to accept the same bookings and show the same turns.
 import calls { Edit, Seen }
 import random
+import time { Date }
 import server/backend
 import server/saved_state
 import ../share/days { Weekday, march }
 import ../share/rounds { Terms }
 import ./access
+import ./catch_up
 import ./helpers { unweighed }
 import ./overbooking
 import ./pickings
+import ./places { Why }
+import ./planner { Move }
 import ./plots { Details }
 import ./roles { Role }
 import ./special_days { Setting }
@@ -51,17 +55,20 @@ type Step =
   | set_rest_day(Weekday?)
   | add_special_day(Offset, Special)
   | remove_special_day(Offset)
+  | catch_up(PlotNumber?)  // which may leave out a plot
   | wait(Few)
+  | rotate  // brings the next plot of a bigger book among the three that steps can name
 
 // How many days after its first day a range ends.
 const range_width = 2
 
 // `settled_by` is the days to regrow at the moment when the turn was settled.
-data ModelTurn { day: Int, settled_by: Int? = none }
+data ModelTurn { day: Int, settled_by: Int? = none, moved_from: Int? = none }
 
 // `turns` has every day that was reserved and not moved or cancelled. `picked_on_turn` has the days
 // on which the plot was picked while that day's turn was waiting.
 data ModelPlot {
+  registered: Int,
   bushes: Int,
   farmer: Person?,
   is_paused: Bool = false,
@@ -206,6 +213,118 @@ fn Model.cancel_due(edit self, n: Int, day: Int) {
   @plots[n].turns.retain(turn => turn.day > day or (goes_alone and turn.day < day))
 }
 
+fn Model.reserve(edit self, n: Int, turn: ModelTurn) -> Bool {
+  if not @accepts(n, turn.day) { return false }
+  @cancel_upcoming(n)
+  @settle(n)
+  @plots[n].turns.push(turn)
+  true
+}
+
+fn Model.latest_turn(self, n: Int) -> Int? { [@due(n), @upcoming(n)].filter_map(day => day).max() }
+
+fn Model.moved_from(self, n: Int) -> Int? {
+  @plots[n].turns.first_where(turn => turn.day > @today)?.moved_from
+}
+
+fn Model.first_day(self, n: Int) -> Int { @plots[n].last_picked() + @min_days }
+
+fn Model.last_day(self, n: Int) -> Int { @first_day(n) + range_width }
+
+fn Model.in_order(self) -> List<Int> {
+  List
+    .filled_by(@plots.size, n => n)
+    .sorted_by(n => (@plots[n].last_picked(), -@plots[n].bushes, @plots[n].registered))
+}
+
+// The plots whose turns on that day are good, in order.
+fn Model.good_on(self, day: Int) -> List<Int> {
+  var good = List<Int>()
+  picked = @plots.filter(plot => plot.picked_on_turn.has(day)).sum(plot => plot.bushes)
+  for n in @in_order() {
+    if not @is_waiting(n, day) or (@is_too_early(n) and @plots[n].unsettled() == day) { continue }
+    taken = picked + good.sum(other => @plots[other].bushes)
+    if taken + @plots[n].bushes <= @capacity_on(day) { good.push(n) }
+  }
+
+  good
+}
+
+fn Model.has_good_turn(self, n: Int) -> Bool {
+  @good_on(@today).has(n) or (@upcoming(n) is some(day) and @good_on(day).has(n))
+}
+
+fn Model.why_taken(self, n: Int) -> Why? {
+  if @plots[n].is_paused or @has_good_turn(n) { return none }
+  if @latest_turn(n) is some(day) {
+    return if day < @today { :missed } else if @is_too_early(n) { :too_early } else { :no_place }
+  }
+
+  if @plots[n].farmer is none and @first_day(n) - @today <= 2 { :no_turn } else { none }
+}
+
+fn Model.earliest(self, n: Int, from: Int, to: Int) -> Int? {
+  for day in from..=to {
+    if @accepts(n, day) { return day }
+  }
+
+  none
+}
+
+// Which of the `movable` plots gives way to this one, and the day that it moves to.
+fn Model.giving_way(self, n: Int, movable: [Int]) -> (Int, Int)? {
+  for day in @first_day(n)..=@last_day(n) {
+    for other in reverse movable {
+      if @upcoming(other) != day { continue }
+      later = @earliest(other, day + 1, @last_day(other)) else continue
+      var trial = copy self
+      expect trial.reserve(other, ModelTurn { day: later })
+      if trial.accepts(n, day) { return (other, later) }
+    }
+  }
+
+  none
+}
+
+data ModelLine { n: Int, why: Why, move: Move, is_late: Bool }
+
+fn Model.save_line(edit self, n: Int, why: Why, new_day: Int?) -> ModelLine {
+  old_day = @latest_turn(n)
+  if new_day is some(day) {
+    moved_from = if old_day == day { @moved_from(n) } else { old_day }
+    @cancel_upcoming(n)
+    while @due(n) is some(due) { @cancel_due(n, due) }
+    expect @reserve(n, ModelTurn { day, moved_from })
+  }
+
+  move = Move { from: old_day.map(march), to: new_day.map(march) }
+  ModelLine { n, why, move, is_late: new_day is some(day) and day > @last_day(n) }
+}
+
+// Each line is saved as soon as it's worked out.
+fn Model.catch_up(edit self, left_out: Int?) -> List<ModelLine> {
+  before = copy self
+  included = before.in_order().filter(n => left_out != n)
+  var lines = List<ModelLine>()
+  for n in included {
+    why = before.why_taken(n) else continue
+    if @earliest(n, @today, @last_day(n)) is none {
+      movable = included.filter(other => {
+        before.has_good_turn(other) and @due(other) is none and lines.all(it => it.n != other)
+      })
+
+      if @giving_way(n, movable) is some((other, later)) {
+        lines.push(@save_line(other, :gives_way, later))
+      }
+    }
+
+    new_day = @earliest(n, @today, @today + 20)
+    lines.push(@save_line(n, why, new_day))
+  }
+
+  lines
+}
+
 fn Model.terms(self) -> Terms {
   Terms {
     min_days: @min_days,
@@ -221,7 +340,7 @@ fn Model.may(self, who: Person, step: Step) -> Bool {
       who == :clerk or @plots[n].farmer == who
     :pick(_, _) | :pick_long_ago(_, _) | :remove_last_picking(_) | :remove_previous_picking(_) =>
       who is :clerk | :leader
-    :wait(_) | :next_by(_) => true
+    :wait(_) | :next_by(_) | :rotate => true
     else => who == :clerk
   }
 }
@@ -229,13 +348,7 @@ fn Model.may(self, who: Person, step: Step) -> Bool {
 // Returns false if the step should be refused, and the model is then thrown away.
 fn Model.apply(edit self, step: Step) -> Bool {
   match step {
-    :reserve(n, offset) => {
-      day = @today + offset
-      if not @accepts(n, day) { return false }
-      @cancel_upcoming(n)
-      @settle(n)
-      @plots[n].turns.push(ModelTurn { day })
-    }
+    :reserve(n, offset) => return @reserve(n, ModelTurn { day: @today + offset })
     :cancel_upcoming(n) => {
       if @upcoming(n) is none { return false }
       @cancel_upcoming(n)
@@ -266,7 +379,8 @@ fn Model.apply(edit self, step: Step) -> Bool {
       for n in 0..@plots.size { @settle(n) }
       @today += 1
     }
-    :next_by(_) => {}
+    :catch_up(left_out) => _ = @catch_up(left_out)
+    :next_by(_) | :rotate => {}
   }
 
   true
@@ -320,8 +434,43 @@ fn send(edit db: State, who: Person, model: Model, ids: [Text], step: Step, want
       shown = Setting { day: march(day), capacity, reason: "Special" }
       special_days.remove(edit db, edit tx, Seen.of(shown))
     }
-    :wait(_) | :next_by(_) => {}
+    :catch_up(left_out) => confirm_plan(edit db, edit tx, model, ids, left_out)
+    :wait(_) | :next_by(_) | :rotate => {}
   }
+}
+
+fn confirm_plan(
+  edit db: State,
+  edit tx: saved_state.Tx,
+  model: Model,
+  ids: [Text],
+  left_out: Int?,
+) {
+  skipped: List<Text> = if left_out is some(n) { [ids[n]] } else { [] }
+  clerk = access.author(tx_of(:clerk, model.today))
+  lines = catch_up.work_out(db, clerk, march(model.today), skipped)
+  var after = copy model
+  expect after.catch_up(left_out) == lines.map(line => {
+    n = ids.find(line.id) else panic("there are no other plots")
+    ModelLine { n, why: line.why, move: line.move, is_late: line.is_late }
+  })
+
+  was = copy db
+  catch_up.confirm(edit db, edit tx, skipped, Seen.of(Map.of(lines, line => (line.id, line.move))))
+  for n, id in ids {
+    expect_unharmed(db, was, id, march(model.today), model.has_good_turn(n))
+  }
+}
+
+// This has to be so whatever the model's plan says.
+fn expect_unharmed(db: State, was: State, id: Str, today: Date, had_good_turn: Bool) {
+  (before, after) = (was.schedule(id, today), db.schedule(id, today))
+  if after == before { return }
+  expect after.upcoming is some(day)
+    and day >= before.range.first
+    and db.load_on(day) <= db.capacity_on(day)
+    and (not had_good_turn
+      or (before.due is none and before.upcoming is some(held) and held < day <= before.range.last))
 }
 
 fn account_of(farmer: Person?) -> Text? { "{(try farmer).name}" }
@@ -363,6 +512,7 @@ fn expect_same_screen(db: State, model: Model, ids: [Text], farmer: Person) {
     n = ids.find(page.plot.id) else panic("there are no other plots")
     expect model.plots[n].farmer == farmer
     expect_shown(page.plot, model, n)
+    expect page.moved_from == model.moved_from(n).map(march)
     open = page.offers.filter(offer => offer.verdict is :open | :open_late).map(offer => offer.day)
     var accepted = List<Int>()
     for day in model.today..model.today + 15 {
@@ -373,27 +523,32 @@ fn expect_same_screen(db: State, model: Model, ids: [Text], farmer: Person) {
   }
 }
 
-fn play_steps(steps: [Step]) {
+fn play_steps(steps: [Step], plot_count: Int = 3) {
   var model = Model { plots: [] }, ids = List<Text>()
   var db = State { terms: model.terms() }, tx = tx_of(:clerk, 1)
   for person in Person.all { db.names.put(person.name, "Someone") }
   farmers: List<Person?> = [:ann, :bo, none]
-  for bushes in 1..=3 {
-    farmer = farmers[bushes - 1]
+  for registered in 0..plot_count {
+    (bushes, farmer) = (1 + registered % 3, farmers[registered % 3])
     details = Details {
-      name: "Plot {bushes}",
+      name: "Plot {registered}",
       farmer: "Cy",
       bushes,
       account_id: account_of(farmer),
     }
 
     ids.push(plots.register(edit db, edit tx, details, march(0)))
-    model.plots.push(ModelPlot { bushes, farmer })
+    model.plots.push(ModelPlot { registered, bushes, farmer })
   }
 
   var who = Person.clerk
   for step in steps {
     take_step(edit db, edit model, ids, who, step)
+    if step is :rotate {
+      ids = ids[1..] + ids[..1]
+      model.plots = model.plots[1..] + model.plots[..1]
+    }
+
     who = if step is :next_by(next) { next } else { :clerk }
     for n, id in ids { expect_same(db, model, n, id) }
     for farmer in [Person.ann, :bo] { expect_same_screen(db, model, ids, farmer) }
@@ -467,4 +622,31 @@ test "so does one where everyone tries everything, and plots change hands" (seed
   }
 
   play_steps(steps)
+}
+
+// Here the crew's days are nearly full, and it misses most turns, so that others have to give way.
+test "so does a crowded one that the clerk keeps catching up" (seed: Int) {
+  var rng = random.new(seed), steps: List<Step> = [:set_range(1)]
+  for _ in 0..12 {
+    steps.push(:set_capacity(4))
+    for _ in 0..8 {
+      if rng.below(2) == 0 { steps.push(:pick(0, 1 + rng.below(2))) }
+      if rng.below(3) > 0 { steps.push(:reserve(0, 1 + rng.below(2))) }
+      if rng.below(4) == 0 { steps.push(:recount(0, 1 + rng.below(2))) }
+      if rng.below(6) == 0 { steps.push(busy_step(edit rng)) }
+      steps.push(:rotate)
+    }
+
+    if rng.below(2) == 0 { steps.push(:wait(1)) }
+    if rng.below(2) == 0 { steps.push(:pick(rng.below(3), 1)) }
+    if rng.below(2) == 0 { steps.push(:set_capacity(2 + rng.below(2))) }
+    if rng.below(8) == 0 { steps.push(:next_by(Person.all[rng.below(4)])) }
+    steps.extend([
+      :catch_up(PlotNumber.of(rng.below(8))),
+      :set_range(1 + rng.below(2)),
+      :wait(rng.below(2) + 1),
+    ])
+  }
+
+  play_steps(steps, plot_count: 8)
 }
