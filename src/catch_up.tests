@@ -1,6 +1,8 @@
 // The plans that the clerk is given. The numbered cases are the owner's.
 import calls { Edit, Seen }
 import tasks
+import server/private_rows { Private }
+import server/saved_state
 import server/scenarios { anonymous }
 import ../share/days { march }
 import ../share/rounds { Terms }
@@ -8,8 +10,10 @@ import ./helpers { Cooperative, cooperative, page_of, pass_days, reserve, set_te
 import ./main { play }
 import ./crew
 import ./plots { Details }
+import ./roles { Role }
 import ./special_days
 import ./standing
+import ./state { Picking, Plot }
 import ./turns
 
 with scenarios
@@ -239,6 +243,29 @@ test "case 8: a plot that's past its range gets a late day" {
     confirm_now(coop)
     expect page_of(coop.ann, coop.hill).plot.status == :booked_late
   })
+}
+
+// test/large_cooperative.py times a plan of this size.
+test "case 8: one plan catches up with 1,000 plots" {
+  set_time_limit(2m)
+  var db = State { terms: Terms { daily_bushes: 1_000 } }
+  ids = List.filled_by(1_000, number => number.zero_pad(3))
+  plot = Plot { name: "Plot", farmer: "Cy", phone: "", directions: "", bushes: 10 }
+  for number, id in ids {
+    db.plots.put(id, Private(state.no_account, plot))
+    db.pickings.put((id, march(-4)), Private(id, Picking { kilos: none, recorded_by: "" }))
+    db.set_turn(id, Turn { day: march(3 + number % 2), bushes: 10, booked_by: "" })
+  }
+
+  var tx = saved_state.fake_tx("clerk", march(5).start_of_day(), Role.clerk.rank())
+  lines = work_out(db, access.author(tx), march(5), [])
+  expect lines.count(line => line.why == :missed) == 1_000
+  expect lines.count(line => line.is_late) == 500
+  confirm(edit db, edit tx, [], Seen.of(Map.of(lines, line => (line.id, line.move))))
+  for number, id in ids {
+    schedule = db.schedule(id, march(5))
+    expect schedule.due is none and schedule.upcoming == march(6 + number / 100)
+  }
 }
 
 test "a turn that doesn't fit leaves its place to a smaller one, and ties go by registration" {

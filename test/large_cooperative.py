@@ -2,7 +2,7 @@
 """Runs the built server with no settings, and then with a cooperative of 1,000 plots.
 
 It checks that racing bookings never overfill a day, that the book outlasts a kill, and that the
-clerk's largest screens are served in good time.
+clerk's largest screens and a plan for every plot are served in good time.
 """
 import contextlib, datetime, http.client, json, os, subprocess, tempfile, time, uuid
 from concurrent.futures import ThreadPoolExecutor
@@ -78,6 +78,11 @@ def timed(export, arguments, cookie):
     return result
 
 
+def change_terms(cookie, **wanted):
+    terms = call("terms/current", {}, cookie)
+    timed("terms/update", {"change": {"was": terms, "now": {**terms, **wanted}}}, cookie)
+
+
 with tempfile.TemporaryDirectory() as data:
     with running(data):
         assert send("GET", "/")[0].status == 200
@@ -96,7 +101,21 @@ with tempfile.TemporaryDirectory() as data:
         # Today's overbooking and a change of range each look at every plot.
         for plot_id in ids:
             call("pickings/record", {"plot_id": plot_id, "day": day(0)}, cookie)
-        terms = call("terms/current", {}, cookie)
-        timed("terms/update", {"change": {"was": terms, "now": {**terms, "min_days": 10}}}, cookie)
+        change_terms(cookie, min_days=10)
         sheet = timed("crew/sheet", {}, cookie)
         assert len(sheet["picked"]) == PLOTS and sheet["excess"] == 0
+
+        # A real clock won't skip to a missed day, so every turn is made too early instead.
+        change_terms(cookie, min_days=5, daily_bushes=PLOTS * BUSHES)
+        for plot in call("standing/all", {}, cookie):
+            assert plot["schedule"].get("upcoming") or try_to_reserve(plot["id"], cookie)
+        change_terms(cookie, min_days=7, daily_bushes=100 * BUSHES)
+        lines = timed("catch_up/plan", {"left_out": []}, cookie)
+        new_days = [day(7 + number // 100) for number in range(PLOTS)]
+        assert [line["move"]["to"] for line in lines] == new_days
+        seen = {line["id"]: line["move"] for line in lines}
+        timed("catch_up/confirm", {"left_out": [], "seen": seen}, cookie)
+
+    with running(data):
+        assert [it["schedule"]["upcoming"] for it in call("standing/all", {}, cookie)] == new_days
+        assert call("catch_up/plan", {"left_out": []}, cookie) == []
