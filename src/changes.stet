@@ -3,6 +3,7 @@
 import time { Date }
 import ../share/rounds { RoundDays }
 import ./facts
+import ./rules
 import ./state { Plot, State }
 
 // Whether every other plot has just the turns that it had.
@@ -14,6 +15,41 @@ pub spec fn leave_other_plots(db: State, was: State, plot_id: Str) -> Bool {
         db.settled_ranges.row((id, day)) == was.settled_ranges.row((id, day))
       }
     }
+}
+
+// Whether this plot has just the turns that it had.
+pub spec fn leave_plot(db: State, was: State, plot_id: Str) -> Bool {
+  db.turns.row(plot_id) == was.turns.row(plot_id)
+    and db.earlier_turns.row(plot_id) == was.earlier_turns.row(plot_id)
+    and every day: Date {
+      db.settled_ranges.row((plot_id, day)) == was.settled_ranges.row((plot_id, day))
+    }
+}
+
+// Whether each day's load has followed the plot's turn, and nothing else.
+pub spec fn move_load(db: State, was: State, plot_id: Str) -> Bool {
+  db.loads.has_same_origin(was.loads) and every day: Date {
+    db.load_on(day) - held_on(db, plot_id, day) == was.load_on(day) - held_on(was, plot_id, day)
+  }
+}
+
+// The same for any number of plots' turns.
+pub spec fn move_loads(db: State, was: State) -> Bool {
+  db.loads.has_same_origin(was.loads) and db.turns.has_same_origin(was.turns) and every day: Date {
+    db.turns.sum_change(was.turns, turn => if turn.day == day { turn.bushes } else { 0 })
+      == db.load_on(day) - was.load_on(day)
+  }
+}
+
+// That's all that `State.invariants` asks of the loads.
+pub proof fn loads_add_up(db: State, was: State) {
+  require move_loads(db, was)
+
+  claim rules.loads_add_up(was, db)
+}
+
+spec fn held_on(db: State, plot_id: Str, day: Date) -> Int {
+  if db.turns.row(plot_id) is some(turn) and turn.day == day { turn.bushes } else { 0 }
 }
 
 // Whether the terms, the special days, the names, the plots and the pickings are as they were.
@@ -68,6 +104,37 @@ pub spec fn settle_turns(db: State, was: State, plot_id: Str, today: Date) -> Bo
         and later > day
         and facts.range_that_settled(db, plot_id, later, today) == wanted)
   }
+}
+
+// Whether the plot has that future day for all of its bushes, when its shoots have regrown.
+pub spec fn give_day(db: State, was: State, plot_id: Str, today: Date, day: Date) -> Bool {
+  turn = db.turns.row(plot_id) else return false
+  plot = facts.plot(was, plot_id) else return false
+  turn.day == day
+    and day > today
+    and turn.bushes == plot.bushes
+    and not plot.is_paused
+    and every picked: Date {
+      if was.pickings.row((plot_id, picked)) is not none {
+        time.days_between(picked, day) >= was.terms.min_days
+      }
+    }
+}
+
+// Whether each settled turn that the plot has left is one that it had reserved, with the same
+// range.
+pub spec fn make_up_no_turn(db: State, was: State, plot_id: Str, today: Date) -> Bool {
+  (earlier, had) = (db.earlier_turns.row(plot_id), was.earlier_turns.row(plot_id))
+  (if earlier is some(day) and earlier != had {
+    day <= today and was.turns.row(plot_id)?.day == day
+  })
+    and every day: Date {
+      (range, old_range) =
+        (db.settled_ranges.row((plot_id, day)), was.settled_ranges.row((plot_id, day)))
+      range == old_range
+        or (range is none and earlier != day)
+        or (old_range is none and had == day and range == was.terms.min_days)
+    }
 }
 
 // So a missed turn outlasts a new booking, whatever pickings are recorded or removed later.

@@ -240,6 +240,7 @@ pub fn State.clear_turns_through(edit self, plot_id: Str, last: Date) {
   claim changes.cancel_through(self, old self, plot_id, last)
   claim changes.are_only_to_turns(self, old self)
   claim changes.leave_other_plots(self, old self, plot_id)
+  claim changes.move_load(self, old self, plot_id)
 
   if @turns.get(plot_id) is some(turn) and turn.day <= last { @clear_turn(plot_id) }
   if @earlier_turns.get(plot_id) is some(day) and day <= last { @earlier_turns.remove(plot_id) }
