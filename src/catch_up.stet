@@ -6,6 +6,7 @@ import ../share/days
 import ./access { Caller }
 import ./booking
 import ./changes
+import ./facts
 import ./places
 import ./planner { Line, Move }
 import ./rules
@@ -13,6 +14,8 @@ import ./state { State, Turn }
 
 // `left_out` has the ids of the plots that are to keep all that they have.
 export query plan(user: User, db: State, now: Now, left_out: List<Text>) -> List<Line> {
+  claim succeeds == (access.reader(user).role == :clerk)
+
   work_out(db, access.reader(user), days.in_kenya(now), left_out)
 }
 
@@ -23,17 +26,37 @@ export mutation confirm(
   left_out: List<Text>,
   seen: Seen<Map<Text, Move>>,
 ) {
+  spec date = days.in_kenya(old tx.now)
+  claim if succeeds { access.author(old tx).role == :clerk }
+  claim changes.are_only_to_turns(db, old db)
+
+  // A plan is saved whole, exactly as it was shown. If this fails partway, the store saves nothing.
+  claim if succeeds {
+    every id: Text { is_saved(db, old db, id, date, seen.value.get(id)?.to) }
+  }
+
+  // No plot loses a turn without being given another.
+  claim if succeeds {
+    every id: Text {
+      changes.leave_plot(db, old db, id) or (db.turns.row(id) is some(turn) and turn.day > date)
+    }
+  }
+
+  claim if succeeds { changes.overfill_no_day(db, old db) }
+
   (caller, today) = (access.author(tx), days.in_kenya(tx.now))
   moves = Map.of(work_out(db, caller, today, left_out), line => (line.id, line.move))
   seen.check_unchanged(moves, message: "The plan has changed. Check it again.")
   save(edit db, caller, today, moves)
 }
 
-// Whether the plot has its new day, within the day's capacity. With none, it has all that it had.
+// Whether the new day is the plot's only waiting turn, and is within its capacity. With no new day,
+// the plot has all that it had.
 spec fn is_saved(db: State, was: State, plot_id: Str, today: Date, new_day: Date?) -> Bool {
   day = new_day else return changes.leave_plot(db, was, plot_id)
   changes.give_day(db, was, plot_id, today, day)
     and changes.make_up_no_turn(db, was, plot_id, today)
+    and facts.is_owed_nothing(db, plot_id, today)
     and db.load_on(day) <= was.capacity_on(day)
 }
 
@@ -47,13 +70,15 @@ fn save(edit db: State, caller: Caller, today: Date, moves: Map<Text, Move>) {
     changes.move_loads(db, old db) and rules.loads_add_up(old db, db)
   }
 
+  claim if succeeds { changes.overfill_no_day(db, old db) }
+
   for plot_id, move in moves {
     invariant changes.are_only_to_turns(db, old db)
     invariant every id: Text {
       is_saved(db, old db, id, today, if _rest.has(id) { none } else { moves.get(id)?.to })
     }
 
-    invariant changes.move_loads(db, old db)
+    invariant changes.move_loads(db, old db) and changes.overfill_no_day(db, old db)
 
     if move.to is some(day) { rebook(edit db, caller, plot_id, today, day) }
   }
@@ -69,12 +94,26 @@ fn rebook(edit db: State, caller: Caller, plot_id: Str, today: Date, day: Date) 
 
   plot = access.plot(db, caller, plot_id, :book)
   booking.check_day(db, plot, today, day)
-  schedule = db.schedule(plot_id, today)
+  prove plot.row.bushes <= booking.room_for(db, plot_id, day)
 
   // A turn that keeps its day also keeps whatever an earlier plan said of it.
-  old_day = schedule.latest_turn()
+  old_day = db.schedule(plot_id, today).latest_turn()
   moved_from = if old_day == day { db.turns.get(plot_id)?.moved_from } else { old_day }
 
+  make_way(edit db, plot_id, today)
+  db.set_turn(plot_id, Turn { day, bushes: plot.row.bushes, booked_by: caller.id, moved_from })
+  prove changes.move_load(db, old db, plot_id)
+  prove db.load_on(day) <= (old db).capacity_on(day)
+}
+
+// Does what cancelling each waiting turn by hand would, and then settles any that's left.
+fn make_way(edit db: State, plot_id: Str, today: Date) {
+  claim changes.are_only_to_turns(db, old db) and changes.leave_other_plots(db, old db, plot_id)
+  claim changes.move_load(db, old db, plot_id)
+  claim changes.make_up_no_turn(db, old db, plot_id, today)
+  claim facts.is_owed_nothing(db, plot_id, today)
+
+  schedule = db.schedule(plot_id, today)
   if schedule.upcoming is not none or schedule.too_early_turn() is not none {
     db.clear_turn(plot_id)
   } else if schedule.due == today {
@@ -83,7 +122,6 @@ fn rebook(edit db: State, caller: Caller, plot_id: Str, today: Date, day: Date) 
 
   if schedule.owed is some(missed) { db.clear_turns_through(plot_id, missed) }
   db.settle_turn(plot_id, today)
-  db.set_turn(plot_id, Turn { day, bushes: plot.row.bushes, booked_by: caller.id, moved_from })
 }
 
 pub fn work_out(db: State, caller: Caller, today: Date, left_out: [Text]) -> List<Line> {

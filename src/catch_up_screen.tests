@@ -65,7 +65,7 @@ test "case 1: the clerk confirms a plan, and its lines stay for her to call the 
     expect behind(coop) == "0 plots"
 
     tab.click("Office")
-    tab.click("Catch up")
+    if each(true, false) { tab.click("Catch up") } else { tab.back() }
     expect tab.is_visible("Nothing to catch up.") and tab.count(css("main button")) == 0
   })
 }

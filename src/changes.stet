@@ -48,6 +48,13 @@ pub proof fn loads_add_up(db: State, was: State) {
   claim rules.loads_add_up(was, db)
 }
 
+// Whether no day has been taken past its capacity, or further past it.
+pub spec fn overfill_no_day(db: State, was: State) -> Bool {
+  every day: Date {
+    db.load_on(day) <= max(was.load_on(day), was.capacity_on(day))
+  }
+}
+
 spec fn held_on(db: State, plot_id: Str, day: Date) -> Int {
   if db.turns.row(plot_id) is some(turn) and turn.day == day { turn.bushes } else { 0 }
 }

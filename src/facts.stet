@@ -124,6 +124,12 @@ pub spec fn is_latest_owed(
   }
 }
 
+pub spec fn is_owed_nothing(db: State, plot_id: Str, today: Date) -> Bool {
+  every picked: Date, day: Date {
+    if is_last_picking(db, plot_id, picked) { not is_owed(db, plot_id, picked, today, day) }
+  }
+}
+
 // Whether the crew owes the plot's turn on `day`, if it was last picked on `picked`.
 pub spec fn is_owed(db: State, plot_id: Str, picked: Date, today: Date, day: Date) -> Bool {
   range_that_settled(db, plot_id, day, today) is some(min_days)

@@ -566,6 +566,13 @@ test "it agrees on the weeks that once showed a mistake" {
   ])
 }
 
+test "a plan cancels today's turn as the clerk would, with one that a mistaken picking hides" {
+  play_steps([
+    :reserve(0, 1), :wait(1), :pick(0, 1), :reserve(0, 2), :wait(2), :add_special_day(0, 0),
+    :catch_up(none), :remove_last_picking(0),
+  ])
+}
+
 // Generated steps seldom leave a plot with several turns behind it. Here each has a reservation
 // every few days, among whatever else happens.
 fn busy_step(edit rng: random.Rng) -> Step {

@@ -2,6 +2,7 @@
 import fields
 import time { Date }
 import ../share/days
+import ../share/schedule { Schedule }
 import ./booking { late_days }
 import ./places { Entry, Why }
 import ./plots { Details }
@@ -16,7 +17,9 @@ pub Line is fields.Fields
 
 // A plot's days are counted from today here, since a search may try each of them many times.
 // `first` and `last` are the ends of what's left of its range, and `held` is its future turn.
-data Candidate { entry: Entry, bushes: Int, first: Int, last: Int, held: Int? }
+type Candidate { entry: Entry, bushes: Int, first: Int, last: Int, held: Int? }
+  claim @held == @entry.schedule.upcoming.map(day => time.days_between(@entry.schedule.today, day))
+  claim @last == max(0, time.days_between(@entry.schedule.today, @entry.schedule.range.last))
 
 fn Candidate.new(entry: Entry) -> Candidate {
   (today, range) = (entry.schedule.today, entry.schedule.range)
@@ -35,6 +38,9 @@ type Draft {
   movable: List<List<Candidate>>,  // each day's turns that may still give way, in order
   lines: List<Line> = [],
 }
+  claim every day, plots in @movable {
+    every it in plots { it.held == day and it.entry.schedule.due is none }
+  }
 
 // The plots come in order. Any that isn't among them keeps the room that it has.
 pub fn lines(db: State, entries: [Entry], today: Date) -> List<Line> {
@@ -98,6 +104,15 @@ fn Draft.room_for(self, plot: Candidate, day: Int) -> Int {
 }
 
 fn Draft.add_line(edit self, plot: Candidate, why: Why, new_day: Int?) {
+  // A good turn only moves to a later day inside its range, and not if its plot is due or behind.
+  proved require if plot.entry.has_good_turn {
+    Schedule { today, range, due, upcoming, .. } = plot.entry.schedule
+    due is none
+      and upcoming is some(held)
+      and new_day is some(day)
+      and time.days_between(today, held) < day <= time.days_between(today, range.last)
+  }
+
   if new_day is some(day) {
     if plot.held is some(held) { @room[held] += plot.bushes }
     @room[day] -= plot.bushes
