@@ -1,7 +1,7 @@
 # Notes
 
 ## Open questions
-- When a turn gives way in a plan, a turn that had no place on that day may then fit. Should its plot drop out of the plan? For now it keeps its line, since turns are judged good once, before any line. It gets its earliest open day, which may be the one that it had.
+- Should two plots be able to swap on a day that's already overbooked, if that makes it no worse? For now a swap is refused unless both days end up within their capacity, since an overbooked day takes no more bookings.
 
 ## Rules that must always hold
 Who may see and do what:
@@ -14,11 +14,12 @@ Who may see and do what:
 | Register a plot, edit it or pause it | No | No | Yes |
 | Set the range of days and the crew's capacity | No | No | Yes |
 | See a plan to catch up, or confirm one | No | No | Yes |
+| See which plots can swap days, or swap them | No | No | Yes |
 | See accounts, invite people and give roles | No | No | Yes |
 
 - A plot's range always runs from its last actual picking, and never from a day that was only reserved.
 - Nobody can reserve a day before the shoots have regrown.
-- A new booking never takes a day past the crew's capacity. Nor does moving a turn, or adding bushes to a plot that has a future one.
+- A new booking never takes a day past the crew's capacity. Nor does moving a turn, swapping two, or adding bushes to a plot that has a future one.
 - Each plot holds at most one future turn.
 - A paused plot never gains a turn.
 - Only a plot's farmer or the clerk can reserve, move or cancel its turn. Recording a picking never does, and nor does editing a plot, or a change to the range or the capacity.
@@ -31,6 +32,7 @@ Who may see and do what:
 - A plan is saved whole, exactly as it was shown, or not at all. Looking at one changes nothing.
 - A plan never loses a plot its turn without giving it another, and a good turn only moves to a later day inside its range.
 - A plan never takes a day past its capacity, or gives a day before the shoots have regrown.
+- Both turns are swapped, or neither is. A swap changes no other plot's turn.
 - No picking is recorded for a day that hasn't come, or twice for one plot on one day.
 - No picking is newly saved with a date more than 180 days before today, and no saved one is lost for its age.
 - A farmer learns nothing about another's plots, apart from how much room each day has left, and whether it's overbooked. A screen's speed may hint at the number of plots.
@@ -78,8 +80,16 @@ Who may see and do what:
   2. The earliest future day in its range on which moving one good turn would make room. That turn moves to the earliest later day that's open in its own range, before the plot leaves its old day. If several could, the last in order gives way. A turn never gives way if this plan gave it its day, or if its plot is due today, behind or left out.
   3. Its earliest late day, marked "Late".
   4. "No room". It keeps all that it has.
+- Turns are judged good once, before any line. So when a turn gives way, a plot that then fits keeps its line, and may be given the day that it had.
 - A line has the plot, its farmer, phone and bushes, why it's there, its old day and its new one. With several turns, the old day and the reason are the latest's. A turn that gives way has its own line, above the plot that it makes room for. An empty plan says "Nothing to catch up."
 - The clerk can leave out any line's plot, and put it back. It keeps all that it has, and the other days are worked out again.
 - Confirming is as if the clerk had cancelled all of the waiting turns of each plot with a new day, and reserved that day. The lines then stay on her screen until she leaves it.
 - A plan on the screen doesn't follow other people's changes. If its plots, their old days or their new days would now be different, confirming saves nothing, and she sees the new plan with "The plan has changed. Check it again." No other change stops her, not even one to the order of the lines.
 - Where a plan changed a plot's day, its screen says "The clerk moved this turn from Wed 3 Mar." for as long as that's its future turn. It says nothing of any other plot.
+
+### Swapping days
+- A clerk has "Swap days" on the screen of a plot with a future turn. It lists the other plots whose future turn is on a different day, where each plot's day is inside the other's range. They go by day, then first registered. A line has the plot, its farmer, phone, bushes and day. An empty list says "No plot to swap with."
+- Once she has chosen one and confirmed, each plot has the other's day, as reserved by her. Each plot's screen names its own old day, as it does after a plan. A turn that's missed or due today stays.
+- Each plot may use the room that the other leaves, so two full days can be swapped. The list doesn't go by room, so a plot is listed even if one of the two wouldn't fit. That swap is refused.
+- If either plot's future day has changed since she chose, or has come, the swap is refused with "One of these turns has changed. Check it again." Any other change only stops it if a day is now outside its new plot's range, or has no room for it.
+- Whenever a swap is refused, she's told why, and both plots keep their days.
