@@ -113,8 +113,8 @@ fn try_turn_of(plot_id: Str, outsiders: [TestClient]) {
 
 // What a crew leader may use comes after `except`, so that a route that's added later is refused.
 const only_for_clerks = """
-  /_calls/catch_up/* /_calls/people/* /_calls/plots/* /_calls/special_days/* /_calls/terms/*
-  /_calls/turns/* except /_calls/terms/current
+  /_calls/catch_up/* /_calls/people/* /_calls/plots/* /_calls/special_days/* /_calls/swaps/*
+  /_calls/terms/* /_calls/turns/* except /_calls/terms/current
   """
 
 // This is called for each of two farmers, on one server.
@@ -136,7 +136,7 @@ fn set_up_users(name: Str) -> Customer {
     staff_only: [
       "/_calls/crew/*", "/_calls/people/*", "/_calls/pickings/record", "/_calls/pickings/remove",
       "/_calls/standing/all", "/_calls/plots/*", "/_calls/special_days/*", "/_calls/terms/update",
-      "/_calls/catch_up/*",
+      "/_calls/catch_up/*", "/_calls/swaps/*",
     ],
     refused: [(signed_out, "/_calls/account/me"), (leader, only_for_clerks)],
     leavers: [(leaver, clerk.new_call(Server.people.set_disabled(leaver_id, true)))],

@@ -24,6 +24,7 @@ import ./plots { Details }
 import ./special_days { Capacity, Reason, Setting }
 import ./standing { PlotPage }
 import ./state { State, no_account }
+import ./swaps
 import ./terms
 import ./turns { Held }
 
@@ -191,6 +192,7 @@ pub type OtherCall =
   | remove_picking(Seen<Recorded>)
   | plan(List<Text>)
   | confirm_plan(List<Text>, Seen<Map<Text, Move>>)
+  | swap_partners(Text)
 
 spec fn action_of(call: OtherCall) -> Action {
   match call {
@@ -231,6 +233,7 @@ fn send(edit db: State, edit tx: Tx, user: User, now: Now, call: OtherCall) {
     :remove_picking(seen) => pickings.remove(edit db, edit tx, seen)
     :plan(left_out) => _ = catch_up.plan(user, db, now, left_out)
     :confirm_plan(left_out, seen) => catch_up.confirm(edit db, edit tx, left_out, seen)
+    :swap_partners(id) => _ = swaps.partners(user, db, now, id)
   }
 }
 

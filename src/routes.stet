@@ -12,6 +12,7 @@ import ./reset
 import ./special_days
 import ./standing
 import ./state { database }
+import ./swaps
 import ./terms
 import ./turns
 
@@ -33,6 +34,7 @@ pub fn add(edit router: backend.Router) {
   reset.add_routes(edit router)
   special_days.add_routes(edit router)
   standing.add_routes(edit router)
+  swaps.add_routes(edit router)
   terms.add_routes(edit router)
   turns.add_routes(edit router)
   backend.add_sign_out(edit router, database)
