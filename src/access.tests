@@ -11,6 +11,7 @@ import ./main { play }
 import ./people { invited }
 import ./pickings
 import ./plots { Details }
+import ./swaps { Side, Swap }
 import ./turns { Held }
 
 // This fails if a farmer can see or change what's another's, or if anyone can use what's above
@@ -104,10 +105,12 @@ test "a farmer with a turn today can tell if it's overbooked, but not by how muc
 // two_worlds can't make up a Seen, so the outsiders send these calls in the scene.
 fn try_turn_of(plot_id: Str, outsiders: [TestClient]) {
   seen = Seen.of(Held { plot_id, due: none, upcoming: march(4) })
+  side = Side { plot_id, day: march(4) }
   for outsider in outsiders {
     _ = outsider.post_call(Server.turns.reserve(seen, march(6)))
     _ = outsider.post_call(Server.turns.cancel(seen, march(4)))
     _ = outsider.post_call(Server.catch_up.confirm([], Seen.of(Map())))
+    _ = outsider.post_call(Server.swaps.swap(Seen.of(Swap { own: side, other: side })))
   }
 }
 

@@ -96,7 +96,7 @@ fn rebook(edit db: State, caller: Caller, plot_id: Str, today: Date, day: Date) 
   booking.check_day(db, plot, today, day)
   prove plot.row.bushes <= booking.room_for(db, plot_id, day)
 
-  // A turn that keeps its day also keeps whatever an earlier plan said of it.
+  // A turn that keeps its day also keeps whatever an earlier plan or a swap said of it.
   old_day = db.schedule(plot_id, today).latest_turn()
   moved_from = if old_day == day { db.turns.get(plot_id)?.moved_from } else { old_day }
 

@@ -34,15 +34,15 @@ pub fn confirm_now(coop: Cooperative, left_out: List<Text> = []) {
   coop.clerk.send(Server.catch_up.confirm(left_out, seen_now(coop, left_out)))
 }
 
-fn behind(coop: Cooperative) -> List<Text> {
+pub fn behind(coop: Cooperative) -> List<Text> {
   coop.leader.send(Server.crew.sheet(none)).behind.map(plot => plot.details.name)
 }
 
-fn turn_days(coop: Cooperative) -> List<Text> {
+pub fn turn_days(coop: Cooperative) -> List<Text> {
   coop.clerk.send(Server.standing.all()).map(plot => day_or(plot.schedule.upcoming, "none"))
 }
 
-fn edit_plot(coop: Cooperative, plot_id: Str, make_edit: fn(Details) -> Details) {
+pub fn edit_plot(coop: Cooperative, plot_id: Str, make_edit: fn(Details) -> Details) {
   saved = page_of(coop.clerk, plot_id).plot.details
   _ = coop.clerk.send(Server.plots.update(plot_id, Edit.of(saved, make_edit(saved))))
 }
@@ -65,7 +65,7 @@ fn booked_plot(
   id
 }
 
-fn pause(coop: Cooperative, plot_id: Str) {
+pub fn pause(coop: Cooperative, plot_id: Str) {
   coop.clerk.send(Server.plots.pause(Seen.of(page_of(coop.clerk, plot_id).held)))
 }
 

@@ -24,7 +24,7 @@ import ./plots { Details }
 import ./special_days { Capacity, Reason, Setting }
 import ./standing { PlotPage }
 import ./state { State, no_account }
-import ./swaps
+import ./swaps { Swap }
 import ./terms
 import ./turns { Held }
 
@@ -193,6 +193,7 @@ pub type OtherCall =
   | plan(List<Text>)
   | confirm_plan(List<Text>, Seen<Map<Text, Move>>)
   | swap_partners(Text)
+  | swap(Seen<Swap>)
 
 spec fn action_of(call: OtherCall) -> Action {
   match call {
@@ -234,6 +235,7 @@ fn send(edit db: State, edit tx: Tx, user: User, now: Now, call: OtherCall) {
     :plan(left_out) => _ = catch_up.plan(user, db, now, left_out)
     :confirm_plan(left_out, seen) => catch_up.confirm(edit db, edit tx, left_out, seen)
     :swap_partners(id) => _ = swaps.partners(user, db, now, id)
+    :swap(seen) => swaps.swap(edit db, edit tx, seen)
   }
 }
 

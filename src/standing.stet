@@ -31,7 +31,7 @@ pub data PlotPage {
   plot: Summary,
   held: Held,
   booked_by: Text?,   // who reserved the upcoming turn, if that wasn't the reader
-  moved_from: Date?,  // the plot's old day, if a plan to catch up gave it the upcoming turn
+  moved_from: Date?,  // the plot's old day, if a plan or a swap gave it the upcoming turn
   offers: List<Offer>,
   may_book: Bool,
   may_record: Bool,

@@ -50,7 +50,7 @@ pub type Reason = Text
 
 pub data SpecialDay { capacity: Capacity, reason: Reason }
 
-// `moved_from` is the plot's old day, if a plan to catch up gave it this one instead.
+// `moved_from` is the plot's old day, if a plan to catch up or a swap gave it this one instead.
 pub data Turn { day: Date, bushes: Bushes, booked_by: Text, moved_from: Date? = none }
 
 // The owner of a plot whose farmer has no account.
