@@ -11,6 +11,7 @@ import ./farmer_line { FarmerLine }
 import ./layout { Shell }
 import ./picking_dialog { PickingDialog, RemovePickingButton }
 import ./plot_dialogs { EditPlotDialog }
+import ./swap_dialog { SwapDialog }
 import ./turn_panel { TurnPanel }
 import ./words
 
@@ -20,6 +21,7 @@ view PlotScreen(id: Text) at "/plots/{id}" in Shell {
   live details = @page.plot.details
   var is_recording = false
   var is_editing = false
+  var is_swapping = false
 
   <title>{@details.name}</title>
   if not @page.may_record {
@@ -35,6 +37,9 @@ view PlotScreen(id: Text) at "/plots/{id}" in Shell {
       if @page.may_manage {
         <button on.click={@is_editing = true}>"Edit"</button>
         <PauseButton page={@page}/>
+        if @page.plot.schedule.upcoming is not none {
+          <button on.click={@is_swapping = true}>"Swap days"</button>
+        }
       }
       if @page.may_record {
         <button class="primary" on.click={@is_recording = true}>"Record a picking"</button>
@@ -53,6 +58,7 @@ view PlotScreen(id: Text) at "/plots/{id}" in Shell {
   if @is_editing {
     <EditPlotDialog id={id} details={@details} on.close={@is_editing = false}/>
   }
+  if @is_swapping { <SwapDialog plot={@page.plot} on.close={@is_swapping = false}/> }
   if @is_recording {
     <PickingDialog
       plot={@page.plot}

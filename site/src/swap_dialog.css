@@ -1,0 +1,1 @@
+.swap-dialog { width: 44rem }
