@@ -19,6 +19,7 @@ import ./roles { Role }
 import ./special_days { Setting }
 import ./standing { Summary }
 import ./state { State }
+import ./swaps { Side, Swap }
 import ./terms
 import ./turns
 
@@ -56,6 +57,7 @@ type Step =
   | add_special_day(Offset, Special)
   | remove_special_day(Offset)
   | catch_up(PlotNumber?)  // which may leave out a plot
+  | swap(PlotNumber, PlotNumber)
   | wait(Few)
   | rotate  // brings the next plot of a bigger book among the three that steps can name
 
@@ -325,6 +327,28 @@ fn Model.catch_up(edit self, left_out: Int?) -> List<ModelLine> {
   lines
 }
 
+fn Model.partners(self, n: Int) -> List<Int> {
+  own_day = @upcoming(n) else return []
+  List
+    .filled_by(@plots.size, other => other)
+    .filter(other => {
+      @upcoming(other) is some(day)
+        and day != own_day
+        and @first_day(n) <= day <= @last_day(n)
+        and @first_day(other) <= own_day <= @last_day(other)
+    })
+    .sorted_by(other => (@upcoming(other) else 0, @plots[other].registered))
+}
+
+// It's what the clerk would do by hand, if nobody could take a day meanwhile.
+fn Model.swap(edit self, n: Int, other: Int) -> Bool {
+  if not @partners(n).has(other) { return false }
+  (own_day, other_day) = (@upcoming(n) else 0, @upcoming(other) else 0)
+  @cancel_upcoming(other)
+  @reserve(n, ModelTurn { day: other_day, moved_from: own_day })
+    and @reserve(other, ModelTurn { day: own_day, moved_from: other_day })
+}
+
 fn Model.terms(self) -> Terms {
   Terms {
     min_days: @min_days,
@@ -380,6 +404,7 @@ fn Model.apply(edit self, step: Step) -> Bool {
       @today += 1
     }
     :catch_up(left_out) => _ = @catch_up(left_out)
+    :swap(n, other) => return @swap(n, other)
     :next_by(_) | :rotate => {}
   }
 
@@ -435,6 +460,7 @@ fn send(edit db: State, who: Person, model: Model, ids: [Text], step: Step, want
       special_days.remove(edit db, edit tx, Seen.of(shown))
     }
     :catch_up(left_out) => confirm_plan(edit db, edit tx, model, ids, left_out)
+    :swap(n, other) => make_swap(edit db, edit tx, model, ids, n, other)
     :wait(_) | :next_by(_) | :rotate => {}
   }
 }
@@ -471,6 +497,24 @@ fn expect_unharmed(db: State, was: State, id: Str, today: Date, had_good_turn: B
     and db.load_on(day) <= db.capacity_on(day)
     and (not had_good_turn
       or (before.due is none and before.upcoming is some(held) and held < day <= before.range.last))
+}
+
+// The swap is sent whether or not the list has it.
+fn make_swap(
+  edit db: State,
+  edit tx: saved_state.Tx,
+  model: Model,
+  ids: [Text],
+  n: Int,
+  other: Int,
+) {
+  sides =
+    List.filled_by(ids.size, i => Side { plot_id: ids[i], day: march(model.latest_turn(i) else 0) })
+
+  clerk = access.author(tx_of(:clerk, model.today))
+  expect swaps.partners_of(db, clerk, march(model.today), ids[n]).map(line => line.swap)
+    == model.partners(n).map(i => Swap { own: sides[n], other: sides[i] })
+  swaps.swap(edit db, edit tx, Seen.of(Swap { own: sides[n], other: sides[other] }))
 }
 
 fn account_of(farmer: Person?) -> Text? { "{(try farmer).name}" }
@@ -656,4 +700,28 @@ test "so does a crowded one that the clerk keeps catching up" (seed: Int) {
   }
 
   play_steps(steps, plot_count: 8)
+}
+
+// Here most plots have a future turn, on days that are nearly full, and many have missed one too.
+test "so does one where neighbours keep swapping days" (seed: Int) {
+  var rng = random.new(seed), steps: List<Step> = [:set_range(1)]
+  for _ in 0..10 {
+    steps.extend([:set_capacity(4), :wait(1)])
+    for _ in 0..5 {
+      if rng.below(3) > 0 { steps.push(:pick(0, 1 + rng.below(2))) }
+      steps.extend([:reserve(0, 1 + rng.below(3)), :rotate])
+    }
+
+    for _ in 0..4 {
+      if rng.below(3) == 0 { steps.push(busy_step(edit rng)) }
+      if rng.below(8) == 0 { steps.push(:add_special_day(rng.below(4), rng.below(6))) }
+      if rng.below(8) == 0 { steps.push(:next_by(Person.all[rng.below(4)])) }
+      steps.extend([:swap(0, rng.below(3)), :rotate])
+    }
+
+    if rng.below(4) == 0 { steps.push(:catch_up(none)) }
+    steps.push(:set_range(1))
+  }
+
+  play_steps(steps, plot_count: 5)
 }

@@ -4,7 +4,7 @@ import fields
 import time { Date }
 import server/backend { Now, Tx, User }
 import ../share/days
-import ./access { OpenPlot }
+import ./access { Caller, OpenPlot }
 import ./booking
 import ./plots { Details }
 import ./state { State, Turn }
@@ -21,7 +21,10 @@ pub Partner is fields.Fields
 
 // The plots that this one could swap with. Whether the days have room is left to the swap itself.
 export query partners(user: User, db: State, now: Now, plot_id: Text) -> List<Partner> {
-  (caller, today) = (access.reader(user), days.in_kenya(now))
+  partners_of(db, access.reader(user), days.in_kenya(now), plot_id)
+}
+
+pub fn partners_of(db: State, caller: Caller, today: Date, plot_id: Str) -> List<Partner> {
   plot = access.plot(db, caller, plot_id, :manage)
   own = side_of(db, plot.id, today) else return []
   found = access.all_plots(db, caller).filter_map(it => {
