@@ -58,7 +58,9 @@ view PlotScreen(id: Text) at "/plots/{id}" in Shell {
   if @is_editing {
     <EditPlotDialog id={id} details={@details} on.close={@is_editing = false}/>
   }
-  if @is_swapping { <SwapDialog plot={@page.plot} on.close={@is_swapping = false}/> }
+  if @is_swapping {
+    <SwapDialog plot={@page.plot} on.close={@is_swapping = false}/>
+  }
   if @is_recording {
     <PickingDialog
       plot={@page.plot}
