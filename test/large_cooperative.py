@@ -2,7 +2,7 @@
 """Runs the built server with no settings, and then with a cooperative of 1,000 plots.
 
 It checks that racing bookings never overfill a day, that the book outlasts a kill, and that the
-clerk's largest screens and a plan for every plot are served in good time.
+clerk's largest screens, a plan for every plot and a swap are served in good time.
 """
 import contextlib, datetime, http.client, json, os, subprocess, tempfile, time, uuid
 from concurrent.futures import ThreadPoolExecutor
@@ -119,3 +119,13 @@ with tempfile.TemporaryDirectory() as data:
     with running(data):
         assert [it["schedule"]["upcoming"] for it in call("standing/all", {}, cookie)] == new_days
         assert call("catch_up/plan", {"left_out": []}, cookie) == []
+
+        # Every day is now full, and the last two are past the plots' range.
+        in_order = [line["id"] for line in lines]
+        partners = timed("swaps/partners", {"plot_id": in_order[0]}, cookie)
+        assert [it["swap"]["other"]["plot_id"] for it in partners] == in_order[100:800]
+        timed("swaps/swap", {"seen": partners[-1]["swap"]}, cookie)
+
+    with running(data):
+        new_days[0], new_days[799] = new_days[799], new_days[0]
+        assert [it["schedule"]["upcoming"] for it in call("standing/all", {}, cookie)] == new_days
