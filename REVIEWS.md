@@ -26,3 +26,32 @@ Each of these follows README.md or NOTES.md, and each could hurt someone.
 - **Chromium:** the swap's screens at 360 and 1,200 pixels, a double tap on "Choose" where "Swap" appears under the finger, a double tap on a special day's "Remove", and a swap sent from another site. None did harm.
 - **The built server:** a stranger, a plot swapped with itself, the years 0 and 9999, 16 of the same swap at once, an old swap repeated after a kill, two clerks demoting each other at once, and a second server on the same data. With its log cut in half, it starts with what's left and prints a warning.
 - **Size:** 5,000 plots and a range of up to 90 days. The slowest plan took 0.2 s, confirming 4,972 lines took 0.06 s, and Chromium drew the office's 2,508 lines in under a second.
+
+## 9 January 2027, a second review
+This looked where the first didn't. It found two more small bugs, both on the page, and neither loses or spoils any data. The code hasn't changed, so all of the above still stands. The examples start as those do.
+
+### Bugs
+1. **A farmer who's given a role while on their first screen is left with an empty page.**
+   - Input: Kip has a farmer's account, as anyone who joins does, and has `/` open. The clerk makes him crew leader.
+   - Right: the crew's sheet, which is where a crew leader starts, or else the screen that he had.
+   - Seen: his screen empties within seconds, leaving only the header and the menu, with no message. A tap on "Plucking Rounds" leaves it empty. So too when Ann is made a clerk, and her plots vanish from the screen. A reload or a link in the menu gets them out. Seen in a scene, and in Chromium on the built server.
+2. **A map link in the directions breaks a plot's screen on a phone.**
+   - Input: give a plot the directions `https://www.google.com/maps/place/Kericho/@-0.3689,35.2863,17z/data=!3m1!4b1!4m6!3m5!1s0x182a6bb04b5e2c1f:0x5d1b7c2a9e8f3d40`, and open its screen on a phone that's 360 pixels wide.
+   - Right: the link wraps, as it does on the crew's sheet. It's within the 200 characters allowed, and README.md says that most people here use phones.
+   - Seen: in Chromium, the page becomes 1,014 pixels wide, and the bottom menu is out of sight. "Record a picking" opens with its left side off the screen, which cuts off the plot's name and the date. The link up to `17z` also puts the menu out of sight, though a short `maps.app.goo.gl` one is fine.
+   - Likewise, a plot that's named by its title number, `KERICHO/KAPSUSER/4521`, runs into the "Pickings" button on "My plots".
+
+### For the owner to decide
+Each of these follows README.md or NOTES.md, and each could hurt someone.
+- **A plan can make a plot late while it empties a day in that plot's range.** Brook reserves the 5th and is missed. Hill reserves the 8th, and is picked on the 6th. On the 7th, the plan gives Brook the 9th, marked "Late", and moves Hill to the 13th. The 8th, which is the last day of Brook's range, then has nothing booked, and a second plan says "Nothing to catch up." NOTES.md says that "a turn that's further down still takes its room", and a turn that a late picking has made too early will usually be further down. Should the turns that a plan moves give up their room first?
+- **A farmer whose day has been closed is told "The turn stands".** Hill reserves Sunday the 7th, and the clerk makes Sunday a rest day. Ann reads "The crew is overbooked on Sunday 7 March. More bushes are booked than it can pick. The turn stands, but another day would be safer." Her calendar says "Reserved" there, and nothing says that the crew isn't working. If the clerk closes today for "Lorry broke down", today's farmers get those same words and never see the reason, since a calendar starts tomorrow. Should a closed day have its own notice?
+- **News of a later day hides that the crew comes today.** On the 3rd, Hill is due and Ann also reserves the 9th. The clerk cuts the 9th to 500 bushes. Ann's notice is now only about the 9th, and the one sign of today's turn is the button "Cancel Wed 3 Mar". Should the notice always name a turn that's due?
+- **Cancelling today's turn also cancels a missed one, and the question doesn't say so.** Hill is missed on the 3rd, and reserves the 6th. On the 6th, Ann is only asked "Cancel Hill's turn on Saturday 6 March?", and afterwards the crew owes her nothing. Had she cancelled on the 5th, it would still owe her the 3rd. Should the question name both days?
+- **A plot's first picking can't be given a weight.** The clerk registers Ridge as picked today, and the crew leader then records 84.5 kg for it. That's refused as "already been recorded", and a plot's only picking has no "Remove". Should a weight be allowed there?
+
+### What was tried
+- **Accounts:** a change of role under an open screen, an invitation that expires, is sent again, is disabled and is withdrawn, and an address with capitals and a space. Also a session that ends under a saved plan, another person signing in over an open form, and restarts whose ADMIN_EMAIL is disabled, a farmer's or new.
+- **Scenes:** Back and Forward to an old plan, rows that shift under an open question or menu, a move that's confirmed after midnight, reserving while offline, taking a plot's account away, and removing and recording today's picking again on an overbooked day. Also searches by date, status and accented name, and weights in four browser languages.
+- **Chromium:** the clerk's main screens and a farmer's at 320 pixels, the sheet as it prints, markup in a name, signing in with the scripts blocked, double taps on a day and on "Leave out", and the settings changed by someone else during an edit and a reload.
+- **The built server:** a book that the first release saved, opened by this one, and DATA_THERE with no data. With 2,000 accounts, 2,000 plots and 82,000 pickings, it restarted in 0.3 s and held 58 MB, and the clerk could find and choose the last account.
+- **Not tried:** a backup and its restore, since this copy of Stet can't build out/backup. Nor a real phone, or any browser but Chromium.
