@@ -6,6 +6,7 @@ import ../share/rounds { Terms }
 import ./helpers { Cooperative, cooperative, pass_days, reserve, set_terms }
 import ./main { play }
 import ./special_days
+import ./terms
 
 with scenarios, test_tabs
 
@@ -72,6 +73,76 @@ test "case 3: a turn on a new rest day can be moved, or be left until the crew w
       set_terms(coop.clerk, Terms { daily_bushes: 1_000 })
       wait(3s)
       expect tab.is_visible("The crew comes on Sunday 7 March")
+    }
+  })
+}
+
+type DayIs = usual | short | closed | resting
+
+fn make_day(coop: Cooperative, day: Int, kind: DayIs) {
+  match kind {
+    :usual => {}
+    :short => coop.clerk.send(Server.special_days.add(march(day), 500, "Short crew"))
+    :closed => coop.clerk.send(Server.special_days.add(march(day), 0, "Shut on day {day}"))
+    :resting => {
+      saved = coop.clerk.send(Server.terms.current())
+      set_terms(coop.clerk, Terms {
+        ..saved,
+        rest_days: saved.rest_days + [days.weekday(march(day))],
+      })
+    }
+  }
+}
+
+// It's Friday the 5th. Hill may have been missed on the 3rd, be due today and hold the 9th, and a
+// longer round may have made the last of those too early. This goes by what was done to the book,
+// and not by the status that the plot is given.
+test "whatever else it says, a notice says if the crew is due, is behind or isn't working" {
+  set_time_limit(5m)
+  play(() => {
+    coop = cooperative()
+    (was_missed, is_due, has_later) = (each(false, true), each(false, true), each(false, true))
+    if was_missed { reserve(coop.ann, coop.hill, 3) }
+    pass_days(3)
+    if is_due { reserve(coop.ann, coop.hill, 5) }
+    pass_days(1)
+    if has_later { reserve(coop.ann, coop.hill, 9) }
+    is_too_early = (is_due or has_later) and each(false, true)
+    if is_too_early {
+      set_terms(coop.clerk, Terms { min_days: 14, daily_bushes: 1_000 })
+    }
+
+    today = each(DayIs.all)
+    later = if has_later { each(DayIs.all) } else { :closed }
+    make_day(coop, 5, today)
+    make_day(coop, 9, later)
+
+    lines = notice(coop)
+    told = lines.join(" ")
+    expect lines[0].ends_with("is now too early") == is_too_early
+
+    // Today's turn stands for a missed one, while the plot has it beside another or all is well.
+    is_about_today = lines[0].contains("Friday 5 March")
+    stands_for_missed = is_due and (has_later or (today is :usual and not is_too_early))
+    expect (is_about_today or told.contains("The plot's turn is today")) == is_due
+    expect told.contains("The turn on Wednesday 3 March is still waiting")
+      == (was_missed and not stands_for_missed)
+
+    good_turns = [
+      (5, today, is_due and (has_later or not is_too_early)),
+      (9, later, has_later and not is_too_early),
+    ]
+
+    for (day, kind, has_turn) in good_turns {
+      expect told.contains("The crew isn't working on {days.long_label(march(day))}")
+        == (has_turn and kind is :closed | :resting)
+      expect lines.has("Shut on day {day}") == (has_turn and kind is :closed)
+    }
+
+    expect told.contains("overbooked")
+      == (not is_too_early and good_turns.any(((_, kind, has_turn)) => has_turn and kind is :short))
+    if told.contains("The turn stands") {
+      expect (if is_due { today } else { later }) == :short
     }
   })
 }
