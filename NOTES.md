@@ -26,7 +26,8 @@ Who may see and do what:
 - A turn that's too early by the current range is flagged until it is moved, cancelled, picked or settled. It's settled once its day has passed, or once its day has come and the plot reserves another beside it.
 - Changing the range never adds a settled turn to what the crew owes, or takes one away.
 - The crew is never sent to shoots that haven't regrown without being told so.
-- While a turn is waiting on a day, the crew's sheet, the office and its farmer agree on whether that day is overbooked, unless "Too early" is shown instead.
+- While a turn is waiting on a day, the crew's sheet, the office and its farmer agree on whether that day is overbooked, unless "Too early" is shown instead, or the farmer is told that the crew isn't working on it.
+- A farmer's notice never leaves out that the crew is due at her plot today, or is behind with it.
 - A picked turn that's brought back by removing a mistake counts in today's total.
 - A move that's refused leaves the plot with the turn that it had.
 - A plan is saved whole, exactly as it was shown, or not at all. Looking at one changes nothing.
@@ -49,7 +50,7 @@ Who may see and do what:
 - Until the clerk changes them, the range is 7 to 14 days, and the crew picks 6,000 bushes on every day of the week.
 - A turn is one whole plot on one day. A plot that's bigger than the crew's day has to be registered in parts.
 - The clerk can give the crew weekly rest days, and give any date a capacity of its own, which overrides a rest day.
-- A special day's reason is shown to the farmers whose calendars have that day.
+- A special day's reason is shown to the farmers whose calendars have that day. If its capacity is 0, it's also in the notice of each plot with a turn on it.
 - A picking on or after a turn's day completes that turn. An earlier one leaves it in place.
 - A picking is recorded as it happened, even if the plot had no turn, it was too early, or the crew picked more than its capacity.
 - A date that's more than 180 days ago is refused beside its field, with its year, even if the plot already has a picking on it. The form keeps what was typed.
@@ -61,6 +62,8 @@ Who may see and do what:
 - A plot with several turns waiting whose days have come is listed once, by the latest. Cancelling that one cancels them all, unless it's flagged as too early.
 - Today's booked bushes are those of today's turns that are still waiting or were picked today, each with the bushes that its plot has now. Reserving another day takes nothing off, and nor does pausing a plot that's been picked. Cancelled turns, earlier days' turns and pickings with no turn don't count. Nor does a turn that has lapsed, even if its plot is then picked, unless the picking that made it lapse is removed.
 - While that's over today's capacity and any of those turns is waiting, the sheet and the list of special days give the excess, and each waiting plot is flagged as overbooked. Its notice names today, and then its future day if that's overbooked too. "Too early" comes first.
+- For a turn, today or later, on a day whose capacity is 0, the notice says "The crew isn't working on Wednesday 3 March", with that day's reason if it has one, in place of the words about overbooking. If that turn is too early, it says that instead. The turn stays, and badges and totals still count the day as overbooked.
+- A notice that flags a later day also says "The plot's turn is today." or "The turn on Wednesday 3 March is still waiting.", if that's so. If the crew isn't working today, today's turn is followed by that too. Of several turns whose days have come it names the latest, and the one before as well if today's is flagged and is the last that the plot reserved.
 - The office lists a plot that has no turn, and isn't paused, from two days before its range begins. Until the range begins, its line also says when it will be ready.
 - The office's "Turning coarse" counts every plot that's past its range and isn't paused, whatever its turn. The badge of that name is only for a plot with no turn.
 - A picking may have the weight of its green leaf, which the plot's farmer can see.

@@ -10,7 +10,7 @@ import ./account
 import ./day_totals
 import ./open_days
 import ./plots { Details }
-import ./standing { PlotPage, Summary }
+import ./standing { DayOff, PlotPage, Summary }
 import ./state { Picking, Plot, State, no_account }
 import ./turns { Held }
 
@@ -55,6 +55,7 @@ pub spec fn is_true_of(db: State, today: Date, shown: Summary) -> Bool {
 pub spec fn is_right_page(db: State, caller: Caller, today: Date, page: PlotPage) -> Bool {
   Summary { id, schedule, .. } = page.plot
   is_true_of(db, today, page.plot)
+    and are_days_off(db, schedule, page.days_off)
     and open_days.are_offered(db, page)
     and page.held == Held { plot_id: id, due: schedule.due, upcoming: schedule.upcoming }
     and page.moved_from
@@ -67,6 +68,22 @@ pub spec fn is_right_page(db: State, caller: Caller, today: Date, page: PlotPage
     } else {
       page.booked_by is none
     }
+}
+
+// Whether these are just the days, today or later, on which the plot has a turn waiting and the
+// crew isn't working, each with its reason.
+pub spec fn are_days_off(db: State, schedule: Schedule, shown: [DayOff]) -> Bool {
+  Schedule { today, due, upcoming, .. } = schedule
+  var off = List<DayOff>()
+  if due == today and db.capacity_on(today) == 0 {
+    off = off + [DayOff { day: today, reason: db.special_days.row(today)?.reason }]
+  }
+
+  if upcoming is some(day) and db.capacity_on(day) == 0 {
+    off = off + [DayOff { day, reason: db.special_days.row(day)?.reason }]
+  }
+
+  shown == off
 }
 
 pub spec fn has_details_as_saved(db: State, plot_id: Str, details: Details) -> Bool {

@@ -17,7 +17,7 @@ import ./planner { Move }
 import ./plots { Details }
 import ./roles { Role }
 import ./special_days { Setting }
-import ./standing { Summary }
+import ./standing { DayOff, Summary }
 import ./state { State }
 import ./swaps { Side, Swap }
 import ./terms
@@ -175,6 +175,16 @@ fn Model.excess(self, day: Int) -> Int {
 
 fn Model.overbooked_days(self, n: Int) -> List<Int> {
   [@due(n), @upcoming(n)].filter_map(day => day).filter(day => day >= @today and @excess(day) > 0)
+}
+
+fn Model.days_off(self, n: Int) -> List<DayOff> {
+  [@due(n), @upcoming(n)]
+    .filter_map(day => day)
+    .filter(day => day >= @today and @capacity_on(day) == 0)
+    .map(day => DayOff {
+      day: march(day),
+      reason: if @special_days.has(day) { "Special" } else { none },
+    })
 }
 
 fn Model.settle(edit self, n: Int) {
@@ -557,6 +567,7 @@ fn expect_same_screen(db: State, model: Model, ids: [Text], farmer: Person) {
     expect model.plots[n].farmer == farmer
     expect_shown(page.plot, model, n)
     expect page.moved_from == model.moved_from(n).map(march)
+    expect page.days_off == model.days_off(n)
     open = page.offers.filter(offer => offer.verdict is :open | :open_late).map(offer => offer.day)
     var accepted = List<Int>()
     for day in model.today..model.today + 15 {

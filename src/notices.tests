@@ -142,7 +142,7 @@ test "whatever else it says, a notice says if the crew is due, is behind or isn'
     expect told.contains("overbooked")
       == (not is_too_early and good_turns.any(((_, kind, has_turn)) => has_turn and kind is :short))
     if told.contains("The turn stands") {
-      expect (if is_due { today } else { later }) == :short
+      expect (if is_about_today { today } else { later }) == :short
     }
   })
 }

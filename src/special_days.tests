@@ -51,7 +51,7 @@ test "closing a day tells the clerk what's booked, and its farmers why" with sce
       == ["Fri 5 Mar 2027", "No picking · Factory closed", "600 too many booked"]
 
     farm = coop.ann.open_tab("/")
-    expect farm.is_visible("The crew is overbooked on Friday 5 March")
+    expect farm.is_visible("The crew isn't working on Friday 5 March")
     expect farm.is_visible("Fri 5 Mar: Factory closed")
 
     office.click("Remove Fri 5 Mar")

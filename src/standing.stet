@@ -27,8 +27,12 @@ pub data Summary {
 // the clerk's reason if it's a special day.
 pub data Offer { key day: Date, verdict: Verdict, room: Int, note: Text? }
 
+// A day whose capacity is 0. `reason` is the clerk's, if it's a special day.
+pub data DayOff { day: Date, reason: Text? }
+
 pub data PlotPage {
   plot: Summary,
+  days_off: List<DayOff>,  // those on which it has a turn waiting, today or later
   held: Held,
   booked_by: Text?,   // who reserved the upcoming turn, if that wasn't the reader
   moved_from: Date?,  // the plot's old day, if a plan or a swap gave it the upcoming turn
@@ -131,8 +135,10 @@ fn page(db: State, caller: Caller, plot: OpenPlot, today: Date, excess_today: In
   proved require facts.is_saved(db, plot) and is_excess_for(db, plot, today, excess_today)
   claim result.plot.id == plot.id and facts.is_right_page(db, caller, today, result)
 
+  shown = summary(db, plot, today, excess_today)
   PlotPage {
-    plot: summary(db, plot, today, excess_today),
+    plot: shown,
+    days_off: days_off(db, shown.schedule),
     held: turns.held(db, plot.id, today),
     booked_by: other_booker(db, caller, plot.id, today),
     moved_from: if db.turns.get(plot.id) is some(turn) and turn.day > today {
@@ -145,6 +151,19 @@ fn page(db: State, caller: Caller, plot: OpenPlot, today: Date, excess_today: In
     may_record: caller.may(:record),
     may_manage: caller.may(:manage),
   }
+}
+
+fn days_off(db: State, schedule: Schedule) -> List<DayOff> {
+  claim facts.are_days_off(db, schedule, result)
+
+  var found = List<DayOff>()
+  if schedule.due == schedule.today and day_off(db, schedule.today) is some(off) { found.push(off) }
+  if schedule.upcoming is some(day) and day_off(db, day) is some(off) { found.push(off) }
+  found
+}
+
+fn day_off(db: State, day: Date) -> DayOff? {
+  if db.capacity_on(day) == 0 { DayOff { day, reason: db.note_on(day) } } else { none }
 }
 
 fn other_booker(db: State, caller: Caller, plot_id: Str, today: Date) -> Text? {

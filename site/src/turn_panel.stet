@@ -40,7 +40,7 @@ pub view TurnPanel(page: PlotPage) {
 
   <div class="turn-panel">
     <div class="stack">
-      <StatusNotice plot={page.plot}/>
+      <StatusNotice page={page}/>
       if page.moved_from is some(day) {
         <p class="alert moved">"The clerk moved this turn from {days.label(day)}."</p>
       }
