@@ -292,6 +292,42 @@ test "a turn that's too early takes no place, but keeps its room until its own l
   })
 }
 
+// It's the 7th. Brook was missed on the 5th. Hill has the 8th, the last day of Brook's range, but
+// was picked on the 6th.
+pub fn with_hill_too_early() -> Cooperative {
+  coop = cooperative()
+  reserve(coop.bo, coop.brook, 5)
+  reserve(coop.ann, coop.hill, 8)
+  pass_days(6)
+  coop.pick(coop.hill, march(6))
+  coop
+}
+
+test "a plot isn't made late when a line further down empties a day in its range" {
+  play(() => {
+    coop = with_hill_too_early()
+    expect planned(coop) == ["Brook missed 5>8", "Hill too_early 8>13"]
+    expect planned(coop, [coop.hill]) == ["Brook missed 5>9 late"]
+    confirm_now(coop)
+    expect turn_days(coop) == ["13", "8"] and behind(coop).is_empty()
+    expect coop.clerk.send(Server.crew.outlook())[0].booked == 500
+  })
+}
+
+test "nor is it left with no room" {
+  play(() => {
+    coop = with_hill_too_early()
+    for day in 9..=15 {
+      coop.clerk.send(Server.special_days.add(march(day), 0, "Repairs"))
+    }
+
+    expect planned(coop) == ["Brook missed 5>8", "Hill too_early 8>16"]
+    expect planned(coop, [coop.hill]) == ["Brook missed 5>no room"]
+    confirm_now(coop)
+    expect turn_days(coop) == ["16", "8"]
+  })
+}
+
 test "confirming cancels a missed turn along with the one that's too early beside it" {
   play(() => {
     coop = cooperative()

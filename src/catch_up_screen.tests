@@ -4,7 +4,7 @@ import test_tabs { BrowserTab, css }
 import server/scenarios { wait }
 import ../share/days { march }
 import ../share/rounds { Terms }
-import ./catch_up { after_rain, with_hill_in_the_way }
+import ./catch_up { after_rain, with_hill_in_the_way, with_hill_too_early }
 import ./helpers { Cooperative, cooperative, page_of, pass_days, reserve, set_terms }
 import ./main { play }
 import ./plots { Details }
@@ -141,6 +141,20 @@ test "case 6: a turn that gives way can be left out and put back" {
     tab.click("Put back Hill of Ann")
     tab.click("Put back Brook of Bo")
     expect lines(tab) == plan and not tab.is_visible("Left out")
+  })
+}
+
+test "the clerk sees a plot take the day that a line further down leaves, and its farmer is told" {
+  play(() => {
+    coop = with_hill_too_early()
+    tab = open_plan(coop)
+    expect lines(tab) == [
+      "Brook | Crew is behind | Fri 5 Mar | Mon 8 Mar",
+      "Hill | Too early | Mon 8 Mar | Sat 13 Mar",
+    ]
+    confirm(tab)
+    expect coop.bo.open_tab("/").is_visible("The clerk moved this turn from Fri 5 Mar.")
+    expect coop.ann.open_tab("/").is_visible("The clerk moved this turn from Mon 8 Mar.")
   })
 }
 
