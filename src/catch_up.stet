@@ -7,6 +7,7 @@ import ./access { Caller }
 import ./booking
 import ./changes
 import ./facts
+import ./open_days
 import ./places
 import ./planner { Line, Move }
 import ./rules
@@ -43,6 +44,11 @@ export mutation confirm(
   }
 
   claim if succeeds { changes.overfill_no_day(db, old db) }
+
+  // No leaf is left to turn coarse while the crew has room to pick it in time.
+  claim if succeeds {
+    every id: Text { open_days.wastes_no_day(db, id, date, seen.value.get(id)?.to) }
+  }
 
   (caller, today) = (access.author(tx), days.in_kenya(tx.now))
   moves = Map.of(work_out(db, caller, today, left_out), line => (line.id, line.move))

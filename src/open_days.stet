@@ -32,6 +32,16 @@ pub spec fn has_good_day(db: State, id: Str, picked: Date, today: Date) -> Bool 
   any day: Date { is_good(db, id, picked, today, day) }
 }
 
+// Whether the plot's new day, if it has one, is only late because its range has no room for it.
+pub spec fn wastes_no_day(db: State, id: Str, today: Date, new_day: Date?) -> Bool {
+  day = new_day else return true
+  every picked: Date {
+    if facts.is_last_picking(db, id, picked) and time.days_between(picked, day) > db.terms.max_days {
+      not has_good_day(db, id, picked, today)
+    }
+  }
+}
+
 // Whether it's a future day in the plot's range that has room for it.
 pub spec fn is_good(db: State, id: Str, picked: Date, today: Date, day: Date) -> Bool {
   day.is_after(today)
