@@ -33,6 +33,7 @@ Who may see and do what:
 - A plan is saved whole, exactly as it was shown, or not at all. Looking at one changes nothing.
 - A plan never loses a plot its turn without giving it another, and a good turn only moves to a later day inside its range.
 - A plan never takes a day past its capacity, or gives a day before the shoots have regrown.
+- Once a plan is saved, no plot that it marked "Late" or "No room" has room on a future day in its range.
 - Both turns are swapped, or neither is. A swap changes no other plot's turn.
 - No picking is recorded for a day that hasn't come, or twice for one plot on one day.
 - No picking is newly saved with a date more than 180 days before today, and no saved one is lost for its age.
@@ -78,15 +79,16 @@ Who may see and do what:
 - The order throughout is oldest last picking, then more bushes, then first registered.
 - A waiting turn, today or later, is *good* if it isn't flagged as too early and has a place. On each day, picked turns have their places first. The rest that aren't too early are taken in order, and each has a place if it still fits.
 - The plan takes every plot that isn't paused and has no good turn, if it has a turn that's missed, too early or without a place, or if it has no account and is under "Needs attention".
-- Those plots are taken in order, as if the lines above had been saved, so a turn that's further down still takes its room. Each gets the first of these that there is:
+- Those plots are first taken in order, as if the lines above had been saved, so a turn that's further down still takes its room. Each gets the first of these that there is:
   1. The earliest open day in its range.
   2. The earliest future day in its range on which moving one good turn would make room. That turn moves to the earliest later day that's open in its own range, before the plot leaves its old day. If several could, the last in order gives way. A turn never gives way if this plan gave it its day, or if its plot is due today, behind or left out.
   3. Its earliest late day, marked "Late".
   4. "No room". It keeps all that it has.
+- The lines marked "Late" or "No room" are then gone through again, in order, as if all the lines had been saved, until nothing changes. Each takes the earliest day in its range that's now open. Failing that, one with "No room" takes its earliest late day, if one is now open. No more turns give way in this, the lines keep their order, and the clerk sees only the final plan.
 - Turns are judged good once, before any line. So when a turn gives way, a plot that then fits keeps its line, and may be given the day that it had.
 - A line has the plot, its farmer, phone and bushes, why it's there, its old day and its new one. With several turns, the old day and the reason are the latest's. A turn that gives way has its own line, above the plot that it makes room for. An empty plan says "Nothing to catch up."
 - The clerk can leave out any line's plot, and put it back. It keeps all that it has, and the other days are worked out again.
-- Confirming is as if the clerk had cancelled all of the waiting turns of each plot with a new day, and reserved that day. The lines then stay on her screen until she leaves it.
+- Confirming is as if the clerk had cancelled all of the waiting turns of each plot with a new day, and then reserved those days. The lines then stay on her screen until she leaves it.
 - A plan on the screen doesn't follow other people's changes. If its plots, their old days or their new days would now be different, confirming saves nothing, and she sees the new plan with "The plan has changed. Check it again." No other change stops her, not even one to the order of the lines.
 - Where a plan changed a plot's day, its screen says "The clerk moved this turn from Wed 3 Mar." for as long as that's its future turn. It says nothing of any other plot.
 

@@ -47,11 +47,14 @@ export mutation confirm(
 
   // No leaf is left to turn coarse while the crew has room to pick it in time.
   claim if succeeds {
-    every id: Text { open_days.wastes_no_day(db, id, date, seen.value.get(id)?.to) }
+    every id: Text {
+      open_days.wastes_no_day(db, id, date, seen.value.get(id)?.to)
+    }
   }
 
   (caller, today) = (access.author(tx), days.in_kenya(tx.now))
-  moves = Map.of(work_out(db, caller, today, left_out), line => (line.id, line.move))
+  by_day = work_out(db, caller, today, left_out).sorted_by(line => line.move.to else today)
+  moves = Map.of(by_day, line => (line.id, line.move))
   seen.check_unchanged(moves, message: "The plan has changed. Check it again.")
   save(edit db, caller, today, moves)
 }
@@ -66,6 +69,9 @@ spec fn is_saved(db: State, was: State, plot_id: Str, today: Date, new_day: Date
     and db.load_on(day) <= was.capacity_on(day)
 }
 
+// A plot may be given the day that any other leaves, so they all leave before any is booked.
+// `moves` go by their new days, since a late day is only open once the days before it have been
+// filled.
 fn save(edit db: State, caller: Caller, today: Date, moves: Map<Text, Move>) {
   claim changes.are_only_to_turns(db, old db)
   claim if succeeds {
@@ -77,39 +83,90 @@ fn save(edit db: State, caller: Caller, today: Date, moves: Map<Text, Move>) {
   }
 
   claim if succeeds { changes.overfill_no_day(db, old db) }
+  claim if succeeds {
+    every id: Text { open_days.wastes_no_day(db, id, today, moves.get(id)?.to) }
+  }
 
+  // A turn that keeps its day also keeps whatever an earlier plan or a swap said of it.
+  var moved_from = Map<Text, Date?>()
+  for plot_id, move in moves {
+    moved_from[plot_id] = if move.from == move.to {
+      db.turns.get(plot_id)?.moved_from
+    } else {
+      move.from
+    }
+  }
+
+  leave_future_days(edit db, today, moves)
+  spec left = db
   for plot_id, move in moves {
     invariant changes.are_only_to_turns(db, old db)
     invariant every id: Text {
-      is_saved(db, old db, id, today, if _rest.has(id) { none } else { moves.get(id)?.to })
+      if _rest.has(id) {
+        changes.leave_plot(db, left, id)
+      } else {
+        is_saved(db, old db, id, today, moves.get(id)?.to)
+      }
+    }
+
+    invariant every id: Text {
+      _rest.has(id) or open_days.wastes_no_day(db, id, today, moves.get(id)?.to)
     }
 
     invariant changes.move_loads(db, old db) and changes.overfill_no_day(db, old db)
 
-    if move.to is some(day) { rebook(edit db, caller, plot_id, today, day) }
+    if move.to is some(day) {
+      rebook(edit db, caller, plot_id, today, day, moved_from[plot_id])
+    }
   }
 
   proof changes.loads_add_up(db, old db)
 }
 
+// Cancels the future turn of each plot that has a new day.
+fn leave_future_days(edit db: State, today: Date, moves: Map<Text, Move>) {
+  claim identical(db, State { ..old db, turns: db.turns, loads: db.loads })
+  claim every id: Text { has_left(db, old db, id, today, moves.get(id)?.to) }
+  claim changes.move_loads(db, old db) and changes.overfill_no_day(db, old db)
+
+  for plot_id, move in moves {
+    invariant identical(db, State { ..old db, turns: db.turns, loads: db.loads })
+    invariant every id: Text {
+      has_left(db, old db, id, today, if _rest.has(id) { none } else { moves.get(id)?.to })
+    }
+
+    invariant changes.move_loads(db, old db) and changes.overfill_no_day(db, old db)
+
+    if move.to is not none and db.turns.get(plot_id) is some(turn) and turn.day > today {
+      db.clear_turn(plot_id)
+    }
+  }
+}
+
+spec fn has_left(db: State, was: State, plot_id: Str, today: Date, new_day: Date?) -> Bool {
+  had = was.turns.row(plot_id)
+  goes = new_day is not none and had is some(turn) and turn.day > today
+  db.turns.row(plot_id) == if goes { none } else { had }
+}
+
 // Cancels all of the plot's waiting turns, and reserves the day by the same test as any booking.
-fn rebook(edit db: State, caller: Caller, plot_id: Str, today: Date, day: Date) {
+fn rebook(edit db: State, caller: Caller, plot_id: Str, today: Date, day: Date, moved_from: Date?) {
   claim changes.are_only_to_turns(db, old db) and changes.leave_other_plots(db, old db, plot_id)
   claim changes.move_load(db, old db, plot_id)
   claim if succeeds { is_saved(db, old db, plot_id, today, day) }
+  claim if succeeds { open_days.wastes_no_day(db, plot_id, today, day) }
 
   plot = access.plot(db, caller, plot_id, :book)
   booking.check_day(db, plot, today, day)
   prove plot.row.bushes <= booking.room_for(db, plot_id, day)
-
-  // A turn that keeps its day also keeps whatever an earlier plan or a swap said of it.
-  old_day = db.schedule(plot_id, today).latest_turn()
-  moved_from = if old_day == day { db.turns.get(plot_id)?.moved_from } else { old_day }
-
+  prove open_days.wastes_no_day(db, plot_id, today, day)
   make_way(edit db, plot_id, today)
   db.set_turn(plot_id, Turn { day, bushes: plot.row.bushes, booked_by: caller.id, moved_from })
   prove changes.move_load(db, old db, plot_id)
   prove db.load_on(day) <= (old db).capacity_on(day)
+  prove every it: Date {
+    open_days.room(db, plot_id, it) == open_days.room(old db, plot_id, it)
+  }
 }
 
 // Does what cancelling each waiting turn by hand would, and then settles any that's left.

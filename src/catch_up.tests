@@ -328,6 +328,47 @@ test "nor is it left with no room" {
   })
 }
 
+test "a plot with no room takes a late day that a line further down leaves" {
+  play(() => {
+    coop = with_hill_too_early()
+    vale = booked_plot(coop, "Vale", 600, picked: 0, day: 10)
+    coop.pick(vale, march(7))
+    for day in [8, 9, 11, 12, 13, 14, 15] {
+      coop.clerk.send(Server.special_days.add(march(day), 0, "Repairs"))
+    }
+
+    expect planned(coop)
+      == ["Brook missed 5>10 late", "Hill too_early 8>16", "Vale too_early 10>17"]
+    confirm_now(coop)
+    expect turn_days(coop) == ["16", "10", "17"]
+  })
+}
+
+// Vale leaves the only day that Hill could have, and Hill then leaves Brook's.
+test "the lines are gone through until nothing changes" {
+  play(() => {
+    coop = with_hill_too_early()
+    edit_plot(coop, coop.hill, it => Details { ..it, bushes: 300 })
+    vale = booked_plot(coop, "Vale", 200, picked: 0, day: 13)
+    coop.pick(vale, march(7))
+    for day in 8..=27 {
+      capacity = match day {
+        8 => 700
+        13 => 400
+        14 => 200
+        else => 0
+      }
+
+      coop.clerk.send(Server.special_days.add(march(day), capacity, "Repairs"))
+    }
+
+    expect planned(coop, [vale]) == ["Brook missed 5>no room", "Hill too_early 8>no room"]
+    expect planned(coop) == ["Brook missed 5>8", "Hill too_early 8>13", "Vale too_early 13>14"]
+    confirm_now(coop)
+    expect turn_days(coop) == ["13", "8", "14"]
+  })
+}
+
 test "confirming cancels a missed turn along with the one that's too early beside it" {
   play(() => {
     coop = cooperative()

@@ -313,7 +313,7 @@ fn Model.save_line(edit self, n: Int, why: Why, new_day: Int?) -> ModelLine {
   ModelLine { n, why, move, is_late: new_day is some(day) and day > @last_day(n) }
 }
 
-// Each line is saved as soon as it's worked out.
+// Each line is saved as soon as it's worked out, and again if it gets a better day.
 fn Model.catch_up(edit self, left_out: Int?) -> List<ModelLine> {
   before = copy self
   included = before.in_order().filter(n => left_out != n)
@@ -334,7 +334,20 @@ fn Model.catch_up(edit self, left_out: Int?) -> List<ModelLine> {
     lines.push(@save_line(n, why, new_day))
   }
 
-  lines
+  loop {
+    last_time = copy lines
+    for edit line in lines {
+      if line.move.to is not none and not line.is_late { continue }
+      latest = if line.is_late { @last_day(line.n) } else { @today + 20 }
+      new_day = @earliest(line.n, @today, latest) else continue
+
+      // The plot's farmer is only told of the final plan.
+      @plots[line.n] = before.plots[line.n]
+      line = @save_line(line.n, line.why, new_day)
+    }
+
+    if lines == last_time { return lines }
+  }
 }
 
 fn Model.partners(self, n: Int) -> List<Int> {

@@ -36,7 +36,8 @@ pub spec fn has_good_day(db: State, id: Str, picked: Date, today: Date) -> Bool 
 pub spec fn wastes_no_day(db: State, id: Str, today: Date, new_day: Date?) -> Bool {
   day = new_day else return true
   every picked: Date {
-    if facts.is_last_picking(db, id, picked) and time.days_between(picked, day) > db.terms.max_days {
+    if facts.is_last_picking(db, id, picked)
+        and time.days_between(picked, day) > db.terms.max_days {
       not has_good_day(db, id, picked, today)
     }
   }

@@ -32,11 +32,40 @@ fn Candidate.new(entry: Entry) -> Candidate {
   }
 }
 
+// A line whose day may yet change.
+type Choice { plot: Candidate, why: Why, day: Int? }
+  // A good turn only moves to a later day inside its range, and not if its plot is due or behind.
+  claim if @plot.entry.has_good_turn {
+    Schedule { today, range, due, upcoming, .. } = @plot.entry.schedule
+    due is none
+      and upcoming is some(held)
+      and @day is some(day)
+      and time.days_between(today, held) < day <= time.days_between(today, range.last)
+  }
+
+fn Choice.is_late(self) -> Bool { @day is some(day) and day > @plot.last }
+
+// A plot with no room keeps the future turn that it has.
+fn Choice.held(self) -> Int? {
+  if @day is none { @plot.held } else { @day }
+}
+
+fn Choice.line(self) -> Line {
+  Entry { id, details, schedule, .. } = @plot.entry
+  to = @day.map(day => days.after(schedule.today, day))
+  Line {
+    id,
+    details,
+    why: @why,
+    move: Move { from: schedule.latest_turn(), to },
+    is_late: @is_late(),
+  }
+}
+
 type Draft {
-  today: Date,
   room: List<Int>,  // what each day would have left if the lines so far had been saved
   movable: List<List<Candidate>>,  // each day's turns that may still give way, in order
-  lines: List<Line> = [],
+  choices: List<Choice> = [],
 }
   claim every day, plots in @movable {
     every it in plots { it.held == day and it.entry.schedule.due is none }
@@ -48,7 +77,6 @@ pub fn lines(db: State, entries: [Entry], today: Date) -> List<Line> {
   horizon = candidates.map(it => max(it.last + late_days, it.held else 0)).max() else return []
   coming = today.through(days.after(today, horizon))
   var draft = Draft {
-    today,
     room: coming.map(day => db.capacity_on(day) - db.load_on(day)),
     movable: coming.map(_ => List<Candidate>()),
   }
@@ -59,21 +87,22 @@ pub fn lines(db: State, entries: [Entry], today: Date) -> List<Line> {
 
   for plot in candidates {
     why = plot.entry.need() else continue
-    new_day = draft.find_day(plot)
-    draft.add_line(plot, why, new_day)
+    day = draft.find_day(plot)
+    draft.add_line(Choice { plot, why, day })
   }
 
-  draft.lines
+  draft.look_again()
+  draft.choices.map(it => it.line())
 }
 
 // This may add the line of a turn that gives way.
 fn Draft.find_day(edit self, plot: Candidate) -> Int? {
-  if @earliest_open(plot, plot.first, plot.last) is some(day) { return day }
+  if @open_in_range(plot, plot.held) is some(day) { return day }
   for day in plot.first..=plot.last {
-    if @make_room(day, plot.bushes - @room_for(plot, day)) { return day }
+    if @make_room(day, plot.bushes - @room_for(plot, plot.held, day)) { return day }
   }
 
-  @earliest_open(plot, plot.last + 1, plot.last + late_days)
+  @open_late(plot)
 }
 
 // Moves the day's last turn that frees that many bushes and can go later, if it has one.
@@ -81,44 +110,63 @@ fn Draft.make_room(edit self, day: Int, wanted: Int) -> Bool {
   for at in reverse 0..@movable[day].size {
     other = @movable[day][at]
     if other.bushes < wanted { continue }
-    later = @earliest_open(other, day + 1, other.last) else continue
+    later = @earliest_open(other, other.held, day + 1, other.last) else continue
     moved = @movable[day].remove(at)
-    @add_line(moved, :gives_way, later)
+    @add_line(Choice { plot: moved, why: :gives_way, day: later })
     return true
   }
 
   false
 }
 
-fn Draft.earliest_open(self, plot: Candidate, first: Int, last: Int) -> Int? {
+// A line may have left room that one above it could use. This ends, since a line only goes from no
+// room to a late day, and from either to its range.
+fn Draft.look_again(edit self) {
+  var has_changed = true
+  while has_changed {
+    has_changed = false
+    for at in 0..@choices.size {
+      day = @better_day(@choices[at]) else continue
+      @take_room(@choices[at].plot.bushes, @choices[at].held(), day)
+      @choices[at].day = day
+      has_changed = true
+    }
+  }
+}
+
+fn Draft.better_day(self, choice: Choice) -> Int? {
+  if choice.day is not none and not choice.is_late() { return none }
+  if @open_in_range(choice.plot, choice.held()) is some(day) { return day }
+  if choice.day is none { @open_late(choice.plot) } else { none }
+}
+
+fn Draft.open_in_range(self, plot: Candidate, held: Int?) -> Int? {
+  @earliest_open(plot, held, plot.first, plot.last)
+}
+
+fn Draft.open_late(self, plot: Candidate) -> Int? {
+  @earliest_open(plot, plot.held, plot.last + 1, plot.last + late_days)
+}
+
+fn Draft.earliest_open(self, plot: Candidate, held: Int?, first: Int, last: Int) -> Int? {
   for day in first..=last {
-    if plot.bushes <= @room_for(plot, day) { return day }
+    if plot.bushes <= @room_for(plot, held, day) { return day }
   }
 
   none
 }
 
-// A plot's own turn isn't in its way.
-fn Draft.room_for(self, plot: Candidate, day: Int) -> Int {
-  @room[day] + if plot.held == day { plot.bushes } else { 0 }
+// A plot's own turn isn't in its way. `held` is the day that it has by the lines so far.
+fn Draft.room_for(self, plot: Candidate, held: Int?, day: Int) -> Int {
+  @room[day] + if held == day { plot.bushes } else { 0 }
 }
 
-fn Draft.add_line(edit self, plot: Candidate, why: Why, new_day: Int?) {
-  // A good turn only moves to a later day inside its range, and not if its plot is due or behind.
-  proved require if plot.entry.has_good_turn {
-    Schedule { today, range, due, upcoming, .. } = plot.entry.schedule
-    due is none
-      and upcoming is some(held)
-      and new_day is some(day)
-      and time.days_between(today, held) < day <= time.days_between(today, range.last)
-  }
+fn Draft.add_line(edit self, take choice: Choice) {
+  if choice.day is some(day) { @take_room(choice.plot.bushes, choice.plot.held, day) }
+  @choices.push(choice)
+}
 
-  if new_day is some(day) {
-    if plot.held is some(held) { @room[held] += plot.bushes }
-    @room[day] -= plot.bushes
-  }
-
-  Entry { id, details, schedule, .. } = plot.entry
-  move = Move { from: schedule.latest_turn(), to: new_day.map(day => days.after(@today, day)) }
-  @lines.push(Line { id, details, why, move, is_late: new_day is some(day) and day > plot.last })
+fn Draft.take_room(edit self, bushes: Int, leaving: Int?, day: Int) {
+  if leaving is some(held) { @room[held] += bushes }
+  @room[day] -= bushes
 }
