@@ -14,6 +14,10 @@
   --coarse: light-dark(#c99a5b, #94703f);
 }
 
+/* What people type may have nowhere to break, as in a link or a title number. */
+body { overflow-wrap: anywhere }
+[role=option] { white-space: normal }
+
 .brand { font-family: var(--font-heading); font-size: clamp(1rem, 4.4vw, 1.15rem); white-space: nowrap }
 .flow section { border-top-color: var(--primary) }
 .list small { white-space: normal }
@@ -27,6 +31,11 @@ label .combobox, label [role=combobox] { width: 100% }
   text-decoration: none;
   text-overflow: ellipsis;
   white-space: nowrap;
+}
+
+/* Beside the menu, a long name only gets the room that's left. */
+@media (min-width: 48rem) {
+  nav + .row .account-link { max-width: clamp(3rem, 100vw - 53rem, 18vw) }
 }
 
 .account-link:hover { text-decoration: underline }

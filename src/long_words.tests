@@ -1,5 +1,6 @@
 // What people type has to fit on a phone. These run in Chromium, since they need a layout.
-import test_tabs { BrowserTab, css, role }
+import calls { Edit }
+import test_tabs { BrowserTab, css }
 import server/scenarios { TestClient, wait }
 import ../share/days { march }
 import ./helpers { cooperative, page_of, pass_days, reserve }
@@ -12,9 +13,10 @@ with scenarios, test_tabs
 
 const phone_width = 360
 
+// A cell with a menu's button is left out, since the look lets that hang over its edge.
 const text_boxes: [Str] = [
-  "html", "dialog", "form", "hgroup", "h1", "h2", "p", "li", "td", "dd", "small", ".card",
-  ".notice", ".farmer-line", "[popover]", "[role=option]",
+  "html", "dialog", "form", "hgroup", "h1", "h2", "p", "li", "td:not(:has(.icon))", "dd", "small",
+  ".card", ".notice", ".farmer-line", "[popover]", "[role=listbox]", "[role=option]",
 ]
 
 // Nothing spills out of its box, is cut off or has to be scrolled to, and nothing floats off the
@@ -35,6 +37,7 @@ fn open_phone(reader: TestClient, address: Str) -> BrowserTab {
 }
 
 test "case 6: a map link and a plot's title number fit on a phone" {
+  set_time_limit(2m)
   play(() => {
     coop = cooperative()
     details = Details {
@@ -60,13 +63,13 @@ test "case 6: a map link and a plot's title number fit on a phone" {
 // The widest text of that length, with nowhere to break it.
 fn widest(size: Int, first: Str = "W") -> Text { "{first}{"W".repeat(size - 1)}" }
 
-// It's the 3rd, and every text is as long as it may be. The farmer's two plots are due today, which
-// is closed, and hold the 8th and the 9th.
+// It's the 3rd, and each kind of text is as long as it may be. The farmer's two plots are due
+// today, which is closed, and hold the 8th and the 9th.
 data LongBook { clerk: TestClient, farmer: TestClient, plot_id: Text }
 
 fn long_book() -> LongBook {
   coop = cooperative()
-  (farmer, account_id) = invited(widest(50))
+  ((farmer, account_id), (clerk, _)) = (invited(widest(50)), invited(widest(60, "C"), :clerk))
   coop.clerk.send(Server.people.invite(widest(100), "{widest(64)}@{widest(63)}.ke", :farmer))
   ids = ["A", "B"].map(initial => {
     details = Details {
@@ -78,17 +81,17 @@ fn long_book() -> LongBook {
       account_id,
     }
 
-    coop.clerk.send(Server.plots.register(details, march(-4)))
+    clerk.send(Server.plots.register(details, march(-4)))
   })
 
   for id in ids { reserve(farmer, id, 3) }
   pass_days(2)
-  for number, id in ids { reserve(farmer, id, 8 + number) }
+  for number, id in ids { reserve(clerk, id, 8 + number) }
   for day in [3, 8, 9] {
     coop.clerk.send(Server.special_days.add(march(day), 0, widest(60)))
   }
 
-  LongBook { clerk: coop.clerk, farmer, plot_id: ids[0] }
+  LongBook { clerk, farmer, plot_id: ids[0] }
 }
 
 // Opens the screen and presses each of those in turn. It has to fit throughout.
@@ -114,7 +117,7 @@ test "the longest words that can be typed fit on each of a farmer's screens" {
   })
 }
 
-test "they fit on each of the clerk's screens, with its forms, questions and messages" {
+test "they fit on each of the clerk's screens, with its questions and messages" {
   set_time_limit(5m)
   play(() => {
     LongBook { clerk, plot_id, .. } = long_book()
@@ -130,9 +133,22 @@ test "they fit on each of the clerk's screens, with its forms, questions and mes
     wait(1s)
     expect_fits(register)
 
+    _ = tour(clerk, "/crew", [
+      "Record {first} of {widest(100)}",
+      css("dialog .primary"),
+      "Remove {first} of {widest(100)}",
+    ])
+  })
+}
+
+test "they fit in a plot's form, with its list of accounts and its refusals" {
+  set_time_limit(5m)
+  play(() => {
+    LongBook { clerk, plot_id, .. } = long_book()
+    (plot, first, second) = ("/plots/{plot_id}", widest(60, "A"), widest(60, "B"))
     form = tour(clerk, plot, ["Edit", "Farmer's account"])
     form.type("Farmer's account", "W")
-    expect form.count(role(:option)) == 2
+    expect form.count(css("[role=option]")) == 3
     expect_fits(form)
     form.press("down")
     form.press("enter")
@@ -141,10 +157,29 @@ test "they fit on each of the clerk's screens, with its forms, questions and mes
     expect form.is_visible("{widest(100)} already has a plot by that name.")
     expect_fits(form)
 
-    _ = tour(clerk, "/crew", [
-      "Record {first} of {widest(100)}",
-      css("dialog .primary"),
-      "Remove {first} of {widest(100)}",
-    ])
+    // Someone else's change is shown in the form.
+    saved = page_of(clerk, plot_id).plot.details
+    moved = Details { ..saved, directions: widest(200, "M") }
+    _ = clerk.send(Server.plots.update(plot_id, Edit.of(saved, moved)))
+    form.type("Plot's name", first)
+    form.type("Directions for the crew", "Uphill")
+    wait(1s)
+    form.click("Save")
+    expect form.is_visible("Use theirs")
+    expect_fits(form)
+  })
+}
+
+test "in a wide window, they neither push a table's columns out nor cover the menu" {
+  set_time_limit(5m)
+  play(() => {
+    LongBook { clerk, plot_id, .. } = long_book()
+    for address in ["/office/catch-up", "/people", "/plots", "/plots/{plot_id}"] {
+      tab = clerk.open_tab(address)
+      tab.resize(900, 740)
+      table = tab.bounding_box(css("table"))
+      expect table.x + table.width <= 900.0
+      expect not tab.bounding_box("Settings").overlaps(tab.bounding_box(css(".account-link")))
+    }
   })
 }

@@ -30,8 +30,8 @@ view PeopleScreen() at "/people" in Shell {
 view PeopleTable(everyone: List<Person>) {
   live titles = Role.all.map(it => FilterOption { value: it.name, label: words.role_title(it) })
   live columns = [
-    column("name", "Name"),
-    column("email", "Email"),
+    column("name", "Name", cell_class: "wrap"),
+    column("email", "Email", cell_class: "wrap"),
     column("role", "Role", options: @titles),
     column("plot_count", "Plots"),
     data_table.actions_column("Changes"),

@@ -99,7 +99,7 @@ view History(plot: Summary, entries: List<Entry>, may_remove: Bool) {
     column("day", "Picked on"),
     column("days_since_previous", "Round"),
     column("kilos", "Green leaf"),
-    column("recorded_by", "Recorded by"),
+    column("recorded_by", "Recorded by", cell_class: "wrap"),
     data_table.actions_column("Corrections", width: 110),
   ]
   live shown_columns = @columns.filter(it => may_remove or not it.is_actions)

@@ -78,8 +78,8 @@ view RegisterScreen(
 view PlotTable(rows: List<Row>, query: Query, on.query: Query) {
   live statuses = Status.all.map(it => FilterOption { value: it.name, label: status_title(it) })
   live columns = [
-    column("name", "Plot"),
-    column("farmer", "Farmer"),
+    column("name", "Plot", cell_class: "wrap"),
+    column("farmer", "Farmer", cell_class: "wrap"),
     column("bushes", "Bushes"),
     column("last_picked", "Last picked"),
     column("turn", "Turn"),
