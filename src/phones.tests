@@ -1,0 +1,32 @@
+// Which phone numbers are links. The numbered case is the owner's.
+import test_tabs { css }
+import server/scenarios
+import ../share/days { march }
+import ./account { signed_in }
+import ./main { play }
+import ./plots { Details, Phone }
+
+with scenarios, test_tabs
+
+// What a tap on each phone would call. Each has to be shown as it was typed.
+fn links(phones: [Phone]) -> List<Text?> {
+  clerk = signed_in("clerk")
+  var found = List<Text?>()
+  for phone in phones {
+    details = Details { name: "Plot {phone}", farmer: "Cy", phone, bushes: 100 }
+    tab = clerk.open_tab("/plots/{clerk.send(Server.plots.register(details, march(0)))}")
+    expect tab.texts(css(".farmer-line > *")) == ["Cy · 100 bushes", phone]
+    found.push(tab.attribute(css(".farmer-line > :last-child"), "href"))
+    tab.close()
+  }
+
+  found
+}
+
+test "case 7: two numbers are only shown, and one is a link" {
+  play(() => {
+    expect links(["0712345678 0722111222", "0712 345678 - 0722 111222", "0712345678 (0722111222)"])
+      == [none, none, none]
+    expect links(["0712 345678", "+254 712 345678"]) == ["tel:0712345678", "tel:+254712345678"]
+  })
+}
