@@ -30,3 +30,26 @@ test "case 7: two numbers are only shown, and one is a link" {
     expect links(["0712 345678", "+254 712 345678"]) == ["tel:0712345678", "tel:+254712345678"]
   })
 }
+
+fn as_phone(text: Str) -> Phone { Phone.of(text) else panic("it fits in the field") }
+
+test "no two numbers are a link, however they're written or set apart" {
+  set_time_limit(2m)
+  play(() => {
+    numbers: [Str] = ["0712345678", "722111222", "+254733000111", "052 20123"]
+    (before, after) =
+      each(("", ""), (" ", ""), ("-", ""), (".", ""), (" (", ")"), ("/", ""), (", ", ""))
+    pairs = numbers.flat_map(first => numbers.map(it => as_phone("{first}{before}{it}{after}")))
+    expect links(pairs).all(link => link is none)
+  })
+}
+
+test "one number is a link up to 15 digits, whatever else is typed among them" {
+  set_time_limit(2m)
+  play(() => {
+    (count, plus, gap) = (each(3, 10, 15, 16), each("", "+"), each("", " ", " - "))
+    digits = "2547123456789012".first_bytes(count)
+    typed = as_phone("{plus}({digits.first_bytes(2)}){gap}{digits[2..]}")
+    expect links([typed]) == [if count <= 15 { some("tel:{plus}{digits}") } else { none }]
+  })
+}
