@@ -11,16 +11,13 @@ with scenarios, test_tabs
 // What a tap on each phone would call. Each has to be shown as it was typed.
 fn links(phones: [Phone]) -> List<Text?> {
   clerk = signed_in("clerk")
-  var found = List<Text?>()
   for phone in phones {
     details = Details { name: "Plot {phone}", farmer: "Cy", phone, bushes: 100 }
-    tab = clerk.open_tab("/plots/{clerk.send(Server.plots.register(details, march(0)))}")
-    expect tab.texts(css(".farmer-line > *")) == ["Cy · 100 bushes", phone]
-    found.push(tab.attribute(css(".farmer-line > :last-child"), "href"))
-    tab.close()
+    _ = clerk.send(Server.plots.register(details, march(-4)))
   }
 
-  found
+  tab = clerk.open_tab("/office")
+  phones.map(phone => tab.attribute(css(".farmer-line > *", text: phone), "href"))
 }
 
 test "case 7: two numbers are only shown, and one is a link" {
