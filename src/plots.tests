@@ -50,6 +50,29 @@ test "a plot isn't registered twice under names that read the same" with scenari
   })
 }
 
+test "a plot isn't registered twice, or renamed to another, by an apostrophe's shape"
+    with scenarios {
+  play(() => {
+    coop = cooperative()
+    hill = Details { name: "Hill", farmer: "Ng'ang'a", bushes: 400 }
+    _ = coop.clerk.send(Server.plots.register(hill, march(0)))
+    farmer: FarmerName = each("Ng`ang`a", "Ng´ang´a", "Ngʻangʻa")
+    refusal = "{farmer} already has a plot by that name."
+    expect coop.clerk.send(Server.plots.register(Details { ..hill, farmer }, march(0))) fails e
+      and e.message == refusal
+
+    anns = page_of(coop.clerk, coop.hill).plot.details
+    renaming = Server.plots.update(coop.hill, Edit.of(anns, Details { ..anns, farmer }))
+    expect coop.clerk.send(renaming) fails e and e.message == refusal
+    _ = coop.clerk.send(Server.plots.register(Details { ..hill, farmer: "Nganga" }, march(0)))
+
+    // It's still shown as it was typed.
+    ridge = Details { name: "Ridge", farmer, bushes: 400 }
+    id = coop.clerk.send(Server.plots.register(ridge, march(0)))
+    expect page_of(coop.clerk, id).plot.details == ridge
+  })
+}
+
 // The name as another keyboard, or a paste from an address book, might give it.
 fn retyped(name: Str, edit rng: random.Rng) -> Text {
   var typed = ""
