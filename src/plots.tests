@@ -1,5 +1,6 @@
 import random
 import test_tabs { css }
+import server/saved_state
 import server/scenarios { wait }
 import ../share/days { march }
 import ../share/rounds { Terms }
@@ -7,6 +8,7 @@ import ./account { joined, signed_in }
 import ./helpers { cooperative, page_of, pass_days, reserve, set_terms }
 import ./main { play }
 import ./people { invited }
+import ./roles { Role }
 import ./standing
 
 test "only the clerk registers a plot, and a farmer can't read the register" with scenarios {
@@ -79,7 +81,7 @@ fn retyped(name: Str, edit rng: random.Rng) -> Text {
   for char in " {name} ".chars {
     ways: List<Text> = match char {
       ' ' => [" ", "  ", "\t", "\u{a0}", " \u{200b} "]
-      '\'' => ["'", "’", "‘", "ʼ"]
+      '\'' => ["'", "’", "‘", "ʼ", "`", "´", "ʻ"]
       else => ["{char}", unicode.upper("{char}"), unicode.nfd("{char}"), "{char}\u{200e}"]
     }
 
@@ -97,6 +99,69 @@ test "names are the same exactly when they read the same, however they're typed"
       (one, other) = (retyped(first, edit rng), retyped(second, edit rng))
       expect is_same_name(one, other) == (first == second)
     }
+  }
+}
+
+// Which of a few names a plot and its farmer have, however they're typed.
+type Naming = (Int, Int)
+
+fn named(naming: Naming, edit rng: random.Rng) -> Details {
+  (names, farmers): ([Str], [Str]) =
+    (["ng'eno's hill", "ngenos hill"], ["ng'ang'a", "nganga", "bo"])
+  Details {
+    name: retyped(names[naming.0], edit rng),
+    farmer: retyped(farmers[naming.1], edit rng),
+    bushes: 1 + rng.below(500),
+  }
+}
+
+// The book may begin with such pairs, as an earlier release could have left it.
+test "a plot is refused exactly when it would newly have another's name and farmer" (seed: Int) {
+  var rng = random.new(seed), db = State {}, namings = Map<Text, Naming>()
+  var tx = saved_state.fake_tx("clerk", march(1).start_of_day(), Role.clerk.rank())
+  for _ in 0..3 {
+    id = tx.new_id()
+    naming = (rng.below(2), rng.below(2))
+    db.plots.put(id, to_row(named(naming, edit rng), is_paused: false))
+    db.pickings.put((id, march(0)), Private(id, Picking { kilos: none, recorded_by: "" }))
+    namings[id] = naming
+  }
+
+  for _ in 0..12 {
+    naming = (rng.below(2), rng.below(3))
+    (details, is_taken) = (named(naming, edit rng), namings.values().has(naming))
+    if rng.below(4) == 0 {
+      id = register(edit db, edit tx, details, march(0)) catch _ {
+        expect is_taken
+        continue
+      }
+
+      expect not is_taken
+      namings[id] = naming
+    } else {
+      id = copy namings.keys()[rng.below(namings.size)]
+      saved = details_of(access.plot(db, access.author(tx), id, :see))
+      is_refused = update(edit db, edit tx, id, Edit.of(saved, details)) fails _
+      expect is_refused == (is_taken and namings[id] != naming)
+      if not is_refused { namings[id] = naming }
+    }
+  }
+}
+
+test "two plots that are already saved under one name can each be edited and paused" {
+  var db = State {}, tx = saved_state.fake_tx("clerk", march(1).start_of_day(), Role.clerk.rank())
+  twins: List<FarmerName> = ["Ng'ang'a", "Ng`ang`a"]
+  for id in twins {
+    db.plots.put(id, to_row(Details { name: "Hill", farmer: id, bushes: 400 }, is_paused: false))
+    db.pickings.put((id, march(0)), Private(id, Picking { kilos: none, recorded_by: "" }))
+  }
+
+  for id in twins {
+    saved = Details { name: "Hill", farmer: id, bushes: 400 }
+    edited = Details { ..saved, phone: "0712 345678", directions: "Uphill", bushes: 450 }
+    expect update(edit db, edit tx, id, Edit.of(saved, edited)) == edited
+    pause(edit db, edit tx, Seen.of(turns.held(db, id, march(1))))
+    expect access.plot(db, access.author(tx), id, :see).row.is_paused
   }
 }
 
