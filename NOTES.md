@@ -71,7 +71,7 @@ Who may see and do what:
 - Removing a picking or a special day is refused if someone has changed it since it was shown.
 - Whatever people type wraps, on every screen and form, even if it has no spaces. Only the signed-in person's name in the header is shortened instead, and their account's screen has all of it.
 - A tap on a farmer's phone number calls it. Anything else in that field, such as two numbers or more than 15 digits, is only shown.
-- No two plots have both the same name and the same farmer's name. Case, extra spaces, unseen marks and the shape of an apostrophe don't make a name different.
+- A plot can't be given both the name and the farmer's name of another. Case, extra spaces, unseen marks and the shape of an apostrophe (' ’ ‘ ʼ ʻ ´ or a backtick) don't make a name different, though it's shown as typed. If two such plots are already saved, both stay, and either can be paused or edited.
 - A plot that's given to another account takes its turn and its pickings along, and its new farmer may see who reserved that turn. An invitation can't be withdrawn while a plot names its account.
 - A farmer needn't have an account. The clerk then reserves for them.
 - Pausing a plot, as after pruning, cancels its turns, and it can't be booked until it's resumed. Plots are never deleted.

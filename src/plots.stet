@@ -146,14 +146,13 @@ fn check_details(db: State, caller: Caller, id: Str, details: Details) {
     fail calls.invalid("That account no longer exists.", field: "account_id")
   }
 
-  // A plot that was registered twice could hold two turns.
-  is_registered = access.all_plots(db, caller).any(other => {
-    other.id != id
-      and is_same_name(other.row.name, details.name)
-      and is_same_name(other.row.farmer, details.farmer)
+  // A plot that was registered twice could hold two turns. An older book may have such a pair, so a
+  // plot can always keep the names that it has.
+  namesakes = access.all_plots(db, caller).filter(plot => {
+    is_same_name(plot.row.name, details.name) and is_same_name(plot.row.farmer, details.farmer)
   })
 
-  if is_registered {
+  if not namesakes.is_empty() and namesakes.all(plot => plot.id != id) {
     fail calls.invalid("{details.farmer} already has a plot by that name.", field: "name")
   }
 }
@@ -166,7 +165,7 @@ fn as_read(name: Str) -> Text {
   var seen = ""
   for char in name.chars {
     if unicode.is_default_ignorable(char) { continue }
-    seen.push_char(if char is '’' | '‘' | 'ʼ' { '\'' } else { char })
+    seen.push_char(if char is '’' | '‘' | 'ʼ' | 'ʻ' | '`' | '´' { '\'' } else { char })
   }
 
   unicode.name_key(unicode.words(seen).join(" "))
