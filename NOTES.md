@@ -1,7 +1,7 @@
 # Notes
 
 ## Open questions
-- Should two plots be able to swap on a day that's already overbooked, if that makes it no worse? For now a swap is refused unless both days end up within their capacity, since an overbooked day takes no more bookings.
+None.
 
 ## Rules that must always hold
 Who may see and do what:
@@ -97,5 +97,6 @@ Who may see and do what:
 - A clerk has "Swap days" on the screen of a plot with a future turn. It lists the other plots whose future turn is on a different day, where each plot's day is inside the other's range. They go by day, then first registered. A line has the plot, its farmer, phone, bushes and day. An empty list says "No plot to swap with."
 - Once she has chosen one and confirmed, each plot has the other's day, as reserved by her. Each plot's screen names its own old day, as it does after a plan. A turn that's missed or due today stays.
 - Each plot may use the room that the other leaves, so two full days can be swapped. The list doesn't go by room, so a plot is listed even if one of the two wouldn't fit. That swap is refused.
+- A swap is refused unless both days end up within their capacity, even on a day that's already overbooked.
 - If either plot's future day has changed since she chose, or has come, the swap is refused with "One of these turns has changed. Check it again." Any other change only stops it if a day is now outside its new plot's range, or has no room for it.
 - Whenever a swap is refused, she's told why, and both plots keep their days.

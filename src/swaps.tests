@@ -223,6 +223,16 @@ test "a swap can fill a day to the last bush, and no further" {
   })
 }
 
+test "an even swap is refused on an overbooked day, though it would make that no worse" {
+  play(() => {
+    (coop, ridge) = hill_and_ridge(3, 5)
+    reserve(coop.clerk, coop.add_plot("Vale", 400, picked: -4), 5)
+    set_terms(coop.clerk, Terms { daily_bushes: 900 })
+    expect refusal(coop, coop.hill, 3, ridge, 5)
+      == "The crew has no room for Ann's Hill on Fri 5 Mar, even with the swap."
+  })
+}
+
 test "nobody is swapped onto a day off, or a day that would still be overbooked" {
   play(() => {
     (coop, ridge) = hill_and_ridge(3, 5)
