@@ -2,7 +2,7 @@
 """Runs the built server with no settings, and then with a cooperative of 1,000 plots.
 
 It checks that racing bookings never overfill a day, that the book outlasts a kill, and that the
-clerk's largest screens, a plan for every plot and a swap are served in good time.
+clerk's largest screens, plans for every plot and a swap are served in good time.
 """
 import contextlib, datetime, http.client, json, os, subprocess, tempfile, time, uuid
 from concurrent.futures import ThreadPoolExecutor
@@ -55,9 +55,17 @@ def running(data, **settings):
         server.wait()
 
 
-def add_plot(number, cookie):
+def sign_in():
+    return post("account/sign_in", CLERK)[0].getheader("set-cookie").split(";")[0]
+
+
+def register(number, picked, cookie):
     details = {"name": f"Plot {number}", "farmer": f"Farmer {number}", "bushes": BUSHES}
-    plot_id = call("plots/register", {"details": details, "last_picked": day(-4)}, cookie)
+    return call("plots/register", {"details": details, "last_picked": picked}, cookie)
+
+
+def add_plot(number, cookie):
+    plot_id = register(number, day(-4), cookie)
     for rounds_ago in range(1, PICKINGS):
         call("pickings/record", {"plot_id": plot_id, "day": day(-4 - 10 * rounds_ago)}, cookie)
     return plot_id
@@ -88,7 +96,7 @@ with tempfile.TemporaryDirectory() as data:
         assert send("GET", "/")[0].status == 200
 
     with running(data, ADMIN_EMAIL=CLERK["email"], ADMIN_PASSWORD=CLERK["password"]):
-        cookie = post("account/sign_in", CLERK)[0].getheader("set-cookie").split(";")[0]
+        cookie = sign_in()
         with ThreadPoolExecutor(8) as pool:
             ids = list(pool.map(lambda number: add_plot(number, cookie), range(PLOTS)))
             accepted = sum(pool.map(lambda plot_id: try_to_reserve(plot_id, cookie), ids))
@@ -129,3 +137,23 @@ with tempfile.TemporaryDirectory() as data:
     with running(data):
         new_days[0], new_days[799] = new_days[799], new_days[0]
         assert [it["schedule"]["upcoming"] for it in call("standing/all", {}, cookie)] == new_days
+
+# Half of the plots need the four days that are left of their range. The other half have filled those
+# with turns that are now too early, so each of the first is late until the plan looks again.
+with tempfile.TemporaryDirectory() as data:
+    with running(data, ADMIN_EMAIL=CLERK["email"], ADMIN_PASSWORD=CLERK["password"]):
+        cookie, half, a_day = sign_in(), PLOTS // 2, PLOTS // 8
+        change_terms(cookie, daily_bushes=a_day * BUSHES)
+        ids = [register(number, day(-10), cookie) for number in range(PLOTS)]
+        last_days = [day(1 + number // a_day) for number in range(half)]
+        for plot_id, held in zip(ids[half:], last_days):
+            call("turns/reserve", {"seen": {"plot_id": plot_id}, "day": held}, cookie)
+            call("pickings/record", {"plot_id": plot_id, "day": day(0)}, cookie)
+
+        lines = timed("catch_up/plan", {"left_out": []}, cookie)
+        assert [line["move"]["to"] for line in lines[:half]] == last_days
+        assert len(lines) == PLOTS and not any(line["is_late"] for line in lines)
+        seen = {line["id"]: line["move"] for line in lines}
+        timed("catch_up/confirm", {"left_out": [], "seen": seen}, cookie)
+        turns = {it["id"]: it["schedule"]["upcoming"] for it in call("standing/all", {}, cookie)}
+        assert turns == {line["id"]: line["move"]["to"] for line in lines}
