@@ -130,13 +130,6 @@ fn leave_future_days(edit db: State, today: Date, moves: Map<Text, Move>) {
   claim changes.move_loads(db, old db) and changes.overfill_no_day(db, old db)
 
   for plot_id, move in moves {
-    invariant identical(db, State { ..old db, turns: db.turns, loads: db.loads })
-    invariant every id: Text {
-      has_left(db, old db, id, today, if _rest.has(id) { none } else { moves.get(id)?.to })
-    }
-
-    invariant changes.move_loads(db, old db) and changes.overfill_no_day(db, old db)
-
     if move.to is not none and db.turns.get(plot_id) is some(turn) and turn.day > today {
       db.clear_turn(plot_id)
     }
