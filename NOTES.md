@@ -64,7 +64,8 @@ Who may see and do what:
 - Today's booked bushes are those of today's turns that are still waiting or were picked today, each with the bushes that its plot has now. Reserving another day takes nothing off, and nor does pausing a plot that's been picked. Cancelled turns, earlier days' turns and pickings with no turn don't count. Nor does a turn that has lapsed, even if its plot is then picked, unless the picking that made it lapse is removed.
 - While that's over today's capacity and any of those turns is waiting, the sheet and the list of special days give the excess, and each waiting plot is flagged as overbooked. Its notice names today, and then its future day if that's overbooked too. "Too early" comes first.
 - For a turn, today or later, on a day whose capacity is 0, the notice says "The crew isn't working on Wednesday 3 March", with that day's reason if it has one, in place of the words about overbooking. If that turn is too early, it says that instead. The turn stays, and badges and totals still count the day as overbooked.
-- A notice that flags a later day also says "The plot's turn is today." or "The turn on Wednesday 3 March is still waiting.", if that's so. If the crew isn't working today, today's turn is followed by that too. Of several turns whose days have come it names the latest, and the one before as well if today's is flagged and is the last that the plot reserved.
+- A notice that flags a later day also says "The plot's turn is today." or "The turn on Wednesday 3 March is still waiting.", if that's so. If today's turn is on a day when the crew isn't working, it says that too.
+- A notice for a plot that's due today doesn't also name a missed turn, unless it flags today's and the plot has no later one.
 - The office lists a plot that has no turn, and isn't paused, from two days before its range begins. Until the range begins, its line also says when it will be ready.
 - The office's "Turning coarse" counts every plot that's past its range and isn't paused, whatever its turn. The badge of that name is only for a plot with no turn.
 - A picking may have the weight of its green leaf, which the plot's farmer can see.
