@@ -1,13 +1,15 @@
 // The clerk's screen for catching up. The numbered cases are the owner's.
-import calls { Edit }
+import calls { Edit, Seen }
 import test_tabs { BrowserTab, css }
 import server/scenarios { wait }
 import ../share/days { march }
 import ../share/rounds { Terms }
-import ./catch_up { after_rain, with_hill_in_the_way, with_hill_too_early }
+import ./catch_up { after_rain, pause, with_hill_in_the_way, with_hill_too_early }
 import ./helpers { Cooperative, cooperative, page_of, pass_days, reserve, set_terms }
 import ./main { play }
 import ./plots { Details }
+import ./special_days
+import ./swaps { hill_and_ridge }
 
 with scenarios, test_tabs
 
@@ -155,6 +157,31 @@ test "the clerk sees a plot take the day that a line further down leaves, and it
     confirm(tab)
     expect coop.bo.open_tab("/").is_visible("The clerk moved this turn from Fri 5 Mar.")
     expect coop.ann.open_tab("/").is_visible("The clerk moved this turn from Mon 8 Mar.")
+  })
+}
+
+test "a plot that's given the day that it had is counted, and keeps what a swap said of it" {
+  play(() => {
+    (coop, ridge) = hill_and_ridge(3, 5)
+    swap = coop.clerk.send(Server.swaps.partners(coop.hill))[0].swap
+    coop.clerk.send(Server.swaps.swap(Seen.of(swap)))
+    pause(coop, ridge)
+    set_terms(coop.clerk, Terms { daily_bushes: 1_100 })
+    reserve(coop.bo, coop.brook, 5)
+    set_terms(coop.clerk, Terms { daily_bushes: 500 })
+    coop.clerk.send(Server.special_days.add(march(5), 1_000, "Extra hands"))
+
+    tab = open_plan(coop)
+    expect lines(tab) == [
+      "Brook | Gives way | Fri 5 Mar | Sat 6 Mar",
+      "Hill | Day overbooked | Fri 5 Mar | Fri 5 Mar",
+    ]
+    tab.click("Confirm the plan")
+    expect tab.is_visible("Reserve these days for 2 plots?")
+    expect tab.is_visible("Each new day replaces all of its plot's waiting turns.")
+    tab.click("Confirm")
+    expect coop.bo.open_tab("/").is_visible("The clerk moved this turn from Fri 5 Mar.")
+    expect coop.ann.open_tab("/").is_visible("The clerk moved this turn from Wed 3 Mar.")
   })
 }
 

@@ -56,6 +56,17 @@ test "the plots that are behind are listed oldest leaf first, with any day that 
   })
 }
 
+test "tomorrow's sheet says so, and one bush and one day are in the singular" {
+  play(() => {
+    coop = cooperative()
+    set_terms(coop.clerk, Terms { min_days: 1, daily_bushes: 1_000 })
+    reserve(coop.clerk, coop.add_plot("Pot", 1, picked: 1), 2)
+    tab = coop.leader.open_tab("/crew?day=2027-03-02")
+    expect tab.is_visible("Crew's sheet · tomorrow")
+    expect listed(tab, "To pick", ".about > *") == ["Pot", "Cy · 1 bush", "1 day's growth"]
+  })
+}
+
 test "the crew leader records the day's pickings, and removes a mistake" {
   play(() => {
     tab = on_thursday().leader.open_tab("/crew")

@@ -70,6 +70,25 @@ test "a farmer reserves a day, moves it and cancels it" {
   })
 }
 
+test "cancelling today's turn cancels a missed one too, though the question only names today's" {
+  play(() => {
+    coop = cooperative()
+    reserve(coop.ann, coop.hill, 3)
+    pass_days(3)
+    reserve(coop.ann, coop.hill, 6)
+    pass_days(2)
+    tab = coop.ann.open_tab("/")
+    tab.click("Cancel Sat 6 Mar")
+    expect tab.is_visible("Cancel Hill's turn on Saturday 6 March?")
+    expect tab.is_visible("The crew won't come for it.")
+    tab.click("Cancel the turn")
+    expect notice(tab)[0] == "No day is reserved yet"
+
+    sheet = coop.leader.open_tab("/crew")
+    expect sheet.is_visible("Saturday 6 March") and not sheet.screen().contains("Hill")
+  })
+}
+
 test "a late picking flags the turn on a screen that's already open" {
   play(() => {
     coop = cooperative()

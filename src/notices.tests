@@ -77,6 +77,58 @@ test "case 3: a turn on a new rest day can be moved, or be left until the crew w
   })
 }
 
+// It's the 3rd. Hill is due today, and has the 9th too.
+fn with_two_turns() -> Cooperative {
+  coop = cooperative()
+  reserve(coop.ann, coop.hill, 3)
+  pass_days(2)
+  reserve(coop.ann, coop.hill, 9)
+  coop
+}
+
+test "when today is closed, a later day that's overbooked ends the same line" {
+  play(() => {
+    coop = with_two_turns()
+    coop.clerk.send(Server.special_days.add(march(3), 0, "Rain"))
+    coop.clerk.send(Server.special_days.add(march(9), 500, "Short crew"))
+    expect notice(coop) == [
+      "The crew isn't working on Wednesday 3 March",
+      "Rain",
+      "{not_coming} Tue 9 Mar is overbooked too.",
+    ]
+  })
+}
+
+test "when today is overbooked, a later day that's closed has lines of its own" {
+  play(() => {
+    coop = with_two_turns()
+    coop.clerk.send(Server.special_days.add(march(3), 500, "Short crew"))
+    coop.clerk.send(Server.special_days.add(march(9), 0, "Holiday"))
+    expect notice(coop) == [
+      "The crew is overbooked on Wednesday 3 March",
+      turn_stands,
+      "The crew isn't working on Tuesday 9 March.",
+      "Holiday",
+    ]
+  })
+}
+
+test "a flag comes first, then the turn that's owed, and then that the plot isn't ready" {
+  play(() => {
+    coop = cooperative()
+    reserve(coop.ann, coop.hill, 3)
+    pass_days(3)
+    reserve(coop.ann, coop.hill, 9)
+    set_terms(coop.clerk, Terms { min_days: 14, max_days: 20, daily_bushes: 1_000 })
+    expect notice(coop) == [
+      "Tuesday 9 March is now too early",
+      "The plot was picked on Wed 24 Feb, so its shoots need until Wed 10 Mar.",
+      "The turn on Wednesday 3 March is still waiting.",
+      "The crew owes this plot a turn, but it's not ready until Wed 10 Mar.",
+    ]
+  })
+}
+
 type DayIs = usual | short | closed | resting
 
 fn make_day(coop: Cooperative, day: Int, kind: DayIs) {

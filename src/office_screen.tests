@@ -80,6 +80,21 @@ test "every plot that's past its range is counted as turning coarse, unless it's
   })
 }
 
+test "a plot that's booked late is counted as turning coarse, but needs no attention" {
+  play(() => {
+    coop = cooperative()
+    reserve(coop.ann, coop.hill, 10)
+    pass_days(8)
+    reserve(coop.bo, coop.brook, 11)
+    expect coop.clerk.open_tab("/plots").texts(css("tbody :is(.row-link, .badge)"))
+      == ["Hill", "Booked", "Brook", "Booked late"]
+
+    tab = coop.clerk.open_tab("/office")
+    expect tab.texts(css(".stats > :last-child > *")) == ["Turning coarse", "1 plot"]
+    expect listed(tab).is_empty() and tab.is_visible("Every plot that's ready has a good turn.")
+  })
+}
+
 test "a plot with no turn is listed from two days before its range, until it has one" {
   play(() => {
     coop = with_hill_unbooked()

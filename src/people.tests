@@ -78,3 +78,25 @@ test "the clerk sees each person's role, and how many plots they have" with scen
     expect not tab.is_visible("Change clerk@example.com")
   })
 }
+
+test "people are marked while they're invited or disabled" with scenarios, test_tabs {
+  play(() => {
+    tab = cooperative().clerk.open_tab("/people")
+    marked = css("tbody .row:has(.badge)")
+    tab.click("Invite someone")
+    tab.type("Their name", "Kip")
+    tab.type("Their email", "kip@example.com")
+    tab.click("Invite")
+    expect tab.texts(marked) == ["Kip Invited"]
+    tab.click("Change kip@example.com")
+    tab.click("Withdraw the invitation")
+    expect tab.count(css("tbody tr")) == 4 and not tab.is_visible("kip@example.com")
+
+    tab.click("Change bo@example.com")
+    tab.click("Disable")
+    expect tab.texts(marked) == ["Bo Disabled"]
+    tab.click("Change bo@example.com")
+    tab.click("Enable")
+    expect tab.count(marked) == 0
+  })
+}
