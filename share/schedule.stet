@@ -126,6 +126,10 @@ pub fn Schedule.status(self, is_overbooked: Bool) -> Status {
   // No other news ever hides the flag.
   claim (result == :too_early) == (@too_early_turn() is not none)
 
+  // A farmer's notice names these turns.
+  claim if result is :missed | :due_today { @due is not none }
+  claim if result is :booked | :booked_late { @upcoming is not none }
+
   if @too_early_turn() is not none { return :too_early }
   if is_overbooked { return :overbooked }
   if @due is some(day) {

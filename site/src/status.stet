@@ -29,87 +29,114 @@ pub view StatusBadge(status: Status) {
 }
 
 pub view StatusNotice(page: PlotPage) {
-  live notice = explain(page)
+  live notice = notice_of(page)
 
   <div class="notice tone-{tone(page.plot.status)}" role="status">
     <strong>{@notice.headline}</strong>
-    for i, line in @notice.lines + other_turn(page) key i { <p>{line}</p> }
-    if page.plot.schedule.not_ready_until() is some(day) {
-      <p>"The crew owes this plot a turn, but it's not ready until {days.label(day)}."</p>
-    }
+    for i, line in @notice.lines key i { <p>{line}</p> }
   </div>
 }
 
-data Notice { headline: Text, lines: List<Text> }
+// `flagged` is the headline's day, if that's too early, overbooked or a day off.
+data Notice { headline: Text, lines: List<Text>, flagged: Date? = none }
 
-fn explain(page: PlotPage) -> Notice {
+// All that a farmer is told, in the order that she reads it.
+fn notice_of(page: PlotPage) -> Notice {
   schedule = page.plot.schedule
-  Schedule { today, last_picked, range, due, .. } = schedule
-  turn = schedule.unsettled else today
-  (turn_name, last_day) = (days.long_label(turn), days.label(range.last))
-  (headline, detail): (Text, Text) = match page.plot.status {
-    :too_early => (
-      "{turn_name} is now too early",
-      "The plot was picked on {days.label(last_picked)}, so its shoots need until {days.label(range.first)}.",
-    )
-    :overbooked => return explain_overbooked(page)
-    :missed | :due_today => (waiting(today, due else today), while_due(schedule))
-    :overdue => (
-      "The leaf is turning coarse",
-      "It should have been picked by {last_day}, and no day is reserved.",
-    )
-    :paused => ("This plot is paused", "It's out of the rounds until the clerk resumes it.")
-    :unbooked => ("No day is reserved yet", "The plot should be picked by {last_day}.")
-    :booked_late => (
-      "The crew comes on {turn_name}",
-      "That's {words.growth_by(schedule, turn)}, so some of the leaf may be coarse.",
-    )
-    :booked => (
-      "The crew comes on {turn_name}",
-      "That's {words.from_today(today, turn)}, {words.growth_by(schedule, turn)}.",
-    )
-  }
+  var notice = opening(page)
 
-  Notice { headline, lines: [detail] }
-}
-
-fn explain_overbooked(page: PlotPage) -> Notice {
-  (first, second) = (page.plot.overbooked[0], page.plot.overbooked.get(1))
-  also: Text = if second is some(day) and day_off(page, day) is none {
-    " {days.label(day)} is overbooked too."
-  } else {
-    ""
-  }
-
-  var notice = match day_off(page, first) {
-    some(off) => Notice {
-      headline: not_working(first),
-      lines: reason(off) + ["The turn isn't cancelled, but don't expect the crew that day.{also}"],
-    }
-    none => Notice {
-      headline: "The crew is overbooked on {days.long_label(first)}",
-      lines: [
-        "More bushes are booked than it can pick. The turn stands, but another day would be safer.{also}",
-      ],
+  // If both of the plot's days are overbooked, the opening only named the first.
+  if page.plot.status is :overbooked and page.plot.overbooked.get(1) is some(day) {
+    match day_off(page, day) {
+      some(off) => notice.lines += day_off_lines(off)
+      none => notice.lines[notice.lines.size - 1] += " {days.label(day)} is overbooked too."
     }
   }
 
-  if second is some(day) { notice.lines += if_day_off(page, day) }
+  // A flag mustn't hide a turn that the crew owes on another day.
+  if notice.flagged is some(flagged) and schedule.owed is some(day) and day != flagged {
+    notice.lines.push("{waiting(schedule.today, day)}.")
+    if day_off(page, day) is some(off) { notice.lines += day_off_lines(off) }
+  }
+
+  if schedule.not_ready_until() is some(day) {
+    notice.lines.push("The crew owes this plot a turn, but it's not ready until {days.label(day)}.")
+  }
+
   notice
 }
 
-// A flag takes the headline, so this tells of a turn that the crew owes on some other day.
-fn other_turn(page: PlotPage) -> List<Text> {
+// The headline that the plot's status calls for, and the lines that explain it.
+fn opening(page: PlotPage) -> Notice {
   schedule = page.plot.schedule
-  flagged = match page.plot.status {
-    :too_early => schedule.unsettled
-    :overbooked => page.plot.overbooked.first()
-    else => return []
+  last_day = days.label(schedule.range.last)
+  match page.plot.status {
+    :too_early => too_early(schedule, day_of(schedule.too_early_turn()))
+    :overbooked => {
+      day = page.plot.overbooked[0]
+      if day_off(page, day) is some(off) { closed(off) } else { overbooked(day) }
+    }
+    :missed | :due_today => Notice {
+      headline: waiting(schedule.today, day_of(schedule.due)),
+      lines: [while_due(schedule)],
+    }
+    :overdue => Notice {
+      headline: "The leaf is turning coarse",
+      lines: ["It should have been picked by {last_day}, and no day is reserved."],
+    }
+    :unbooked => Notice {
+      headline: "No day is reserved yet",
+      lines: ["The plot should be picked by {last_day}."],
+    }
+    :booked | :booked_late =>
+      booked(schedule, day_of(schedule.upcoming), is_late: page.plot.status is :booked_late)
+    :paused => Notice {
+      headline: "This plot is paused",
+      lines: ["It's out of the rounds until the clerk resumes it."],
+    }
+  }
+}
+
+fn day_of(turn: Date?) -> Date {
+  turn else panic("a plot has the turn that its status is about")
+}
+
+fn too_early(schedule: Schedule, day: Date) -> Notice {
+  (picked, ready) = (days.label(schedule.last_picked), days.label(schedule.range.first))
+  Notice {
+    headline: "{days.long_label(day)} is now too early",
+    lines: ["The plot was picked on {picked}, so its shoots need until {ready}."],
+    flagged: day,
+  }
+}
+
+fn closed(off: DayOff) -> Notice {
+  Notice {
+    headline: not_working(off),
+    lines: reason(off) + ["The turn isn't cancelled, but don't expect the crew that day."],
+    flagged: off.day,
+  }
+}
+
+fn overbooked(day: Date) -> Notice {
+  Notice {
+    headline: "The crew is overbooked on {days.long_label(day)}",
+    lines: [
+      "More bushes are booked than it can pick. The turn stands, but another day would be safer.",
+    ],
+    flagged: day,
+  }
+}
+
+fn booked(schedule: Schedule, day: Date, is_late: Bool) -> Notice {
+  growth = words.growth_by(schedule, day)
+  detail: Text = if is_late {
+    "That's {growth}, so some of the leaf may be coarse."
+  } else {
+    "That's {words.from_today(schedule.today, day)}, {growth}."
   }
 
-  owed = schedule.owed else return []
-  if flagged == owed { return [] }
-  ["{waiting(schedule.today, owed)}."] + if_day_off(page, owed)
+  Notice { headline: "The crew comes on {days.long_label(day)}", lines: [detail] }
 }
 
 fn waiting(today: Date, day: Date) -> Text {
@@ -120,20 +147,6 @@ fn waiting(today: Date, day: Date) -> Text {
   }
 }
 
-fn day_off(page: PlotPage, day: Date) -> DayOff? { page.days_off.first_where(it => it.day == day) }
-
-// The lines for a day that isn't the headline's. There are none if the crew is working on it.
-fn if_day_off(page: PlotPage, day: Date) -> List<Text> {
-  off = day_off(page, day) else return []
-  ["{not_working(day)}."] + reason(off)
-}
-
-fn not_working(day: Date) -> Text { "The crew isn't working on {days.long_label(day)}" }
-
-fn reason(off: DayOff) -> List<Text> {
-  if off.reason is some(text) { [text] } else { [] }
-}
-
 fn while_due(schedule: Schedule) -> Text {
   in_case: Text = match schedule.upcoming {
     some(day) => "{days.label(day)} is reserved as well."
@@ -141,4 +154,15 @@ fn while_due(schedule: Schedule) -> Text {
   }
 
   "It stays on the crew's sheet until it's picked. {in_case}"
+}
+
+fn day_off(page: PlotPage, day: Date) -> DayOff? { page.days_off.first_where(it => it.day == day) }
+
+// For a day off that isn't the headline's.
+fn day_off_lines(off: DayOff) -> List<Text> { ["{not_working(off)}."] + reason(off) }
+
+fn not_working(off: DayOff) -> Text { "The crew isn't working on {days.long_label(off.day)}" }
+
+fn reason(off: DayOff) -> List<Text> {
+  if off.reason is some(text) { [text] } else { [] }
 }
