@@ -70,8 +70,6 @@ spec fn is_saved(db: State, was: State, plot_id: Str, today: Date, new_day: Date
 }
 
 // A plot may be given the day that any other leaves, so they all leave before any is booked.
-// `moves` go by their new days, since a late day is only open once the days before it have been
-// filled.
 fn save(edit db: State, caller: Caller, today: Date, moves: Map<Text, Move>) {
   claim changes.are_only_to_turns(db, old db)
   claim if succeeds {
@@ -87,40 +85,25 @@ fn save(edit db: State, caller: Caller, today: Date, moves: Map<Text, Move>) {
     every id: Text { open_days.wastes_no_day(db, id, today, moves.get(id)?.to) }
   }
 
-  // A turn that keeps its day also keeps whatever an earlier plan or a swap said of it.
-  var moved_from = Map<Text, Date?>()
+  moved_from = old_days(db, moves)
+  leave_future_days(edit db, today, moves)
+  book_new_days(edit db, caller, today, moves, moved_from)
+  proof changes.loads_add_up(db, old db)
+}
+
+// The old day that each plot's screen is to name. A turn that keeps its day also keeps whatever an
+// earlier plan or a swap said of it.
+fn old_days(db: State, moves: Map<Text, Move>) -> Map<Text, Date?> {
+  var found = Map<Text, Date?>()
   for plot_id, move in moves {
-    moved_from[plot_id] = if move.from == move.to {
+    found[plot_id] = if move.from == move.to {
       db.turns.get(plot_id)?.moved_from
     } else {
       move.from
     }
   }
 
-  leave_future_days(edit db, today, moves)
-  spec left = db
-  for plot_id, move in moves {
-    invariant changes.are_only_to_turns(db, old db)
-    invariant every id: Text {
-      if _rest.has(id) {
-        changes.leave_plot(db, left, id)
-      } else {
-        is_saved(db, old db, id, today, moves.get(id)?.to)
-      }
-    }
-
-    invariant every id: Text {
-      _rest.has(id) or open_days.wastes_no_day(db, id, today, moves.get(id)?.to)
-    }
-
-    invariant changes.move_loads(db, old db) and changes.overfill_no_day(db, old db)
-
-    if move.to is some(day) {
-      rebook(edit db, caller, plot_id, today, day, moved_from[plot_id])
-    }
-  }
-
-  proof changes.loads_add_up(db, old db)
+  found
 }
 
 // Cancels the future turn of each plot that has a new day.
@@ -142,8 +125,60 @@ spec fn has_left(db: State, was: State, plot_id: Str, today: Date, new_day: Date
   db.turns.row(plot_id) == if goes { none } else { had }
 }
 
-// Cancels all of the plot's waiting turns, and reserves the day by the same test as any booking.
+// `moves` go by their new days, since a late day is only open once the days before it have been
+// filled.
+fn book_new_days(
+  edit db: State,
+  caller: Caller,
+  today: Date,
+  moves: Map<Text, Move>,
+  moved_from: Map<Text, Date?>,
+) {
+  proved require every id: Text {
+    if moves.get(id)?.to is not none { has_no_future_turn(db, id, today) }
+  }
+
+  claim changes.are_only_to_turns(db, old db)
+  claim if succeeds {
+    every id: Text {
+      is_saved(db, old db, id, today, moves.get(id)?.to)
+        and open_days.wastes_no_day(db, id, today, moves.get(id)?.to)
+    }
+  }
+
+  claim if succeeds {
+    changes.move_loads(db, old db) and changes.overfill_no_day(db, old db)
+  }
+
+  for plot_id, move in moves {
+    invariant changes.are_only_to_turns(db, old db)
+    invariant every id: Text {
+      if _rest.has(id) {
+        changes.leave_plot(db, old db, id)
+      } else {
+        is_saved(db, old db, id, today, moves.get(id)?.to)
+      }
+    }
+
+    invariant every id: Text {
+      _rest.has(id) or open_days.wastes_no_day(db, id, today, moves.get(id)?.to)
+    }
+
+    invariant changes.move_loads(db, old db) and changes.overfill_no_day(db, old db)
+
+    if move.to is some(day) {
+      rebook(edit db, caller, plot_id, today, day, moved_from[plot_id])
+    }
+  }
+}
+
+spec fn has_no_future_turn(db: State, plot_id: Str, today: Date) -> Bool {
+  if db.turns.row(plot_id) is some(turn) { turn.day <= today }
+}
+
+// Gives the plot that day in place of its due turns, by the same test as any booking.
 fn rebook(edit db: State, caller: Caller, plot_id: Str, today: Date, day: Date, moved_from: Date?) {
+  proved require has_no_future_turn(db, plot_id, today)
   claim changes.are_only_to_turns(db, old db) and changes.leave_other_plots(db, old db, plot_id)
   claim changes.move_load(db, old db, plot_id)
   claim if succeeds { is_saved(db, old db, plot_id, today, day) }
@@ -153,7 +188,7 @@ fn rebook(edit db: State, caller: Caller, plot_id: Str, today: Date, day: Date, 
   booking.check_day(db, plot, today, day)
   prove plot.row.bushes <= booking.room_for(db, plot_id, day)
   prove open_days.wastes_no_day(db, plot_id, today, day)
-  make_way(edit db, plot_id, today)
+  cancel_due_turns(edit db, plot_id, today)
   db.set_turn(plot_id, Turn { day, bushes: plot.row.bushes, booked_by: caller.id, moved_from })
   prove changes.move_load(db, old db, plot_id)
   prove db.load_on(day) <= (old db).capacity_on(day)
@@ -162,15 +197,17 @@ fn rebook(edit db: State, caller: Caller, plot_id: Str, today: Date, day: Date, 
   }
 }
 
-// Does what cancelling each waiting turn by hand would, and then settles any that's left.
-fn make_way(edit db: State, plot_id: Str, today: Date) {
+// Does what cancelling today's turn and then each missed one by hand would. A turn that's picked or
+// has lapsed is settled instead, since removing a mistaken picking may bring it back.
+fn cancel_due_turns(edit db: State, plot_id: Str, today: Date) {
+  proved require has_no_future_turn(db, plot_id, today)
   claim changes.are_only_to_turns(db, old db) and changes.leave_other_plots(db, old db, plot_id)
   claim changes.move_load(db, old db, plot_id)
   claim changes.make_up_no_turn(db, old db, plot_id, today)
   claim facts.is_owed_nothing(db, plot_id, today)
 
   schedule = db.schedule(plot_id, today)
-  if schedule.upcoming is not none or schedule.too_early_turn() is not none {
+  if schedule.too_early_turn() == today {
     db.clear_turn(plot_id)
   } else if schedule.due == today {
     db.clear_turns_through(plot_id, today)

@@ -208,7 +208,7 @@ pub fn State.note_on(self, day: Date) -> Text? { @special_days.get(day)?.reason 
 
 pub fn State.load_on(self, day: Date) -> Int { @loads.get(day) else 0 }
 
-// Makes way for another turn. One whose day has come is kept, since the crew may still owe it.
+// Call this before a turn is replaced. One whose day has come is kept, since the crew may owe it.
 pub fn State.settle_turn(edit self, plot_id: Str, today: Date) {
   turn = @turns.get(plot_id) else return
   if turn.day > today { return }
