@@ -16,9 +16,11 @@ pub data Line { key id: Text, details: Details, why: Why, move: Move, is_late: B
 pub Line is fields.Fields
 
 // A plot's days are counted from today here, since a search may try each of them many times.
-// `first` and `last` are the ends of what's left of its range, and `held` is its future turn.
-type Candidate { entry: Entry, bushes: Int, first: Int, last: Int, held: Int? }
-  claim @held == @entry.schedule.upcoming.map(day => time.days_between(@entry.schedule.today, day))
+// `first` and `last` are the ends of what's left of its range. `reserved` is its future turn in the
+// book, which no line changes.
+type Candidate { entry: Entry, bushes: Int, first: Int, last: Int, reserved: Int? }
+  claim @reserved
+    == @entry.schedule.upcoming.map(day => time.days_between(@entry.schedule.today, day))
   claim @last == max(0, time.days_between(@entry.schedule.today, @entry.schedule.range.last))
 
 fn Candidate.new(entry: Entry) -> Candidate {
@@ -28,7 +30,7 @@ fn Candidate.new(entry: Entry) -> Candidate {
     bushes: entry.details.bushes,
     first: max(1, time.days_between(today, range.first)),
     last: max(0, time.days_between(today, range.last)),
-    held: entry.schedule.upcoming.map(day => time.days_between(today, day)),
+    reserved: entry.schedule.upcoming.map(day => time.days_between(today, day)),
   }
 }
 
@@ -38,16 +40,17 @@ type Choice { plot: Candidate, why: Why, day: Int? }
   claim if @plot.entry.has_good_turn {
     Schedule { today, range, due, upcoming, .. } = @plot.entry.schedule
     due is none
-      and upcoming is some(held)
+      and upcoming is some(reserved)
       and @day is some(day)
-      and time.days_between(today, held) < day <= time.days_between(today, range.last)
+      and time.days_between(today, reserved) < day <= time.days_between(today, range.last)
   }
 
 fn Choice.is_late(self) -> Bool { @day is some(day) and day > @plot.last }
 
-// A plot with no room keeps the future turn that it has.
-fn Choice.held(self) -> Int? {
-  if @day is none { @plot.held } else { @day }
+// Where the plot takes up room by the lines so far. One with no room keeps the day that it
+// reserved.
+fn Choice.day_so_far(self) -> Int? {
+  if @day is none { @plot.reserved } else { @day }
 }
 
 fn Choice.line(self) -> Line {
@@ -68,13 +71,13 @@ type Draft {
   choices: List<Choice> = [],
 }
   claim every day, plots in @movable {
-    every it in plots { it.held == day and it.entry.schedule.due is none }
+    every it in plots { it.reserved == day and it.entry.schedule.due is none }
   }
 
 // The plots come in order. Any that isn't among them keeps the room that it has.
 pub fn lines(db: State, entries: [Entry], today: Date) -> List<Line> {
   candidates = entries.map(entry => Candidate(entry))
-  horizon = candidates.map(it => max(it.last + late_days, it.held else 0)).max() else return []
+  horizon = candidates.map(it => max(it.last + late_days, it.reserved else 0)).max() else return []
   coming = today.through(days.after(today, horizon))
   var draft = Draft {
     room: coming.map(day => db.capacity_on(day) - db.load_on(day)),
@@ -82,7 +85,7 @@ pub fn lines(db: State, entries: [Entry], today: Date) -> List<Line> {
   }
 
   for plot in candidates {
-    if plot.entry.may_give_way() and plot.held is some(day) { draft.movable[day].push(plot) }
+    if plot.entry.may_give_way() and plot.reserved is some(day) { draft.movable[day].push(plot) }
   }
 
   for plot in candidates {
@@ -95,14 +98,15 @@ pub fn lines(db: State, entries: [Entry], today: Date) -> List<Line> {
   draft.choices.map(it => it.line())
 }
 
-// This may add the line of a turn that gives way.
+// The plot has no line yet, so its day so far is the one that it reserved. This may add the line of
+// a turn that gives way.
 fn Draft.find_day(edit self, plot: Candidate) -> Int? {
-  if @open_in_range(plot, plot.held) is some(day) { return day }
+  if @open_in_range(plot, plot.reserved) is some(day) { return day }
   for day in plot.first..=plot.last {
-    if @make_room(day, plot.bushes - @room_for(plot, plot.held, day)) { return day }
+    if @make_room(day, plot.bushes - @room_for(plot, plot.reserved, day)) { return day }
   }
 
-  @open_late(plot)
+  @open_late(plot, plot.reserved)
 }
 
 // Moves the day's last turn that frees that many bushes and can go later, if it has one.
@@ -110,7 +114,7 @@ fn Draft.make_room(edit self, day: Int, wanted: Int) -> Bool {
   for at in reverse 0..@movable[day].size {
     other = @movable[day][at]
     if other.bushes < wanted { continue }
-    later = @earliest_open(other, other.held, day + 1, other.last) else continue
+    later = @earliest_open(other, other.reserved, day + 1, other.last) else continue
     moved = @movable[day].remove(at)
     @add_line(Choice { plot: moved, why: :gives_way, day: later })
     return true
@@ -127,7 +131,7 @@ fn Draft.look_again(edit self) {
     has_changed = false
     for at in 0..@choices.size {
       day = @better_day(@choices[at]) else continue
-      @take_room(@choices[at].plot.bushes, @choices[at].held(), day)
+      @take_room(@choices[at].plot.bushes, @choices[at].day_so_far(), day)
       @choices[at].day = day
       has_changed = true
     }
@@ -136,37 +140,37 @@ fn Draft.look_again(edit self) {
 
 fn Draft.better_day(self, choice: Choice) -> Int? {
   if choice.day is not none and not choice.is_late() { return none }
-  if @open_in_range(choice.plot, choice.held()) is some(day) { return day }
-  if choice.day is none { @open_late(choice.plot) } else { none }
+  if @open_in_range(choice.plot, choice.day_so_far()) is some(day) { return day }
+  if choice.day is none { @open_late(choice.plot, choice.day_so_far()) } else { none }
 }
 
-fn Draft.open_in_range(self, plot: Candidate, held: Int?) -> Int? {
-  @earliest_open(plot, held, plot.first, plot.last)
+fn Draft.open_in_range(self, plot: Candidate, day_so_far: Int?) -> Int? {
+  @earliest_open(plot, day_so_far, plot.first, plot.last)
 }
 
-fn Draft.open_late(self, plot: Candidate) -> Int? {
-  @earliest_open(plot, plot.held, plot.last + 1, plot.last + late_days)
+fn Draft.open_late(self, plot: Candidate, day_so_far: Int?) -> Int? {
+  @earliest_open(plot, day_so_far, plot.last + 1, plot.last + late_days)
 }
 
-fn Draft.earliest_open(self, plot: Candidate, held: Int?, first: Int, last: Int) -> Int? {
+fn Draft.earliest_open(self, plot: Candidate, day_so_far: Int?, first: Int, last: Int) -> Int? {
   for day in first..=last {
-    if plot.bushes <= @room_for(plot, held, day) { return day }
+    if plot.bushes <= @room_for(plot, day_so_far, day) { return day }
   }
 
   none
 }
 
-// A plot's own turn isn't in its way. `held` is the day that it has by the lines so far.
-fn Draft.room_for(self, plot: Candidate, held: Int?, day: Int) -> Int {
-  @room[day] + if held == day { plot.bushes } else { 0 }
+// A plot's own turn isn't in its way.
+fn Draft.room_for(self, plot: Candidate, day_so_far: Int?, day: Int) -> Int {
+  @room[day] + if day_so_far == day { plot.bushes } else { 0 }
 }
 
 fn Draft.add_line(edit self, take choice: Choice) {
-  if choice.day is some(day) { @take_room(choice.plot.bushes, choice.plot.held, day) }
+  if choice.day is some(day) { @take_room(choice.plot.bushes, choice.plot.reserved, day) }
   @choices.push(choice)
 }
 
-fn Draft.take_room(edit self, bushes: Int, leaving: Int?, day: Int) {
-  if leaving is some(held) { @room[held] += bushes }
+fn Draft.take_room(edit self, bushes: Int, day_so_far: Int?, day: Int) {
+  if day_so_far is some(left) { @room[left] += bushes }
   @room[day] -= bushes
 }
