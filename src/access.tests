@@ -6,7 +6,7 @@ import ../share/days { march }
 import ../share/rounds { Terms }
 import ./account { joined, signed_in }
 import ./catch_up
-import ./helpers { cooperative, page_of, pass_days, reserve, set_terms }
+import ./helpers { cancel, cooperative, page_of, pass_days, reserve, set_terms }
 import ./main { play }
 import ./people { invited }
 import ./pickings
@@ -131,7 +131,7 @@ fn set_up_users(name: Str) -> Customer {
   plot_id = clerk.send(Server.plots.register(details, march(-4)))
   leader.send(Server.pickings.record(plot_id, march(-3), 61.5))
   reserve(farmer, plot_id, 5)
-  farmer.send(Server.turns.cancel(Seen.of(page_of(farmer, plot_id).held), march(5)))
+  cancel(farmer, plot_id, 5)
   reserve(farmer, plot_id, 5)
   Customer {
     people: [farmer],

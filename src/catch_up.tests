@@ -1,18 +1,18 @@
 // The plans that the clerk is given. The numbered cases are the owner's.
-import calls { Edit, Seen }
+import calls { Seen }
 import tasks
 import server/private_rows { Private }
 import server/saved_state
 import server/scenarios { anonymous }
 import ../share/days { march }
 import ../share/rounds { Terms }
-import ./helpers { Cooperative, cooperative, page_of, pass_days, reserve, set_terms }
+import ./helpers {
+  Cooperative, cooperative, edit_plot, page_of, pass_days, reserve, seen_turns, set_terms,
+}
 import ./main { play }
 import ./crew
 import ./plots { Details }
 import ./roles { Role }
-import ./special_days
-import ./standing
 import ./state { Picking, Plot }
 import ./turns
 
@@ -34,19 +34,6 @@ pub fn confirm_now(coop: Cooperative, left_out: List<Text> = []) {
   coop.clerk.send(Server.catch_up.confirm(left_out, seen_now(coop, left_out)))
 }
 
-pub fn behind(coop: Cooperative) -> List<Text> {
-  coop.leader.send(Server.crew.sheet(none)).behind.map(plot => plot.details.name)
-}
-
-pub fn turn_days(coop: Cooperative) -> List<Text> {
-  coop.clerk.send(Server.standing.all()).map(plot => day_or(plot.schedule.upcoming, "none"))
-}
-
-pub fn edit_plot(coop: Cooperative, plot_id: Str, make_edit: fn(Details) -> Details) {
-  saved = page_of(coop.clerk, plot_id).plot.details
-  _ = coop.clerk.send(Server.plots.update(plot_id, Edit.of(saved, make_edit(saved))))
-}
-
 const has_changed = "The plan has changed. Check it again."
 
 fn day_or(date: Date?, otherwise: Str) -> Text {
@@ -65,10 +52,6 @@ fn booked_plot(
   id
 }
 
-pub fn pause(coop: Cooperative, plot_id: Str) {
-  coop.clerk.send(Server.plots.pause(Seen.of(page_of(coop.clerk, plot_id).held)))
-}
-
 // It's the 5th, and the crew has missed Hill and Ridge on the 3rd, and Brook on the 4th. This also
 // returns Ridge's id.
 pub fn after_rain() -> (Cooperative, Text) {
@@ -84,10 +67,10 @@ test "case 1: missed plots get the earliest open days, in order" {
   play(() => {
     (coop, _) = after_rain()
     expect planned(coop) == ["Brook missed 4>6", "Hill missed 3>7", "Ridge missed 3>6"]
-    expect behind(coop) == ["Brook", "Hill", "Ridge"]
+    expect coop.names_behind() == ["Brook", "Hill", "Ridge"]
 
     confirm_now(coop)
-    expect behind(coop).is_empty() and turn_days(coop) == ["7", "6", "6"]
+    expect coop.names_behind().is_empty() and coop.turn_days() == ["7", "6", "6"]
     expect coop.clerk.send(Server.crew.outlook())[0].booked == 900
     expect planned(coop).is_empty()
   })
@@ -106,7 +89,7 @@ test "case 2: a plot can be left out, and only a clerk sees or confirms a plan" 
 
     expect anonymous().send(Server.catch_up.plan([])) fails e and e.kind is :signed_out
     coop.clerk.send(confirming)
-    expect behind(coop) == ["Brook"] and turn_days(coop) == ["6", "none", "6"]
+    expect coop.names_behind() == ["Brook"] and coop.turn_days() == ["6", "none", "6"]
   })
 }
 
@@ -116,13 +99,14 @@ test "case 3: a plan that has changed is refused, and a plot with a good turn is
     first = seen_now(coop)
     reserve(coop.ann, coop.hill, 9)
     expect coop.clerk.send(Server.catch_up.confirm([], first)) fails e and e.message == has_changed
-    expect behind(coop) == ["Brook", "Hill", "Ridge"] and turn_days(coop) == ["9", "none", "none"]
+    expect coop.names_behind() == ["Brook", "Hill", "Ridge"]
+      and coop.turn_days() == ["9", "none", "none"]
     expect planned(coop) == ["Brook missed 4>6", "Ridge missed 3>6"]
 
     second = seen_now(coop)
-    edit_plot(coop, ridge, it => Details { ..it, directions: "Past the church" })
+    edit_plot(coop.clerk, ridge, it => Details { ..it, directions: "Past the church" })
     coop.clerk.send(Server.catch_up.confirm([], second))
-    expect behind(coop) == ["Hill"] and turn_days(coop) == ["9", "6", "6"]
+    expect coop.names_behind() == ["Hill"] and coop.turn_days() == ["9", "6", "6"]
   })
 }
 
@@ -132,11 +116,11 @@ test "case 4: picked turns have their places first, and then bigger plots" {
     reserve(coop.ann, coop.hill, 3)
     ridge = booked_plot(coop, "Ridge", 400, picked: -4, day: 3)
     pass_days(2)
-    coop.clerk.send(Server.special_days.add(march(3), 900, "Short crew"))
+    coop.add_special_day(3, 900, "Short crew")
     expect planned(coop) == ["Ridge no_place 3>4"]
     coop.pick(ridge, march(3))
     expect planned(coop) == ["Hill no_place 3>4"]
-    if each(false, true) { pause(coop, ridge) }
+    if each(false, true) { coop.pause(ridge) }
     expect planned(coop) == ["Hill no_place 3>4"]
     expect coop.leader.send(Server.crew.sheet(none)).excess == 100
     confirm_now(coop)
@@ -224,12 +208,12 @@ test "case 7: a plot that fits nowhere has no room, and a paused one isn't taken
     expect planned(coop) == ["Brook no_place 2>no room", "Vale no_turn >3"]
     is_paused = each(false, true)
     if is_paused {
-      pause(coop, vale)
+      coop.pause(vale)
       expect planned(coop) == ["Brook no_place 2>no room"]
     }
 
     confirm_now(coop)
-    expect turn_days(coop) == ["none", "2", if is_paused { "none" } else { "3" }]
+    expect coop.turn_days() == ["none", "2", if is_paused { "none" } else { "3" }]
     expect page_of(coop.bo, coop.brook).plot.status == :overbooked
   })
 }
@@ -275,7 +259,7 @@ test "a turn that doesn't fit leaves its place to a smaller one, and ties go by 
     _ = booked_plot(coop, "Big", 400, picked: -5, day: 4)
     _ = booked_plot(coop, "Twin B", 100, picked: -4, day: 4)
     _ = booked_plot(coop, "Twin A", 100, picked: -4, day: 4)
-    coop.clerk.send(Server.special_days.add(march(4), 500, "Short crew"))
+    coop.add_special_day(4, 500, "Short crew")
     expect planned(coop) == ["Big no_place 4>2", "Twin A no_place 4>3"]
   })
 }
@@ -287,7 +271,7 @@ test "a turn that's too early takes no place, but keeps its room until its own l
     _ = booked_plot(coop, "Ridge", 400, picked: -4, day: 3)
     _ = coop.add_plot("Vale", 100, picked: -4)
     coop.pick(coop.hill, march(1))
-    coop.clerk.send(Server.special_days.add(march(3), 500, "Short crew"))
+    coop.add_special_day(3, 500, "Short crew")
     expect planned(coop) == ["Vale no_turn >4", "Hill too_early 3>8"]
   })
 }
@@ -309,7 +293,7 @@ test "a plot isn't made late when a line further down empties a day in its range
     expect planned(coop) == ["Brook missed 5>8", "Hill too_early 8>13"]
     expect planned(coop, [coop.hill]) == ["Brook missed 5>9 late"]
     confirm_now(coop)
-    expect turn_days(coop) == ["13", "8"] and behind(coop).is_empty()
+    expect coop.turn_days() == ["13", "8"] and coop.names_behind().is_empty()
     expect coop.clerk.send(Server.crew.outlook())[0].booked == 500
   })
 }
@@ -317,14 +301,12 @@ test "a plot isn't made late when a line further down empties a day in its range
 test "nor is it left with no room" {
   play(() => {
     coop = with_hill_too_early()
-    for day in 9..=15 {
-      coop.clerk.send(Server.special_days.add(march(day), 0, "Repairs"))
-    }
+    for day in 9..=15 { coop.add_special_day(day, 0, "Repairs") }
 
     expect planned(coop) == ["Brook missed 5>8", "Hill too_early 8>16"]
     expect planned(coop, [coop.hill]) == ["Brook missed 5>no room"]
     confirm_now(coop)
-    expect turn_days(coop) == ["16", "8"]
+    expect coop.turn_days() == ["16", "8"]
   })
 }
 
@@ -333,14 +315,12 @@ test "a plot with no room takes a late day that a line further down leaves" {
     coop = with_hill_too_early()
     vale = booked_plot(coop, "Vale", 600, picked: 0, day: 10)
     coop.pick(vale, march(7))
-    for day in [8, 9, 11, 12, 13, 14, 15] {
-      coop.clerk.send(Server.special_days.add(march(day), 0, "Repairs"))
-    }
+    for day in [8, 9, 11, 12, 13, 14, 15] { coop.add_special_day(day, 0, "Repairs") }
 
     expect planned(coop)
       == ["Brook missed 5>10 late", "Hill too_early 8>16", "Vale too_early 10>17"]
     confirm_now(coop)
-    expect turn_days(coop) == ["16", "10", "17"]
+    expect coop.turn_days() == ["16", "10", "17"]
   })
 }
 
@@ -348,7 +328,7 @@ test "a plot with no room takes a late day that a line further down leaves" {
 test "the lines are gone through until nothing changes" {
   play(() => {
     coop = with_hill_too_early()
-    edit_plot(coop, coop.hill, it => Details { ..it, bushes: 300 })
+    edit_plot(coop.clerk, coop.hill, it => Details { ..it, bushes: 300 })
     vale = booked_plot(coop, "Vale", 200, picked: 0, day: 13)
     coop.pick(vale, march(7))
     for day in 8..=27 {
@@ -359,13 +339,13 @@ test "the lines are gone through until nothing changes" {
         else => 0
       }
 
-      coop.clerk.send(Server.special_days.add(march(day), capacity, "Repairs"))
+      coop.add_special_day(day, capacity, "Repairs")
     }
 
     expect planned(coop, [vale]) == ["Brook missed 5>no room", "Hill too_early 8>no room"]
     expect planned(coop) == ["Brook missed 5>8", "Hill too_early 8>13", "Vale too_early 13>14"]
     confirm_now(coop)
-    expect turn_days(coop) == ["13", "8", "14"]
+    expect coop.turn_days() == ["13", "8", "14"]
   })
 }
 
@@ -389,7 +369,7 @@ test "a plan is still confirmed if only its order has changed" {
     (coop, ridge) = after_rain()
     set_terms(coop.clerk, Terms {})
     seen = seen_now(coop)
-    edit_plot(coop, ridge, it => Details { ..it, bushes: 700 })
+    edit_plot(coop.clerk, ridge, it => Details { ..it, bushes: 700 })
     expect planned(coop) == ["Brook missed 4>6", "Ridge missed 3>6", "Hill missed 3>6"]
     coop.clerk.send(Server.catch_up.confirm([], seen))
     expect coop.clerk.send(Server.crew.outlook())[0].booked == 1_800
@@ -409,7 +389,7 @@ test "a plan is refused if it's yesterday's, or has been cut short or tampered w
 
     expect coop.clerk.send(Server.catch_up.confirm([], Seen.of(moves))) fails e
       and e.message == has_changed
-    expect behind(coop).size == 3 and turn_days(coop) == ["none", "none", "none"]
+    expect coop.names_behind().size == 3 and coop.turn_days() == ["none", "none", "none"]
   })
 }
 
@@ -418,7 +398,7 @@ test "when a plan is confirmed twice while a farmer reserves, exactly one of the
   play(() => {
     (coop, _) = after_rain()
     confirming = Server.catch_up.confirm([], seen_now(coop))
-    reserving = Server.turns.reserve(Seen.of(page_of(coop.ann, coop.hill).held), march(6))
+    reserving = Server.turns.reserve(seen_turns(coop.ann, coop.hill), march(6))
     simulate(only: [], () => {
       (first, second, ann) = tasks.all(
         () => coop.clerk.post_call(confirming),
@@ -426,7 +406,7 @@ test "when a plan is confirmed twice while a farmer reserves, exactly one of the
         () => coop.ann.post_call(reserving),
       )
       expect [first, second, ann].count(reply => reply.status() == 200) == 1
-      expect turn_days(coop)
+      expect coop.turn_days()
         == if ann.status() == 200 { ["6", "none", "none"] } else { ["7", "6", "6"] }
     })
   })

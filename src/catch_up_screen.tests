@@ -1,14 +1,13 @@
 // The clerk's screen for catching up. The numbered cases are the owner's.
-import calls { Edit, Seen }
+import calls { Seen }
 import test_tabs { BrowserTab, css }
 import server/scenarios { wait }
 import ../share/days { march }
 import ../share/rounds { Terms }
-import ./catch_up { after_rain, pause, with_hill_in_the_way, with_hill_too_early }
-import ./helpers { Cooperative, cooperative, page_of, pass_days, reserve, set_terms }
+import ./catch_up { after_rain, with_hill_in_the_way, with_hill_too_early }
+import ./helpers { Cooperative, cooperative, edit_plot, pass_days, reserve, set_terms }
 import ./main { play }
 import ./plots { Details }
-import ./special_days
 import ./swaps { hill_and_ridge }
 
 with scenarios, test_tabs
@@ -34,17 +33,12 @@ fn office_count(coop: Cooperative, nth: Int) -> Text {
   coop.clerk.open_tab("/office").texts(css(".stats dd"))[nth]
 }
 
-fn behind(coop: Cooperative) -> Text { office_count(coop, 2) }
+fn count_behind(coop: Cooperative) -> Text { office_count(coop, 2) }
 
 test "case 1: the clerk confirms a plan, and its lines stay for her to call the farmers" {
   play(() => {
     (coop, ridge) = after_rain()
-    saved = page_of(coop.clerk, ridge).plot.details
-    _ = coop.clerk.send(Server.plots.update(ridge, Edit.of(saved, Details {
-      ..saved,
-      phone: "0712 345678",
-    })))
-
+    edit_plot(coop.clerk, ridge, it => Details { ..it, phone: "0712 345678" })
     tab = open_plan(coop)
     plan: List<Text> = [
       "Brook | Crew is behind | Thu 4 Mar | Sat 6 Mar",
@@ -57,14 +51,14 @@ test "case 1: the clerk confirms a plan, and its lines stay for her to call the 
     tab.click("Confirm the plan")
     expect tab.is_visible("Reserve these days for 3 plots?")
     tab.click("Back")
-    expect behind(coop) == "3 plots"
+    expect count_behind(coop) == "3 plots"
 
     tab.set_network(each(:ok, :lost_reply(1)))
     confirm(tab)
     wait(1m)
     expect tab.is_visible("The plan is saved. Call the farmers before you leave this screen.")
     expect lines(tab) == plan and tab.count(css("main button")) == 0
-    expect behind(coop) == "0 plots"
+    expect count_behind(coop) == "0 plots"
 
     tab.click("Office")
     if each(true, false) { tab.click("Catch up") } else { tab.back() }
@@ -87,7 +81,7 @@ test "case 2: the clerk leaves a plot out, and nobody else has the screen" {
       "Ridge | Crew is behind | Wed 3 Mar | Sat 6 Mar",
     ]
     confirm(tab)
-    expect behind(coop) == "1 plot" and tab.texts(css(".list strong")) == ["Brook"]
+    expect count_behind(coop) == "1 plot" and tab.texts(css(".list strong")) == ["Brook"]
   })
 }
 
@@ -99,21 +93,18 @@ test "case 3: a plan that has changed on her is refused, and she's shown the new
     wait(1m)
     expect lines(tab).size == 3
     confirm(tab)
-    expect tab.is_visible("The plan has changed. Check it again.") and behind(coop) == "3 plots"
+    expect tab.is_visible("The plan has changed. Check it again.")
+      and count_behind(coop) == "3 plots"
     expect lines(tab) == [
       "Brook | Crew is behind | Thu 4 Mar | Sat 6 Mar",
       "Ridge | Crew is behind | Wed 3 Mar | Sat 6 Mar",
     ]
 
-    saved = page_of(coop.clerk, ridge).plot.details
-    _ = coop.clerk.send(Server.plots.update(ridge, Edit.of(saved, Details {
-      ..saved,
-      directions: "Uphill",
-    })))
-
+    edit_plot(coop.clerk, ridge, it => Details { ..it, directions: "Uphill" })
     wait(1m)
     confirm(tab)
-    expect not tab.is_visible("The plan has changed. Check it again.") and behind(coop) == "1 plot"
+    expect not tab.is_visible("The plan has changed. Check it again.")
+      and count_behind(coop) == "1 plot"
   })
 }
 
@@ -165,11 +156,11 @@ test "a plot that's given the day that it had is counted, and keeps what a swap 
     (coop, ridge) = hill_and_ridge(3, 5)
     swap = coop.clerk.send(Server.swaps.partners(coop.hill))[0].swap
     coop.clerk.send(Server.swaps.swap(Seen.of(swap)))
-    pause(coop, ridge)
+    coop.pause(ridge)
     set_terms(coop.clerk, Terms { daily_bushes: 1_100 })
     reserve(coop.bo, coop.brook, 5)
     set_terms(coop.clerk, Terms { daily_bushes: 500 })
-    coop.clerk.send(Server.special_days.add(march(5), 1_000, "Extra hands"))
+    coop.add_special_day(5, 1_000, "Extra hands")
 
     tab = open_plan(coop)
     expect lines(tab) == [
@@ -221,7 +212,7 @@ test "case 8: a late day doesn't hide a plot that's turning coarse" {
     tab = open_plan(coop)
     expect lines(tab) == ["Hill | Crew is behind | Wed 3 Mar | Sun 14 Mar Late"]
     confirm(tab)
-    expect behind(coop) == "0 plots" and office_count(coop, 3) == "2 plots"
+    expect count_behind(coop) == "0 plots" and office_count(coop, 3) == "2 plots"
   })
 }
 

@@ -1,13 +1,11 @@
-import calls { Seen }
 import test_tabs { BrowserTab, css }
 import server/scenarios { becomes_true, wait }
 import ../share/rounds { Terms }
 import ../share/days { march }
-import ./helpers { Cooperative, cooperative, page_of, pass_days, reserve, set_terms }
+import ./helpers { Cooperative, cancel, cooperative, pass_days, reserve, set_terms }
 import ./main { play }
 import ./pickings
 import ./plots { Details, Phone }
-import ./turns
 
 with scenarios, test_tabs
 
@@ -129,12 +127,11 @@ test "whatever happens to the plot, an open picking form warns as a new one does
     tab = coop.leader.open_tab(address)
     tab.click(button)
     tab.type("Kilos, if weighed", "80")
-    held = Seen.of(page_of(coop.ann, coop.hill).held)
     match each("moved", "cancelled", "picked", "paused", "new range") {
       "moved" => reserve(coop.ann, coop.hill, 7)
-      "cancelled" => coop.ann.send(Server.turns.cancel(held, march(6)))
+      "cancelled" => cancel(coop.ann, coop.hill, 6)
       "picked" => coop.pick(coop.hill, march(4))
-      "paused" => coop.clerk.send(Server.plots.pause(held))
+      "paused" => coop.pause(coop.hill)
       else => set_terms(coop.clerk, Terms { min_days: 2 })
     }
 

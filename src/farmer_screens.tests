@@ -1,17 +1,15 @@
 // What a farmer sees and does on the page.
-import test_tabs { BrowserTab, css, open_blank_tab, open_tab }
+import test_tabs { css, open_blank_tab, open_tab }
 import server/scenarios { becomes_true, move_clock, wait }
 import ../share/days { march }
 import ../share/rounds { Terms }
 import ./account { join_by_form, sign_in_by_form }
-import ./helpers { cooperative, page_of, pass_days, reserve, set_terms }
+import ./helpers { cooperative, notice, page_of, pass_days, reserve, set_terms }
 import ./main { play }
 import ./people { invited }
 import ./plots { Details }
 
 with scenarios, test_tabs
-
-fn notice(tab: BrowserTab) -> List<Text> { tab.texts(css(".notice > *")) }
 
 test "a farmer sees their own plot's range, and which of its days are open" {
   play(() => {

@@ -1,16 +1,19 @@
 // What the scenes share. Each starts on Monday 1 March 2027, at noon in Kenya.
 import calls { Edit, Seen }
+import test_tabs { BrowserTab, css }
 import time { Date }
 import server/scenarios { TestClient, move_clock }
 import ../share/days { march }
 import ../share/rounds { Bushes, Terms }
 import ./account { signed_in }
+import ./crew
 import ./people { invited }
 import ./pickings { Recorded }
 import ./plots { Details, PlotName }
+import ./special_days { Capacity, Reason }
 import ./standing { PlotPage }
 import ./terms
-import ./turns
+import ./turns { Held }
 
 // The crew picks 1,000 bushes a day, on a round of 7 to 14 days. Ann's Hill has 600 bushes and was
 // picked on 24 February, so its range is 3 to 10 March. Bo's Brook has 500 and was picked on the
@@ -66,9 +69,51 @@ pub fn page_of(reader: TestClient, plot_id: Str) -> PlotPage {
   reader.send(Server.standing.of_plot(plot_id))
 }
 
-// Reserves a day in March, from a screen that's up to date.
-pub fn reserve(booker: TestClient, plot_id: Str, day: Int) {
-  booker.send(Server.turns.reserve(Seen.of(page_of(booker, plot_id).held), march(day)))
+// The plot's turns, as a screen that's up to date shows them.
+pub fn seen_turns(reader: TestClient, plot_id: Str) -> Seen<Held> {
+  Seen.of(page_of(reader, plot_id).held)
 }
+
+// From here on, a day that's a number is a day in March.
+pub fn reserve(booker: TestClient, plot_id: Str, day: Int) {
+  booker.send(Server.turns.reserve(seen_turns(booker, plot_id), march(day)))
+}
+
+pub fn cancel(booker: TestClient, plot_id: Str, day: Int) {
+  booker.send(Server.turns.cancel(seen_turns(booker, plot_id), march(day)))
+}
+
+pub fn Cooperative.pause(self, plot_id: Str) {
+  @clerk.send(Server.plots.pause(seen_turns(@clerk, plot_id)))
+}
+
+pub fn edit_plot(clerk: TestClient, plot_id: Str, make_edit: fn(Details) -> Details) {
+  saved = page_of(clerk, plot_id).plot.details
+  _ = clerk.send(Server.plots.update(plot_id, Edit.of(saved, make_edit(saved))))
+}
+
+pub fn Cooperative.add_special_day(self, day: Int, capacity: Capacity, reason: Reason) {
+  @clerk.send(Server.special_days.add(march(day), capacity, reason))
+}
+
+// Each plot's future day or "none", in the order that they were registered.
+pub fn Cooperative.turn_days(self) -> List<Text> {
+  @clerk.send(Server.standing.all()).map(plot => {
+    if plot.schedule.upcoming is some(date) { "{date.day}" } else { "none" }
+  })
+}
+
+// The plots that today's sheet has under "Behind".
+pub fn Cooperative.names_behind(self) -> List<Text> {
+  @leader.send(Server.crew.sheet(none)).behind.map(plot => plot.details.name)
+}
+
+// The days on which those were due.
+pub fn Cooperative.days_behind(self) -> List<Int> {
+  @leader.send(Server.crew.sheet(none)).behind.filter_map(plot => plot.schedule.due?.day)
+}
+
+// The headline of the notice that the tab shows, and then its lines.
+pub fn notice(tab: BrowserTab) -> List<Text> { tab.texts(css(".notice > *")) }
 
 pub fn pass_days(count: Int) { move_clock(24h * count) }

@@ -3,11 +3,10 @@ import calls { Edit }
 import test_tabs { BrowserTab, css }
 import server/scenarios { TestClient, wait }
 import ../share/days { march }
-import ./helpers { cooperative, page_of, pass_days, reserve }
+import ./helpers { cooperative, edit_plot, page_of, pass_days, reserve }
 import ./main { play }
 import ./people { invited }
 import ./plots { Details }
-import ./special_days
 
 with scenarios, test_tabs
 
@@ -87,9 +86,7 @@ fn long_book() -> LongBook {
   for id in ids { reserve(farmer, id, 3) }
   pass_days(2)
   for number, id in ids { reserve(clerk, id, 8 + number) }
-  for day in [3, 8, 9] {
-    coop.clerk.send(Server.special_days.add(march(day), 0, widest(60)))
-  }
+  for day in [3, 8, 9] { coop.add_special_day(day, 0, widest(60)) }
 
   LongBook { clerk, farmer, plot_id: ids[0] }
 }
@@ -158,9 +155,7 @@ test "they fit in a plot's form, with its list of accounts and its refusals" {
     expect_fits(form)
 
     // Someone else's change is shown in the form.
-    saved = page_of(clerk, plot_id).plot.details
-    moved = Details { ..saved, directions: widest(200, "M") }
-    _ = clerk.send(Server.plots.update(plot_id, Edit.of(saved, moved)))
+    edit_plot(clerk, plot_id, it => Details { ..it, directions: widest(200, "M") })
     form.type("Plot's name", first)
     form.type("Directions for the crew", "Uphill")
     wait(1s)

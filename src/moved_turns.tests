@@ -1,15 +1,12 @@
 // What a plot's screen says once a plan has changed its day.
-import calls { Edit, Seen }
 import test_tabs { css }
 import server/scenarios { TestClient, kill, start }
 import ../share/days { march }
 import ../share/rounds { Terms }
 import ./catch_up { after_rain, confirm_now, with_hill_in_the_way }
-import ./helpers { cooperative, page_of, pass_days, reserve, set_terms }
+import ./helpers { cancel, cooperative, edit_plot, page_of, pass_days, reserve, set_terms }
 import ./main { play }
 import ./plots { Details }
-import ./special_days
-import ./turns
 
 with scenarios, test_tabs
 
@@ -57,17 +54,12 @@ test "the note outlasts a recount, and goes when the day comes or the turn is ca
   play(() => {
     (coop, _) = after_rain()
     confirm_now(coop)
-    hill = page_of(coop.ann, coop.hill).plot.details
-    _ = coop.clerk.send(Server.plots.update(coop.hill, Edit.of(hill, Details {
-      ..hill,
-      bushes: 650,
-    })))
-
+    edit_plot(coop.clerk, coop.hill, it => Details { ..it, bushes: 650 })
     pass_days(1)
     expect told(coop.bo, coop.brook).is_empty()
     expect told(coop.ann, coop.hill) == ["The clerk moved this turn from Wed 3 Mar."]
 
-    coop.ann.send(Server.turns.cancel(Seen.of(page_of(coop.ann, coop.hill).held), march(7)))
+    cancel(coop.ann, coop.hill, 7)
     reserve(coop.ann, coop.hill, 7)
     expect told(coop.ann, coop.hill).is_empty()
   })
@@ -81,7 +73,7 @@ test "a plot that's given the day that it had isn't told of a move" {
     reserve(coop.ann, coop.hill, 8)
     _ = coop.add_plot("Vale", 300, picked: -6)
     pass_days(6)
-    coop.clerk.send(Server.special_days.add(march(8), 900, "Short crew"))
+    coop.add_special_day(8, 900, "Short crew")
 
     // Ridge gives way to Vale, which leaves room for Hill too.
     lines = coop.clerk.send(Server.catch_up.plan([]))

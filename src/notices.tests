@@ -3,14 +3,14 @@ import test_tabs { css }
 import server/scenarios { wait }
 import ../share/days { march }
 import ../share/rounds { Terms }
-import ./helpers { Cooperative, cooperative, pass_days, reserve, set_terms }
+import ./helpers { Cooperative, cooperative, notice, pass_days, reserve, set_terms }
 import ./main { play }
 import ./special_days
 import ./terms
 
 with scenarios, test_tabs
 
-fn notice(coop: Cooperative) -> List<Text> { coop.ann.open_tab("/").texts(css(".notice > *")) }
+fn anns_notice(coop: Cooperative) -> List<Text> { notice(coop.ann.open_tab("/")) }
 
 const turn_stands =
   "More bushes are booked than it can pick. The turn stands, but another day would be safer."
@@ -23,16 +23,16 @@ test "case 1: news of a later day doesn't hide a turn that's due or missed" {
     reserve(coop.ann, coop.hill, 3)
     pass_days(2)
     reserve(coop.ann, coop.hill, 9)
-    coop.clerk.send(Server.special_days.add(march(9), 500, "Short crew"))
+    coop.add_special_day(9, 500, "Short crew")
     overbooked = "The crew is overbooked on Tuesday 9 March"
-    expect notice(coop) == [overbooked, turn_stands, "The plot's turn is today."]
+    expect anns_notice(coop) == [overbooked, turn_stands, "The plot's turn is today."]
 
     pass_days(1)
-    expect notice(coop)
+    expect anns_notice(coop)
       == [overbooked, turn_stands, "The turn on Wednesday 3 March is still waiting."]
 
     coop.pick(coop.hill, march(4))
-    expect notice(coop) == [
+    expect anns_notice(coop) == [
       "Tuesday 9 March is now too early",
       "The plot was picked on Thu 4 Mar, so its shoots need until Thu 11 Mar.",
     ]
@@ -49,8 +49,8 @@ test "case 2: a farmer is told that today is closed, and why" {
       (500, ["The crew is overbooked on Wednesday 3 March", turn_stands]),
     )
 
-    coop.clerk.send(Server.special_days.add(march(3), capacity, "Lorry broke down"))
-    expect notice(coop) == told
+    coop.add_special_day(3, capacity, "Lorry broke down")
+    expect anns_notice(coop) == told
     sheet = coop.leader.open_tab("/crew")
     expect sheet.texts(css(".plot-name")) == ["Hill"]
     expect sheet.is_visible("Overbooked by {600 - capacity}")
@@ -63,7 +63,7 @@ test "case 3: a turn on a new rest day can be moved, or be left until the crew w
     coop = cooperative()
     reserve(coop.ann, coop.hill, 7)
     set_terms(coop.clerk, Terms { daily_bushes: 1_000, rest_days: [:sunday] })
-    expect notice(coop) == ["The crew isn't working on Sunday 7 March", not_coming]
+    expect anns_notice(coop) == ["The crew isn't working on Sunday 7 March", not_coming]
     tab = coop.ann.open_tab("/")
     if each(false, true) {
       tab.click("Mon 8 Mar, Open")
@@ -89,9 +89,9 @@ fn with_two_turns() -> Cooperative {
 test "when today is closed, a later day that's overbooked ends the same line" {
   play(() => {
     coop = with_two_turns()
-    coop.clerk.send(Server.special_days.add(march(3), 0, "Rain"))
-    coop.clerk.send(Server.special_days.add(march(9), 500, "Short crew"))
-    expect notice(coop) == [
+    coop.add_special_day(3, 0, "Rain")
+    coop.add_special_day(9, 500, "Short crew")
+    expect anns_notice(coop) == [
       "The crew isn't working on Wednesday 3 March",
       "Rain",
       "{not_coming} Tue 9 Mar is overbooked too.",
@@ -102,9 +102,9 @@ test "when today is closed, a later day that's overbooked ends the same line" {
 test "when today is overbooked, a later day that's closed has lines of its own" {
   play(() => {
     coop = with_two_turns()
-    coop.clerk.send(Server.special_days.add(march(3), 500, "Short crew"))
-    coop.clerk.send(Server.special_days.add(march(9), 0, "Holiday"))
-    expect notice(coop) == [
+    coop.add_special_day(3, 500, "Short crew")
+    coop.add_special_day(9, 0, "Holiday")
+    expect anns_notice(coop) == [
       "The crew is overbooked on Wednesday 3 March",
       turn_stands,
       "The crew isn't working on Tuesday 9 March.",
@@ -120,7 +120,7 @@ test "a flag comes first, then the turn that's owed, and then that the plot isn'
     pass_days(3)
     reserve(coop.ann, coop.hill, 9)
     set_terms(coop.clerk, Terms { min_days: 14, max_days: 20, daily_bushes: 1_000 })
-    expect notice(coop) == [
+    expect anns_notice(coop) == [
       "Tuesday 9 March is now too early",
       "The plot was picked on Wed 24 Feb, so its shoots need until Wed 10 Mar.",
       "The turn on Wednesday 3 March is still waiting.",
@@ -134,8 +134,8 @@ type DayIs = usual | short | closed | resting
 fn make_day(coop: Cooperative, day: Int, kind: DayIs) {
   match kind {
     :usual => {}
-    :short => coop.clerk.send(Server.special_days.add(march(day), 500, "Short crew"))
-    :closed => coop.clerk.send(Server.special_days.add(march(day), 0, "Shut on day {day}"))
+    :short => coop.add_special_day(day, 500, "Short crew")
+    :closed => coop.add_special_day(day, 0, "Shut on day {day}")
     :resting => {
       saved = coop.clerk.send(Server.terms.current())
       set_terms(coop.clerk, Terms {
@@ -169,7 +169,7 @@ test "whatever else it says, a notice says if the crew is due, is behind or isn'
     make_day(coop, 5, today)
     make_day(coop, 9, later)
 
-    lines = notice(coop)
+    lines = anns_notice(coop)
     told = lines.join(" ")
     expect lines[0].ends_with("is now too early") == is_too_early
 

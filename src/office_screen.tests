@@ -1,5 +1,4 @@
 // The clerk's first screen.
-import calls { Seen }
 import test_tabs { BrowserTab, css }
 import server/scenarios { wait }
 import ../share/days { march }
@@ -8,7 +7,6 @@ import ./account { signed_in }
 import ./helpers { Cooperative, cooperative, page_of, pass_days, reserve, set_terms }
 import ./main { play }
 import ./plots
-import ./special_days
 
 with scenarios, test_tabs
 
@@ -47,7 +45,7 @@ test "the office counts and lists the plots that need a call, most pressing firs
 
     pass_days(3)
     coop.pick(coop.hill, march(3))
-    coop.clerk.send(Server.special_days.add(march(10), 0, "Holiday"))
+    coop.add_special_day(10, 0, "Holiday")
     tab = coop.clerk.open_tab("/office")
     expect tab.texts(css(".stats dd")) == ["2 plots", "1 plot", "1 plot", "2 plots"]
     expect listed(tab) == [
@@ -68,7 +66,7 @@ test "every plot that's past its range is counted as turning coarse, unless it's
     reserve(coop.ann, coop.hill, 3)
     _ = coop.add_plot("On its last day", 10, picked: -1)
     pruned = coop.add_plot("Pruned", 10, picked: -20)
-    coop.clerk.send(Server.plots.pause(Seen.of(page_of(coop.clerk, pruned).held)))
+    coop.pause(pruned)
     pass_days(12)
     tab = coop.clerk.open_tab("/office")
     expect tab.texts(css(".stats dd")) == ["0 plots", "0 plots", "1 plot", "2 plots"]
@@ -133,7 +131,7 @@ test "a plot with a range of one day is listed while that day can be reserved" {
 test "a paused plot isn't listed, booked or on the sheet until it's resumed" {
   play(() => {
     coop = with_hill_unbooked()
-    coop.clerk.send(Server.plots.pause(Seen.of(page_of(coop.clerk, coop.hill).held)))
+    coop.pause(coop.hill)
     expect listed(coop.clerk.open_tab("/office")).is_empty()
     expect reserve(coop.clerk, coop.hill, 3) fails e
       and e.message == "This plot is paused. Ask the clerk to resume it."
@@ -154,7 +152,7 @@ test "the chart shows each day's bookings against its capacity, to scale" {
     reserve(coop.ann, coop.hill, 3)
     reserve(coop.bo, coop.brook, 3)
     reserve(coop.clerk, coop.add_plot("Ridge", 1_000, picked: -5), 4)
-    coop.clerk.send(Server.special_days.add(march(4), 500, "Short crew"))
+    coop.add_special_day(4, 500, "Short crew")
 
     tab = coop.clerk.open_tab("/office")
     expect tab.count(css(".load")) == 14

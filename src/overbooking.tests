@@ -1,14 +1,13 @@
 // What everyone is told when today has more turns than the crew can pick.
-import calls { Edit, Seen }
 import test_tabs { css }
 import server/scenarios { TestClient }
 import ../share/days { march }
 import ../share/rounds { Bushes, Terms }
-import ./helpers { Cooperative, cooperative, page_of, pass_days, reserve, set_terms }
+import ./helpers {
+  Cooperative, cancel, cooperative, edit_plot, notice, page_of, pass_days, reserve, set_terms,
+}
 import ./main { play }
 import ./plots { Details }
-import ./special_days
-import ./turns
 
 with scenarios, test_tabs
 
@@ -34,8 +33,8 @@ fn office_flags(coop: Cooperative) -> List<Text> {
   lines.map(it => it.join(": ")).filter(line => line.contains("more than the crew can pick"))
 }
 
-fn notice(farmer: TestClient, plot_id: Str) -> List<Text> {
-  farmer.open_tab("/plots/{plot_id}").texts(css(".notice > *"))
+fn plot_notice(farmer: TestClient, plot_id: Str) -> List<Text> {
+  notice(farmer.open_tab("/plots/{plot_id}"))
 }
 
 const overbooked_today = "The crew is overbooked on Wednesday 3 March"
@@ -47,14 +46,14 @@ test "today stays overbooked when a plot reserves another day, until a turn is c
     reserve(coop.ann, coop.hill, 5)
     expect sheet_warning(coop) == "Overbooked by 300"
     expect office_flags(coop) == ["Hill: {office_note}", "Ridge: {office_note}"]
-    expect notice(coop.ann, coop.hill)[0] == overbooked_today
+    expect plot_notice(coop.ann, coop.hill)[0] == overbooked_today
     expect coop.bo.open_tab("/my-plots").texts(css(".notice strong"))
       == ["No day is reserved yet", overbooked_today]
 
-    coop.ann.send(Server.turns.cancel(Seen.of(page_of(coop.ann, coop.hill).held), march(3)))
+    cancel(coop.ann, coop.hill, 3)
     expect sheet_warning(coop) == "" and office_flags(coop).is_empty()
-    expect notice(coop.bo, ridge)[0] == "The plot's turn is today"
-    expect notice(coop.ann, coop.hill)[0] == "The crew comes on Friday 5 March"
+    expect plot_notice(coop.bo, ridge)[0] == "The plot's turn is today"
+    expect plot_notice(coop.ann, coop.hill)[0] == "The crew comes on Friday 5 March"
   })
 }
 
@@ -65,8 +64,8 @@ test "a turn that's been picked today still counts, while another is waiting" {
     if each(false, true) { reserve(coop.ann, coop.hill, 10) }
     expect sheet_warning(coop) == "Overbooked by 300"
     expect office_flags(coop) == ["Ridge: {office_note}"]
-    expect notice(coop.bo, ridge)[0] == overbooked_today
-    expect notice(coop.ann, coop.hill)[0] != overbooked_today
+    expect plot_notice(coop.bo, ridge)[0] == overbooked_today
+    expect plot_notice(coop.ann, coop.hill)[0] != overbooked_today
 
     coop.pick(ridge, march(3))
     expect sheet_warning(coop) == "" and office_flags(coop).is_empty()
@@ -79,7 +78,7 @@ test "an earlier day's turn that's picked today doesn't count" {
     pass_days(1)
     coop.pick(coop.hill, march(4))
     expect sheet_warning(coop) == "" and office_flags(coop).is_empty()
-    expect notice(coop.bo, ridge)[0] == "The plot's turn is today"
+    expect plot_notice(coop.bo, ridge)[0] == "The plot's turn is today"
   })
 }
 
@@ -88,8 +87,8 @@ test "a plot is told of both its days if both are overbooked, with today first" 
     (coop, _) = cut_to_700()
     reserve(coop.ann, coop.hill, 5)
     set_terms(coop.clerk, Terms { daily_bushes: 599 })
-    expect notice(coop.ann, coop.hill)[0] == overbooked_today
-    expect notice(coop.ann, coop.hill)[1].ends_with("safer. Fri 5 Mar is overbooked too.")
+    expect plot_notice(coop.ann, coop.hill)[0] == overbooked_today
+    expect plot_notice(coop.ann, coop.hill)[1].ends_with("safer. Fri 5 Mar is overbooked too.")
     expect office_flags(coop)[0]
       == "Hill: Booked for Wed 3 Mar and Fri 5 Mar, which have more than the crew can pick"
     expect coop.leader.open_tab("/crew?day=2027-03-05").is_visible("Overbooked by 1")
@@ -100,12 +99,11 @@ test "a plot counts with the bushes that it has now, even if it's paused after i
   play(() => {
     (coop, ridge) = cut_to_700()
     coop.pick(coop.hill, march(3))
-    coop.clerk.send(Server.plots.pause(Seen.of(page_of(coop.clerk, coop.hill).held)))
-    hill = page_of(coop.clerk, coop.hill).plot.details
+    coop.pause(coop.hill)
     (bushes, warning): (Bushes, Text) = each((301, "Overbooked by 1"), (300, ""))
-    _ = coop.clerk.send(Server.plots.update(coop.hill, Edit.of(hill, Details { ..hill, bushes })))
+    edit_plot(coop.clerk, coop.hill, it => Details { ..it, bushes })
     expect sheet_warning(coop) == warning
-    expect (notice(coop.bo, ridge)[0] == overbooked_today) == (bushes == 301)
+    expect (plot_notice(coop.bo, ridge)[0] == overbooked_today) == (bushes == 301)
   })
 }
 
@@ -114,10 +112,8 @@ test "a farmer isn't told that the capacity was cut when a recount overbooked th
     coop = cooperative()
     reserve(coop.ann, coop.hill, 3)
     pass_days(2)
-    hill = page_of(coop.clerk, coop.hill).plot.details
-    recounted = Details { ..hill, bushes: 1_001 }
-    _ = coop.clerk.send(Server.plots.update(coop.hill, Edit.of(hill, recounted)))
-    expect notice(coop.ann, coop.hill) == [
+    edit_plot(coop.clerk, coop.hill, it => Details { ..it, bushes: 1_001 })
+    expect plot_notice(coop.ann, coop.hill) == [
       overbooked_today,
       "More bushes are booked than it can pick. The turn stands, but another day would be safer.",
     ]
@@ -128,7 +124,7 @@ test "a turn that's too early counts if it's picked, even once its plot reserves
   play(() => {
     (coop, _) = cut_to_700()
     coop.pick(coop.hill, march(1))
-    expect notice(coop.ann, coop.hill)[0] == "Wednesday 3 March is now too early"
+    expect plot_notice(coop.ann, coop.hill)[0] == "Wednesday 3 March is now too early"
     expect sheet_warning(coop) == "Overbooked by 300"
     coop.pick(coop.hill, march(3))
     reserve(coop.ann, coop.hill, 10)
@@ -157,9 +153,9 @@ test "a picked turn still counts if its date was put right, and the plot is then
     coop.pick(coop.hill, march(3))
     coop.remove_picking(coop.hill, march(2))
     expect sheet_warning(coop) == "Overbooked by 300"
-    coop.clerk.send(Server.plots.pause(Seen.of(page_of(coop.clerk, coop.hill).held)))
+    coop.pause(coop.hill)
     expect sheet_warning(coop) == "Overbooked by 300"
-    expect notice(coop.bo, ridge)[0] == overbooked_today
+    expect plot_notice(coop.bo, ridge)[0] == overbooked_today
   })
 }
 
@@ -172,17 +168,17 @@ test "a picked turn that's brought back counts with all its bushes, and a pause 
     coop.pick(coop.hill, march(3))
     expect sheet_warning(coop) == ""
     coop.remove_picking(coop.hill, march(2))
-    coop.clerk.send(Server.plots.pause(Seen.of(page_of(coop.clerk, coop.hill).held)))
+    coop.pause(coop.hill)
     expect sheet_warning(coop) == "Overbooked by 100"
     expect office_flags(coop) == ["Ridge: {office_note}"]
-    expect notice(coop.bo, ridge)[0] == overbooked_today
+    expect plot_notice(coop.bo, ridge)[0] == overbooked_today
   })
 }
 
 test "the list of special days gives today the same excess as the sheet does" {
   play(() => {
     (coop, ridge) = cut_to_700()
-    coop.clerk.send(Server.special_days.add(march(3), 650, "Short crew"))
+    coop.add_special_day(3, 650, "Short crew")
     reserve(coop.ann, coop.hill, 5)
     badge = css(".special-days .badge")
     expect coop.clerk.open_tab("/settings").texts(badge) == ["350 too many booked"]

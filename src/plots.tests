@@ -5,7 +5,7 @@ import server/scenarios { wait }
 import ../share/days { march }
 import ../share/rounds { Terms }
 import ./account { joined, signed_in }
-import ./helpers { cooperative, page_of, pass_days, reserve, set_terms }
+import ./helpers { cooperative, edit_plot, page_of, pass_days, reserve, seen_turns, set_terms }
 import ./main { play }
 import ./people { invited }
 import ./roles { Role }
@@ -201,7 +201,7 @@ test "pausing a plot also cancels a turn that the crew has missed" with scenario
     reserve(coop.ann, coop.hill, 3)
     pass_days(3)
     reserve(coop.ann, coop.hill, 9)
-    coop.clerk.send(Server.plots.pause(Seen.of(page_of(coop.clerk, coop.hill).held)))
+    coop.pause(coop.hill)
     expect page_of(coop.ann, coop.hill).held
       == Held { plot_id: coop.hill, due: none, upcoming: none }
   })
@@ -294,7 +294,7 @@ test "pausing a plot frees its day, and it can't be booked until it's resumed"
   play(() => {
     coop = cooperative()
     reserve(coop.ann, coop.hill, 4)
-    pausing = Server.plots.pause(Seen.of(page_of(coop.ann, coop.hill).held))
+    pausing = Server.plots.pause(seen_turns(coop.ann, coop.hill))
     expect coop.ann.send(pausing) fails e and e.message == "Only the clerk can do that."
 
     tab = coop.clerk.open_tab("/plots/{coop.hill}")
@@ -304,12 +304,7 @@ test "pausing a plot frees its day, and it can't be booked until it's resumed"
     expect tab.is_visible("This plot is paused") and tab.count(css(".day")) == 0
     reserve(coop.bo, coop.brook, 4)
 
-    hill = page_of(coop.clerk, coop.hill).plot.details
-    _ = coop.clerk.send(Server.plots.update(coop.hill, Edit.of(hill, Details {
-      ..hill,
-      bushes: 9,
-    })))
-
+    edit_plot(coop.clerk, coop.hill, it => Details { ..it, bushes: 9 })
     expect reserve(coop.ann, coop.hill, 5) fails e
       and e.message == "This plot is paused. Ask the clerk to resume it."
     wait(1s)

@@ -1,15 +1,12 @@
 // What the crew owes when the clerk changes the range. Hill was last picked on 24 February.
-import calls { Seen }
 import test_tabs { css }
 import server/scenarios { kill, start }
 import ../share/days { march }
 import ../share/rounds { RoundDays, Terms }
 import ./crew
-import ./helpers { Cooperative, cooperative, page_of, pass_days, reserve, set_terms }
+import ./helpers { Cooperative, cancel, cooperative, page_of, pass_days, reserve, set_terms }
 import ./main { play }
-import ./plots
 import ./standing { Summary }
-import ./turns
 
 with scenarios, test_tabs
 
@@ -19,23 +16,18 @@ fn set_range(coop: Cooperative, min_days: RoundDays, max_days: RoundDays) {
 
 fn hill(coop: Cooperative) -> Summary { page_of(coop.ann, coop.hill).plot }
 
-// The days of the turns that today's sheet has under "Behind".
-fn behind(coop: Cooperative) -> List<Int> {
-  coop.leader.send(Server.crew.sheet(none)).behind.filter_map(plot => plot.schedule.due?.day)
-}
-
 test "a missed turn is still owed when the range is lengthened" {
   play(() => {
     coop = cooperative()
     reserve(coop.ann, coop.hill, 3)
     pass_days(3)
     set_range(coop, 10, 16)
-    expect behind(coop) == [3] and hill(coop).status == :missed
+    expect coop.days_behind() == [3] and hill(coop).status == :missed
     pass_days(2)
-    expect behind(coop) == [3]
+    expect coop.days_behind() == [3]
     coop.pick(coop.hill, march(6))
     range = hill(coop).schedule.range
-    expect behind(coop).is_empty() and (range.first, range.last) == (march(16), march(22))
+    expect coop.days_behind().is_empty() and (range.first, range.last) == (march(16), march(22))
   })
 }
 
@@ -47,9 +39,9 @@ test "a shorter range doesn't bring back a lapsed turn, though removing the pick
     expect hill(coop).status == :too_early
     pass_days(6)
     set_range(coop, 5, 14)
-    expect behind(coop).is_empty() and hill(coop).status == :unbooked
+    expect coop.days_behind().is_empty() and hill(coop).status == :unbooked
     coop.remove_picking(coop.hill, march(1))
-    expect behind(coop) == [6]
+    expect coop.days_behind() == [6]
   })
 }
 
@@ -61,11 +53,11 @@ test "a turn goes by the range at the end of its day, even after a restart" {
     set_range(coop, 10, 16)
     expect hill(coop).status == :too_early
     pass_days(1)
-    expect behind(coop).is_empty()
+    expect coop.days_behind().is_empty()
     set_range(coop, 7, 14)
     kill()
     start([])
-    expect behind(coop).is_empty()
+    expect coop.days_behind().is_empty()
   })
 }
 
@@ -79,7 +71,7 @@ test "today's turn is settled once the plot reserves another beside it" {
     expect coop.leader.send(Server.crew.sheet(none)).to_pick.map(plot => plot.id) == [coop.hill]
     expect hill(coop).status == :due_today
     pass_days(1)
-    expect behind(coop) == [3]
+    expect coop.days_behind() == [3]
   })
 }
 
@@ -89,14 +81,10 @@ test "a settled turn for today isn't flagged when the day beside it is cancelled
     reserve(coop.ann, coop.hill, 3)
     pass_days(2)
     reserve(coop.ann, coop.hill, 9)
-    cancel(coop, 9)
+    cancel(coop.ann, coop.hill, 9)
     set_range(coop, 10, 16)
     expect hill(coop).status == :due_today
   })
-}
-
-fn cancel(coop: Cooperative, day: Int) {
-  coop.ann.send(Server.turns.cancel(Seen.of(page_of(coop.ann, coop.hill).held), march(day)))
 }
 
 // It's 9 March. Hill was missed on the 3rd, and a longer range has made today's turn too early.
@@ -117,14 +105,14 @@ test "a missed turn outlasts a later one that lapses or is cancelled as too earl
     match each("passes", "replaced", "cancelled") {
       "passes" => pass_days(1)
       "replaced" => reserve(coop.ann, coop.hill, 12)
-      else => cancel(coop, 9)
+      else => cancel(coop.ann, coop.hill, 9)
     }
 
-    expect behind(coop) == [3]
+    expect coop.days_behind() == [3]
     set_range(coop, 7, 14)
-    expect behind(coop) == [3]
-    cancel(coop, 3)
-    expect behind(coop).is_empty()
+    expect coop.days_behind() == [3]
+    cancel(coop.ann, coop.hill, 3)
+    expect coop.days_behind().is_empty()
   })
 }
 
@@ -136,17 +124,17 @@ test "cancelling a turn that a mistaken picking made too early leaves the missed
     reserve(coop.ann, coop.hill, 5)
     coop.pick(coop.hill, march(4))
     pass_days(each(0, 1))
-    expect hill(coop).status == :too_early and behind(coop).is_empty()
-    cancel(coop, 5)
+    expect hill(coop).status == :too_early and coop.days_behind().is_empty()
+    cancel(coop.ann, coop.hill, 5)
     coop.remove_picking(coop.hill, march(4))
-    expect behind(coop) == [3]
+    expect coop.days_behind() == [3]
   })
 }
 
 test "pausing a plot cancels a turn that an earlier range settled" {
   play(() => {
     coop = owed_and_too_early()
-    coop.clerk.send(Server.plots.pause(Seen.of(page_of(coop.clerk, coop.hill).held)))
+    coop.pause(coop.hill)
     expect hill(coop).schedule.due is none
   })
 }
@@ -228,7 +216,7 @@ test "a missed turn isn't forgotten if the server's clock is put back" {
 
     // This makes the turn on the 8th lapse, but the one on the 9th was a good one.
     coop.pick(coop.hill, march(2))
-    expect behind(coop) == [9]
+    expect coop.days_behind() == [9]
   })
 }
 
@@ -239,8 +227,8 @@ test "pausing a plot cancels a turn that was settled before the server's clock w
     pass_days(8)
     reserve(coop.ann, coop.hill, 10)
     pass_days(-1)
-    coop.clerk.send(Server.plots.pause(Seen.of(page_of(coop.clerk, coop.hill).held)))
+    coop.pause(coop.hill)
     pass_days(2)
-    expect behind(coop).is_empty()
+    expect coop.days_behind().is_empty()
   })
 }

@@ -11,8 +11,8 @@ test "a special day's capacity takes the place of the usual one, even on a rest 
   play(() => {
     coop = cooperative()
     set_terms(coop.clerk, Terms { daily_bushes: 1_000, rest_days: [:sunday] })
-    coop.clerk.send(Server.special_days.add(march(7), 1_100, "Extra hands"))
-    coop.clerk.send(Server.special_days.add(march(5), 599, "Half day"))
+    coop.add_special_day(7, 1_100, "Extra hands")
+    coop.add_special_day(5, 599, "Half day")
     expect reserve(coop.ann, coop.hill, 5) fails e and e.message.contains("no longer has room")
     reserve(coop.ann, coop.hill, 7)
     reserve(coop.bo, coop.brook, 7)
@@ -33,7 +33,7 @@ test "only the clerk sets a special day, once, and not in the past" with scenari
     expect coop.leader.send(Server.special_days.remove(hail)) fails e and e.kind is :forbidden
     expect coop.clerk.send(adding) fails e
       and e.message == "That's already a special day. Remove it first."
-    expect coop.clerk.send(Server.special_days.add(march(0), 0, "Hail")) fails e
+    expect coop.add_special_day(0, 0, "Hail") fails e
       and e.message == "Sun 28 Feb has already passed."
   })
 }
@@ -65,9 +65,7 @@ test "the list has only the days to come, and doesn't flag one that's just full"
   play(() => {
     coop = cooperative()
     reserve(coop.ann, coop.hill, 3)
-    for day in [2, 3] {
-      coop.clerk.send(Server.special_days.add(march(day), 600, "Short crew"))
-    }
+    for day in [2, 3] { coop.add_special_day(day, 600, "Short crew") }
 
     pass_days(2)
     expect coop.clerk.open_tab("/settings").texts(css(".special-days :is(strong, small, .badge)"))
@@ -79,13 +77,13 @@ test "a removal that arrives late leaves a special day that has been set afresh"
     with scenarios, test_tabs {
   play(() => {
     coop = cooperative()
-    coop.clerk.send(Server.special_days.add(march(5), 0, "Factory closed"))
+    coop.add_special_day(5, 0, "Factory closed")
     (slow, other) =
       (coop.clerk.open_tab("/settings"), invited("Di", :clerk).0.open_tab("/settings"))
     slow.set_network(:late_request(10s), only: "/_calls/special_days/remove")
     slow.click("Remove Fri 5 Mar")
     other.click("Remove Fri 5 Mar")
-    coop.clerk.send(Server.special_days.add(march(5), 500, "Half day"))
+    coop.add_special_day(5, 500, "Half day")
     wait(20s)
     expect coop.clerk.send(Server.special_days.coming()).map(it => it.capacity) == [500]
     expect slow.screen().contains("has changed")

@@ -1,10 +1,9 @@
-import calls { Seen }
 import server/private_rows { Private }
 import server/scenarios
 import ../share/days { march }
 import ../share/rounds { Terms }
 import ./crew
-import ./helpers { Cooperative, cooperative, page_of, pass_days, reserve, set_terms }
+import ./helpers { Cooperative, cancel, cooperative, page_of, pass_days, reserve, set_terms }
 import ./main { play }
 import ./state { Plot }
 
@@ -52,10 +51,9 @@ test "a plot's due turn and its upcoming one are cancelled separately" with scen
     pass_days(3)
     reserve(coop.ann, coop.hill, 9)
     (cancelled, kept) = each((3, 9), (9, 3))
-    seen = Seen.of(page_of(coop.ann, coop.hill).held)
-    expect coop.ann.send(Server.turns.cancel(seen, march(5))) fails e
+    expect cancel(coop.ann, coop.hill, 5) fails e
       and e.message == "This plot has no turn on Fri 5 Mar."
-    coop.ann.send(Server.turns.cancel(seen, march(cancelled)))
+    cancel(coop.ann, coop.hill, cancelled)
     left = page_of(coop.ann, coop.hill).held
     expect [left.due, left.upcoming].filter_map(day => day) == [march(kept)]
   })

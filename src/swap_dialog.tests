@@ -1,16 +1,14 @@
 // Swapping days from a plot's screen. The numbered cases are the owner's.
-import calls { Seen }
 import test_tabs { BrowserTab, css }
 import server/scenarios { TestClient, kill, start, wait }
-import ../share/days { march }
 import ../share/rounds { Terms }
-import ./catch_up { edit_plot, turn_days }
-import ./helpers { Cooperative, cooperative, page_of, pass_days, reserve, set_terms }
+import ./helpers {
+  Cooperative, cancel, cooperative, edit_plot, page_of, pass_days, reserve, set_terms,
+}
 import ./main { play }
 import ./people { invited }
 import ./plots { Details }
 import ./swaps { hill_and_ridge }
-import ./turns
 
 with scenarios, test_tabs
 
@@ -43,7 +41,7 @@ test "case 1: the clerk swaps two full days and back, and each screen names its 
     tab.click("Choose Cy's Ridge")
     expect tab.is_visible("Hill moves to Fri 5 Mar, and Ridge to Wed 3 Mar.")
     tab.click("Back")
-    expect turn_days(coop) == ["3", "none", "5"]
+    expect coop.turn_days() == ["3", "none", "5"]
 
     tab.click("Choose Cy's Ridge")
     tab.set_network(each(:ok, :lost_reply(1)))
@@ -72,14 +70,14 @@ test "case 2: each line has the plot, its farmer, phone, bushes and day" {
   play(() => {
     (coop, _) = hill_and_ridge(3, 5)
     reserve(coop.bo, coop.brook, 8)
-    edit_plot(coop, coop.brook, it => Details { ..it, phone: "0712 345678" })
+    edit_plot(coop.clerk, coop.brook, it => Details { ..it, phone: "0712 345678" })
     tab = open_hills_list(coop)
     expect lines(tab) == ["Ridge | Fri 5 Mar", "Brook | Mon 8 Mar"]
     expect tab.texts(css("dialog .farmer-line > *"))
       == ["Cy · 600 bushes", "Bo · 500 bushes", "0712 345678"]
     tab.click("Choose Bo's Brook")
     tab.click("Swap")
-    expect turn_days(coop) == ["8", "3", "5"]
+    expect coop.turn_days() == ["8", "3", "5"]
   })
 }
 
@@ -109,10 +107,10 @@ test "case 6: she's told if another clerk has moved the chosen turn, and can cho
     tab.click("Swap")
     expect tab.is_visible(has_changed)
     tab.click("Back")
-    expect turn_days(coop) == ["3", "none", "6"] and lines(tab) == ["Ridge | Sat 6 Mar"]
+    expect coop.turn_days() == ["3", "none", "6"] and lines(tab) == ["Ridge | Sat 6 Mar"]
     tab.click("Choose Cy's Ridge")
     tab.click("Swap")
-    expect turn_days(coop) == ["6", "none", "3"]
+    expect coop.turn_days() == ["6", "none", "3"]
   })
 }
 
@@ -121,10 +119,10 @@ test "case 6: new directions don't stop her" {
     (coop, ridge) = hill_and_ridge(3, 5)
     tab = open_hills_list(coop)
     tab.click("Choose Cy's Ridge")
-    edit_plot(coop, ridge, it => Details { ..it, directions: "Past the dip" })
+    edit_plot(coop.clerk, ridge, it => Details { ..it, directions: "Past the dip" })
     wait(10s)
     tab.click("Swap")
-    expect turn_days(coop) == ["5", "none", "3"]
+    expect coop.turn_days() == ["5", "none", "3"]
   })
 }
 
@@ -134,7 +132,7 @@ test "she's still told if the change has emptied her list, or taken the button a
     tab = open_hills_list(coop)
     tab.click("Choose Cy's Ridge")
     (id, day) = each((ridge, 5), (coop.hill, 3))
-    coop.clerk.send(Server.turns.cancel(Seen.of(page_of(coop.clerk, id).held), march(day)))
+    cancel(coop.clerk, id, day)
     wait(10s)
     tab.click("Swap")
     expect tab.is_visible(has_changed)
@@ -153,7 +151,7 @@ test "she's told which plot wouldn't fit" {
     tab.click("Choose Bo's Brook")
     tab.click("Swap")
     expect tab.is_visible("The crew has no room for Ann's Hill on Mon 8 Mar, even with the swap.")
-    expect turn_days(coop) == ["3", "8", "8"]
+    expect coop.turn_days() == ["3", "8", "8"]
   })
 }
 
@@ -162,7 +160,7 @@ test "case 7: neither the farmer nor the crew leader has the button" {
     (coop, ridge) = hill_and_ridge(3, 5)
     if each(false, true) {
       account_id = page_of(coop.ann, coop.hill).plot.details.account_id
-      edit_plot(coop, ridge, it => Details { ..it, account_id })
+      edit_plot(coop.clerk, ridge, it => Details { ..it, account_id })
     }
 
     expect has_button(coop.clerk, coop.hill)

@@ -3,11 +3,11 @@ import tasks
 import server/scenarios { anonymous, kill, start }
 import ../share/days { march }
 import ../share/rounds { Terms }
-import ./catch_up { behind, edit_plot, pause, turn_days }
 import ./crew
-import ./helpers { Cooperative, cooperative, page_of, pass_days, reserve, set_terms }
+import ./helpers {
+  Cooperative, cooperative, edit_plot, page_of, pass_days, reserve, seen_turns, set_terms,
+}
 import ./main { play }
-import ./special_days
 import ./standing
 import ./turns
 
@@ -108,7 +108,7 @@ test "case 1: two full days are swapped, and swapped back" {
     expect hill.moved_from == march(3) and hill.booked_by == "Clerk"
     expect page_of(coop.leader, ridge).moved_from == march(5)
     coop.clerk.send(swapping(coop.hill, 5, ridge, 3))
-    expect turn_days(coop) == ["3", "none", "5"]
+    expect coop.turn_days() == ["3", "none", "5"]
     expect page_of(coop.ann, coop.hill).moved_from == march(5)
   })
 }
@@ -118,7 +118,7 @@ test "case 2: a swap leaves other plots alone, and each day's room follows it" {
     (coop, _) = hill_and_ridge(3, 5)
     reserve(coop.bo, coop.brook, 8)
     coop.clerk.send(swapping(coop.hill, 3, coop.brook, 8))
-    expect turn_days(coop) == ["8", "3", "5"]
+    expect coop.turn_days() == ["8", "3", "5"]
     expect page_of(coop.bo, coop.brook).booked_by == "Clerk"
     booked = coop.clerk.send(Server.crew.outlook()).filter(it => it.booked > 0)
     expect booked.map(it => (it.day.day, it.booked)) == [(3, 500), (5, 600), (8, 600)]
@@ -132,7 +132,7 @@ test "case 4: a turn that's too early can be swapped for one that isn't" {
     expect page_of(coop.ann, coop.hill).plot.status == :too_early
     expect listed(coop, coop.hill) == ["Ridge 9"]
     coop.clerk.send(swapping(coop.hill, 3, ridge, 9))
-    expect turn_days(coop) == ["9", "none", "3"]
+    expect coop.turn_days() == ["9", "none", "3"]
     for id in [coop.hill, ridge] { expect page_of(coop.clerk, id).plot.status == :booked }
   })
 }
@@ -144,8 +144,8 @@ test "case 5: a turn that's missed stays, and so does one that's due today" {
     pass_days(if is_missed { 3 } else { 2 })
     reserve(coop.ann, coop.hill, 6)
     coop.clerk.send(swapping(coop.hill, 6, ridge, 7))
-    expect turn_days(coop) == ["7", "none", "6"]
-    expect (if is_missed { behind(coop) } else { sheet(coop, 3) }) == ["Hill"]
+    expect coop.turn_days() == ["7", "none", "6"]
+    expect (if is_missed { coop.names_behind() } else { sheet(coop, 3) }) == ["Hill"]
   })
 }
 
@@ -154,7 +154,7 @@ test "case 6: a swap is refused once either future day has moved, gone or come" 
     (coop, ridge) = hill_and_ridge(3, 5)
     match each("moved", "paused", "come") {
       "moved" => reserve(coop.clerk, ridge, 6)
-      "paused" => pause(coop, ridge)
+      "paused" => coop.pause(ridge)
       else => pass_days(2)
     }
 
@@ -166,10 +166,10 @@ test "case 6: a swap is refused once either future day has moved, gone or come" 
 test "case 6: it's still made after a change to anything else" {
   play(() => {
     (coop, ridge) = hill_and_ridge(3, 5)
-    edit_plot(coop, ridge, it => Details { ..it, directions: "Past the dip", bushes: 700 })
+    edit_plot(coop.clerk, ridge, it => Details { ..it, directions: "Past the dip", bushes: 700 })
     pass_days(1)
     coop.clerk.send(swapping(coop.hill, 3, ridge, 5))
-    expect turn_days(coop) == ["5", "none", "3"]
+    expect coop.turn_days() == ["5", "none", "3"]
   })
 }
 
@@ -178,7 +178,7 @@ test "case 7: only a clerk sees the list or swaps, even if one farmer has both p
     (coop, ridge) = hill_and_ridge(3, 5)
     if each(false, true) {
       account_id = page_of(coop.ann, coop.hill).plot.details.account_id
-      edit_plot(coop, ridge, it => Details { ..it, account_id })
+      edit_plot(coop.clerk, ridge, it => Details { ..it, account_id })
     }
 
     (listing, call) = (Server.swaps.partners(coop.hill), swapping(coop.hill, 3, ridge, 5))
@@ -189,7 +189,7 @@ test "case 7: only a clerk sees the list or swaps, even if one farmer has both p
       expect outsider.send(call) fails e and e.message == "Only the clerk can do that."
     }
 
-    expect turn_days(coop) == ["3", "none", "5"]
+    expect coop.turn_days() == ["3", "none", "5"]
   })
 }
 
@@ -217,9 +217,9 @@ test "a swap can fill a day to the last bush, and no further" {
     expect listed(coop, coop.hill) == ["Brook 8", "Vale 8"]
     expect refusal(coop, coop.hill, 3, coop.brook, 8)
       == "The crew has no room for Ann's Hill on Mon 8 Mar, even with the swap."
-    edit_plot(coop, vale, it => Details { ..it, bushes: 400 })
+    edit_plot(coop.clerk, vale, it => Details { ..it, bushes: 400 })
     coop.clerk.send(swapping(coop.hill, 3, coop.brook, 8))
-    expect turn_days(coop) == ["8", "3", "8"]
+    expect coop.turn_days() == ["8", "3", "8"]
   })
 }
 
@@ -237,13 +237,13 @@ test "nobody is swapped onto a day off, or a day that would still be overbooked"
   play(() => {
     (coop, ridge) = hill_and_ridge(3, 5)
     reserve(coop.bo, coop.brook, 8)
-    coop.clerk.send(Server.special_days.add(march(5), 599, "Short crew"))
+    coop.add_special_day(5, 599, "Short crew")
     expect refusal(coop, coop.hill, 3, ridge, 5)
       == "The crew has no room for Ann's Hill on Fri 5 Mar, even with the swap."
 
     // A smaller plot brings the day back within its capacity.
     coop.clerk.send(swapping(coop.brook, 8, ridge, 5))
-    coop.clerk.send(Server.special_days.add(march(8), 0, "Holiday"))
+    coop.add_special_day(8, 0, "Holiday")
     expect refusal(coop, coop.hill, 3, ridge, 8) == "The crew isn't picking on Mon 8 Mar."
   })
 }
@@ -252,8 +252,8 @@ test "when a swap is sent twice while a farmer moves her turn, exactly one of th
   set_time_limit(2m)
   play(() => {
     (coop, ridge) = hill_and_ridge(3, 5)
-    moving = Server.turns.reserve(Seen.of(page_of(coop.ann, coop.hill).held), march(6))
-    taking = Server.turns.reserve(Seen.of(page_of(coop.bo, coop.brook).held), march(5))
+    moving = Server.turns.reserve(seen_turns(coop.ann, coop.hill), march(6))
+    taking = Server.turns.reserve(seen_turns(coop.bo, coop.brook), march(5))
     simulate(only: [], () => {
       (first, second, ann, bo) = tasks.all(
         () => coop.clerk.post_call(swapping(coop.hill, 3, ridge, 5)),
@@ -265,7 +265,7 @@ test "when a swap is sent twice while a farmer moves her turn, exactly one of th
 
       // The 5th is never free for Bo to take.
       expect bo.status() != 200
-      expect turn_days(coop)
+      expect coop.turn_days()
         == if ann.status() == 200 { ["6", "none", "5"] } else { ["5", "none", "3"] }
     })
   })
