@@ -1,19 +1,16 @@
 // The plans that the clerk is given. The numbered cases are the owner's.
 import calls { Seen }
 import tasks
-import server/private_rows { Private }
-import server/saved_state
 import server/scenarios { anonymous }
 import ../share/days { march }
 import ../share/rounds { Terms }
+import ./bare_books { cys_plot, put_plot, save_plan }
 import ./helpers {
   Cooperative, cooperative, edit_plot, page_of, pass_days, reserve, seen_turns, set_terms,
 }
 import ./main { play }
 import ./crew
 import ./plots { Details }
-import ./roles { Role }
-import ./state { Picking, Plot }
 import ./turns
 
 with scenarios
@@ -234,18 +231,13 @@ test "case 8: one plan catches up with 1,000 plots" {
   set_time_limit(2m)
   var db = State { terms: Terms { daily_bushes: 1_000 } }
   ids = List.filled_by(1_000, number => number.zero_pad(3))
-  plot = Plot { name: "Plot", farmer: "Cy", phone: "", directions: "", bushes: 10 }
   for number, id in ids {
-    db.plots.put(id, Private(state.no_account, plot))
-    db.pickings.put((id, march(-4)), Private(id, Picking { kilos: none, recorded_by: "" }))
-    db.set_turn(id, Turn { day: march(3 + number % 2), bushes: 10, booked_by: "" })
+    put_plot(edit db, id, cys_plot(10), picked: -4, turn: 3 + number % 2)
   }
 
-  var tx = saved_state.fake_tx("clerk", march(5).start_of_day(), Role.clerk.rank())
-  lines = work_out(db, access.author(tx), march(5), [])
+  lines = save_plan(edit db, today: 5)
   expect lines.count(line => line.why == :missed) == 1_000
   expect lines.count(line => line.is_late) == 500
-  confirm(edit db, edit tx, [], Seen.of(Map.of(lines, line => (line.id, line.move))))
   for number, id in ids {
     schedule = db.schedule(id, march(5))
     expect schedule.due is none and schedule.upcoming == march(6 + number / 100)

@@ -1,15 +1,10 @@
 // What has to be so once any plan is saved, however its days were chosen.
-import calls { Seen }
 import random
 import time
-import server/private_rows { Private }
-import server/saved_state
 import ../share/days { march }
 import ../share/rounds { Terms }
-import ./access
-import ./catch_up
-import ./roles { Role }
-import ./state { Picking, Plot, SpecialDay, State, Turn }
+import ./bare_books { cys_plot, put_plot, save_plan }
+import ./state { SpecialDay, State }
 
 const today = 10
 
@@ -22,14 +17,9 @@ fn crowded_book(edit rng: random.Rng) -> State {
   }
 
   for number in 0..rng.below(30) {
-    (id, picked) = (number.zero_pad(2), today - rng.below(8))
-    plot = Plot { name: "Plot", farmer: "Cy", phone: "", directions: "", bushes: 1 + rng.below(5) }
-    db.plots.put(id, Private(state.no_account, plot))
-    db.pickings.put((id, march(picked)), Private(id, Picking { kilos: none, recorded_by: "" }))
-    if rng.below(6) > 0 {
-      day = march(today - 2 + rng.below(10))
-      db.set_turn(id, Turn { day, bushes: plot.bushes, booked_by: "" })
-    }
+    (picked, plot) = (today - rng.below(8), cys_plot(1 + rng.below(5)))
+    turn = if rng.below(6) > 0 { some(today - 2 + rng.below(10)) } else { none }
+    put_plot(edit db, number.zero_pad(2), plot, picked, turn)
   }
 
   db
@@ -47,12 +37,7 @@ test "a saved plan overfills no day, and leaves no plot late that has room in it
   seed: Int,
 ) {
   var rng = random.new(seed), db = crowded_book(edit rng)
-  var tx = saved_state.fake_tx("clerk", march(today).start_of_day(), Role.clerk.rank())
-  left_out: List<Text> = [rng.below(60).zero_pad(2)]
-  lines = catch_up.work_out(db, access.author(tx), march(today), left_out)
-  moves = Map.of(lines, line => (line.id, line.move))
-  catch_up.confirm(edit db, edit tx, left_out, Seen.of(moves))
-
+  lines = save_plan(edit db, today, left_out: [rng.below(60).zero_pad(2)])
   for line in lines {
     range = db.schedule(line.id, march(today)).range
     if line.move.to is some(day) {

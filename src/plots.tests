@@ -1,14 +1,13 @@
 import random
 import test_tabs { css }
-import server/saved_state
 import server/scenarios { wait }
 import ../share/days { march }
 import ../share/rounds { Terms }
 import ./account { joined, signed_in }
+import ./bare_books { clerk_on, put_plot }
 import ./helpers { cooperative, edit_plot, page_of, pass_days, reserve, seen_turns, set_terms }
 import ./main { play }
 import ./people { invited }
-import ./roles { Role }
 import ./standing
 
 test "only the clerk registers a plot, and a farmer can't read the register" with scenarios {
@@ -118,12 +117,11 @@ fn named(naming: Naming, edit rng: random.Rng) -> Details {
 // The book may begin with such pairs, as an earlier release could have left it.
 test "a plot is refused exactly when it would newly have another's name and farmer" (seed: Int) {
   var rng = random.new(seed), db = State {}, namings = Map<Text, Naming>()
-  var tx = saved_state.fake_tx("clerk", march(1).start_of_day(), Role.clerk.rank())
+  var tx = clerk_on(1)
   for _ in 0..3 {
     id = tx.new_id()
     naming = (rng.below(2), rng.below(2))
-    db.plots.put(id, to_row(named(naming, edit rng), is_paused: false))
-    db.pickings.put((id, march(0)), Private(id, Picking { kilos: none, recorded_by: "" }))
+    put_plot(edit db, id, named(naming, edit rng), picked: 0)
     namings[id] = naming
   }
 
@@ -149,11 +147,10 @@ test "a plot is refused exactly when it would newly have another's name and farm
 }
 
 test "two plots that are already saved under one name can each be edited and paused" {
-  var db = State {}, tx = saved_state.fake_tx("clerk", march(1).start_of_day(), Role.clerk.rank())
+  var db = State {}, tx = clerk_on(1)
   twins: List<FarmerName> = ["Ng'ang'a", "Ng`ang`a"]
   for id in twins {
-    db.plots.put(id, to_row(Details { name: "Hill", farmer: id, bushes: 400 }, is_paused: false))
-    db.pickings.put((id, march(0)), Private(id, Picking { kilos: none, recorded_by: "" }))
+    put_plot(edit db, id, Details { name: "Hill", farmer: id, bushes: 400 }, picked: 0)
   }
 
   for id in twins {
