@@ -25,7 +25,9 @@ pub fn put_plot(edit db: State, id: Str, details: Details, picked: Int, turn: In
   plot = Plot { name, farmer, phone, directions, bushes }
   db.plots.put(id, Private(account_id else no_account, plot))
   db.pickings.put((id, march(picked)), Private(id, Picking { kilos: none, recorded_by: "" }))
-  if turn is some(day) { db.set_turn(id, Turn { day: march(day), bushes, booked_by: "" }) }
+  if turn is some(day) {
+    db.set_turn(id, Turn { day: march(day), bushes, booked_by: "" })
+  }
 }
 
 // Has the clerk confirm that day's plan, and returns its lines.

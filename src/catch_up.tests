@@ -1,4 +1,4 @@
-// The plans that the clerk is given. The numbered cases are the owner's.
+// The plans that the clerk is given.
 import calls { Seen }
 import tasks
 import server/scenarios { anonymous }
@@ -60,7 +60,7 @@ pub fn after_rain() -> (Cooperative, Text) {
   (coop, ridge)
 }
 
-test "case 1: missed plots get the earliest open days, in order" {
+test "missed plots get the earliest open days, in order" {
   play(() => {
     (coop, _) = after_rain()
     expect planned(coop) == ["Brook missed 4>6", "Hill missed 3>7", "Ridge missed 3>6"]
@@ -73,7 +73,7 @@ test "case 1: missed plots get the earliest open days, in order" {
   })
 }
 
-test "case 2: a plot can be left out, and only a clerk sees or confirms a plan" {
+test "a plot can be left out, and only a clerk sees or confirms a plan" {
   play(() => {
     (coop, _) = after_rain()
     expect planned(coop, [coop.brook]) == ["Hill missed 3>6", "Ridge missed 3>6"]
@@ -90,7 +90,7 @@ test "case 2: a plot can be left out, and only a clerk sees or confirms a plan" 
   })
 }
 
-test "case 3: a plan that has changed is refused, and a plot with a good turn isn't taken" {
+test "a plan that has changed is refused, and a plot with a good turn isn't taken" {
   play(() => {
     (coop, ridge) = after_rain()
     first = seen_now(coop)
@@ -107,7 +107,7 @@ test "case 3: a plan that has changed is refused, and a plot with a good turn is
   })
 }
 
-test "case 4: picked turns have their places first, and then bigger plots" {
+test "picked turns have their places first, and then bigger plots" {
   play(() => {
     coop = cooperative()
     reserve(coop.ann, coop.hill, 3)
@@ -126,7 +126,7 @@ test "case 4: picked turns have their places first, and then bigger plots" {
   })
 }
 
-test "case 5: turns that are too early are moved, and plots with no account are booked" {
+test "turns that are too early are moved, and plots with no account are booked" {
   play(() => {
     coop = cooperative()
     reserve(coop.ann, coop.hill, 3)
@@ -148,7 +148,7 @@ pub fn with_hill_in_the_way() -> Cooperative {
   coop
 }
 
-test "case 6: a good turn gives way, unless it's left out or has no later day in its range" {
+test "a good turn gives way, unless it's left out or has no later day in its range" {
   play(() => {
     coop = with_hill_in_the_way()
     expect planned(coop) == ["Hill gives_way 8>9", "Brook missed 6>8"]
@@ -196,7 +196,7 @@ test "a turn doesn't give way if this plan gave it its day" {
   })
 }
 
-test "case 7: a plot that fits nowhere has no room, and a paused one isn't taken" {
+test "a plot that fits nowhere has no room, and a paused one isn't taken" {
   play(() => {
     coop = cooperative()
     reserve(coop.bo, coop.brook, 2)
@@ -215,7 +215,7 @@ test "case 7: a plot that fits nowhere has no room, and a paused one isn't taken
   })
 }
 
-test "case 8: a plot that's past its range gets a late day" {
+test "a plot that's past its range gets a late day" {
   play(() => {
     coop = cooperative()
     reserve(coop.ann, coop.hill, 3)
@@ -227,7 +227,7 @@ test "case 8: a plot that's past its range gets a late day" {
 }
 
 // test/large_cooperative.py times a plan of this size.
-test "case 8: one plan catches up with 1,000 plots" {
+test "one plan catches up with 1,000 plots" {
   set_time_limit(2m)
   var db = State { terms: Terms { daily_bushes: 1_000 } }
   ids = List.filled_by(1_000, number => number.zero_pad(3))

@@ -1,4 +1,4 @@
-// The clerk's screen for catching up. The numbered cases are the owner's.
+// The clerk's screen for catching up.
 import calls { Seen }
 import test_tabs { BrowserTab, css }
 import server/scenarios { wait }
@@ -35,7 +35,7 @@ fn office_count(coop: Cooperative, nth: Int) -> Text {
 
 fn count_behind(coop: Cooperative) -> Text { office_count(coop, 2) }
 
-test "case 1: the clerk confirms a plan, and its lines stay for her to call the farmers" {
+test "the clerk confirms a plan, and its lines stay for her to call the farmers" {
   play(() => {
     (coop, ridge) = after_rain()
     edit_plot(coop.clerk, ridge, it => Details { ..it, phone: "0712 345678" })
@@ -66,7 +66,7 @@ test "case 1: the clerk confirms a plan, and its lines stay for her to call the 
   })
 }
 
-test "case 2: the clerk leaves a plot out, and nobody else has the screen" {
+test "the clerk leaves a plot out, and nobody else has the screen" {
   play(() => {
     (coop, _) = after_rain()
     for outsider in [coop.ann, coop.leader] {
@@ -85,7 +85,7 @@ test "case 2: the clerk leaves a plot out, and nobody else has the screen" {
   })
 }
 
-test "case 3: a plan that has changed on her is refused, and she's shown the new one" {
+test "a plan that has changed on her is refused, and she's shown the new one" {
   play(() => {
     (coop, ridge) = after_rain()
     tab = open_plan(coop)
@@ -108,7 +108,7 @@ test "case 3: a plan that has changed on her is refused, and she's shown the new
   })
 }
 
-test "case 5: each line says why it's there" {
+test "each line says why it's there" {
   play(() => {
     coop = cooperative()
     reserve(coop.ann, coop.hill, 3)
@@ -119,7 +119,7 @@ test "case 5: each line says why it's there" {
   })
 }
 
-test "case 6: a turn that gives way can be left out and put back" {
+test "a turn that gives way can be left out and put back" {
   play(() => {
     tab = open_plan(with_hill_in_the_way())
     plan: List<Text> = [
@@ -190,7 +190,7 @@ test "a plan can't be confirmed while it's being worked out again" {
   })
 }
 
-test "case 7: a plot with no room is marked" {
+test "a plot with no room is marked" {
   play(() => {
     coop = cooperative()
     reserve(coop.bo, coop.brook, 2)
@@ -203,7 +203,7 @@ test "case 7: a plot with no room is marked" {
   })
 }
 
-test "case 8: a late day doesn't hide a plot that's turning coarse" {
+test "a late day doesn't hide a plot that's turning coarse" {
   play(() => {
     coop = cooperative()
     reserve(coop.ann, coop.hill, 3)

@@ -35,7 +35,7 @@ fn open_phone(reader: TestClient, address: Str) -> BrowserTab {
   tab
 }
 
-test "case 6: a map link and a plot's title number fit on a phone" {
+test "a map link and a plot's title number fit on a phone" {
   set_time_limit(2m)
   play(() => {
     coop = cooperative()

@@ -14,7 +14,7 @@ fn told(reader: TestClient, plot_id: Str) -> List<Text> {
   reader.open_tab("/plots/{plot_id}").texts(css(".moved"))
 }
 
-test "case 1: a farmer is told of the move after a restart, until she moves the turn herself" {
+test "a farmer is told of the move after a restart, until she moves the turn herself" {
   play(() => {
     (coop, _) = after_rain()
     confirm_now(coop)
@@ -29,7 +29,7 @@ test "case 1: a farmer is told of the move after a restart, until she moves the 
   })
 }
 
-test "case 5: a plot that had no turn isn't told of a move" {
+test "a plot that had no turn isn't told of a move" {
   play(() => {
     coop = cooperative()
     vale = coop.add_plot("Vale", 300, picked: -4)

@@ -1,4 +1,4 @@
-// What a farmer's notice says of whether the crew is coming. The numbered cases are the owner's.
+// What a farmer's notice says of whether the crew is coming.
 import test_tabs { css }
 import server/scenarios { wait }
 import ../share/days { march }
@@ -17,7 +17,7 @@ const turn_stands =
 
 const not_coming = "The turn isn't cancelled, but don't expect the crew that day."
 
-test "case 1: news of a later day doesn't hide a turn that's due or missed" {
+test "news of a later day doesn't hide a turn that's due or missed" {
   play(() => {
     coop = cooperative()
     reserve(coop.ann, coop.hill, 3)
@@ -39,7 +39,7 @@ test "case 1: news of a later day doesn't hide a turn that's due or missed" {
   })
 }
 
-test "case 2: a farmer is told that today is closed, and why" {
+test "a farmer is told that today is closed, and why" {
   play(() => {
     coop = cooperative()
     reserve(coop.ann, coop.hill, 3)
@@ -58,7 +58,7 @@ test "case 2: a farmer is told that today is closed, and why" {
   })
 }
 
-test "case 3: a turn on a new rest day can be moved, or be left until the crew works again" {
+test "a turn on a new rest day can be moved, or be left until the crew works again" {
   play(() => {
     coop = cooperative()
     reserve(coop.ann, coop.hill, 7)

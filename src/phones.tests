@@ -1,4 +1,4 @@
-// Which phone numbers are links. The numbered case is the owner's.
+// Which phone numbers are links.
 import test_tabs { css }
 import server/scenarios
 import ../share/days { march }
@@ -20,7 +20,7 @@ fn links(phones: [Phone]) -> List<Text?> {
   phones.map(phone => tab.attribute(css(".farmer-line > *", text: phone), "href"))
 }
 
-test "case 7: two numbers are only shown, and one is a link" {
+test "two numbers are only shown, and one is a link" {
   play(() => {
     expect links(["0712345678 0722111222", "0712 345678 - 0722 111222", "0712345678 (0722111222)"])
       == [none, none, none]

@@ -1,4 +1,4 @@
-// Swapping days from a plot's screen. The numbered cases are the owner's.
+// Swapping days from a plot's screen.
 import test_tabs { BrowserTab, css }
 import server/scenarios { TestClient, kill, start, wait }
 import ../share/rounds { Terms }
@@ -32,7 +32,7 @@ fn has_button(reader: TestClient, plot_id: Str) -> Bool {
   tab.is_visible("Swap days")
 }
 
-test "case 1: the clerk swaps two full days and back, and each screen names its old day" {
+test "the clerk swaps two full days and back, and each screen names its old day" {
   play(() => {
     (coop, ridge) = hill_and_ridge(3, 5)
     set_terms(coop.clerk, Terms { daily_bushes: 600 })
@@ -66,7 +66,7 @@ test "case 1: the clerk swaps two full days and back, and each screen names its 
   })
 }
 
-test "case 2: each line has the plot, its farmer, phone, bushes and day" {
+test "each line has the plot, its farmer, phone, bushes and day" {
   play(() => {
     (coop, _) = hill_and_ridge(3, 5)
     reserve(coop.bo, coop.brook, 8)
@@ -81,7 +81,7 @@ test "case 2: each line has the plot, its farmer, phone, bushes and day" {
   })
 }
 
-test "case 3: an empty list says so, and a plot with no future turn has no button" {
+test "an empty list says so, and a plot with no future turn has no button" {
   play(() => {
     coop = cooperative()
     reserve(coop.ann, coop.hill, 3)
@@ -95,7 +95,7 @@ test "case 3: an empty list says so, and a plot with no future turn has no butto
   })
 }
 
-test "case 6: she's told if another clerk has moved the chosen turn, and can choose again" {
+test "the clerk is told if another has moved the chosen turn, and can choose again" {
   play(() => {
     ((coop, ridge), (other_clerk, _)) = (hill_and_ridge(3, 5), invited("Di", :clerk))
     tab = open_hills_list(coop)
@@ -114,7 +114,7 @@ test "case 6: she's told if another clerk has moved the chosen turn, and can cho
   })
 }
 
-test "case 6: new directions don't stop her" {
+test "new directions don't stop the clerk's swap" {
   play(() => {
     (coop, ridge) = hill_and_ridge(3, 5)
     tab = open_hills_list(coop)
@@ -155,7 +155,7 @@ test "she's told which plot wouldn't fit" {
   })
 }
 
-test "case 7: neither the farmer nor the crew leader has the button" {
+test "neither the farmer nor the crew leader has the button" {
   play(() => {
     (coop, ridge) = hill_and_ridge(3, 5)
     if each(false, true) {

@@ -1,4 +1,4 @@
-// Swapping two plots' days. The numbered cases are the owner's.
+// Swapping two plots' days.
 import tasks
 import server/scenarios { anonymous, kill, start }
 import ../share/days { march }
@@ -54,7 +54,7 @@ fn sheet(coop: Cooperative, day: Int) -> List<Text> {
   coop.leader.send(Server.crew.sheet(march(day))).to_pick.map(plot => plot.details.name)
 }
 
-test "case 2: a plot is listed if each day is inside the other's range" {
+test "a plot is listed if each day is inside the other's range" {
   play(() => {
     (coop, _) = hill_and_ridge(3, 5)
     reserve(coop.bo, coop.brook, 8)
@@ -79,7 +79,7 @@ test "plots on one day are listed in the order that they were registered" {
   })
 }
 
-test "case 3: a plot on the same day isn't listed, and nor is one with no future turn" {
+test "a plot on the same day isn't listed, and nor is one with no future turn" {
   play(() => {
     coop = cooperative()
     vale = coop.add_plot("Vale", 400, picked: -4)
@@ -94,7 +94,7 @@ test "case 3: a plot on the same day isn't listed, and nor is one with no future
   })
 }
 
-test "case 1: two full days are swapped, and swapped back" {
+test "two full days are swapped, and swapped back" {
   play(() => {
     (coop, ridge) = hill_and_ridge(3, 5)
     set_terms(coop.clerk, Terms { daily_bushes: 600 })
@@ -113,7 +113,7 @@ test "case 1: two full days are swapped, and swapped back" {
   })
 }
 
-test "case 2: a swap leaves other plots alone, and each day's room follows it" {
+test "a swap leaves other plots alone, and each day's room follows it" {
   play(() => {
     (coop, _) = hill_and_ridge(3, 5)
     reserve(coop.bo, coop.brook, 8)
@@ -125,7 +125,7 @@ test "case 2: a swap leaves other plots alone, and each day's room follows it" {
   })
 }
 
-test "case 4: a turn that's too early can be swapped for one that isn't" {
+test "a turn that's too early can be swapped for one that isn't" {
   play(() => {
     (coop, ridge) = hill_and_ridge(3, 9)
     coop.pick(coop.hill, march(1))
@@ -137,7 +137,7 @@ test "case 4: a turn that's too early can be swapped for one that isn't" {
   })
 }
 
-test "case 5: a turn that's missed stays, and so does one that's due today" {
+test "a turn that's missed stays, and so does one that's due today" {
   play(() => {
     (coop, ridge) = hill_and_ridge(3, 7)
     is_missed = each(true, false)
@@ -149,7 +149,7 @@ test "case 5: a turn that's missed stays, and so does one that's due today" {
   })
 }
 
-test "case 6: a swap is refused once either future day has moved, gone or come" {
+test "a swap is refused once either future day has moved, gone or come" {
   play(() => {
     (coop, ridge) = hill_and_ridge(3, 5)
     match each("moved", "paused", "come") {
@@ -163,7 +163,7 @@ test "case 6: a swap is refused once either future day has moved, gone or come" 
   })
 }
 
-test "case 6: it's still made after a change to anything else" {
+test "a swap is still made after a change to anything else" {
   play(() => {
     (coop, ridge) = hill_and_ridge(3, 5)
     edit_plot(coop.clerk, ridge, it => Details { ..it, directions: "Past the dip", bushes: 700 })
@@ -173,7 +173,7 @@ test "case 6: it's still made after a change to anything else" {
   })
 }
 
-test "case 7: only a clerk sees the list or swaps, even if one farmer has both plots" {
+test "only a clerk sees the list or swaps, even if one farmer has both plots" {
   play(() => {
     (coop, ridge) = hill_and_ridge(3, 5)
     if each(false, true) {
