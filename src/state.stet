@@ -1,5 +1,7 @@
-// What the server saves, and the rules that every change has to follow. Rows are held in memory,
-// and each change is synced to a log on disk before the reply is sent.
+// What the server saves. Rows are held in memory, and each change is synced to a log on disk before
+// the reply is sent.
+part state_schedules, state_turns
+
 import time { Date }
 import server/members
 import server/private_rows { Private }
@@ -73,123 +75,16 @@ pub type State {
   // By plot and day. A row's owner is its plot, so it follows the plot to a new farmer.
   pub pickings: store.Table<(Text, Date), Private<Picking>> = store.Table(),
 
-  // The day that each plot last reserved. The key is the plot's id, so it can't have two.
-  pub turns: store.Table<Text, Turn> = store.Table(),
-
-  // By plot. When a plot reserves again, a turn whose day has already come is kept here.
-  pub earlier_turns: store.Table<Text, Date> = store.Table(),
-
-  // By plot and day. When the range changes, each turn that's settled is kept here, with the days
-  // to regrow that it was settled by. Any that isn't here was settled by the current range.
-  pub settled_ranges: store.Table<(Text, Date), RoundDays> = store.Table(),
+  // The next three hold the turns, and state_turns.stet says how a turn moves among them.
+  pub turns: store.Table<Text, Turn> = store.Table(),  // by plot, the one that it last reserved
+  pub earlier_turns: store.Table<Text, Date> = store.Table(),  // by plot
+  pub settled_ranges: store.Table<(Text, Date), RoundDays> = store.Table(),  // by plot and day
 
   // The bushes in each day's `turns`.
   pub loads: store.Table<Date, Int> = store.Table(),
 }
 
 pub State is store.Tables
-
-// This is read from the pickings each time, so there's no copy of it to go out of date.
-pub fn State.last_picked(self, plot_id: Str) -> Date {
-  claim @pickings.row((plot_id, result)) is not none
-  claim every day: Date {
-    if @pickings.row((plot_id, day)) is not none { day <= result }
-  }
-
-  latest = @pickings.all().under(plot_id).reversed().limit(1).keys()
-  (latest.first() else panic("every plot has a picking")).1
-}
-
-pub fn State.schedule(self, plot_id: Str, today: Date) -> Schedule {
-  // A plot's range always runs from its last actual picking.
-  claim result.today == today and facts.runs_from_last_picking(self, plot_id, result)
-
-  // The crew owes each good turn that it has missed, in whichever table that's saved, and never one
-  // that was too early by the range that settled it.
-  claim facts.has_turns_as_saved(self, plot_id, result)
-
-  @schedule_after(@last_picked(plot_id), plot_id, today)
-}
-
-// How the plot would stand if that were its last picking.
-pub fn State.schedule_after(self, last_picked: Date, plot_id: Str, today: Date) -> Schedule {
-  claim result.today == today and result.last_picked == last_picked
-  claim facts.has_turns_as_saved(self, plot_id, result)
-
-  settled = @settled_after(last_picked, plot_id, today)
-  schedule.work_out(@terms, today, last_picked, @turns.get(plot_id)?.day, settled)
-}
-
-// Those up to the last picking are complete, so they needn't be read.
-fn State.settled_after(self, last_picked: Date, plot_id: Str, today: Date) -> List<SettledTurn> {
-  claim every it in result {
-    facts.range_that_settled(self, plot_id, it.day, today) == it.min_days
-  }
-
-  claim every day: Date {
-    if day > last_picked and facts.range_that_settled(self, plot_id, day, today) is some(min_days) {
-      result.has(SettledTurn { day, min_days })
-    }
-  }
-
-  proof day_keys.are_in_order(plot_id, last_picked)
-  kept = @settled_ranges.all().under(plot_id).after((plot_id, last_picked)).to_list()
-  recent = @settled_by_current_range(plot_id, today)
-  kept.map(((key, min_days)) => SettledTurn { day: key.1, min_days })
-    + recent.map(day => SettledTurn { day, min_days: @terms.min_days })
-}
-
-// Of the turns that one range has settled, a later one is owed whenever an earlier one is. That's
-// why `earlier_turns` only has to hold the last.
-fn State.settled_by_current_range(self, plot_id: Str, today: Date) -> List<Date> {
-  claim every day: Date {
-    result.has(day)
-      == (@settled_ranges.row((plot_id, day)) is none
-        and facts.range_that_settled(self, plot_id, day, today) is not none)
-  }
-
-  var found = List<Date>()
-  if @earlier_turns.get(plot_id) is some(day) { found.push(day) }
-  if @turns.get(plot_id) is some(turn) and turn.day < today { found.push(turn.day) }
-  found.filter(day => not @settled_ranges.has((plot_id, day)))
-}
-
-pub fn State.set_terms(edit self, terms: Terms, today: Date) {
-  if terms.min_days != @terms.min_days {
-    ids = @plots.all().keys()
-    for done, plot_id in ids {
-      invariant identical(self, State { ..old self, settled_ranges: @settled_ranges })
-      invariant every id: Text, day: Date {
-        @settled_ranges.row((id, day))
-          == if ids[..done].has(id) {
-            facts.range_that_settled(old self, id, day, today)
-          } else {
-            old @settled_ranges.row((id, day))
-          }
-      }
-
-      @keep_range(plot_id, today)
-    }
-  }
-
-  @terms = terms
-}
-
-fn State.keep_range(edit self, plot_id: Str, today: Date) {
-  claim identical(self, State { ..old self, settled_ranges: @settled_ranges })
-  claim every id: Text, day: Date {
-    @settled_ranges.row((id, day))
-      == if id == plot_id {
-        facts.range_that_settled(old self, id, day, today)
-      } else {
-        old @settled_ranges.row((id, day))
-      }
-  }
-
-  for day in @settled_by_current_range(plot_id, today) {
-    @settled_ranges.put((plot_id, day), @terms.min_days)
-  }
-}
 
 pub fn State.capacity_on(self, day: Date) -> Int {
   // The rules and the code both call this, so only this claim would notice a mistake in it.
@@ -207,64 +102,6 @@ pub fn State.capacity_on(self, day: Date) -> Int {
 pub fn State.note_on(self, day: Date) -> Text? { @special_days.get(day)?.reason }
 
 pub fn State.load_on(self, day: Date) -> Int { @loads.get(day) else 0 }
-
-// Call this before a turn is replaced. One whose day has come is kept, since the crew may owe it.
-pub fn State.settle_turn(edit self, plot_id: Str, today: Date) {
-  turn = @turns.get(plot_id) else return
-  if turn.day > today { return }
-
-  // It only stands for the turn that it replaces if it's later, and goes by the same range. It can
-  // be earlier once the server's clock has been put back.
-  if @earlier_turns.get(plot_id) is some(day) and not @settled_ranges.has((plot_id, day)) {
-    is_covered = day <= turn.day and not @settled_ranges.has((plot_id, turn.day))
-    if not is_covered { @settled_ranges.put((plot_id, day), @terms.min_days) }
-  }
-
-  @earlier_turns.put(plot_id, turn.day)
-}
-
-pub fn State.set_turn(edit self, plot_id: Str, turn: Turn) {
-  @clear_turn(plot_id)
-  @loads.put(turn.day, @load_on(turn.day) + turn.bushes)
-  @turns.put(plot_id, turn)
-}
-
-pub fn State.clear_turn(edit self, plot_id: Str) {
-  turn = @turns.get(plot_id) else return
-  @loads.put(turn.day, @load_on(turn.day) - turn.bushes)
-  @turns.remove(plot_id)
-}
-
-// Cancels the plot's turns up to that day, including those that a mistaken picking could be hiding.
-pub fn State.clear_turns_through(edit self, plot_id: Str, last: Date) {
-  claim changes.cancel_through(self, old self, plot_id, last)
-  claim changes.are_only_to_turns(self, old self)
-  claim changes.leave_other_plots(self, old self, plot_id)
-  claim changes.move_load(self, old self, plot_id)
-
-  if @turns.get(plot_id) is some(turn) and turn.day <= last { @clear_turn(plot_id) }
-  if @earlier_turns.get(plot_id) is some(day) and day <= last { @earlier_turns.remove(plot_id) }
-  @clear_ranges_through(plot_id, last)
-}
-
-fn State.clear_ranges_through(edit self, plot_id: Str, last: Date) {
-  claim identical(self, State { ..old self, settled_ranges: @settled_ranges })
-  claim every id: Text, day: Date {
-    @settled_ranges.row((id, day))
-      == if id == plot_id and day <= last { none } else { old @settled_ranges.row((id, day)) }
-  }
-
-  proof day_keys.are_in_order(plot_id, last)
-  keys = @settled_ranges.all().under(plot_id).through((plot_id, last)).keys()
-  for done, key in keys {
-    invariant every it: (Text, Date) {
-      @settled_ranges.row(it)
-        == if keys[..done].has(it) { none } else { old @settled_ranges.row(it) }
-    }
-
-    @settled_ranges.remove(key)
-  }
-}
 
 pub const database = saved_state.Database<State>.new()
 
