@@ -1,10 +1,37 @@
-// The longer tests behind `State.rules`. Each compares the saved data before and after a change.
-// They're written apart from src/booking.stet, so that a slip there can't change them too.
+// The test of each rule in src/state_rules.stet. Each compares the saved data before and after a
+// change. They're written apart from the mutations, so that a slip there can't change them too.
 import time { Date }
 import server/private_rows { Private }
+import server/saved_state { Tx }
+import ./roles { Role }
 import ./state { Plot, State, no_account }
 
-pub fn changes_only_own_turns(before: State, after: State, user_id: Str) -> Bool {
+fn is_clerk(tx: Tx) -> Bool { tx.role >= Role.clerk.rank() }
+
+pub fn only_clerk_renames_others(before: State, after: State, tx: Tx) -> Bool {
+  is_clerk(tx) or after.names.all_changes(before.names, (id, _, _) => id == tx.user_id)
+}
+
+pub fn only_clerk_sets_terms(before: State, after: State, tx: Tx) -> Bool {
+  is_clerk(tx)
+    or (after.terms == before.terms
+      and after.special_days.all_changes(before.special_days, (_, _, _) => false))
+}
+
+pub fn only_clerk_changes_plots(before: State, after: State, tx: Tx) -> Bool {
+  is_clerk(tx) or after.plots.all_changes(before.plots, (_, _, _) => false)
+}
+
+pub fn only_leader_or_clerk_changes_pickings(before: State, after: State, tx: Tx) -> Bool {
+  tx.role >= Role.crew_leader.rank()
+    or after.pickings.all_changes(before.pickings, (_, _, _) => false)
+}
+
+pub fn only_farmer_or_clerk_changes_turns(before: State, after: State, tx: Tx) -> Bool {
+  is_clerk(tx) or changes_only_own_turns(before, after, tx.user_id)
+}
+
+fn changes_only_own_turns(before: State, after: State, user_id: Str) -> Bool {
   after.turns.all_changes(before.turns, (id, _, _) => is_farmer_of(before, id, user_id))
     and after.earlier_turns.all_changes(before.earlier_turns, (id, _, _) => {
       is_farmer_of(before, id, user_id)
@@ -39,6 +66,11 @@ pub fn turns_stay_through_other_changes(before: State, after: State) -> Bool {
 fn is_paused(db: State, plot_id: Str) -> Bool {
   db.plots.get(plot_id) is some(plot)
     and plot.read(private_rows.read_as(plot.owner))?.is_paused == true
+}
+
+// `turns` has one row for each plot, so a second future turn could only be among these.
+pub fn plots_hold_one_future_turn(before: State, after: State, today: Date) -> Bool {
+  after.earlier_turns.all_new_values(before.earlier_turns, day => day, day => day <= today)
 }
 
 // Otherwise a turn could be added to today, or to what the crew owes, and pass no other rule.
@@ -78,6 +110,10 @@ fn has_ranges(db: State, plot_id: Str, today: Date) -> Bool {
 
   turn = db.turns.get(plot_id) else return true
   turn.day >= today or db.settled_ranges.has((plot_id, turn.day))
+}
+
+pub fn picked_days_have_come(before: State, after: State, today: Date) -> Bool {
+  after.pickings.all_changes(before.pickings, (key, _, row) => row is none or key.1 <= today)
 }
 
 // Only a new row is tested, since a saved picking stays however old it becomes.

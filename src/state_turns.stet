@@ -6,7 +6,8 @@
 //    reserves again, even once its day has passed. `loads` adds up just these rows.
 // 2. When the plot reserves again, `settle_turn` moves a turn whose day has come to
 //    `earlier_turns`. That has one row for each plot too, since of the turns that one range has
-//    settled, the last is owed whenever an earlier one is.
+//    settled, the last is owed whenever an earlier one is. If the server's clock has been put back,
+//    that may not be so, and the turn that it replaces then goes to `settled_ranges`.
 // 3. When the days to regrow change, `set_terms` copies each settled turn in those two tables to
 //    `settled_ranges`, with the old number of days. From then on it goes by that row, which
 //    outlasts the other. A settled turn with no such row goes by the current range.
@@ -25,8 +26,7 @@ pub fn State.settle_turn(edit self, plot_id: Str, today: Date) {
   turn = @turns.get(plot_id) else return
   if turn.day > today { return }
 
-  // It only stands for the turn that it replaces if it's later, and goes by the same range. It can
-  // be earlier once the server's clock has been put back.
+  // It only stands for the turn that it replaces if it's later, and goes by the same range.
   if @earlier_turns.get(plot_id) is some(day) and not @settled_ranges.has((plot_id, day)) {
     is_covered = day <= turn.day and not @settled_ranges.has((plot_id, turn.day))
     if not is_covered { @settled_ranges.put((plot_id, day), @terms.min_days) }
