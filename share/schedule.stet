@@ -91,6 +91,14 @@ pub fn Schedule.latest_turn(self) -> Date? {
   if @upcoming is none { @due } else { @upcoming }
 }
 
+// The days, from today on, on which the plot has a turn waiting. A missed turn isn't among them.
+pub fn Schedule.waiting_days(self) -> List<Date> {
+  var found = List<Date>()
+  if @due == @today { found.push(@today) }
+  if @upcoming is some(day) { found.push(day) }
+  found
+}
+
 // The unsettled turn, if it falls before the shoots have regrown.
 pub fn Schedule.too_early_turn(self) -> Date? {
   day = try @unsettled

@@ -32,3 +32,10 @@ test "a turn that's too early is still flagged on its day, and lapses after it" 
   expect on(15, picked: 9, turn: 15).too_early_turn() == march(15)
   expect on(16, picked: 9, turn: 15) is Schedule { due: none, upcoming: none, .. }
 }
+
+test "the waiting days are today, if the plot is due, and then its future day" {
+  expect on(8, picked: 1).waiting_days().is_empty()
+  expect on(8, picked: 1, turn: 8).waiting_days() == [march(8)]
+  expect on(8, picked: 1, turn: 15, earlier: 8).waiting_days() == [march(8), march(15)]
+  expect on(9, picked: 1, turn: 15, earlier: 8).waiting_days() == [march(15)]
+}

@@ -113,9 +113,7 @@ fn leave_future_days(edit db: State, today: Date, moves: Map<Text, Move>) {
   claim changes.move_loads(db, old db) and changes.overfill_no_day(db, old db)
 
   for plot_id, move in moves {
-    if move.to is not none and db.turns.get(plot_id) is some(turn) and turn.day > today {
-      db.clear_turn(plot_id)
-    }
+    if move.to is not none and db.future_turn(plot_id, today) is not none { db.clear_turn(plot_id) }
   }
 }
 

@@ -14,10 +14,10 @@ type Few = Int where 1 <= it <= 4
 type Special = Int where 0 <= it <= 5  // a special day's capacity
 
 pub table Person | role: Role {
-  clerk      | :clerk
-  leader     | :crew_leader
-  ann        | :farmer
-  bo         | :farmer
+  clerk          | :clerk
+  leader         | :crew_leader
+  ann            | :farmer
+  bo             | :farmer
 }
 
 // The clerk takes each step, unless it comes just after `next_by`.

@@ -25,7 +25,8 @@ pub fn in_order(db: State, register: [OpenPlot], today: Date) -> List<Entry> {
   var placed = Map<Date, Int>()
   placed[today] = register.sum(plot => picked_on_turn(db, plot, today))
   for edit entry in entries {
-    for day in days_wanted(entry.schedule) {
+    for day in entry.schedule.waiting_days() {
+      if entry.schedule.too_early_turn() == day { continue }
       total = (placed.get(day) else 0) + entry.details.bushes
       if total <= db.capacity_on(day) {
         placed[day] = total
@@ -43,19 +44,11 @@ fn picked_on_turn(db: State, plot: OpenPlot, today: Date) -> Int {
   if access.picking(plot, stored).was_on_turn { plot.row.bushes } else { 0 }
 }
 
-// The days, from today on, on which the plot has a turn waiting that isn't too early.
-fn days_wanted(schedule: Schedule) -> List<Date> {
-  var wanted = List<Date>()
-  if schedule.due == schedule.today { wanted.push(schedule.today) }
-  if schedule.upcoming is some(day) { wanted.push(day) }
-  wanted.filter(day => schedule.too_early_turn() != day)
-}
-
 // This is none if the plot doesn't need a new day. With several turns, it goes by the latest.
 pub fn Entry.need(self) -> Why? {
   if @has_good_turn { return none }
   if @schedule.too_early_turn() is not none { return :too_early }
-  if @schedule.upcoming is not none or @schedule.due == @schedule.today { return :no_place }
+  if not @schedule.waiting_days().is_empty() { return :no_place }
   if @schedule.due is not none { return :missed }
   if @details.account_id is none and @schedule.is_time_to_book() { :no_turn } else { none }
 }

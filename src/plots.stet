@@ -84,8 +84,7 @@ fn resize_turn(edit db: State, id: Str, bushes: Bushes, today: Date) {
       }
   }
 
-  turn = db.turns.get(id) else return
-  if turn.day <= today { return }
+  turn = db.future_turn(id, today) else return
   if bushes > turn.bushes and bushes > booking.room_for(db, id, turn.day) {
     fail calls.invalid(
       "That many won't fit on {days.label(turn.day)}. Move or cancel the plot's turn first.",

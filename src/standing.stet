@@ -12,7 +12,7 @@ import ./facts
 import ./open_days
 import ./overbooking
 import ./plots { Details }
-import ./state { State, no_account }
+import ./state { State, Turn, no_account }
 import ./turns { Held }
 
 pub data Summary {
@@ -116,11 +116,9 @@ pub fn summary(db: State, plot: OpenPlot, today: Date, excess_today: Int) -> Sum
 
   schedule = db.schedule(plot.id, today)
   prove (schedule.due == today) == overbooking.is_due_today(db, plot.id, today)
-  var overbooked = List<Date>()
-  if schedule.due == today and excess_today > 0 { overbooked.push(today) }
-  if schedule.upcoming is some(day) and overbooking.excess_on(db, today, day) > 0 {
-    overbooked.push(day)
-  }
+  overbooked = schedule.waiting_days().filter(day => {
+    (if day == today { excess_today } else { overbooking.excess_on(db, today, day) }) > 0
+  })
 
   Summary {
     id: plot.id,
@@ -136,16 +134,13 @@ fn page(db: State, caller: Caller, plot: OpenPlot, today: Date, excess_today: In
   claim result.plot.id == plot.id and facts.is_right_page(db, caller, today, result)
 
   shown = summary(db, plot, today, excess_today)
+  future = db.future_turn(plot.id, today)
   PlotPage {
     plot: shown,
     days_off: days_off(db, shown.schedule),
     held: turns.held(db, plot.id, today),
-    booked_by: other_booker(db, caller, plot.id, today),
-    moved_from: if db.turns.get(plot.id) is some(turn) and turn.day > today {
-      turn.moved_from
-    } else {
-      none
-    },
+    booked_by: other_booker(db, caller, future),
+    moved_from: future?.moved_from,
     offers: offers(db, plot, today),
     may_book: caller.may_book(plot),
     may_record: caller.may(:record),
@@ -156,20 +151,14 @@ fn page(db: State, caller: Caller, plot: OpenPlot, today: Date, excess_today: In
 fn days_off(db: State, schedule: Schedule) -> List<DayOff> {
   claim facts.are_days_off(db, schedule, result)
 
-  var found = List<DayOff>()
-  if schedule.due == schedule.today and day_off(db, schedule.today) is some(off) { found.push(off) }
-  if schedule.upcoming is some(day) and day_off(db, day) is some(off) { found.push(off) }
-  found
+  schedule.waiting_days()
+    .filter(day => db.capacity_on(day) == 0)
+    .map(day => DayOff { day, reason: db.note_on(day) })
 }
 
-fn day_off(db: State, day: Date) -> DayOff? {
-  if db.capacity_on(day) == 0 { DayOff { day, reason: db.note_on(day) } } else { none }
-}
-
-fn other_booker(db: State, caller: Caller, plot_id: Str, today: Date) -> Text? {
-  turn = try db.turns.get(plot_id)
-  if turn.day <= today or turn.booked_by == caller.id { return none }
-  account.name_of(db, turn.booked_by)
+fn other_booker(db: State, caller: Caller, future: Turn?) -> Text? {
+  turn = try future
+  if turn.booked_by == caller.id { none } else { account.name_of(db, turn.booked_by) }
 }
 
 fn offers(db: State, plot: OpenPlot, today: Date) -> List<Offer> {

@@ -13,6 +13,11 @@ pub fn State.last_picked(self, plot_id: Str) -> Date {
   (latest.first() else panic("every plot has a picking")).1
 }
 
+pub fn State.future_turn(self, plot_id: Str, today: Date) -> Turn? {
+  turn = try @turns.get(plot_id)
+  if turn.day > today { turn } else { none }
+}
+
 pub fn State.schedule(self, plot_id: Str, today: Date) -> Schedule {
   // A plot's range always runs from its last actual picking.
   claim result.today == today and facts.runs_from_last_picking(self, plot_id, result)

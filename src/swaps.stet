@@ -150,8 +150,8 @@ fn move_turn(edit db: State, plot: OpenPlot, from: Date, to: Date, clerk_id: Str
 }
 
 fn side_of(db: State, plot_id: Str, today: Date) -> Side? {
-  turn = try db.turns.get(plot_id)
-  if turn.day > today { Side { plot_id, day: turn.day } } else { none }
+  turn = try db.future_turn(plot_id, today)
+  Side { plot_id, day: turn.day }
 }
 
 fn is_in_range(db: State, plot_id: Str, day: Date) -> Bool {
