@@ -44,7 +44,7 @@ pub fn work_out(
   claim (result.not_ready_until() is not none)
     == (result.owed is not none and time.days_between(last_picked, today) < terms.min_days)
 
-  // A good turn that the crew has missed isn't forgotten, however long ago it was, and no other is
+  // A missed turn that wasn't too early isn't forgotten, however long ago it was, and no other is
   // owed. Neither depends on `terms`.
   claim every it in settled {
     if time.days_between(last_picked, it.day) >= it.min_days {

@@ -23,8 +23,8 @@ pub fn verdict(db: State, plot: OpenPlot, today: Date, day: Date) -> Verdict {
   claim (result == :open_late) == open_days.is_open_late(db, plot.id, picked, today, day)
   claim result == open_days.verdict(db, plot.id, picked, today, day)
 
-  // Nobody is offered coarse leaf while there's a good day to be had.
-  claim if result == :open_late { not open_days.has_good_day(db, plot.id, picked, today) }
+  // Nobody is offered coarse leaf while a day in their range has room.
+  claim if result == :open_late { not open_days.has_room_in_range(db, plot.id, picked, today) }
 
   range = db.terms.range_after(db.last_picked(plot.id))
   timing = range.timing(day)
@@ -46,13 +46,15 @@ pub fn last_offered(db: State, plot: OpenPlot, today: Date) -> Date {
   Range { first, last } = db.terms.range_after(db.last_picked(plot.id))
   in_range = first.through(last)
   for done, day in in_range {
-    invariant every it in in_range[..done] { not open_days.is_good(db, plot.id, picked, today, it) }
+    invariant every it in in_range[..done] {
+      not open_days.fits_in_range(db, plot.id, picked, today, it)
+    }
 
     if day.is_after(today) and has_room(db, plot, day) { return last }
   }
 
   prove every day: Date {
-    if open_days.is_good(db, plot.id, picked, today, day) { in_range.has(day) }
+    if open_days.fits_in_range(db, plot.id, picked, today, day) { in_range.has(day) }
   }
 
   days.after(max(last, today), late_days)

@@ -71,7 +71,7 @@ export query sheet(user: User, db: State, now: Now, chosen_day: Date?) -> Sheet 
     result.excess == day_totals.excess(db, result.today, result.day)
   }
 
-  // No plot is left off, so a good turn that was missed is on today's sheet until it's picked.
+  // No plot is left off, so a turn that the crew owes is on today's sheet until it's picked.
   claim if succeeds {
     every id: Text {
       if db.plots.row(id) is not none { result.has_turn_of(id, db.schedule(id, result.today)) }

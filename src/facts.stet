@@ -127,7 +127,7 @@ pub spec fn has_turns_as_saved(db: State, plot_id: Str, schedule: Schedule) -> B
     and due == (if is_waiting_today { reserved } else { owed })
 }
 
-// A good turn that the crew has missed isn't forgotten, however long ago it was, and no other is
+// A missed turn that wasn't too early isn't forgotten, however long ago it was, and no other is
 // owed. A plot that has several is listed by the latest.
 pub spec fn is_latest_owed(
   db: State,

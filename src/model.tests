@@ -191,8 +191,8 @@ pub fn Model.accepts(self, n: Int, day: Int) -> Bool {
   first = @plots[n].last_picked() + @min_days
   last = first + range_width
   var latest = max(last, @today) + 7
-  for good_day in first..=last {
-    if @fits(n, good_day) { latest = last }
+  for in_range in first..=last {
+    if @fits(n, in_range) { latest = last }
   }
 
   first <= day <= latest and @fits(n, day) and not @plots[n].is_paused

@@ -180,19 +180,20 @@ test "whatever else it says, a notice says if the crew is due, is behind or isn'
     expect told.contains("The turn on Wednesday 3 March is still waiting")
       == (was_missed and not stands_for_missed)
 
-    good_turns = [
+    regrown_turns = [
       (5, today, is_due and (has_later or not is_too_early)),
       (9, later, has_later and not is_too_early),
     ]
 
-    for (day, kind, has_turn) in good_turns {
+    for (day, kind, has_turn) in regrown_turns {
       expect told.contains("The crew isn't working on {days.long_label(march(day))}")
         == (has_turn and kind is :closed | :resting)
       expect lines.has("Shut on day {day}") == (has_turn and kind is :closed)
     }
 
     expect told.contains("overbooked")
-      == (not is_too_early and good_turns.any(((_, kind, has_turn)) => has_turn and kind is :short))
+      == (not is_too_early
+        and regrown_turns.any(((_, kind, has_turn)) => has_turn and kind is :short))
     if told.contains("The turn stands") {
       expect (if is_about_today { today } else { later }) == :short
     }

@@ -13,14 +13,14 @@ pub spec fn can_have(db: State, id: Str, picked: Date, today: Date, day: Date) -
 }
 
 pub spec fn is_open(db: State, id: Str, picked: Date, today: Date, day: Date) -> Bool {
-  is_in_rounds(db, id) and db.capacity_on(day) > 0 and is_good(db, id, picked, today, day)
+  is_in_rounds(db, id) and db.capacity_on(day) > 0 and fits_in_range(db, id, picked, today, day)
 }
 
 // The late days are the seven after the range ends, or after today if that's later.
 pub spec fn is_open_late(db: State, id: Str, picked: Date, today: Date, day: Date) -> Bool {
   days_past_range = time.days_between(picked, day) - db.terms.max_days
   is_in_rounds(db, id)
-    and not has_good_day(db, id, picked, today)
+    and not has_room_in_range(db, id, picked, today)
     and 1 <= min(days_past_range, time.days_between(today, day)) <= 7
     and db.capacity_on(day) > 0
     and fits(db, id, day)
@@ -28,8 +28,8 @@ pub spec fn is_open_late(db: State, id: Str, picked: Date, today: Date, day: Dat
 
 spec fn is_in_rounds(db: State, id: Str) -> Bool { facts.plot(db, id)?.is_paused == false }
 
-pub spec fn has_good_day(db: State, id: Str, picked: Date, today: Date) -> Bool {
-  any day: Date { is_good(db, id, picked, today, day) }
+pub spec fn has_room_in_range(db: State, id: Str, picked: Date, today: Date) -> Bool {
+  any day: Date { fits_in_range(db, id, picked, today, day) }
 }
 
 // Whether the plot's new day, if it has one, is only late because its range has no room for it.
@@ -38,13 +38,13 @@ pub spec fn wastes_no_day(db: State, id: Str, today: Date, new_day: Date?) -> Bo
   every picked: Date {
     if facts.is_last_picking(db, id, picked)
         and time.days_between(picked, day) > db.terms.max_days {
-      not has_good_day(db, id, picked, today)
+      not has_room_in_range(db, id, picked, today)
     }
   }
 }
 
 // Whether it's a future day in the plot's range that has room for it.
-pub spec fn is_good(db: State, id: Str, picked: Date, today: Date, day: Date) -> Bool {
+pub spec fn fits_in_range(db: State, id: Str, picked: Date, today: Date, day: Date) -> Bool {
   day.is_after(today)
     and db.terms.min_days <= time.days_between(picked, day) <= db.terms.max_days
     and fits(db, id, day)
@@ -95,7 +95,7 @@ pub spec fn is_calendar(db: State, id: Str, picked: Date, today: Date, offers: [
 
 // How many days after the picking the calendar ends.
 pub spec fn days_to_last(db: State, id: Str, picked: Date, today: Date) -> Int {
-  if has_good_day(db, id, picked, today) { return db.terms.max_days }
+  if has_room_in_range(db, id, picked, today) { return db.terms.max_days }
   max(db.terms.max_days, time.days_between(picked, today)) + 7
 }
 

@@ -1,4 +1,5 @@
-// Which waiting turns are good, and so which plots a plan to catch up has to take.
+// Which plots a plan to catch up has to take. A waiting turn is good if it isn't too early, and has
+// a place within its day's capacity.
 import time { Date }
 import ../share/schedule { Schedule }
 import ./access { OpenPlot }

@@ -214,7 +214,7 @@ test "a missed turn isn't forgotten if the server's clock is put back" {
     pass_days(3)
     reserve(coop.ann, coop.hill, 12)
 
-    // This makes the turn on the 8th lapse, but the one on the 9th was a good one.
+    // This makes the turn on the 8th lapse, but the one on the 9th is still owed.
     coop.pick(coop.hill, march(2))
     expect coop.days_behind() == [9]
   })
