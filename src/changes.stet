@@ -5,7 +5,6 @@ import ../share/rounds { RoundDays }
 import ./facts
 import ./rules
 import ./state { Plot, State }
-import ./swaps { Side }
 
 // Whether every other plot has just the turns that it had.
 pub spec fn leave_other_plots(db: State, was: State, plot_id: Str) -> Bool {
@@ -127,16 +126,6 @@ pub spec fn give_day(db: State, was: State, plot_id: Str, today: Date, day: Date
         time.days_between(picked, day) >= was.terms.min_days
       }
     }
-}
-
-// Whether the plot has that day for all of its bushes, as reserved by the clerk, and is told of its
-// old one.
-pub spec fn move_turn(db: State, was: State, from: Side, day: Date, clerk_id: Str) -> Bool {
-  turn = db.turns.row(from.plot_id) else return false
-  turn.day == day
-    and turn.bushes == facts.plot(was, from.plot_id)?.bushes
-    and turn.booked_by == clerk_id
-    and turn.moved_from == from.day
 }
 
 // Whether each settled turn that the plot has left is one that it had reserved, with the same

@@ -6,7 +6,6 @@ import ./booking { Verdict }
 import ./facts
 import ./standing { Offer, PlotPage }
 import ./state { State }
-import ./swaps { Side, Swap }
 
 pub spec fn can_have(db: State, id: Str, picked: Date, today: Date, day: Date) -> Bool {
   is_open(db, id, picked, today, day) or is_open_late(db, id, picked, today, day)
@@ -109,31 +108,4 @@ pub spec fn verdict(db: State, id: Str, picked: Date, today: Date, day: Date) ->
   if db.capacity_on(day) == 0 { return :resting }
   if not fits(db, id, day) { return :full }
   if growth > db.terms.max_days { :open_late } else { :open }
-}
-
-// Whether the plots have those future days, which differ, and each is inside the other's range.
-pub spec fn are_partners(db: State, today: Date, swap: Swap) -> Bool {
-  Swap { own, other } = swap
-  own.day != other.day and suits(db, today, own, other.day) and suits(db, today, other, own.day)
-}
-
-spec fn suits(db: State, today: Date, side: Side, new_day: Date) -> Bool {
-  db.turns.row(side.plot_id)?.day == side.day
-    and side.day > today
-    and is_in_range(db, side.plot_id, new_day)
-}
-
-pub spec fn is_in_range(db: State, id: Str, day: Date) -> Bool {
-  any picked: Date {
-    facts.is_last_picking(db, id, picked)
-      and db.terms.min_days <= time.days_between(picked, day) <= db.terms.max_days
-  }
-}
-
-// Whether the plot isn't paused, and would fit on that day once the other had left it.
-pub spec fn fits_in_place_of(db: State, id: Str, leaving: Side) -> Bool {
-  facts.plot(db, id) is some(plot)
-    and not plot.is_paused
-    and db.capacity_on(leaving.day) > 0
-    and plot.bushes <= room(db, leaving.plot_id, leaving.day)
 }

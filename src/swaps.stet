@@ -8,9 +8,9 @@ import ./access { Caller, OpenPlot }
 import ./booking
 import ./changes
 import ./facts
-import ./open_days
 import ./plots { Details }
 import ./state { State, Turn }
+import ./swap_facts
 
 // A plot and its future day.
 pub data Side { plot_id: Text, day: Date }
@@ -25,28 +25,32 @@ pub Partner is fields.Fields
 // The plots that this one could swap with. Whether the days have room is left to the swap itself.
 export query partners(user: User, db: State, now: Now, plot_id: Text) -> List<Partner> {
   claim succeeds == facts.is_allowed(db, access.reader(user), plot_id, :manage)
-  claim if succeeds { is_whole_list(db, days.in_kenya(now), plot_id, result) }
+  claim if succeeds {
+    swap_facts.is_whole_list(db, days.in_kenya(now), plot_id, result)
+  }
 
   partners_of(db, access.reader(user), days.in_kenya(now), plot_id)
 }
 
 pub fn partners_of(db: State, caller: Caller, today: Date, plot_id: Str) -> List<Partner> {
   claim succeeds == facts.is_allowed(db, caller, plot_id, :manage)
-  claim if succeeds { is_whole_list(db, today, plot_id, result) }
+  claim if succeeds { swap_facts.is_whole_list(db, today, plot_id, result) }
 
   plot = access.plot(db, caller, plot_id, :manage)
   own = side_of(db, plot.id, today) else return []
   register = access.all_plots(db, caller)
   var found = List<Partner>()
   for done, candidate in register {
-    invariant every it in found { is_true_line(db, today, plot_id, it) }
-    invariant every it in register[..done] { lists_if_partner(db, today, own, it.id, found) }
+    invariant every it in found { swap_facts.is_true_line(db, today, plot_id, it) }
+    invariant every it in register[..done] {
+      swap_facts.lists_if_partner(db, today, own, it.id, found)
+    }
 
     if as_partner(db, today, own, candidate) is some(line) { found.push(line) }
   }
 
   prove every id: Text {
-    if db.plots.row(id) is not none { lists_if_partner(db, today, own, id, found) }
+    if db.plots.row(id) is not none { swap_facts.lists_if_partner(db, today, own, id, found) }
   }
 
   // The sort is stable, and the register is in the order that the plots were registered.
@@ -56,8 +60,14 @@ pub fn partners_of(db: State, caller: Caller, today: Date, plot_id: Str) -> List
 fn as_partner(db: State, today: Date, own: Side, plot: OpenPlot) -> Partner? {
   proved require facts.is_saved(db, plot)
   proved require db.turns.row(own.plot_id)?.day == own.day and own.day > today
-  claim if result is some(line) { is_true_line(db, today, own.plot_id, line) }
-  claim lists_if_partner(db, today, own, plot.id, if result is some(line) { [line] } else { [] })
+  claim if result is some(line) { swap_facts.is_true_line(db, today, own.plot_id, line) }
+  claim swap_facts.lists_if_partner(
+    db,
+    today,
+    own,
+    plot.id,
+    if result is some(line) { [line] } else { [] },
+  )
 
   other = try side_of(db, plot.id, today)
   if other.day == own.day { return none }
@@ -72,15 +82,15 @@ export mutation swap(edit db: State, edit tx: Tx, seen: Seen<Swap>) {
   spec second = seen.value.other
   claim succeeds
     == (access.author(old tx).role == :clerk
-      and open_days.are_partners(old db, days.in_kenya(old tx.now), seen.value)
-      and open_days.fits_in_place_of(old db, first.plot_id, second)
-      and open_days.fits_in_place_of(old db, second.plot_id, first))
+      and swap_facts.are_partners(old db, days.in_kenya(old tx.now), seen.value)
+      and swap_facts.fits_in_place_of(old db, first.plot_id, second)
+      and swap_facts.fits_in_place_of(old db, second.plot_id, first))
 
   // Both turns are swapped, or neither is.
   claim if fails { identical(db, old db) }
   claim if succeeds {
-    changes.move_turn(db, old db, first, second.day, old tx.user_id)
-      and changes.move_turn(db, old db, second, first.day, old tx.user_id)
+    swap_facts.has_moved(db, old db, first, second.day, old tx.user_id)
+      and swap_facts.has_moved(db, old db, second, first.day, old tx.user_id)
   }
 
   claim every id: Text {
@@ -121,8 +131,8 @@ export mutation swap(edit db: State, edit tx: Tx, seen: Seen<Swap>) {
 fn check_takes_over(db: State, plot: OpenPlot, leaving: Side) {
   proved require facts.is_saved(db, plot)
   claim succeeds
-    == (open_days.is_in_range(db, plot.id, leaving.day)
-      and open_days.fits_in_place_of(db, plot.id, leaving))
+    == (swap_facts.is_in_range(db, plot.id, leaving.day)
+      and swap_facts.fits_in_place_of(db, plot.id, leaving))
 
   range = db.terms.range_after(db.last_picked(plot.id))
   (name, day) = ("{plot.row.farmer}'s {plot.row.name}", days.label(leaving.day))
@@ -141,7 +151,7 @@ fn check_takes_over(db: State, plot: OpenPlot, leaving: Side) {
 
 fn move_turn(edit db: State, plot: OpenPlot, from: Date, to: Date, clerk_id: Str) {
   proved require facts.is_saved(db, plot)
-  claim changes.move_turn(db, old db, Side { plot_id: plot.id, day: from }, to, clerk_id)
+  claim swap_facts.has_moved(db, old db, Side { plot_id: plot.id, day: from }, to, clerk_id)
   claim identical(db, State { ..old db, turns: db.turns, loads: db.loads })
   claim changes.leave_other_plots(db, old db, plot.id) and changes.move_load(db, old db, plot.id)
 
@@ -155,30 +165,7 @@ fn side_of(db: State, plot_id: Str, today: Date) -> Side? {
 }
 
 fn is_in_range(db: State, plot_id: Str, day: Date) -> Bool {
-  claim result == open_days.is_in_range(db, plot_id, day)
+  claim result == swap_facts.is_in_range(db, plot_id, day)
 
   db.terms.range_after(db.last_picked(plot_id)).timing(day) is :in_range
-}
-
-// Whether these are all of the plot's partners and no others, each with its details as saved.
-spec fn is_whole_list(db: State, today: Date, plot_id: Str, lines: [Partner]) -> Bool {
-  turn = db.turns.row(plot_id) else return lines.is_empty()
-  own = Side { plot_id, day: turn.day }
-  (every it in lines { is_true_line(db, today, plot_id, it) }) and every id: Text {
-    if db.plots.row(id) is not none { lists_if_partner(db, today, own, id, lines) }
-  }
-}
-
-spec fn is_true_line(db: State, today: Date, plot_id: Str, line: Partner) -> Bool {
-  line.swap.own.plot_id == plot_id
-    and open_days.are_partners(db, today, line.swap)
-    and facts.has_details_as_saved(db, line.swap.other.plot_id, line.details)
-}
-
-spec fn lists_if_partner(db: State, today: Date, own: Side, id: Str, lines: [Partner]) -> Bool {
-  turn = db.turns.row(id) else return true
-  pair = Swap { own, other: Side { plot_id: id, day: turn.day } }
-  if open_days.are_partners(db, today, pair) {
-    any it in lines { it.swap == pair }
-  }
 }
