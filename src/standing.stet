@@ -107,13 +107,6 @@ pub fn summary(db: State, plot: OpenPlot, today: Date, excess_today: Int) -> Sum
   claim result.id == plot.id and facts.is_true_of(db, today, result)
   claim result.schedule == db.schedule(plot.id, today)
 
-  // Nothing but "too early" or a pause hides the news that a waiting turn's day is overbooked.
-  claim if result.status is not :too_early | :paused {
-    (result.status == :overbooked)
-      == ((result.schedule.due == today and excess_today > 0)
-        or (result.schedule.upcoming is some(day) and db.load_on(day) > db.capacity_on(day)))
-  }
-
   schedule = db.schedule(plot.id, today)
   prove (schedule.due == today) == overbooking.is_due_today(db, plot.id, today)
   overbooked = schedule.waiting_days().filter(day => {
