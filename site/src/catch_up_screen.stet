@@ -9,6 +9,7 @@ import ../../src/planner { Line }
 import ./farmer_line { FarmerLine }
 import ./layout { Shell }
 import ./status { status_title }
+import ./words
 
 view CatchUpScreen() at "/office/catch-up" in Shell {
   live opened = await Server.catch_up.plan([])
@@ -105,7 +106,7 @@ view Plan(first: List<Line>) {
             if @stage is not :saved {
               <button
                 class="small"
-                aria-label="Put back {full_name(line)}"
+                aria-label="Put back {words.plot_of_farmer(line.details)}"
                 disabled={confirm.running}
                 on.click={set_left_out(line, false)}
               >
@@ -123,8 +124,6 @@ fn totals(with_day: Int, without: Int) -> Text {
   given = "{with_day.with_noun("plot", "plots")} with a new day"
   if without == 0 { given } else { "{given}, and {without.with_commas()} with no room" }
 }
-
-fn full_name(line: Line) -> Text { "{line.details.name} of {line.details.farmer}" }
 
 fn why_title(why: Why) -> Str {
   match why {
@@ -160,7 +159,7 @@ view Lines(lines: List<Line>, is_saved: Bool, is_disabled: Bool, on.leave_out: L
         "to" => <NewDay line={line}/>
         else => <button
           class="ghost small"
-          aria-label="Leave out {full_name(line)}"
+          aria-label="Leave out {words.plot_of_farmer(line.details)}"
           disabled={is_disabled}
           on.click={on.leave_out(line)}
         >

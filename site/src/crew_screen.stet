@@ -122,7 +122,7 @@ view Stop(plot: Summary, sheet: Sheet, on.record) {
     if sheet.day <= sheet.today {
       <button
         class.primary={not @is_too_early and not @is_not_ready}
-        aria-label="Record {plot.details.name} of {plot.details.farmer}"
+        aria-label="Record {words.plot_of_farmer(plot.details)}"
         on.click={on.record()}
       >
         "Record"
@@ -159,7 +159,7 @@ view PickedList(picked: List<Picked>, day: Date) {
               day={day}
               kilos={entry.kilos}
               class="ghost"
-              aria-label="Remove {entry.plot.details.name} of {entry.plot.details.farmer}"
+              aria-label="Remove {words.plot_of_farmer(entry.plot.details)}"
             />
           }
         </PlotLine>

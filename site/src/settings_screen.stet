@@ -105,7 +105,7 @@ view SpecialDayRow(special: special_days.Listed) {
 
   <li>
     <div>
-      <strong>"{days.label(special.day)} {special.day.year}"</strong>
+      <strong>{days.label_with_year(special.day)}</strong>
       <small>"{@capacity} · {special.reason}"</small>
     </div>
     if special.excess > 0 {

@@ -7,6 +7,7 @@ import ../../share/days
 import ../../src/standing { Summary }
 import ../../src/swaps { Partner }
 import ./farmer_line { FarmerLine }
+import ./words
 
 // `chosen` is a copy, so it keeps the days that she chose while the list follows other people's
 // changes.
@@ -48,7 +49,7 @@ view Question(name: Str, line: Partner, on.back, on.swap) {
   <dialog.AlertDialog aria-label="Confirm the swap" on.close={on.back()}>
     <form on.submit={await confirm()}>
       <hgroup>
-        <h2>"Swap days with {full_name(line)}?"</h2>
+        <h2>"Swap days with {words.farmers_plot(line.details)}?"</h2>
         <p>"{name} moves to {@other_day}, and {line.details.name} to {@own_day}."</p>
       </hgroup>
       <footer>
@@ -58,8 +59,6 @@ view Question(name: Str, line: Partner, on.back, on.swap) {
     </form>
   </dialog.AlertDialog>
 }
-
-fn full_name(line: Partner) -> Text { "{line.details.farmer}'s {line.details.name}" }
 
 view Partners(lines: List<Partner>, on.choose: Partner) {
   live columns = [
@@ -78,7 +77,7 @@ view Partners(lines: List<Partner>, on.choose: Partner) {
         "day" => "{days.label(line.swap.other.day)}"
         else => <button
           class="small"
-          aria-label="Choose {full_name(line)}"
+          aria-label="Choose {words.farmers_plot(line.details)}"
           on.click={on.choose(line)}
         >
           "Choose"

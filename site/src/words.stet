@@ -3,6 +3,7 @@ import locale
 import time { Date }
 import ../../share/schedule { Schedule }
 import ../../src/pickings { Kilos }
+import ../../src/plots { Details }
 import ../../src/roles { Role }
 
 pub table role_title(role: Role) -> Str {
@@ -10,6 +11,12 @@ pub table role_title(role: Role) -> Str {
   :crew_leader => "Crew leader"
   :clerk       => "Clerk"
 }
+
+// As in "Hill of Ann".
+pub fn plot_of_farmer(details: Details) -> Text { "{details.name} of {details.farmer}" }
+
+// As in "Ann's Hill", which is how a swap's refusals name it too.
+pub fn farmers_plot(details: Details) -> Text { "{details.farmer}'s {details.name}" }
 
 pub fn bush_count(count: Int) -> Text {
   if count == 1 { "1 bush" } else { "{count.with_commas()} bushes" }
