@@ -1,4 +1,4 @@
-// What the saved rows say about a plot, in the words of NOTES.md. Only claims use these. They're
+// What the saved rows say about a plot, in the words of the rules. Only claims use these. They're
 // written apart from the code that works out the same things, so that a slip there can't change
 // them too.
 import time { Date }

@@ -1,4 +1,4 @@
-// Which days NOTES.md lets a plot have. Only claims use these, so they're written apart from
+// Which days the rules let a plot have. Only claims use these, so they're written apart from
 // src/booking.stet. `id` is the plot's, and `picked` is the day of its last picking.
 import time { Date }
 import ../share/schedule { Schedule }
